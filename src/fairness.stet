@@ -1,0 +1,56 @@
+// Dominant resource fairness: which team gets the next offer.
+import ./resources { Resource, Resources }
+
+// A team's position in the scenario's list of teams.
+pub type TeamId = Size
+
+// Why a team isn't eligible for an offer.
+pub type Exclusion = no_work | too_small | sitting_out
+
+// All that the choice takes into account about one team.
+pub data Standing {
+  held: Resources,      // What it's using, and what it has been offered.
+  last_offer: Int = 0,  // The number of its latest offer, or 0 if it has had none.
+  exclusion: Exclusion? = none,
+}
+
+// Each of the fractions that `a` has of the total is at most some fraction that `b` has.
+pub spec fn has_no_larger_share(a: Resources, b: Resources, total: Resources) -> Bool {
+  every mine: Resource {
+    is_within(a.amount(mine), total.amount(mine), b.cpus, total.cpus)
+      or is_within(a.amount(mine), total.amount(mine), b.memory, total.memory)
+  }
+}
+
+// part / whole <= other_part / other_whole
+spec fn is_within(part: Int, whole: Int, other_part: Int, other_whole: Int) -> Bool {
+  part * other_whole <= other_part * whole
+}
+
+// Returns the eligible team with the lowest dominant share. Of teams with equal shares, it's the
+// one that has waited longest for an offer, so that they take turns, and then the first.
+pub fn choose(standings: [Standing], total: Resources) -> TeamId? {
+  require total.cpus > 0 and total.memory > 0
+
+  claim (result is none) == every standing in standings { standing.exclusion is not none }
+  claim if result is some(chosen) {
+    chosen < standings.size and standings[chosen].exclusion is none
+  }
+
+  claim if result is some(chosen) {
+    every rival in standings {
+      if rival.exclusion is none {
+        has_no_larger_share(standings[chosen].held, rival.held, total)
+      }
+    }
+  }
+
+  chosen = try standings.find_min_by(
+    standing => (
+      standing.exclusion is not none,
+      standing.held.scaled_share(total),
+      standing.last_offer,
+    )
+  )
+  if standings[chosen].exclusion is none { chosen } else { none }
+}
