@@ -1,0 +1,124 @@
+// The allocator's account of one machine: what's free, what's on offer and what's in use.
+import ./fairness { TeamId }
+import ./protocol { Answer, Batch, Launch, OfferId, Report, Tick, total_size, used_by }
+import ./resources { Resource, Resources }
+
+pub data OpenOffer { id: OfferId, team: TeamId, size: Resources, made: Tick, timeout: Int }
+
+pub fn OpenOffer.has_expired(self, now: Tick) -> Bool { now - @made >= @timeout }
+
+// What came of an answer. Only :launched and :declined change the ledger.
+pub type Outcome = launched(Batch) | declined | withdrawn | too_large
+
+// A machine has one offer out at a time, so that its spare capacity isn't split into scraps.
+pub type Ledger {
+  pub readonly capacity: Resources,
+  pub readonly free: Resources,
+  pub readonly offer: OpenOffer? = none,
+  // A launch is in use from when it's accepted until the machine reports that it has finished.
+  pub readonly launches: List<Launch> = [],
+  // The latest launch that the machine is known to have started.
+  pub readonly confirmed: OfferId = OfferId {},
+}
+  // Free, offered and used add up to the capacity.
+  claim @accounts_for(:cpus) and @accounts_for(:memory)
+
+pub spec fn Ledger.accounts_for(self, resource: Resource) -> Bool {
+  offered = if @offer is some(open) { open.size.amount(resource) } else { 0 }
+  @free.amount(resource) + offered + used_by(@launches, resource) == @capacity.amount(resource)
+}
+
+// Whether this team can still take up this offer.
+pub spec fn Ledger.is_open(self, id: OfferId, team: TeamId, now: Tick) -> Bool {
+  @offer is some(open) and open.id == id and open.team == team and now < open.made + open.timeout
+}
+
+pub fn Ledger.from_report(report: Report) -> Ledger {
+  claim result.capacity == report.capacity and result.launches == report.running
+  claim result.offer is none
+
+  free = report.capacity.minus(total_size(report.running))
+  Ledger {
+    capacity: report.capacity,
+    free,
+    launches: report.running,
+    confirmed: report.last_launch,
+  }
+}
+
+// Offers all that's free.
+pub fn Ledger.open_offer(edit self, id: OfferId, team: TeamId, now: Tick, timeout: Int) {
+  require @offer is none
+
+  claim @offer == OpenOffer { id, team, size: old @free, made: now, timeout }
+  claim @launches == old @launches
+
+  @offer = OpenOffer { id, team, size: @free, made: now, timeout }
+  @free = Resources {}
+}
+
+// Withdraws the offer and returns it, if its time is up.
+pub fn Ledger.expire(edit self, now: Tick) -> OpenOffer? {
+  claim if old @offer is some(open) and now >= open.made + open.timeout {
+    result == open and @offer is none and @launches == old @launches
+  } else {
+    result is none and self == old self
+  }
+
+  open = try @offer
+  if not open.has_expired(now) { return none }
+  @free = @free.plus(open.size)
+  @offer = none
+  open
+}
+
+pub fn Ledger.answer(edit self, answer: Answer, now: Tick) -> Outcome {
+  claim (result is :withdrawn) == not (old self).is_open(answer.offer, answer.team, now)
+  claim match result {
+    :launched(batch) => answer.batch == batch
+      and @offer is none
+      and @launches == old @launches + [Launch { id: answer.offer, team: answer.team, batch }]
+    :declined => answer.batch is none and @offer is none and @launches == old @launches
+    :withdrawn => self == old self
+    :too_large => self == old self
+      and answer.batch is some(batch)
+      and @offer is some(open)
+      and not batch.size.fits_in(open.size)
+  }
+
+  open = @offer else return :withdrawn
+  if open.id != answer.offer or open.team != answer.team or open.has_expired(now) {
+    return :withdrawn
+  }
+
+  batch = answer.batch else {
+    @free = @free.plus(open.size)
+    @offer = none
+    return :declined
+  }
+
+  if not batch.size.fits_in(open.size) { return :too_large }
+  @launches.push(Launch { id: open.id, team: open.team, batch })
+  @free = @free.plus(open.size.minus(batch.size))
+  @offer = none
+  :launched(batch)
+}
+
+// Frees the launches that have finished, and returns them. What a report shows as finished stays
+// finished, so an old or repeated one does no harm.
+pub fn Ledger.settle(edit self, report: Report) -> List<Launch> {
+  claim result == (old @launches).filter(launch => report.has_finished(launch.id))
+  claim @launches == (old @launches).filter(launch => not report.has_finished(launch.id))
+  claim @offer == old @offer
+
+  finished = @launches.filter(launch => report.has_finished(launch.id))
+  @launches.retain(launch => not report.has_finished(launch.id))
+  @free = @free.plus(total_size(finished))
+  @confirmed = max(@confirmed, report.last_launch)
+  finished
+}
+
+// The launches that the machine may not have heard of, oldest first.
+pub fn Ledger.unconfirmed(self) -> List<Launch> {
+  @launches.filter(launch => launch.id > @confirmed)
+}

@@ -1,0 +1,47 @@
+// What the nodes say to each other. Any message may be lost, late, repeated or out of order.
+import ./fairness { TeamId }
+import ./resources { Resource, Resources }
+
+pub type Tick = Int where 0 <= it
+pub type Positive = Int where 1 <= it
+
+// The epoch counts the allocator's starts, and the number counts its offers since the latest. So no
+// id is used twice, and a later offer has a greater id. The default is less than any offer's.
+pub data OfferId { epoch: Int = 0, number: Int = 0 }
+
+pub OfferId is Ordered
+
+// Some of a team's tasks, which start and finish together. `size` is what they need between them.
+pub data Batch { tasks: Positive, size: Resources, duration: Positive }
+
+// A batch that has been accepted onto a machine. It has the id of the offer that it came from.
+pub data Launch { id: OfferId, team: TeamId, batch: Batch }
+
+pub spec fn used_by(launches: [Launch], resource: Resource) -> Int {
+  launches.sum(launch => launch.batch.size.amount(resource))
+}
+
+pub fn total_size(launches: [Launch]) -> Resources {
+  claim result.cpus == used_by(launches, :cpus) and result.memory == used_by(launches, :memory)
+
+  Resources {
+    cpus: launches.sum(launch => launch.batch.size.cpus),
+    memory: launches.sum(launch => launch.batch.size.memory),
+  }
+}
+
+// A team's answer to an offer. With no batch, it declines.
+pub data Answer { offer: OfferId, team: TeamId, batch: Batch? }
+
+// A machine's whole state, so that the next report makes up for any that was lost.
+pub data Report {
+  epoch: Int,  // The latest that the machine has heard of. It takes no orders from an earlier one.
+  capacity: Resources,
+  running: List<Launch> = [],
+  last_launch: OfferId = OfferId {},  // A launch up to this one that isn't running has finished.
+}
+
+// Whether the report shows that this launch has been started, and is over.
+pub fn Report.has_finished(self, id: OfferId) -> Bool {
+  id <= @last_launch and not @running.any(launch => launch.id == id)
+}
