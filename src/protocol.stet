@@ -5,6 +5,14 @@ import ./resources { Resource, Resources }
 pub type Tick = Int where 0 <= it
 pub type Positive = Int where 1 <= it
 
+// A machine's position in the scenario's list of machines.
+pub type MachineId = Size
+
+// Every message is between the allocator and the node that it names.
+pub type Message =
+  | orders(MachineId, Orders)  // to a machine
+  | report(MachineId, Report)  // from a machine
+
 // The epoch counts the allocator's starts, and the number counts its offers since the latest. So no
 // id is used twice, and a later offer has a greater id. The default is less than any offer's.
 pub data OfferId { epoch: Int = 0, number: Int = 0 }
@@ -33,12 +41,17 @@ pub fn total_size(launches: [Launch]) -> Resources {
 // A team's answer to an offer. With no batch, it declines.
 pub data Answer { offer: OfferId, team: TeamId, batch: Batch? }
 
+// All the launches that a machine hasn't confirmed, oldest first, so that it can't miss one by
+// losing a message. With none, it just asks for a report.
+pub data Orders { epoch: Int, launches: List<Launch> = [] }
+
 // A machine's whole state, so that the next report makes up for any that was lost.
 pub data Report {
   epoch: Int,  // The latest that the machine has heard of. It takes no orders from an earlier one.
   capacity: Resources,
   running: List<Launch> = [],
   last_launch: OfferId = OfferId {},  // A launch up to this one that isn't running has finished.
+  started: Map<TeamId, Int> = Map(),  // How many tasks it has ever started for each team.
 }
 
 // Whether the report shows that this launch has been started, and is over.
