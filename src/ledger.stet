@@ -22,10 +22,21 @@ pub type Ledger {
 }
   // Free, offered and used add up to the capacity.
   claim @accounts_for(:cpus) and @accounts_for(:memory)
+  claim every method { @capacity == old @capacity }
 
 pub spec fn Ledger.accounts_for(self, resource: Resource) -> Bool {
   offered = if @offer is some(open) { open.size.amount(resource) } else { 0 }
   @free.amount(resource) + offered + used_by(@launches, resource) == @capacity.amount(resource)
+}
+
+// What a team is using on this machine, and what it has been offered there.
+pub spec fn Ledger.held_by(self, team: Int, resource: Resource) -> Int {
+  offered = if @offer is some(open) and open.team == team { open.size.amount(resource) } else { 0 }
+  offered + used_by_team(@launches, team, resource)
+}
+
+pub spec fn used_by_team(launches: [Launch], team: Int, resource: Resource) -> Int {
+  launches.sum(launch => if launch.team == team { launch.batch.size.amount(resource) } else { 0 })
 }
 
 // Whether this team can still take up this offer.
@@ -47,14 +58,22 @@ pub fn Ledger.from_report(report: Report) -> Ledger {
 }
 
 // Offers all that's free.
-pub fn Ledger.open_offer(edit self, id: OfferId, team: TeamId, now: Tick, timeout: Int) {
+pub fn Ledger.open_offer(
+  edit self,
+  id: OfferId,
+  team: TeamId,
+  now: Tick,
+  timeout: Int,
+) -> OpenOffer {
   require @offer is none
 
-  claim @offer == OpenOffer { id, team, size: old @free, made: now, timeout }
-  claim @launches == old @launches
+  claim result == OpenOffer { id, team, size: old @free, made: now, timeout }
+  claim @offer == result and @launches == old @launches
 
-  @offer = OpenOffer { id, team, size: @free, made: now, timeout }
+  open = OpenOffer { id, team, size: @free, made: now, timeout }
+  @offer = open
   @free = Resources {}
+  open
 }
 
 // Withdraws the offer and returns it, if its time is up.
@@ -110,6 +129,11 @@ pub fn Ledger.settle(edit self, report: Report) -> List<Launch> {
   claim result == (old @launches).filter(launch => report.has_finished(launch.id))
   claim @launches == (old @launches).filter(launch => not report.has_finished(launch.id))
   claim @offer == old @offer
+  claim every team: TeamId {
+    every kind: Resource {
+      @held_by(team, kind) == (old self).held_by(team, kind) - used_by_team(result, team, kind)
+    }
+  }
 
   finished = @launches.filter(launch => report.has_finished(launch.id))
   @launches.retain(launch => not report.has_finished(launch.id))

@@ -38,6 +38,9 @@ pub fn total_size(launches: [Launch]) -> Resources {
   }
 }
 
+// The least that a team can use. One that hasn't been heard from may be able to use anything.
+pub type Need = unknown | nothing_waiting | at_least(Resources)
+
 // A team's answer to an offer. With no batch, it declines.
 pub data Answer { offer: OfferId, team: TeamId, batch: Batch? }
 

@@ -1,0 +1,222 @@
+// The allocator's books for the whole cluster, and the offers that it makes from them.
+import ./fairness { Exclusion, Standing, TeamId, has_no_larger_share }
+import ./ledger { Ledger, OpenOffer, Outcome, used_by_team }
+import ./protocol { Answer, Launch, MachineId, Need, OfferId, Positive, Report, Tick }
+import ./resources { Resource, Resources }
+
+pub data Account {
+  held: Resources = Resources {},  // What the team is using, and what it has been offered.
+  launched: Int = 0,               // How many of its tasks have ever been launched.
+  last_offer: Int = 0,
+}
+
+// An offer, and what it was decided from. There's a standing for each team.
+pub data Decision {
+  machine: MachineId,
+  offer: OpenOffer,
+  standings: List<Standing>,
+  total: Resources,
+}
+
+pub type Books {
+  pub readonly total: Resources,
+  pub readonly ledgers: List<Ledger>,
+  pub readonly accounts: List<Account>,
+  pub readonly last_offer: OfferId,
+}
+  // Shares are fractions of all the machines' capacity.
+  claim @total.cpus == @ledgers.sum(ledger => ledger.capacity.cpus)
+  claim @total.memory == @ledgers.sum(ledger => ledger.capacity.memory)
+  // A team's account is never out of step with the ledgers, and counts its open offers.
+  claim is_tallied(@accounts, @ledgers)
+  // No offer from before a restart is open.
+  claim every ledger in @ledgers {
+    if ledger.offer is some(open) {
+      open.id.epoch == @last_offer.epoch and open.id <= @last_offer
+    }
+  }
+  // An offer that's closed is never open again.
+  claim every method {
+    @ledgers.size == old @ledgers.size and every machine in 0..@ledgers.size {
+      every id: OfferId {
+        if (old self).has_closed(machine, id) { @has_closed(machine, id) }
+      }
+    }
+  }
+
+spec fn is_tallied(accounts: [Account], ledgers: [Ledger]) -> Bool {
+  every team, account in accounts {
+    every kind: Resource { account.held.amount(kind) == held_by(ledgers, team, kind) }
+  }
+}
+
+spec fn held_by(ledgers: [Ledger], team: Int, resource: Resource) -> Int {
+  ledgers.sum(ledger => ledger.held_by(team, resource))
+}
+
+// Whether it's too late for the machine to have this offer open.
+pub spec fn Books.has_closed(self, machine: Int, id: OfferId) -> Bool {
+  id <= @last_offer and not (@ledgers[machine].offer is some(open) and open.id == id)
+}
+
+// Takes a report from every machine, in order.
+pub fn Books.from_reports(epoch: Int, reports: [Report], team_count: Size) -> Books {
+  claim result.ledgers.size == reports.size
+  claim every machine, report in reports {
+    result.ledgers[machine].capacity == report.capacity
+      and result.ledgers[machine].launches == report.running
+  }
+
+  claim every machine in 0..reports.size {
+    every id: OfferId {
+      if id.epoch < epoch { result.has_closed(machine, id) }
+    }
+  }
+
+  var accounts = List.filled(team_count, Account {}), ledgers = List<Ledger>(), total = Resources {}
+  for report in reports {
+    invariant is_tallied(accounts, ledgers)
+
+    for done, launch in report.running {
+      invariant every team, account in accounts {
+        every kind: Resource {
+          account.held.amount(kind)
+            == held_by(ledgers, team, kind) + used_by_team(report.running[..done], team, kind)
+        }
+      }
+
+      accounts[launch.team].hold(launch.batch.size)
+    }
+
+    for team, tasks in report.started { accounts[team].launched += tasks }
+    ledgers.push(Ledger.from_report(report))
+    total = total.plus(report.capacity)
+  }
+
+  Books { total, ledgers, accounts, last_offer: OfferId { epoch } }
+}
+
+fn Account.hold(edit self, size: Resources) { @held = @held.plus(size) }
+fn Account.release(edit self, size: Resources) { @held = @held.minus(size) }
+
+pub spec fn is_eligible(ledger: Ledger, need: Need) -> Bool {
+  match need {
+    :unknown => true
+    :nothing_waiting => false
+    :at_least(task) => task.cpus <= ledger.free.cpus and task.memory <= ledger.free.memory
+  }
+}
+
+fn exclusion(ledger: Ledger, need: Need) -> Exclusion? {
+  if need is :nothing_waiting { return :no_work }
+  if need is :at_least(task) and not task.fits_in(ledger.free) { return :too_small }
+  none
+}
+
+// Offers a machine's spare capacity, if it has any and a team is eligible. Takes each team's need.
+pub fn Books.make_offer(
+  edit self,
+  machine: MachineId,
+  needs: [Need],
+  now: Tick,
+  timeout: Positive,
+) -> Decision? {
+  require machine < @ledgers.size and needs.size == @accounts.size
+
+  spec before = (old @ledgers)[machine]
+
+  // Spare capacity is never held back from an eligible team.
+  claim (result is not none)
+    == (before.offer is none
+      and not before.free.is_empty()
+      and any need in needs { is_eligible(before, need) })
+  claim if result is none { self == old self }
+  claim if result is some(decision) {
+    @ledgers[machine].offer == decision.offer
+      and decision.offer.size == before.free
+      and is_eligible(before, needs[decision.offer.team])
+  }
+
+  // No eligible team has a lower dominant share than the one that gets the offer.
+  claim if result is some(decision) {
+    every rival, need in needs {
+      if is_eligible(before, need) {
+        has_no_larger_share(
+          (old @accounts)[decision.offer.team].held,
+          (old @accounts)[rival].held,
+          @total,
+        )
+      }
+    }
+  }
+
+  if @ledgers[machine].offer is not none or @ledgers[machine].free.is_empty() { return none }
+  standings = List.filled_by(needs.size, team => Standing {
+    held: @accounts[team].held,
+    last_offer: @accounts[team].last_offer,
+    exclusion: exclusion(@ledgers[machine], needs[team]),
+  })
+
+  team = try fairness.choose(standings, @total)
+
+  @last_offer.number += 1
+  offer = @ledgers[machine].open_offer(@last_offer, team, now, timeout)
+  @accounts[team].hold(offer.size)
+  @accounts[team].last_offer = offer.id.number
+  Decision { machine, offer, standings, total: @total }
+}
+
+// Withdraws a machine's offer and returns it, if its time is up.
+pub fn Books.expire(edit self, machine: MachineId, now: Tick) -> OpenOffer? {
+  require machine < @ledgers.size
+
+  claim if result is some(offer) { @has_closed(machine, offer.id) }
+
+  offer = try @ledgers[machine].expire(now)
+  @accounts[offer.team].release(offer.size)
+  offer
+}
+
+pub fn Books.answer(edit self, machine: MachineId, answer: Answer, now: Tick) -> Outcome {
+  require machine < @ledgers.size
+
+  // Accepting a withdrawn offer launches nothing, and changes nothing.
+  claim (result is :withdrawn)
+    == not (old @ledgers)[machine].is_open(answer.offer, answer.team, now)
+  claim if (old self).has_closed(machine, answer.offer) { result is :withdrawn }
+  claim if result is :withdrawn { self == old self }
+  claim if result is :launched(_) | :declined { @has_closed(machine, answer.offer) }
+
+  offer = @ledgers[machine].offer else return :withdrawn
+  outcome = @ledgers[machine].answer(answer, now)
+  match outcome {
+    :launched(batch) => {
+      @accounts[offer.team].release(offer.size.minus(batch.size))
+      @accounts[offer.team].launched += batch.tasks
+    }
+    :declined => @accounts[offer.team].release(offer.size)
+    :withdrawn | :too_large => {}
+  }
+
+  outcome
+}
+
+// Frees what a machine reports as finished, and returns those launches.
+pub fn Books.settle(edit self, machine: MachineId, report: Report) -> List<Launch> {
+  require machine < @ledgers.size
+
+  finished = @ledgers[machine].settle(report)
+  for done, launch in finished {
+    invariant @accounts.size == old @accounts.size
+    invariant every team, account in @accounts {
+      every kind: Resource {
+        account.held.amount(kind)
+          == (old @accounts)[team].held.amount(kind) - used_by_team(finished[..done], team, kind)
+      }
+    }
+
+    @accounts[launch.team].release(launch.batch.size)
+  }
+
+  finished
+}

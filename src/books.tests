@@ -1,0 +1,67 @@
+import ./protocol { Batch }
+
+const capacity = Resources { cpus: 4, memory: 8 }
+const idle = Report { epoch: 2, capacity }
+const batch = Batch { tasks: 1, size: Resources { cpus: 1, memory: 1 }, duration: 9 }
+const anything: List<Need> = [:unknown, :unknown]
+
+fn Books.offer_to(edit self, machine: MachineId, needs: [Need] = anything) -> TeamId? {
+  @make_offer(machine, needs, 0, 5)?.offer.team
+}
+
+fn acceptance(number: Int, team: TeamId) -> Answer {
+  Answer { offer: OfferId { epoch: 2, number }, team, batch }
+}
+
+// Team 0 has one small task on machine 0, which is its third, from before the restart.
+fn rebuilt() -> Books {
+  launch = Launch { id: OfferId { epoch: 1, number: 8 }, team: 0, batch }
+  busy = Report {
+    ..idle,
+    running: [launch],
+    last_launch: launch.id,
+    started: Map.of_pairs([(0, 3)]),
+  }
+
+  Books.from_reports(2, [busy, idle, idle], 2)
+}
+
+test "the books are rebuilt from what the machines report" {
+  books = rebuilt()
+  expect books.total == Resources { cpus: 12, memory: 24 }
+  expect books.accounts == [Account { held: batch.size, launched: 3 }, Account {}]
+  expect books.ledgers[0].free == Resources { cpus: 3, memory: 7 }
+}
+
+test "an outstanding offer counts toward a share until it's recovered" {
+  var books = rebuilt()
+  expect books.offer_to(1) == 1
+  expect books.offer_to(2) == 0
+  expect books.offer_to(2) is none
+
+  expect books.expire(2, 5)?.team == 0
+  expect books.accounts[0].held == batch.size
+}
+
+test "a team is only offered what it could use" {
+  var books = rebuilt()
+  expect books.offer_to(0, [:nothing_waiting, :at_least(capacity)]) is none
+  expect books.offer_to(0, [:unknown, :at_least(capacity)]) == 0
+  expect books.offer_to(1, [:unknown, :at_least(capacity)]) == 1
+}
+
+test "an acceptance from before the restart launches nothing, though its number is in use again" {
+  var books = rebuilt()
+  expect books.offer_to(1) == 1
+  stale = Answer { ..acceptance(1, 1), offer: OfferId { epoch: 1, number: 1 } }
+  expect books.answer(1, stale, 1) == :withdrawn
+  expect books.answer(1, acceptance(1, 1), 1) == :launched(batch)
+  expect books.answer(1, acceptance(1, 1), 1) == :withdrawn
+  expect books.accounts[1] == Account { held: batch.size, launched: 1, last_offer: 1 }
+}
+
+test "a finished launch no longer counts toward a share" {
+  var books = rebuilt()
+  expect books.settle(0, Report { ..idle, last_launch: OfferId { epoch: 1, number: 8 } }).size == 1
+  expect books.accounts[0] == Account { launched: 3 }
+}
