@@ -1,7 +1,7 @@
 // The allocator's books for the whole cluster, and the offers that it makes from them.
 import ./fairness { Exclusion, Standing, TeamId, has_no_larger_share }
 import ./ledger { Ledger, OpenOffer, Outcome, used_by_team }
-import ./protocol { Answer, Launch, MachineId, Need, OfferId, Positive, Report, Tick }
+import ./protocol { Answer, Launch, MachineId, Need, OfferId, Report, Tick, Timing }
 import ./resources { Resource, Resources }
 
 pub data Account {
@@ -99,17 +99,26 @@ pub fn Books.from_reports(epoch: Int, reports: [Report], team_count: Size) -> Bo
 fn Account.hold(edit self, size: Resources) { @held = @held.plus(size) }
 fn Account.release(edit self, size: Resources) { @held = @held.minus(size) }
 
-pub spec fn is_eligible(ledger: Ledger, need: Need) -> Bool {
-  match need {
+pub spec fn is_eligible(
+  ledger: Ledger,
+  team: TeamId,
+  need: Need,
+  now: Tick,
+  timing: Timing,
+) -> Bool {
+  has_use = match need {
     :unknown => true
     :nothing_waiting => false
     :at_least(task) => task.cpus <= ledger.free.cpus and task.memory <= ledger.free.memory
   }
+
+  has_use and (not ledger.passed.has(team) or now >= ledger.last_pass + timing.cooldown)
 }
 
-fn exclusion(ledger: Ledger, need: Need) -> Exclusion? {
+fn exclusion(ledger: Ledger, team: TeamId, need: Need, now: Tick, timing: Timing) -> Exclusion? {
   if need is :nothing_waiting { return :no_work }
   if need is :at_least(task) and not task.fits_in(ledger.free) { return :too_small }
+  if ledger.is_sitting_out(team, now, timing) { return :sitting_out }
   none
 }
 
@@ -119,7 +128,7 @@ pub fn Books.make_offer(
   machine: MachineId,
   needs: [Need],
   now: Tick,
-  timeout: Positive,
+  timing: Timing,
 ) -> Decision? {
   require machine < @ledgers.size and needs.size == @accounts.size
 
@@ -129,18 +138,18 @@ pub fn Books.make_offer(
   claim (result is not none)
     == (before.offer is none
       and not before.free.is_empty()
-      and any need in needs { is_eligible(before, need) })
+      and any team, need in needs { is_eligible(before, team, need, now, timing) })
   claim if result is none { self == old self }
   claim if result is some(decision) {
     @ledgers[machine].offer == decision.offer
       and decision.offer.size == before.free
-      and is_eligible(before, needs[decision.offer.team])
+      and is_eligible(before, decision.offer.team, needs[decision.offer.team], now, timing)
   }
 
   // No eligible team has a lower dominant share than the one that gets the offer.
   claim if result is some(decision) {
     every rival, need in needs {
-      if is_eligible(before, need) {
+      if is_eligible(before, rival, need, now, timing) {
         has_no_larger_share(
           (old @accounts)[decision.offer.team].held,
           (old @accounts)[rival].held,
@@ -154,13 +163,13 @@ pub fn Books.make_offer(
   standings = List.filled_by(needs.size, team => Standing {
     held: @accounts[team].held,
     last_offer: @accounts[team].last_offer,
-    exclusion: exclusion(@ledgers[machine], needs[team]),
+    exclusion: exclusion(@ledgers[machine], team, needs[team], now, timing),
   })
 
   team = try fairness.choose(standings, @total)
 
   @last_offer.number += 1
-  offer = @ledgers[machine].open_offer(@last_offer, team, now, timeout)
+  offer = @ledgers[machine].open_offer(@last_offer, team, now, timing)
   @accounts[team].hold(offer.size)
   @accounts[team].last_offer = offer.id.number
   Decision { machine, offer, standings, total: @total }

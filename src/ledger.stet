@@ -1,6 +1,6 @@
 // The allocator's account of one machine: what's free, what's on offer and what's in use.
 import ./fairness { TeamId }
-import ./protocol { Answer, Batch, Launch, OfferId, Report, Tick, total_size, used_by }
+import ./protocol { Answer, Batch, Launch, OfferId, Report, Tick, Timing, total_size, used_by }
 import ./resources { Resource, Resources }
 
 pub data OpenOffer { id: OfferId, team: TeamId, size: Resources, made: Tick, timeout: Int }
@@ -19,6 +19,9 @@ pub type Ledger {
   pub readonly launches: List<Launch> = [],
   // The latest launch that the machine is known to have started.
   pub readonly confirmed: OfferId = OfferId {},
+  // The teams that have lately declined or ignored an offer, and when the last of them did.
+  pub readonly passed: List<TeamId> = [],
+  pub readonly last_pass: Tick = 0,
 }
   // Free, offered and used add up to the capacity.
   claim @accounts_for(:cpus) and @accounts_for(:memory)
@@ -57,20 +60,27 @@ pub fn Ledger.from_report(report: Report) -> Ledger {
   }
 }
 
+// Each pass restarts the cooldown for every team that's sitting out. With a clock for each, two
+// silent teams could take turns holding the machine, and nobody else would be offered it.
+pub fn Ledger.is_sitting_out(self, team: TeamId, now: Tick, timing: Timing) -> Bool {
+  now - @last_pass < timing.cooldown and @passed.has(team)
+}
+
 // Offers all that's free.
 pub fn Ledger.open_offer(
   edit self,
   id: OfferId,
   team: TeamId,
   now: Tick,
-  timeout: Int,
+  timing: Timing,
 ) -> OpenOffer {
   require @offer is none
 
-  claim result == OpenOffer { id, team, size: old @free, made: now, timeout }
+  claim result == OpenOffer { id, team, size: old @free, made: now, timeout: timing.offer_timeout }
   claim @offer == result and @launches == old @launches
 
-  open = OpenOffer { id, team, size: @free, made: now, timeout }
+  if now - @last_pass >= timing.cooldown { @passed.clear() }
+  open = OpenOffer { id, team, size: @free, made: now, timeout: timing.offer_timeout }
   @offer = open
   @free = Resources {}
   open
@@ -86,9 +96,18 @@ pub fn Ledger.expire(edit self, now: Tick) -> OpenOffer? {
 
   open = try @offer
   if not open.has_expired(now) { return none }
+  @recover(open, now)
+  open
+}
+
+// Takes back an offer that its team has passed up.
+fn Ledger.recover(edit self, open: OpenOffer, now: Tick) {
+  require @offer == open
+
   @free = @free.plus(open.size)
   @offer = none
-  open
+  @passed.push(open.team)
+  @last_pass = now
 }
 
 pub fn Ledger.answer(edit self, answer: Answer, now: Tick) -> Outcome {
@@ -111,8 +130,7 @@ pub fn Ledger.answer(edit self, answer: Answer, now: Tick) -> Outcome {
   }
 
   batch = answer.batch else {
-    @free = @free.plus(open.size)
-    @offer = none
+    @recover(open, now)
     return :declined
   }
 

@@ -5,6 +5,13 @@ import ./resources { Resource, Resources }
 pub type Tick = Int where 0 <= it
 pub type Positive = Int where 1 <= it
 
+// In ticks.
+pub data Timing {
+  offer_timeout: Positive = 8,  // How long a team has to answer an offer.
+  cooldown: Positive = 20,  // How long it sits out on a machine after passing up an offer of it.
+  heartbeat: Positive = 5,  // How often each node repeats itself, in case a message was lost.
+}
+
 // A machine's position in the scenario's list of machines.
 pub type MachineId = Size
 
