@@ -1,8 +1,19 @@
 // A node's rules use no clock and no network. They're given the time, and put what they send and
 // what they did in an outbox.
-import ./protocol { Launch, MachineId, Message }
+import ./books { Account, Decision }
+import ./ledger { OpenOffer, Outcome }
+import ./protocol { Answer, Launch, MachineId, Message }
 
-pub type Event = started(MachineId, Launch) | finished(MachineId, Launch)
+pub type Event =
+  // At the allocator:
+  | rebuilt(List<Account>)
+  | offered(Decision)
+  | answered(MachineId, Answer, Outcome)
+  | expired(MachineId, OpenOffer)
+  | freed(MachineId, Launch)
+  // At a machine:
+  | started(MachineId, Launch)
+  | finished(MachineId, Launch)
 
 pub data Outbox { messages: List<Message> = [], events: List<Event> = [] }
 

@@ -17,8 +17,12 @@ pub type MachineId = Size
 
 // Every message is between the allocator and the node that it names.
 pub type Message =
-  | orders(MachineId, Orders)  // to a machine
-  | report(MachineId, Report)  // from a machine
+  | orders(MachineId, Orders)     // to a machine
+  | report(MachineId, Report)     // from a machine
+  | offer(TeamId, Offer)          // to a team
+  | statement(TeamId, Statement)  // to a team
+  | request(TeamId, Request)      // from a team
+  | answer(MachineId, Answer)     // from the team that's in the answer
 
 // The epoch counts the allocator's starts, and the number counts its offers since the latest. So no
 // id is used twice, and a later offer has a greater id. The default is less than any offer's.
@@ -47,6 +51,23 @@ pub fn total_size(launches: [Launch]) -> Resources {
 
 // The least that a team can use. One that hasn't been heard from may be able to use anything.
 pub type Need = unknown | nothing_waiting | at_least(Resources)
+
+pub data Request { sent: Tick = 0, need: Need = :unknown }
+
+// All that a machine has spare.
+pub data Offer { id: OfferId, machine: MachineId, size: Resources }
+
+// Where a team stands in the allocator's books. This is how it learns what came of its acceptances,
+// whatever was lost on the way and even if the allocator has restarted.
+pub data Statement {
+  sent: Tick = 0,
+  launched: Int = 0,                 // How many of its tasks have ever been launched.
+  last_offer: OfferId = OfferId {},  // The latest offer to any team.
+  open: List<OfferId> = [],          // Its offers that are still open.
+}
+
+// Whether all that this offer will ever launch is counted in `launched`.
+pub fn Statement.covers(self, id: OfferId) -> Bool { id <= @last_offer and not @open.has(id) }
 
 // A team's answer to an offer. With no batch, it declines.
 pub data Answer { offer: OfferId, team: TeamId, batch: Batch? }

@@ -1,0 +1,141 @@
+// The rules that the allocator follows. Nothing but its epoch survives a crash, so each start
+// begins by asking the machines what they're running.
+import ./books { Books }
+import ./fairness { TeamId }
+import ./outbox { Outbox }
+import ./protocol { Answer, MachineId, Offer, Orders, Report, Request, Statement, Tick, Timing }
+
+pub type Phase =
+  | rebuilding(reports: List<Report?>)  // one for each machine, once it has been heard from
+  | serving(Books)
+
+pub type Allocator {
+  epoch: Int,
+  timing: Timing,
+  up_since: Tick,
+  requests: List<Request>,  // The latest from each team.
+  pub readonly phase: Phase,
+}
+
+// The epoch has to be greater than at any earlier start.
+pub fn Allocator.new(
+  epoch: Int,
+  machine_count: Size,
+  team_count: Size,
+  timing: Timing,
+  now: Tick,
+) -> Allocator {
+  Allocator {
+    epoch,
+    timing,
+    up_since: now,
+    requests: List.filled(team_count, Request {}),
+    phase: :rebuilding(List<Report?>.filled(machine_count, none)),
+  }
+}
+
+pub fn Allocator.receive_request(edit self, team: TeamId, request: Request) {
+  if request.sent >= @requests[team].sent { @requests[team] = request }
+}
+
+pub fn Allocator.receive_report(edit self, machine: MachineId, report: Report, edit out: Outbox) {
+  // Until a machine has heard of this epoch, orders from before the restart may still reach it and
+  // launch more than it has reported.
+  if report.epoch != @epoch { return }
+
+  match edit @phase {
+    :rebuilding(reports) => {
+      reports[machine] = report
+      if reports.has(none) { return }
+      books = Books.from_reports(@epoch, reports.filter_map(each => each), @requests.size)
+      out.record(:rebuilt(books.accounts))
+      @phase = :serving(books)
+    }
+    :serving(books) => for launch in books.settle(machine, report) {
+      out.record(:freed(machine, launch))
+    }
+  }
+}
+
+pub fn Allocator.receive_answer(
+  edit self,
+  machine: MachineId,
+  answer: Answer,
+  now: Tick,
+  edit out: Outbox,
+) {
+  // Unless the offer is open, no machine is told anything, and the books stay as they were.
+  claim if not (old @phase is :serving(books)
+      and books.ledgers[machine].is_open(answer.offer, answer.team, now)) {
+    identical(self, old self) and identical(out.messages, old out.messages)
+  }
+
+  if edit @phase is :serving(books) {
+    outcome = books.answer(machine, answer, now)
+    out.record(:answered(machine, answer, outcome))
+    if outcome is :launched(_) { send_launches(books, machine, edit out) }
+  } else {
+    out.record(:answered(machine, answer, :withdrawn))
+  }
+}
+
+pub fn Allocator.tick(edit self, now: Tick, edit out: Outbox) {
+  is_heartbeat = (now - @up_since) % @timing.heartbeat == 0
+  match edit @phase {
+    :rebuilding(reports) => if is_heartbeat {
+      for machine, report in reports {
+        if report is none { out.send(:orders(machine, Orders { epoch: @epoch })) }
+      }
+    }
+    :serving(books) => {
+      // Expired offers go first, so that they don't count against a team in this tick's choices.
+      recover_offers(edit books, now, edit out)
+      make_offers(edit books, @requests, now, @timing, edit out)
+      if is_heartbeat {
+        for machine in 0..books.ledgers.size { send_launches(books, machine, edit out) }
+        for team in 0..@requests.size { out.send(:statement(team, statement(books, team, now))) }
+      }
+    }
+  }
+}
+
+fn recover_offers(edit books: Books, now: Tick, edit out: Outbox) {
+  for machine in 0..books.ledgers.size {
+    if books.expire(machine, now) is some(offer) { out.record(:expired(machine, offer)) }
+  }
+}
+
+fn make_offers(
+  edit books: Books,
+  requests: [Request],
+  now: Tick,
+  timing: Timing,
+  edit out: Outbox,
+) {
+  needs = requests.map(request => request.need)
+  for machine in 0..books.ledgers.size {
+    decision = books.make_offer(machine, needs, now, timing) else continue
+    offer = decision.offer
+    out.send(:offer(offer.team, Offer { id: offer.id, machine, size: offer.size }))
+    out.record(:offered(decision))
+  }
+}
+
+fn send_launches(books: Books, machine: MachineId, edit out: Outbox) {
+  launches = books.ledgers[machine].unconfirmed()
+  if launches.is_empty() { return }
+  out.send(:orders(machine, Orders { epoch: books.last_offer.epoch, launches }))
+}
+
+fn statement(books: Books, team: TeamId, now: Tick) -> Statement {
+  open = books.ledgers.filter_map(ledger => {
+    if ledger.offer is some(offer) and offer.team == team { offer.id } else { none }
+  })
+
+  Statement {
+    sent: now,
+    launched: books.accounts[team].launched,
+    last_offer: books.last_offer,
+    open,
+  }
+}

@@ -1,0 +1,74 @@
+import ./protocol { Batch, Launch, Message, OfferId }
+import ./resources { Resources }
+
+const capacity = Resources { cpus: 4, memory: 8 }
+const idle = Report { epoch: 2, capacity }
+const first = OfferId { epoch: 2, number: 1 }
+const batch = Batch { tasks: 1, size: capacity, duration: 50 }
+const acceptance = Answer { offer: first, team: 0, batch }
+const launch = Launch { id: first, team: 0, batch }
+const timing = Timing { offer_timeout: 8, cooldown: 20, heartbeat: 5 }
+
+fn Allocator.sent_at(edit self, now: Tick) -> List<Message> {
+  var out = Outbox {}
+  @tick(now, edit out)
+  out.messages
+}
+
+fn Allocator.hear(edit self, machine: MachineId, report: Report) {
+  var out = Outbox {}
+  @receive_report(machine, report, edit out)
+}
+
+// In its second epoch, with one machine and one team, which was offered the machine at tick 1.
+fn after_first_offer() -> Allocator {
+  var allocator = Allocator(2, 1, 1, timing, 0)
+  allocator.hear(0, idle)
+  expect allocator.sent_at(1) == [:offer(0, Offer { id: first, machine: 0, size: capacity })]
+  allocator
+}
+
+test "it offers nothing until every machine has reported in this epoch" {
+  var allocator = Allocator(2, 2, 1, timing, 3)
+  poll = Orders { epoch: 2 }
+  expect allocator.sent_at(3) == [:orders(0, poll), :orders(1, poll)]
+
+  allocator.hear(0, idle)
+  allocator.hear(1, Report { ..idle, epoch: 1 })
+  expect allocator.sent_at(4).is_empty()
+  expect allocator.sent_at(8) == [:orders(1, poll)]
+
+  allocator.hear(1, idle)
+  expect allocator.sent_at(9).count(message => message is :offer(_, _)) == 2
+}
+
+test "a launch is sent again until the machine confirms it" {
+  var allocator = after_first_offer(), out = Outbox {}
+  orders = Message.orders(0, Orders { epoch: 2, launches: [launch] })
+  allocator.receive_answer(0, acceptance, 3, edit out)
+  expect out.messages == [orders]
+  expect allocator.sent_at(5).has(orders)
+
+  allocator.hear(0, Report { ..idle, running: [launch], last_launch: first })
+  expect allocator.sent_at(10)
+    == [:statement(0, Statement { sent: 10, launched: 1, last_offer: first })]
+}
+
+test "a late acceptance launches nothing, and the team's statement shows that" {
+  var allocator = after_first_offer(), out = Outbox {}
+  open = Statement { sent: 5, last_offer: first, open: [first] }
+  expect allocator.sent_at(5) == [:statement(0, open)] and not open.covers(first)
+
+  allocator.receive_answer(0, acceptance, 9, edit out)
+  expect out == Outbox { events: [:answered(0, acceptance, :withdrawn)] }
+  closed = Statement { sent: 10, last_offer: first }
+  expect allocator.sent_at(10) == [:statement(0, closed)] and closed.covers(first)
+}
+
+test "a request that was overtaken by a newer one is ignored" {
+  var allocator = Allocator(2, 1, 1, timing, 0)
+  allocator.hear(0, idle)
+  allocator.receive_request(0, Request { sent: 2, need: :nothing_waiting })
+  allocator.receive_request(0, Request { sent: 1, need: :at_least(capacity) })
+  expect allocator.sent_at(4).is_empty()
+}
