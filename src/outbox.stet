@@ -1,8 +1,12 @@
 // A node's rules use no clock and no network. They're given the time, and put what they send and
 // what they did in an outbox.
 import ./books { Account, Decision }
+import ./fairness { TeamId }
 import ./ledger { OpenOffer, Outcome }
-import ./protocol { Answer, Launch, MachineId, Message }
+import ./protocol { Answer, Launch, MachineId, Message, Offer }
+
+// Why a team doesn't take up an offer.
+pub type Refusal = ignoring | no_work | avoided_machine | too_small
 
 pub type Event =
   // At the allocator:
@@ -14,6 +18,8 @@ pub type Event =
   // At a machine:
   | started(MachineId, Launch)
   | finished(MachineId, Launch)
+  // At a team:
+  | refused(TeamId, Offer, Refusal)
 
 pub data Outbox { messages: List<Message> = [], events: List<Event> = [] }
 

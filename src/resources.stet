@@ -29,6 +29,21 @@ pub fn Resources.minus(self, other: Resources) -> Resources {
   Resources { cpus: @cpus - other.cpus, memory: @memory - other.memory }
 }
 
+pub fn Resources.times(self, count: Amount) -> Resources {
+  Resources { cpus: @cpus * count, memory: @memory * count }
+}
+
+// How many of these fit in the room, up to a limit.
+pub fn Resources.count_in(self, room: Resources, limit: Amount) -> Amount {
+  claim result <= limit and @cpus * result <= room.cpus and @memory * result <= room.memory
+  claim result == limit or @cpus * (result + 1) > room.cpus or @memory * (result + 1) > room.memory
+
+  var count = limit
+  if @cpus > 0 { count = min(count, room.cpus / @cpus) }
+  if @memory > 0 { count = min(count, room.memory / @memory) }
+  count
+}
+
 // The resource of which this is the larger fraction of the total. A tie counts as processors.
 pub fn Resources.dominant_resource(self, total: Resources) -> Resource {
   if i128(@cpus) * total.memory >= i128(@memory) * total.cpus { :cpus } else { :memory }

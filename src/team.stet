@@ -1,0 +1,97 @@
+// The rules that a team's scheduler follows. It knows nothing of other teams, or of shares.
+import ./fairness { TeamId }
+import ./outbox { Outbox, Refusal }
+import ./protocol {
+  Answer, Batch, MachineId, Need, Offer, OfferId, Positive, Request, Statement, Tick,
+}
+import ./resources { Amount, Resources }
+
+// A team's tasks are all alike, so counting them is enough to run each once.
+pub data Workload { task: Resources, tasks: Amount, duration: Positive, arrives: Tick = 0 }
+
+pub data Habits {
+  per_offer: Positive = 1,  // The most tasks that it launches from one offer.
+  answer_delay: Tick = 0,
+  ignores_every: Positive? = none,  // With 3, it ignores every third offer that it gets.
+  avoids: List<MachineId> = [],
+}
+
+// Tasks that are set aside for an acceptance, until a statement shows whether they were launched.
+data Promise { offer: OfferId, tasks: Positive }
+
+data DelayedAnswer { machine: MachineId, answer: Answer, decided: Tick }
+
+pub type Team {
+  id: TeamId,
+  workload: Workload,
+  habits: Habits,
+  heartbeat: Positive,
+  statement: Statement = Statement {},
+  promises: List<Promise> = [],
+  delayed: Deque<DelayedAnswer> = Deque(),
+  offers_seen: Int = 0,
+  last_need: Need = :unknown,
+}
+
+pub fn Team.new(id: TeamId, workload: Workload, take habits: Habits, heartbeat: Positive) -> Team {
+  Team { id, workload, habits, heartbeat }
+}
+
+fn Team.waiting(self, now: Tick) -> Int {
+  if now < @workload.arrives { return 0 }
+  @workload.tasks - @statement.launched - @promises.sum(promise => promise.tasks)
+}
+
+pub fn Team.receive_statement(edit self, statement: Statement) {
+  // An older one may count fewer launches, and the promises that stood for them are gone.
+  if statement.sent < @statement.sent { return }
+  @statement = statement
+  @promises.retain(promise => not statement.covers(promise.offer))
+}
+
+pub fn Team.receive_offer(edit self, offer: Offer, now: Tick, edit out: Outbox) {
+  if @promises.any(promise => promise.offer == offer.id) { return }  // It's a repeat.
+
+  @offers_seen += 1
+  batch: Batch? = @batch_for(offer, now) catch refusal {
+    out.record(:refused(@id, offer, refusal))
+    if refusal is :ignoring { return }
+    none
+  }
+
+  if batch is some(accepted) {
+    @promises.push(Promise { offer: offer.id, tasks: accepted.tasks })
+  }
+
+  answer = Answer { offer: offer.id, team: @id, batch }
+  @delayed.push_back(DelayedAnswer { machine: offer.machine, answer, decided: now })
+}
+
+// The part of an offer that the team wants.
+fn Team.batch_for(self, offer: Offer, now: Tick) -> Batch {
+  claim if succeeds {
+    result.size.fits_in(offer.size) and result.tasks <= @waiting(now)
+  }
+
+  if @habits.ignores_every is some(period) and @offers_seen % period == 0 { fail Refusal.ignoring }
+  waiting = @waiting(now)
+  if waiting <= 0 { fail Refusal.no_work }
+  if @habits.avoids.has(offer.machine) { fail Refusal.avoided_machine }
+  tasks = @workload.task.count_in(offer.size, min(waiting, @habits.per_offer))
+  if tasks == 0 { fail Refusal.too_small }
+  Batch { tasks, size: @workload.task.times(tasks), duration: @workload.duration }
+}
+
+pub fn Team.tick(edit self, now: Tick, edit out: Outbox) {
+  need: Need = if @waiting(now) > 0 { :at_least(@workload.task) } else { :nothing_waiting }
+  if need != @last_need or now % @heartbeat == 0 {
+    out.send(:request(@id, Request { sent: now, need }))
+  }
+
+  @last_need = need
+
+  while @delayed.first() is some(next) and now - next.decided >= @habits.answer_delay {
+    out.send(:answer(next.machine, next.answer))
+    _ = @delayed.pop_front()
+  }
+}

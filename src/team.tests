@@ -1,0 +1,57 @@
+const task = Resources { cpus: 1, memory: 4 }
+const workload = Workload { task, tasks: 3, duration: 10 }
+
+fn offer(number: Int, size: Resources = Resources { cpus: 8, memory: 9 }) -> Offer {
+  Offer { id: OfferId { epoch: 1, number }, machine: 0, size }
+}
+
+// Returns the number of tasks in each answer that goes out in this tick, with 0 for a decline.
+fn Team.answers(edit self, offers: [Offer], now: Tick) -> List<Int> {
+  var out = Outbox {}
+  for each in offers { @receive_offer(each, now, edit out) }
+  @tick(now, edit out)
+  out.messages.filter_map(message => {
+    if message is :answer(_, answer) { Int(answer.batch?.tasks else 0) } else { none }
+  })
+}
+
+test "a team takes what fits of each offer, until it has nothing waiting" {
+  var team = Team(0, workload, Habits { per_offer: 5 }, 5)
+  expect team.answers([offer(1), offer(1), offer(2), offer(3)], 1) == [2, 1, 0]
+}
+
+test "it declines an offer that's too small, on a machine that it avoids, or before it has work" {
+  var team = Team(0, Workload { ..workload, arrives: 5 }, Habits { avoids: [1] }, 5)
+  expect team.answers([offer(1)], 4) == [0]
+  small = offer(2, Resources { cpus: 8, memory: 3 })
+  expect team.answers([small, Offer { ..offer(3), machine: 1 }, offer(4)], 5) == [0, 0, 1]
+}
+
+test "a careless team ignores some offers, and answers the others late" {
+  var team = Team(0, workload, Habits { answer_delay: 3, ignores_every: 2 }, 5)
+  expect team.answers([offer(1), offer(2), offer(3)], 1).is_empty()
+  expect team.answers([], 3).is_empty()
+  expect team.answers([], 4) == [1, 1]
+}
+
+test "tasks wait again only once a statement shows that they weren't launched" {
+  var team = Team(0, workload, Habits { per_offer: 2 }, 5)
+  expect team.answers([offer(1), offer(2)], 1) == [2, 1]
+
+  team.receive_statement(Statement { sent: 2, last_offer: offer(1).id, open: [offer(1).id] })
+  expect team.waiting(3) == 0
+  team.receive_statement(Statement { sent: 9, launched: 1, last_offer: OfferId { epoch: 2 } })
+  expect team.waiting(10) == 2
+  team.receive_statement(Statement { sent: 5, last_offer: offer(2).id })
+  expect team.waiting(11) == 2
+}
+
+test "it tells the allocator its need when that changes, and at each heartbeat" {
+  var team = Team(0, Workload { ..workload, arrives: 2 }, Habits {}, 5), out = Outbox {}
+  for now in 0..=6 { team.tick(now, edit out) }
+  expect out.messages == [
+    :request(0, Request { sent: 0, need: :nothing_waiting }),
+    :request(0, Request { sent: 2, need: :at_least(task) }),
+    :request(0, Request { sent: 5, need: :at_least(task) }),
+  ]
+}
