@@ -24,6 +24,17 @@ pub type Message =
   | request(TeamId, Request)      // from a team
   | answer(MachineId, Answer)     // from the team that's in the answer
 
+pub type Node = machine(MachineId) | team(TeamId)
+
+// The sender or the receiver, whichever isn't the allocator.
+pub fn Message.node(self) -> Node {
+  match self {
+    :orders(machine, _) | :report(machine, _) => :machine(machine)
+    :offer(team, _) | :statement(team, _) | :request(team, _) => :team(team)
+    :answer(_, answer) => :team(answer.team)
+  }
+}
+
 // The epoch counts the allocator's starts, and the number counts its offers since the latest. So no
 // id is used twice, and a later offer has a greater id. The default is less than any offer's.
 pub data OfferId { epoch: Int = 0, number: Int = 0 }
