@@ -20,6 +20,10 @@ pub type Event =
   | finished(MachineId, Launch)
   // At a team:
   | refused(TeamId, Offer, Refusal)
+  // Done to the nodes by the simulation:
+  | booted(epoch: Int)
+  | crashed
+  | lost(Message)
 
 pub data Outbox { messages: List<Message> = [], events: List<Event> = [] }
 

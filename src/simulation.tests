@@ -1,0 +1,80 @@
+import ./network { Cut, Span }
+import ./protocol { Positive, Timing }
+import ./resources { Amount, Resources }
+import ./scenario { MachinePlan, TeamPlan }
+import ./team { Habits, Workload }
+
+fn machine_of(cpus: Amount, memory: Amount) -> MachinePlan {
+  MachinePlan { name: "machine", capacity: Resources { cpus, memory } }
+}
+
+// It has more tasks than a test has time for.
+fn team_of(
+  cpus: Amount,
+  memory: Amount,
+  duration: Positive = 1000,
+  take habits: Habits = Habits {},
+) -> TeamPlan {
+  TeamPlan {
+    name: "team",
+    workload: Workload { task: Resources { cpus, memory }, tasks: 999, duration },
+    habits,
+  }
+}
+
+// How many tasks each team has started by the end.
+fn started(scenario: Scenario) -> List<Int> {
+  var simulation = Simulation(scenario), counts = List.filled(scenario.teams.size, 0)
+  for _ in 0..scenario.ticks {
+    for event in simulation.step() {
+      if event is :started(_, launch) { counts[launch.team] += launch.batch.tasks }
+    }
+  }
+
+  counts
+}
+
+// The example in the paper that introduced dominant resource fairness (Ghodsi and others, 2011).
+fn classic() -> Scenario {
+  Scenario { machines: [machine_of(9, 18)], teams: [team_of(1, 4), team_of(3, 1)] }
+}
+
+test "the paper's two teams each end up with two thirds of their dominant resource" {
+  expect started(classic()) == [3, 2]
+}
+
+test "a restart at any moment leaves that split as it was" {
+  for at in 0..20 {
+    for ticks in [0, 1, 7] {
+      expect started(Scenario { ..classic(), crashes: [Span { at, ticks: Tick(ticks) }] }) == [3, 2]
+    }
+  }
+}
+
+test "teams take turns with a machine that only has room for one task" {
+  teams: List<TeamPlan> = [team_of(1, 1, 5), team_of(1, 1, 5), team_of(1, 1, 5)]
+  expect started(Scenario { machines: [machine_of(1, 1)], teams, ticks: 270 }) == [10, 10, 10]
+}
+
+test "teams that ignore, decline or answer too late can't keep a machine from one that works" {
+  idler = match each(0..3) {
+    0 => Habits { ignores_every: 1 }
+    1 => Habits { avoids: [0] }
+    else => Habits { answer_delay: 6 }
+  }
+
+  scenario = Scenario {
+    machines: [machine_of(4, 4)],
+    teams: [team_of(1, 1, habits: idler), team_of(1, 1, habits: idler), team_of(1, 1)],
+    timing: Timing { cooldown: Positive(each(1, 20)) },
+  }
+
+  expect started(scenario) == [0, 0, 4]
+}
+
+test "nothing is offered while one machine has been silent since the start" {
+  cut = Cut { node: :machine(1), span: Span { at: 0, ticks: 100 } }
+  scenario = Scenario { ..classic(), machines: [machine_of(9, 18), machine_of(1, 1)], cuts: [cut] }
+  expect started(scenario) == [0, 0]
+  expect started(Scenario { ..scenario, ticks: 150 }) == [3, 2]
+}
