@@ -1,0 +1,262 @@
+// Runs generated clusters with generated faults, and checks the rules in NOTES.md at every tick.
+// The auditor keeps its own record of offers and does its own arithmetic.
+import ./books { Decision }
+import ./network { Conditions, Cut, Span }
+import ./outbox { Event }
+import ./protocol { Launch, Node, OfferId, Timing }
+import ./resources { Resources }
+import ./scenario { MachinePlan, Scenario, TeamPlan }
+import ./simulation { Simulation }
+import ./team { Habits, Workload }
+
+data Seen { machine: Int, team: Int, size: Resources, made: Int }
+
+type Auditor {
+  scenario: Scenario,
+  started: List<Int>,  // tasks, for each team
+  finished: List<Int>,
+  open: Map<OfferId, Seen> = Map(),
+  accepted: Map<OfferId, Seen> = Map(),  // in time, and not yet started
+  ids: Set<OfferId> = Set(),
+  passes: Set<(Int, Int)> = Set(),  // each team and machine where an offer was passed up
+}
+
+fn Auditor.new(scenario: Scenario) -> Auditor {
+  zeros = List.filled(scenario.teams.size, 0)
+  Auditor { scenario, started: zeros, finished: zeros }
+}
+
+fn Auditor.observe(edit self, event: Event, now: Int, simulation: Simulation) {
+  match event {
+    :offered(decision) => {
+      @check_choice(decision, simulation)
+      offer = decision.offer
+      expect @ids.add(offer.id)
+      @open[offer.id] = Seen {
+        machine: decision.machine,
+        team: offer.team,
+        size: offer.size,
+        made: now,
+      }
+    }
+    :answered(_, answer, outcome) => {
+      is_in_time =
+        @open.get(answer.offer) is some(seen) and now < seen.made + @scenario.timing.offer_timeout
+      expect (outcome is :withdrawn) == not is_in_time
+      if outcome is :launched(_) { @accepted[answer.offer] = @close(answer.offer) }
+      if outcome is :declined { @pass(answer.offer) }
+      expect outcome is not :too_large
+    }
+    :expired(_, offer) => {
+      expect now == @open[offer.id].made + @scenario.timing.offer_timeout
+      @pass(offer.id)
+    }
+    :crashed => {
+      @open.clear()
+      @passes.clear()
+    }
+    :started(machine, launch) => {
+      seen =
+        @accepted.swap_remove(launch.id) else panic("started with no timely acceptance, or twice")
+      expect seen.machine == machine and seen.team == launch.team
+      @started[launch.team] += launch.batch.tasks
+      expect @started[launch.team] <= @scenario.teams[launch.team].workload.tasks
+    }
+    :finished(_, launch) => @finished[launch.team] += launch.batch.tasks
+    else => {}
+  }
+}
+
+fn Auditor.close(edit self, id: OfferId) -> Seen { @open.swap_remove(id) else panic("not open") }
+
+fn Auditor.pass(edit self, id: OfferId) {
+  seen = @close(id)
+  @passes.add((seen.team, seen.machine))
+}
+
+// What the allocator counts as used on each machine, unless it's down or rebuilding.
+fn booked(simulation: Simulation) -> List<List<Launch>>? {
+  :serving(books) = (try simulation.allocator).phase else return none
+  books.ledgers.map(ledger => ledger.launches)
+}
+
+// A team's dominant share, as a numerator and a denominator.
+fn Auditor.share(self, team: Int, simulation: Simulation) -> (Int, Int) {
+  var sizes = @open.values().filter(seen => seen.team == team).map(seen => seen.size)
+  for launches in booked(simulation) else panic("an offer was made with no books") {
+    for launch in launches {
+      if launch.team == team { sizes.push(launch.batch.size) }
+    }
+  }
+
+  cpus =
+    (Int(sizes.sum(size => size.cpus)), Int(@scenario.machines.sum(plan => plan.capacity.cpus)))
+  memory =
+    (Int(sizes.sum(size => size.memory)), Int(@scenario.machines.sum(plan => plan.capacity.memory)))
+  if is_less(cpus, memory) { memory } else { cpus }
+}
+
+fn is_less(a: (Int, Int), b: (Int, Int)) -> Bool { a.0 * b.1 < b.0 * a.1 }
+
+fn Auditor.check_choice(self, decision: Decision, simulation: Simulation) {
+  offer = decision.offer
+  expect decision.standings[offer.team].exclusion is none
+  for team, standing in decision.standings {
+    task = @scenario.teams[team].workload.task
+    match standing.exclusion {
+      none => expect not is_less(@share(team, simulation), @share(offer.team, simulation))
+      some(:too_small) => expect task.cpus > offer.size.cpus or task.memory > offer.size.memory
+      some(:sitting_out) => expect @passes.has((team, decision.machine))
+      some(:no_work) => {}  // A team that's wrongly left out would never finish.
+    }
+  }
+}
+
+fn Auditor.check_books(self, simulation: Simulation) {
+  some(allocator) = simulation.allocator else return
+  :serving(books) = allocator.phase else return
+  for machine, ledger in books.ledgers {
+    offered = @open.values().filter(seen => seen.machine == machine).map(seen => seen.size)
+    parts = offered + ledger.launches.map(launch => launch.batch.size) + [ledger.free]
+    expect parts.sum(part => part.cpus) == @scenario.machines[machine].capacity.cpus
+    expect parts.sum(part => part.memory) == @scenario.machines[machine].capacity.memory
+
+    // All that's really running is counted as used, so it's neither free nor on offer.
+    for job in simulation.machines[machine].running { expect ledger.launches.has(job.launch) }
+  }
+}
+
+type Few = Int where 1 <= it <= 4
+type Several = Int where 0 <= it <= 12
+type Early = Int where 0 <= it <= 80
+type Chance = Int where 0 <= it <= 40
+
+type Temper = prompt | greedy | slow | careless | choosy | silent
+
+data SmallTeam {
+  cpus: Few,
+  memory: Few,
+  tasks: Several,
+  duration: Several,
+  arrives: Several,
+  temper: Temper,
+}
+
+data World {
+  machines: List<(Several, Several)>,
+  teams: List<SmallTeam>,
+  crashes: List<(Early, Several)>,
+  cuts: List<(Few, Early, Several)>,
+  loss: Chance,
+  duplicates: Chance,
+  max_delay: Few,
+  offer_timeout: Several,
+  cooldown: Several,
+  heartbeat: Few,
+} where machines.size <= 3 and teams.size <= 4
+
+// Each world also has a machine that fits any task, and a team, so that there's always work to do.
+fn World.scenario(self, seed: Int) -> Scenario {
+  machines = ([(Several(0), Several(0))] + @machines).map(((cpus, memory)) => MachinePlan {
+    name: "",
+    capacity: Resources { cpus: cpus + 4, memory: memory + 4 },
+  })
+
+  steady = SmallTeam { cpus: 1, memory: 2, tasks: 12, duration: 6, arrives: 0, temper: :prompt }
+  teams = (@teams + [steady]).map(team => team.plan())
+  cuts = @cuts.map(((pick, at, ticks)) => {
+    node: Node = if pick % 2 == 0 {
+      :machine(pick / 2 % machines.size)
+    } else {
+      :team(pick / 2 % teams.size)
+    }
+
+    Cut { node, span: Span { at, ticks } }
+  })
+
+  Scenario {
+    machines,
+    teams,
+    seed,
+    // The timeout is often shorter than a round trip, but the quickest answer is always in time.
+    timing: Timing {
+      offer_timeout: @offer_timeout + 5,
+      cooldown: @cooldown + 1,
+      heartbeat: @heartbeat,
+    },
+    conditions: Conditions {
+      loss_percent: @loss,
+      duplicate_percent: @duplicates,
+      max_delay: @max_delay * 2 - 1,
+    },
+    cuts,
+    crashes: @crashes.map(((at, ticks)) => Span { at, ticks }),
+  }
+}
+
+fn SmallTeam.plan(self) -> TeamPlan {
+  habits = match @temper {
+    :prompt => Habits {}
+    :greedy => Habits { per_offer: 9 }
+    :slow => Habits { answer_delay: 2 }
+    :careless => Habits { ignores_every: 2 }
+    :choosy => Habits { avoids: [1, 2] }
+    :silent => Habits { ignores_every: 1 }
+  }
+
+  task = Resources { cpus: @cpus, memory: @memory }
+  TeamPlan {
+    name: "",
+    workload: Workload { task, tasks: @tasks, duration: @duration + 1, arrives: @arrives },
+    habits,
+  }
+}
+
+// Runs until every team that ever answers has finished all of its tasks, and the books show that.
+fn audit(scenario: Scenario) {
+  var simulation = Simulation(scenario), auditor = Auditor(scenario)
+  due = scenario.teams.map(team => if team.habits.ignores_every == 1 {
+    0
+  } else {
+    Int(team.workload.tasks)
+  })
+
+  var quiet_ticks = 0
+  while quiet_ticks < 50 {
+    now = simulation.now
+    expect now < 100_000
+    for event in simulation.step() { auditor.observe(event, now, simulation) }
+    auditor.check_books(simulation)
+    is_idle = booked(simulation) is some(machines) and machines.all(launches => launches.is_empty())
+    if auditor.finished == due and is_idle { quiet_ticks += 1 }
+  }
+}
+
+test "every rule holds at every tick, and every task runs once" (world: World, seed: Int) {
+  set_time_limit(120s)
+  audit(world.scenario(seed))
+}
+
+// Generated worlds seldom have this many restarts, with orders still in flight across each.
+test "every rule holds when the allocator keeps restarting on a slow, lossy network" {
+  set_time_limit(120s)
+  world = World {
+    machines: [(2, 9)],
+    teams: Temper.all.first_items(4)
+      .map(temper => SmallTeam { cpus: 2, memory: 1, tasks: 12, duration: 12, arrives: 0, temper }),
+    crashes: [],
+    cuts: [],
+    loss: 15,
+    duplicates: 40,
+    max_delay: 4,
+    offer_timeout: 6,
+    cooldown: 0,
+    heartbeat: 1,
+  }
+
+  for seed in 0..30 {
+    crashes = List.filled_by(40, i => Span { at: i * (15 + seed), ticks: i % 2 })
+    scenario = world.scenario(seed)
+    audit(Scenario { ..scenario, crashes })
+  }
+}
