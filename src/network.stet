@@ -1,4 +1,5 @@
 // A simulated network, which loses, repeats, delays and reorders messages as its seed decides.
+import json { Json }
 import random
 import ./protocol { Message, Node, Positive, Tick }
 
@@ -12,8 +13,12 @@ pub data Conditions {
   max_delay: Positive = 1,
 } where min_delay <= max_delay, "min_delay is above max_delay"
 
+pub Conditions is Json
+
 // Some ticks in a row, of which `at` is the first.
 pub data Span { at: Tick, ticks: Tick }
+
+pub Span is Json
 
 pub fn Span.covers(self, now: Tick) -> Bool { @at <= now and now - @at < @ticks }
 

@@ -1,4 +1,5 @@
 // What the nodes say to each other. Any message may be lost, late, repeated or out of order.
+import json { Json }
 import ./fairness { TeamId }
 import ./resources { Resource, Resources }
 
@@ -11,6 +12,8 @@ pub data Timing {
   cooldown: Positive = 20,  // How long it sits out on a machine after passing up an offer of it.
   heartbeat: Positive = 5,  // How often each node repeats itself, in case a message was lost.
 }
+
+pub Timing is Json
 
 // A machine's position in the scenario's list of machines.
 pub type MachineId = Size
