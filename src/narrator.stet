@@ -1,0 +1,159 @@
+// Turns events into the lines of the log, and explains each offer.
+import unicode
+import ./books { Account, Decision }
+import ./fairness { Exclusion, TeamId }
+import ./ledger { Outcome }
+import ./outbox { Event, Refusal }
+import ./protocol { Answer, Launch, Message, OfferId, Tick }
+import ./scenario { Scenario }
+import ./wording { amounts, fraction, percent, tasks }
+
+pub type Narrator {
+  machines: List<Text>,
+  teams: List<Text>,
+  tick_width: Size,
+  epoch: Int = 0,
+  open_offers: Map<TeamId, Int> = Map(),
+}
+
+pub fn Narrator.new(scenario: Scenario) -> Narrator {
+  Narrator {
+    machines: scenario.machines.map(plan => plan.name),
+    teams: scenario.teams.map(plan => plan.name),
+    tick_width: "{scenario.ticks - 1}".size,
+  }
+}
+
+// Returns whole lines, or nothing if the event is routine.
+pub fn Narrator.tell(edit self, event: Event, now: Tick) -> Text {
+  headline = @headline(event) else return ""
+  var text = "{"{now}".pad_start(@tick_width)}  {headline}\n"
+  if event is :offered(decision) {
+    for line in @explanation(decision).lines() { text.add("{" ".repeat(@tick_width + 4)}{line}\n") }
+  }
+
+  @remember(event)
+  text
+}
+
+fn Narrator.remember(edit self, event: Event) {
+  match event {
+    :booted(epoch) => {
+      @epoch = epoch
+      @open_offers.clear()
+    }
+    :offered(decision) => @open_offers.increment(decision.offer.team)
+    :expired(_, offer) => @open_offers[offer.team] -= 1
+    :answered(_, answer, :launched(_) | :declined) => @open_offers[answer.team] -= 1
+    else => {}
+  }
+}
+
+fn Narrator.headline(self, event: Event) -> Text? {
+  match event {
+    :booted(epoch) => "the allocator starts epoch {epoch} with empty books, and asks the machines"
+    :crashed => "the allocator crashes, which withdraws all open offers"
+    :rebuilt(accounts) => "the books are rebuilt: {@holdings(accounts)}"
+    :offered(Decision { machine, offer, .. }) =>
+      "{name(offer.id)} goes to {@teams[offer.team]}: {amounts(offer.size)} on {@machines[machine]}"
+    :answered(_, answer, outcome) => @answered(answer, outcome)
+    :expired(_, offer) => "{name(offer.id)} is withdrawn, with no answer from {@teams[offer.team]}"
+    :freed(machine, launch) =>
+      "the books free {amounts(launch.batch.size)} on {@machines[machine]}, from {name(launch.id)}"
+    :started(machine, launch) => "{@machines[machine]} starts {@launched(launch)}"
+    :finished(machine, launch) => "{@machines[machine]} finishes {@launched(launch)}"
+    :refused(team, offer, refusal) => "{@teams[team]} {refusing(refusal, name(offer.id))}"
+    :lost(message) => "lost: {try @important(message)}"
+  }
+}
+
+fn name(id: OfferId) -> Text { "offer {id.epoch}.{id.number}" }
+
+fn Narrator.launched(self, launch: Launch) -> Text {
+  "{tasks(launch.batch.tasks)} for {@teams[launch.team]}, from {name(launch.id)}"
+}
+
+fn Narrator.holdings(self, accounts: [Account]) -> Text {
+  var parts = List<Text>()
+  for team, account in accounts {
+    if not account.held.is_empty() { parts.push("{@teams[team]} uses {amounts(account.held)}") }
+  }
+
+  if parts.is_empty() { "nothing is running" } else { parts.join("; ") }
+}
+
+fn Narrator.answered(self, answer: Answer, outcome: Outcome) -> Text {
+  team = @teams[answer.team]
+  offer = name(answer.offer)
+  state = if answer.offer.epoch < @epoch {
+    "is from before the restart"
+  } else {
+    "is no longer open"
+  }
+
+  match outcome {
+    :launched(batch) => "{team} accepts {amounts(batch.size)} of {offer}, for {tasks(batch.tasks)}"
+    :declined => "{offer} is recovered, as {team} declined it"
+    :withdrawn if answer.batch is none => "{team} declines {offer}, which {state}"
+    :withdrawn => "{team} accepts {offer}, which {state}, so this launches nothing"
+    :too_large => "{team} accepts more than {offer} has, so this launches nothing"
+  }
+}
+
+table refusing(refusal: Refusal, offer: Str) -> Text {
+  :ignoring        | _ => "ignores {offer}"
+  :no_work         | _ => "turns down {offer}, as it has no waiting tasks"
+  :avoided_machine | _ => "turns down {offer}, as it avoids that machine"
+  :too_small       | _ => "turns down {offer}, as its task doesn't fit"
+}
+
+// Reports, requests and statements are sent at every heartbeat, so losing one isn't news.
+fn Narrator.important(self, message: Message) -> Text? {
+  match message {
+    :offer(team, offer) => "{name(offer.id)}, on its way to {@teams[team]}"
+    :answer(_, answer) => "{@teams[answer.team]}'s answer to {name(answer.offer)}"
+    :orders(machine, orders) if orders.launches.is_empty() =>
+      "a call for {@machines[machine]}'s report"
+    :orders(machine, orders) => "orders for {@machines[machine]} to launch {orders.launches.map(launch => name(launch.id)).join(", ")}"
+    :report(_, _) | :request(_, _) | :statement(_, _) => none
+  }
+}
+
+// A row for each team, with the share that it had just before the offer.
+fn Narrator.explanation(self, decision: Decision) -> Text {
+  var rows = List<List<Text>>()
+  for team, standing in decision.standings {
+    open = @open_offers.get(team) else 0
+    counting = if open > 0 { ", with {open.with_noun("open offer", "open offers")}" } else { "" }
+    rows.push([
+      @teams[team],
+      percent(standing.held, decision.total),
+      fraction(standing.held, decision.total) + counting,
+      verdict(decision, team),
+    ])
+  }
+
+  unicode.format_table(rows, [:left, :right])
+}
+
+fn verdict(decision: Decision, team: TeamId) -> Text {
+  standing = decision.standings[team]
+  chosen = decision.standings[decision.offer.team]
+  if standing.exclusion is some(exclusion) { return "not eligible: {excuse(exclusion)}" }
+  if team == decision.offer.team { return "chosen: lowest eligible share" }
+  if standing.held.scaled_share(decision.total) > chosen.held.scaled_share(decision.total) {
+    return "higher share"
+  }
+
+  if standing.last_offer > chosen.last_offer {
+    "tied, but had an offer more recently"
+  } else {
+    "tied, but listed later"
+  }
+}
+
+table excuse(exclusion: Exclusion) -> Str {
+  :no_work     => "says it has no waiting tasks"
+  :too_small   => "its task doesn't fit"
+  :sitting_out => "passed up this machine lately"
+}

@@ -1,0 +1,27 @@
+ 0  the allocator starts epoch 1 with empty books, and asks the machines
+ 2  the books are rebuilt: nothing is running
+ 2  offer 1.1 goes to cache: 9 cpus and 18 GB on m1
+      cache   0.0%  0/9 cpus  chosen: lowest eligible share
+      render  0.0%  0/9 cpus  tied, but listed later
+ 4  cache accepts 1 cpu and 4 GB of offer 1.1, for 1 task
+ 4  offer 1.2 goes to render: 8 cpus and 14 GB on m1
+      cache   22.2%  4/18 GB   higher share
+      render   0.0%  0/9 cpus  chosen: lowest eligible share
+ 5  m1 starts 1 task for cache, from offer 1.1
+ 6  render accepts 3 cpus and 1 GB of offer 1.2, for 1 task
+ 6  offer 1.3 goes to cache: 5 cpus and 13 GB on m1
+      cache   22.2%  4/18 GB   chosen: lowest eligible share
+      render  33.3%  3/9 cpus  higher share
+ 7  m1 starts 1 task for render, from offer 1.2
+ 8  cache accepts 1 cpu and 4 GB of offer 1.3, for 1 task
+ 8  offer 1.4 goes to render: 4 cpus and 9 GB on m1
+      cache   44.4%  8/18 GB   higher share
+      render  33.3%  3/9 cpus  chosen: lowest eligible share
+ 9  m1 starts 1 task for cache, from offer 1.3
+10  render accepts 3 cpus and 1 GB of offer 1.4, for 1 task
+10  offer 1.5 goes to cache: 1 cpu and 8 GB on m1
+      cache   44.4%  8/18 GB   chosen: lowest eligible share
+      render  66.7%  6/9 cpus  not eligible: its task doesn't fit
+11  m1 starts 1 task for render, from offer 1.4
+12  cache accepts 1 cpu and 4 GB of offer 1.5, for 1 task
+13  m1 starts 1 task for cache, from offer 1.5
