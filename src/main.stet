@@ -7,15 +7,26 @@ import ./protocol { Positive }
 import ./scenario { Scenario }
 import ./scenario_file
 import ./simulation { Simulation }
+import ./timeline { Timeline }
+
+const default_rows = 20
 
 // Simulates teams that share a cluster by dominant resource fairness, and explains each offer.
 data Options {
   file: cli.FileOrDash,  // the cluster, teams and faults, as JSON, or - for standard input
   seed: Int?,            // use this seed for the network, in place of the scenario's
   ticks: Positive?,      // run for this many ticks, in place of the scenario's
+  interval: Positive?,   // show the shares every N ticks, in place of about 20 times
+  quiet: Bool,           // leave out the log of offers and other events
 }
 
-Options is cli.Cli { file as "SCENARIO", seed as "--seed N", ticks as "--ticks N" }
+Options is cli.Cli {
+  file as "SCENARIO",
+  seed as "--seed N",
+  ticks as "--ticks N",
+  interval as "--every N",
+  quiet as "-q --quiet"
+}
 
 fn read_scenario(options: Options) -> Scenario {
   scenario = scenario_file.parse(io.reader_or_stdin(options.file.path()).read_all())
@@ -26,11 +37,19 @@ fn read_scenario(options: Options) -> Scenario {
   }
 }
 
-fn run(scenario: Scenario, print: fn([u8]) fails io.Error) {
+fn run(scenario: Scenario, options: Options, print: fn([u8]) fails io.Error) {
   var simulation = Simulation(scenario), narrator = Narrator(scenario)
+  var timeline = Timeline(scenario, options.interval else scenario.ticks.ceil_div(default_rows))
   for now in 0..scenario.ticks {
-    for event in simulation.step() { print(narrator.tell(event, now)) }
+    for event in simulation.step() {
+      if not options.quiet { print(narrator.tell(event, now)) }
+    }
+
+    timeline.observe(simulation)
   }
+
+  if not options.quiet { print("\n") }
+  print(timeline.text())
 }
 
 fn report_error(exit_code: u8, message: Str) -> u8 {
@@ -46,7 +65,7 @@ fn main() -> u8 {
     }
   }
 
-  io.with_stdout(print => run(scenario, print)) catch e {
+  io.with_stdout(print => run(scenario, options, print)) catch e {
     return report_error(3, "the output is incomplete: {e.text()}")
   }
 

@@ -45,6 +45,18 @@ test "the log tells of each kind of trouble" with scenarios {
   })
 }
 
+test "--every chooses the rows of shares, and the last tick always has one" with scenarios {
+  with_examples(() => {
+    expect run_command("too-late -q --every 19 --ticks 22").stdout.starts_with("""
+      Dominant shares of running tasks
+      tick  sleepy             web
+         0    0.0% ··········    0.0% ··········  rebuilding
+        19    0.0% ··········   50.0% █████·····  allocator down
+        21    0.0% ··········   50.0% █████·····  rebuilding
+      """)
+  })
+}
+
 test "a bad scenario exits with 1, and a bad command line or a missing file with 2" with scenarios {
   with_examples(() => {
     expect run_command("-", input: `{"machines": [], "teams": []}`)

@@ -25,3 +25,21 @@
 11  m1 starts 1 task for render, from offer 1.4
 12  cache accepts 1 cpu and 4 GB of offer 1.5, for 1 task
 13  m1 starts 1 task for cache, from offer 1.5
+
+Dominant shares of running tasks
+tick  cache              render
+   0    0.0% ··········    0.0% ··········  rebuilding
+   1    0.0% ··········    0.0% ··········  rebuilding
+   2    0.0% ··········    0.0% ··········
+   3    0.0% ··········    0.0% ··········
+   4    0.0% ··········    0.0% ··········
+   5   22.2% ██▎·······    0.0% ··········
+   6   22.2% ██▎·······    0.0% ··········
+   7   22.2% ██▎·······   33.3% ███▍······
+   8   22.2% ██▎·······   33.3% ███▍······
+   9   44.4% ████▌·····   33.3% ███▍······
+  10   44.4% ████▌·····   33.3% ███▍······
+  11   44.4% ████▌·····   66.7% ██████▋···
+  12   44.4% ████▌·····   66.7% ██████▋···
+  13   66.7% ██████▋···   66.7% ██████▋···
+  14   66.7% ██████▋···   66.7% ██████▋···

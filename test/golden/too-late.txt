@@ -23,3 +23,25 @@
 33  m1 finishes 1 task for web, from offer 1.2
 34  the books free 2 cpus and 1 GB on m1, from offer 1.2
 35  offer 2.1 is withdrawn, with no answer from sleepy
+
+Dominant shares of running tasks
+tick  sleepy             web
+   0    0.0% ··········    0.0% ··········  rebuilding
+   2    0.0% ··········    0.0% ··········
+   4    0.0% ··········    0.0% ··········
+   6    0.0% ··········    0.0% ··········
+   8    0.0% ··········    0.0% ··········
+  10    0.0% ··········    0.0% ··········
+  12    0.0% ··········    0.0% ··········
+  14    0.0% ··········   50.0% █████·····
+  16    0.0% ··········   50.0% █████·····
+  18    0.0% ··········   50.0% █████·····  allocator down
+  20    0.0% ··········   50.0% █████·····  rebuilding
+  22    0.0% ··········   50.0% █████·····
+  24    0.0% ··········   50.0% █████·····
+  26    0.0% ··········   50.0% █████·····
+  28    0.0% ··········   50.0% █████·····
+  30    0.0% ··········   50.0% █████·····
+  32    0.0% ··········   50.0% █████·····
+  34    0.0% ··········    0.0% ··········
+  35    0.0% ··········    0.0% ··········
