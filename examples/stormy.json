@@ -12,6 +12,7 @@
     {"name": "audit", "cpus": 2, "memory": 6, "tasks": 10, "duration": 60, "arrives": 100,
      "per_offer": 2, "answer_delay": 3}
   ],
+  "timing": {"offer_timeout": 9, "cooldown": 6},
   "network": {"loss_percent": 10, "duplicate_percent": 5, "max_delay": 3},
   "crashes": [{"at": 150, "ticks": 15}, {"at": 260, "ticks": 0}],
   "cuts": [{"node": "deep", "at": 255, "ticks": 15}]

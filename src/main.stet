@@ -7,6 +7,7 @@ import ./protocol { Positive }
 import ./scenario { Scenario }
 import ./scenario_file
 import ./simulation { Simulation }
+import ./summary { Summary }
 import ./timeline { Timeline }
 
 const default_rows = 20
@@ -38,10 +39,11 @@ fn read_scenario(options: Options) -> Scenario {
 }
 
 fn run(scenario: Scenario, options: Options, print: fn([u8]) fails io.Error) {
-  var simulation = Simulation(scenario), narrator = Narrator(scenario)
+  var simulation = Simulation(scenario), narrator = Narrator(scenario), summary = Summary(scenario)
   var timeline = Timeline(scenario, options.interval else scenario.ticks.ceil_div(default_rows))
   for now in 0..scenario.ticks {
     for event in simulation.step() {
+      summary.observe(event)
       if not options.quiet { print(narrator.tell(event, now)) }
     }
 
@@ -49,7 +51,7 @@ fn run(scenario: Scenario, options: Options, print: fn([u8]) fails io.Error) {
   }
 
   if not options.quiet { print("\n") }
-  print(timeline.text())
+  print("{timeline.text()}\n{summary.text(simulation)}")
 }
 
 fn report_error(exit_code: u8, message: Str) -> u8 {

@@ -57,6 +57,15 @@ test "--every chooses the rows of shares, and the last tick always has one" with
   })
 }
 
+test "the last table shows an open offer, or says why there are no books" with scenarios {
+  with_examples(() => {
+    expect run_command("too-late --ticks 16").stdout
+      .ends_with("m1        0/0      2/7   2/1       4/8\n")
+    expect run_command("too-late --ticks 19").stdout.ends_with("down, so there are no books.\n")
+    expect run_command("too-late --ticks 21").stdout.ends_with("still rebuilding its books.\n")
+  })
+}
+
 test "a bad scenario exits with 1, and a bad command line or a missing file with 2" with scenarios {
   with_examples(() => {
     expect run_command("-", input: `{"machines": [], "teams": []}`)

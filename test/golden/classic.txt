@@ -43,3 +43,12 @@ tick  cache              render
   12   44.4% ████▌·····   66.7% ██████▋···
   13   66.7% ██████▋···   66.7% ██████▋···
   14   66.7% ██████▋···   66.7% ██████▋···
+
+Tasks and offers
+team    tasks  started  finished  offers  accepted  declined  expired  refused
+cache      10        3         0       3         3         0        0        0
+render     10        2         0       2         2         0        0        0
+
+The books at the end, in cpus/GB
+machine  free  offered  used  capacity
+m1        0/4      0/0  9/14      9/18

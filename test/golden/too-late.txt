@@ -45,3 +45,12 @@ tick  sleepy             web
   32    0.0% ··········   50.0% █████·····
   34    0.0% ··········    0.0% ··········
   35    0.0% ··········    0.0% ··········
+
+Tasks and offers
+team    tasks  started  finished  offers  accepted  declined  expired  refused
+sleepy      1        0         0       3         0         0        2        2
+web         1        1         1       1         1         0        0        0
+
+The books at the end, in cpus/GB
+machine  free  offered  used  capacity
+m1        4/8      0/0   0/0       4/8
