@@ -57,7 +57,8 @@ fn Narrator.headline(self, event: Event) -> Text? {
     :offered(Decision { machine, offer, .. }) =>
       "{name(offer.id)} goes to {@teams[offer.team]}: {amounts(offer.size)} on {@machines[machine]}"
     :answered(_, answer, outcome) => @answered(answer, outcome)
-    :expired(_, offer) => "{name(offer.id)} is withdrawn, with no answer from {@teams[offer.team]}"
+    :expired(_, offer) =>
+      "{name(offer.id)} is withdrawn, with no answer from {@teams[offer.team]} in time"
     :freed(machine, launch) =>
       "the books free {amounts(launch.batch.size)} on {@machines[machine]}, from {name(launch.id)}"
     :started(machine, launch) => "{@machines[machine]} starts {@launched(launch)}"

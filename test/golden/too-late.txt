@@ -3,7 +3,7 @@
  2  offer 1.1 goes to sleepy: 4 cpus and 8 GB on m1
       sleepy  0.0%  0/4 cpus  chosen: lowest eligible share
       web     0.0%  0/4 cpus  tied, but listed later
-10  offer 1.1 is withdrawn, with no answer from sleepy
+10  offer 1.1 is withdrawn, with no answer from sleepy in time
 10  offer 1.2 goes to web: 4 cpus and 8 GB on m1
       sleepy  0.0%  0/4 cpus  not eligible: says it has no waiting tasks
       web     0.0%  0/4 cpus  chosen: lowest eligible share
@@ -22,7 +22,7 @@
       web     50.0%  2/4 cpus  not eligible: says it has no waiting tasks
 33  m1 finishes 1 task for web, from offer 1.2
 34  the books free 2 cpus and 1 GB on m1, from offer 1.2
-35  offer 2.1 is withdrawn, with no answer from sleepy
+35  offer 2.1 is withdrawn, with no answer from sleepy in time
 
 Dominant shares of running tasks
 tick  sleepy             web
