@@ -66,6 +66,21 @@ test "the last table shows an open offer, or says why there are no books" with s
   })
 }
 
+test "numbers as large as can be read don't overflow" with scenarios {
+  scenario = [
+    `{"seed": MAX, "machines": [{"name": "m", "cpus": MAX, "memory": MAX}], "teams": [`,
+    `{"name": "a", "cpus": 1, "memory": 1, "tasks": MAX, "duration": MAX, "per_offer": MAX},`,
+    `{"name": "b", "cpus": MAX, "memory": 0, "tasks": 1, "duration": 1, "arrives": MAX,`,
+    `"answer_delay": MAX, "ignores_every": MAX}],`,
+    `"timing": {"offer_timeout": MAX, "cooldown": MAX, "heartbeat": MAX},`,
+    `"crashes": [{"at": 50, "ticks": MAX}], "cuts": [{"node": "m", "at": MAX, "ticks": MAX}]}`,
+  ].join("").replace("MAX", "{Int.max_value()}")
+  with_examples(() => {
+    result = run_command("- --every {Int.max_value()}", input: scenario)
+    expect result.exit_code == 0 and result.stdout.contains("99  100.0% ██████████")
+  })
+}
+
 test "a bad scenario exits with 1, and a bad command line or a missing file with 2" with scenarios {
   with_examples(() => {
     expect run_command("-", input: `{"machines": [], "teams": []}`)
