@@ -75,6 +75,7 @@ pub fn Books.from_reports(epoch: Int, reports: [Report], team_count: Size) -> Bo
 
   var accounts = List.filled(team_count, Account {}), ledgers = List<Ledger>(), total = Resources {}
   for report in reports {
+    // The accounts match the machines that have been added so far.
     invariant is_tallied(accounts, ledgers)
 
     for done, launch in report.running {
