@@ -9,6 +9,8 @@
   allocator makes no offers until every machine has reported, however long that takes.
 - **Should capacity be saved up for a large task?** It isn't, and running tasks are never stopped. So
   a team with large tasks can wait for as long as small tasks keep filling the gaps.
+- **May a team take more than its fair share of one offer?** It may, up to all of it. Fairness decides
+  who gets each offer, so a team with a large `per_offer` can get well ahead until its tasks finish.
 
 ## Rules that must always hold
 
@@ -20,3 +22,22 @@
 4. What my tasks are using is never offered to anyone, even after lost messages or a restart.
 5. Each of my tasks runs once: none is started twice, and none is forgotten.
 6. Teams that decline or ignore their offers can't keep a machine from a team that would use it.
+
+## Other rules that a user would notice
+
+- An offer is all that's free on one machine, and a machine has one offer out at a time. Machines are
+  offered in the order that they're listed.
+- Of teams with equal shares, the one that has waited longest for an offer gets it, and then the one
+  that's listed first.
+- An answer that arrives in the tick when its offer expires is too late.
+- The allocator can't tell a lost offer or answer from an ignored offer, so the team sits out for both.
+- Each decline or expiry on a machine restarts the cooldown for all who are sitting out on it.
+- A team that hasn't been heard from since the allocator started is eligible for any offer.
+- A restart forgets who was sitting out, and who had waited longest.
+- Tasks that are set aside for an acceptance don't count as waiting, even if it's delayed or lost,
+  until a statement shows that they weren't launched.
+- The table of shares counts what's really running. An offer's explanation has the allocator's view,
+  which also counts open offers, and launches that it doesn't yet know have finished.
+- The log leaves out lost reports, requests and statements, since each heartbeat repeats them.
+- The "refused" column counts acceptances that launched nothing, including the network's repeats.
+- Machines and teams never crash, and no two of them may have the same name.
