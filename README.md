@@ -57,14 +57,16 @@ None of them uses a clock or a network. src/simulation.stet gives them the time 
 Proved:
 - By the allocator's books, each offer goes to an eligible team, and no eligible team has a lower
   dominant share. Shares are compared exactly, and count what's used and on offer on every machine.
-  Keeping track of what teams need and who is sitting out, and breaking ties, are only tested.
+  Keeping track of what teams need and who is sitting out, breaking ties and sending the offer are
+  only tested.
 - In the books, each machine's free, offered and used resources add up to its capacity, and none is
   negative. On the machine itself, so do what's free and what's running.
 - An answer to an offer that isn't open to that team, or whose time is up, changes nothing in the
-  books and sends nothing to a machine. An offer that has expired or been answered never opens again,
-  and nor does one from an earlier epoch. That each restart has a new epoch is only tested.
-- A timely acceptance that fits its offer is entered as a launch, and a machine never starts the same
-  launch twice.
+  books and sends nothing to a machine. An offer that has expired, been declined or led to a launch
+  never opens again, and nor does one from an earlier epoch. That each restart has a new epoch is
+  only tested.
+- A timely acceptance that fits its offer is entered in the books as a launch, and a machine never
+  starts the same launch twice.
 
 Checked at run time, where a failure would stop the run: a launch fits in what its machine really has
 free, and a report that the books are rebuilt from fits in its machine.

@@ -197,6 +197,17 @@ pub fn Books.answer(edit self, machine: MachineId, answer: Answer, now: Tick) ->
   claim if result is :withdrawn { self == old self }
   claim if result is :launched(_) | :declined { @has_closed(machine, answer.offer) }
 
+  // An acceptance that's in time, and fits, is never turned away.
+  spec before = (old @ledgers)[machine]
+  claim if before.is_open(answer.offer, answer.team, now)
+      and before.offer is some(open)
+      and answer.batch is some(batch)
+      and batch.size.fits_in(open.size) {
+    result == :launched(batch)
+      and @ledgers[machine].launches
+        == before.launches + [Launch { id: open.id, team: open.team, batch }]
+  }
+
   offer = @ledgers[machine].offer else return :withdrawn
   outcome = @ledgers[machine].answer(answer, now)
   match outcome {
