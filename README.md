@@ -22,8 +22,9 @@ The first of those prints this, among other lines:
 
 Offer 1.4 is the fourth offer since the allocator's first start. `--ticks N` sets the run's length,
 `--every N` the ticks between rows of shares, and `-` reads the scenario from standard input. The
-same scenario and seed give the same output. It exits with 1 for a bad scenario, and with 2 for a bad
-option or a file that can't be read.
+same scenario and seed give the same output. It exits with 1 for a bad scenario, with 2 for a bad
+option or a file that can't be read, and with 3 if some of the output couldn't be written, as on a
+full disk. If the reader of a pipe goes away, as `head` does, it ends quietly with 141.
 
 ## Scenarios
 

@@ -31,5 +31,16 @@ expect_exit 1 "$PROGRAM" broken.json
 expect_exit 2 "$PROGRAM" missing
 expect_text err 'no such file or folder'
 
+# Output that can't be written, because it's closed or the disk is full.
+expect_exit 3 sh -c '"$PROGRAM" scenario.json >&-'
+expect_text err 'fair-offers: the output is incomplete'
+if [ -c /dev/full ]; then
+  # A short output fails when it's flushed at the end, and a long one partway through.
+  for ticks in 10 100000; do
+    expect_exit 3 sh -c '"$PROGRAM" scenario.json --every 1 --ticks "$0" > /dev/full' "$ticks"
+    expect_text err 'the output is incomplete: "standard output": the disk is full'
+  done
+fi
+
 expect_exit 0 "$PROGRAM" --help
 expect_text out usage
