@@ -127,29 +127,33 @@ fn Auditor.check_books(self, simulation: Simulation) {
 }
 
 type Few = Int where 1 <= it <= 4
+type Little = Int where 0 <= it <= 4
 type Several = Int where 0 <= it <= 12
 type Early = Int where 0 <= it <= 80
 type Chance = Int where 0 <= it <= 40
 
-type Temper = prompt | greedy | slow | careless | choosy | silent
+type Lag = Int where 3 <= it <= 30
+
+type Temper = prompt | greedy | slow | careless | choosy | silent | lagging(Lag)
 
 data SmallTeam {
-  cpus: Few,
-  memory: Few,
+  cpus: Little,
+  memory: Little,
   tasks: Several,
   duration: Several,
   arrives: Several,
   temper: Temper,
-}
+} where cpus > 0 or memory > 0  // A scenario with an empty task is refused.
 
 data World {
   machines: List<(Several, Several)>,
   teams: List<SmallTeam>,
   crashes: List<(Early, Several)>,
-  cuts: List<(Few, Early, Several)>,
+  cuts: List<(Several, Early, Several)>,
   loss: Chance,
   duplicates: Chance,
-  max_delay: Few,
+  min_delay: Few,
+  jitter: Few,
   offer_timeout: Several,
   cooldown: Several,
   heartbeat: Few,
@@ -178,16 +182,17 @@ fn World.scenario(self, seed: Int) -> Scenario {
     machines,
     teams,
     seed,
-    // The timeout is often shorter than a round trip, but the quickest answer is always in time.
+    // The timeout is often shorter than a round trip, but leaves 2 ticks for the quickest one.
     timing: Timing {
-      offer_timeout: @offer_timeout + 5,
+      offer_timeout: 2 * @min_delay + 3 + @offer_timeout,
       cooldown: @cooldown + 1,
       heartbeat: @heartbeat,
     },
     conditions: Conditions {
       loss_percent: @loss,
       duplicate_percent: @duplicates,
-      max_delay: @max_delay * 2 - 1,
+      min_delay: @min_delay,
+      max_delay: @min_delay + 2 * (@jitter - 1),
     },
     cuts,
     crashes: @crashes.map(((at, ticks)) => Span { at, ticks }),
@@ -202,6 +207,7 @@ fn SmallTeam.plan(self) -> TeamPlan {
     :careless => Habits { ignores_every: 2 }
     :choosy => Habits { avoids: [1, 2] }
     :silent => Habits { ignores_every: 1 }
+    :lagging(ticks) => Habits { answer_delay: ticks }
   }
 
   task = Resources { cpus: @cpus, memory: @memory }
@@ -212,13 +218,19 @@ fn SmallTeam.plan(self) -> TeamPlan {
   }
 }
 
-// Runs until every team that ever answers has finished all of its tasks, and the books show that.
+fn can_answer_in_time(team: TeamPlan, scenario: Scenario) -> Bool {
+  quickest = 2 * scenario.conditions.min_delay + team.habits.answer_delay
+  team.habits.ignores_every != 1 and quickest < scenario.timing.offer_timeout
+}
+
+// Runs until every team that can answer in time has finished all of its tasks, the others have
+// finished none, and the books show that.
 fn audit(scenario: Scenario) {
   var simulation = Simulation(scenario), auditor = Auditor(scenario)
-  due = scenario.teams.map(team => if team.habits.ignores_every == 1 {
-    0
-  } else {
+  due = scenario.teams.map(team => if can_answer_in_time(team, scenario) {
     Int(team.workload.tasks)
+  } else {
+    0
   })
 
   var quiet_ticks = 0
@@ -242,13 +254,20 @@ test "every rule holds when the allocator keeps restarting on a slow, lossy netw
   set_time_limit(120s)
   world = World {
     machines: [(2, 9)],
-    teams: Temper.all.first_items(4)
-      .map(temper => SmallTeam { cpus: 2, memory: 1, tasks: 12, duration: 12, arrives: 0, temper }),
+    teams: [Temper.prompt, :greedy, :slow, :careless].map(temper => SmallTeam {
+      cpus: 2,
+      memory: 1,
+      tasks: 12,
+      duration: 12,
+      arrives: 0,
+      temper,
+    }),
     crashes: [],
     cuts: [],
     loss: 15,
     duplicates: 40,
-    max_delay: 4,
+    min_delay: 1,
+    jitter: 4,
     offer_timeout: 6,
     cooldown: 0,
     heartbeat: 1,
@@ -259,4 +278,29 @@ test "every rule holds when the allocator keeps restarting on a slow, lossy netw
     scenario = world.scenario(seed)
     audit(Scenario { ..scenario, crashes })
   }
+}
+
+// Of an offer's 12 ticks, the network takes from 6 to 10. So a team that lags by 5 ticks is seldom
+// in time, by 6 it's just too late, and by 30 it answers after later offers and restarts.
+test "every rule holds for tasks of one resource, and answers around their deadline" {
+  lag = Lag(each(3, 5, 6, 30))
+  world = World {
+    machines: [(0, 5)],
+    teams: [
+      SmallTeam { cpus: 3, memory: 0, tasks: 6, duration: 12, arrives: 0, temper: :lagging(lag) },
+      SmallTeam { cpus: 4, memory: 0, tasks: 12, duration: 12, arrives: 0, temper: :greedy },
+      SmallTeam { cpus: 0, memory: 2, tasks: 12, duration: 12, arrives: 9, temper: :greedy },
+    ],
+    crashes: [(25, 0), (50, 4), (80, 1)],
+    cuts: [(1, 60, 12)],
+    loss: 10,
+    duplicates: 30,
+    min_delay: 3,
+    jitter: 2,
+    offer_timeout: 3,
+    cooldown: 4,
+    heartbeat: 2,
+  }
+
+  for seed in 0..3 { audit(world.scenario(seed)) }
 }
