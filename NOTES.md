@@ -31,7 +31,9 @@
   that's listed first.
 - An answer that arrives in the tick when its offer expires is too late.
 - The allocator can't tell a lost offer or answer from an ignored offer, so the team sits out for both.
-- Each decline or expiry on a machine restarts the cooldown for all who are sitting out on it.
+- Each decline or expiry on a machine restarts the cooldown for all who are sitting out on it, even
+  if it ran out while that offer was open. Once the machine has been offered after the cooldown, they
+  don't sit out again until they pass again themselves.
 - A team that hasn't been heard from since the allocator started is eligible for any offer.
 - A restart forgets who was sitting out, and who had waited longest.
 - Tasks that are set aside for an acceptance don't count as waiting, even if it's delayed or lost,

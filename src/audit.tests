@@ -1,9 +1,11 @@
 // Runs generated clusters with generated faults, and checks the rules in NOTES.md at every tick.
-// The auditor keeps its own record of offers and does its own arithmetic.
+// The auditor keeps its own record of offers and does its own arithmetic. It watches the network
+// too, so that a plain model can say who is eligible and which offers have to be sent.
 import ./books { Decision }
+import ./model { Expected, Model }
 import ./network { Conditions, Cut, Span }
 import ./outbox { Event }
-import ./protocol { Launch, Node, OfferId, Timing }
+import ./protocol { Launch, Message, Node, Offer, OfferId, Timing }
 import ./resources { Resources }
 import ./scenario { MachinePlan, Scenario, TeamPlan }
 import ./simulation { Simulation }
@@ -19,6 +21,10 @@ type Auditor {
   accepted: Map<OfferId, Seen> = Map(),  // in time, and not yet started
   ids: Set<OfferId> = Set(),
   passes: Set<(Int, Int)> = Set(),  // each team and machine where an offer was passed up
+  model: Model? = none,             // none while the allocator is down
+  starts: Int = 0,
+  offers: Map<OfferId, Expected> = Map(),  // all that the model has made
+  in_flight: Set<OfferId> = Set(),         // those that have neither arrived nor been lost
 }
 
 fn Auditor.new(scenario: Scenario) -> Auditor {
@@ -107,9 +113,71 @@ fn Auditor.check_choice(self, decision: Decision, simulation: Simulation) {
       none => expect not is_less(@share(team, simulation), @share(offer.team, simulation))
       some(:too_small) => expect task.cpus > offer.size.cpus or task.memory > offer.size.memory
       some(:sitting_out) => expect @passes.has((team, decision.machine))
-      some(:no_work) => {}  // A team that's wrongly left out would never finish.
+      some(:no_work) => {}  // The model checks this one against the requests.
     }
   }
+}
+
+// Takes the model through a tick, and returns the offers that it makes.
+fn Auditor.predict(edit self, arrivals: [Message], now: Int) -> List<Expected> {
+  if @scenario.crashes.any(crash => crash.at == now) { @model = none }
+  is_down = @scenario.crashes.any(crash => crash.at <= now < crash.at + crash.ticks)
+  if @model is none and not is_down {
+    @starts += 1
+    @model = Model(@scenario, @starts)
+  }
+
+  edit allocator = @model else return []
+  for message in arrivals { allocator.hear(message, now) }
+  allocator.tick(now)
+}
+
+// The allocator decides on the model's offers and no others, in its order and for its reasons.
+fn check_decisions(events: [Event], expected: [Expected]) {
+  decisions = events.filter_map(event => if event is :offered(each) { each } else { none })
+  expect decisions.map(each => (each.machine, each.offer.id, each.offer.team, each.offer.size))
+    == expected.map(each => (each.machine, each.id, each.team, each.size))
+  for at, decision in decisions {
+    for team, (held, reason) in expected[at].teams {
+      expect decision.standings[team].held == held
+      expect decision.standings[team].exclusion
+        == if reason is :excluded(exclusion) { exclusion } else { none }
+    }
+  }
+}
+
+// Each of the model's offers is sent to its team, and no other offer is.
+fn Auditor.check_sending(edit self, expected: [Expected], arrived_or_lost: [Message], now: Int) {
+  for offer in expected {
+    @offers[offer.id] = offer
+    @in_flight.add(offer.id)
+  }
+
+  for message in arrived_or_lost {
+    :offer(team, offer) = message else continue
+    made = @offers.get(offer.id) else panic("sent an offer that wasn't to be made")
+    expect team == made.team
+    expect offer == Offer { id: made.id, machine: made.machine, size: made.size }
+    _ = @in_flight.swap_remove(offer.id)
+  }
+
+  for id in @in_flight {
+    expect now < @offers[id].made + @scenario.conditions.max_delay
+  }
+}
+
+fn Auditor.step(edit self, edit simulation: Simulation) {
+  now = simulation.now
+  var network = copy simulation.network
+  arrivals = network.deliver(now)
+  expected = @predict(arrivals, now)
+
+  events = simulation.step()
+  for event in events { @observe(event, now, simulation) }
+  @check_books(simulation)
+  check_decisions(events, expected)
+  lost = events.filter_map(event => if event is :lost(message) { message } else { none })
+  @check_sending(expected, arrivals + lost, now)
 }
 
 fn Auditor.check_books(self, simulation: Simulation) {
@@ -235,10 +303,8 @@ fn audit(scenario: Scenario) {
 
   var quiet_ticks = 0
   while quiet_ticks < 50 {
-    now = simulation.now
-    expect now < 100_000
-    for event in simulation.step() { auditor.observe(event, now, simulation) }
-    auditor.check_books(simulation)
+    expect simulation.now < 100_000
+    auditor.step(edit simulation)
     is_idle = booked(simulation) is some(machines) and machines.all(launches => launches.is_empty())
     if auditor.finished == due and is_idle { quiet_ticks += 1 }
   }

@@ -13,7 +13,7 @@ pub type Simulation {
   pub readonly allocator: Allocator? = none,  // None while it's down.
   pub readonly machines: List<Machine>,
   teams: List<Team>,
-  network: Network,
+  pub readonly network: Network,
   saved_epoch: Int = 0,  // This stands for the allocator's disk.
 }
 

@@ -1,0 +1,174 @@
+// A plain version of the allocator, written from SPEC.md and NOTES.md. It hears the same messages,
+// and says which offers have to be made and why. It calls none of the allocator's code, and works
+// each share out afresh.
+import ./fairness { Exclusion }
+import ./protocol { Launch, Message, OfferId, Report, Request }
+import ./resources { Resources }
+import ./scenario { Scenario }
+
+pub type Reason = chosen | higher_share | offered_lately | listed_later | excluded(Exclusion)
+
+pub data Expected {
+  id: OfferId,
+  machine: Size,
+  team: Size,
+  size: Resources,
+  made: Int,
+  teams: List<(Resources, Reason)>,  // What each held just before, and why it did or didn't get it.
+}
+
+data Use { machine: Size, launch: Launch }
+
+// It lasts from one start of the allocator until the next crash.
+pub type Model {
+  scenario: Scenario,
+  epoch: Int,
+  reports: Map<Size, Report> = Map(),
+  requests: Map<Size, Request> = Map(),
+  uses: List<Use> = [],
+  open: List<Expected> = [],
+  recipients: List<Size> = [],                     // The team that got each offer so far.
+  sits_out_until: Map<(Size, Size), Int> = Map(),  // by machine and team
+}
+
+pub fn Model.new(scenario: Scenario, epoch: Int) -> Model { Model { scenario, epoch } }
+
+fn Model.has_books(self) -> Bool { @reports.size == @scenario.machines.size }
+
+pub fn Model.hear(edit self, message: Message, now: Int) {
+  match message {
+    :request(team, request) => {
+      is_overtaken = @requests.get(team) is some(latest) and latest.sent > request.sent
+      if not is_overtaken { @requests[team] = request }
+    }
+    :report(machine, report) => if report.epoch == @epoch { @hear_report(machine, report) }
+    :answer(_, answer) => {
+      offer = copy @open.first_where(each => each.id == answer.offer) else return
+      if @is_overdue(offer, now) { return }
+      batch = answer.batch else return @pass(offer, now)
+      @open.retain(each => each.id != offer.id)
+      launch = Launch { id: offer.id, team: offer.team, batch }
+      @uses.push(Use { machine: offer.machine, launch })
+    }
+    :orders(_, _) | :offer(_, _) | :statement(_, _) => {}
+  }
+}
+
+fn Model.hear_report(edit self, machine: Size, report: Report) {
+  if @has_books() {
+    @uses.retain(use => {
+      use.machine != machine or use.launch.id > report.last_launch or report.running.has(use.launch)
+    })
+  } else {
+    @reports[machine] = report
+    @uses.retain(use => use.machine != machine)
+    for launch in report.running { @uses.push(Use { machine, launch }) }
+  }
+}
+
+fn Model.is_overdue(self, offer: Expected, now: Int) -> Bool {
+  now >= offer.made + @scenario.timing.offer_timeout
+}
+
+fn Model.pass(edit self, offer: Expected, now: Int) {
+  @open.retain(each => each.id != offer.id)
+  for team in 0..@scenario.teams.size {
+    if team == offer.team or @sits_out_until.has((offer.machine, team)) {
+      @sits_out_until[(offer.machine, team)] = now + @scenario.timing.cooldown
+    }
+  }
+}
+
+// Returns the offers that have to be made in this tick, in order.
+pub fn Model.tick(edit self, now: Int) -> List<Expected> {
+  if not @has_books() { return [] }
+  for offer in copy @open {
+    if @is_overdue(offer, now) { @pass(offer, now) }
+  }
+
+  var offers = List<Expected>()
+  for machine in 0..@scenario.machines.size {
+    offer = @next_offer(machine, now) else continue
+    @sits_out_until.retain(((place, _), until) => place != machine or now < until)
+    @open.push(offer)
+    @recipients.push(offer.team)
+    offers.push(offer)
+  }
+
+  offers
+}
+
+fn Model.next_offer(self, machine: Size, now: Int) -> Expected? {
+  size = @spare(machine)
+  if size == Resources {} or @open.any(offer => offer.machine == machine) { return none }
+
+  teams = List<Size>.filled_by(@scenario.teams.size, team => team)
+  eligible = teams.filter(team => @exclusion(team, machine, now) is none)
+  chosen = try eligible.first_where(team => eligible.all(rival => @beats(rival, team) is none))
+  reasons = teams.map(team => {
+    reason: Reason = if @exclusion(team, machine, now) is some(exclusion) {
+      :excluded(exclusion)
+    } else {
+      @beats(chosen, team) else :chosen
+    }
+
+    (@held(team), reason)
+  })
+
+  id = OfferId { epoch: @epoch, number: @recipients.size + 1 }
+  Expected { id, machine, team: chosen, size, made: now, teams: reasons }
+}
+
+fn Model.exclusion(self, team: Size, machine: Size, now: Int) -> Exclusion? {
+  need = @requests.get(team)?.need else :unknown
+  if need is :nothing_waiting { return :no_work }
+  spare = @spare(machine)
+  if need is :at_least(task) and (task.cpus > spare.cpus or task.memory > spare.memory) {
+    return :too_small
+  }
+
+  if @sits_out_until.get((machine, team)) is some(until) and now < until { return :sitting_out }
+  none
+}
+
+// Why the loser comes after the winner, if it does.
+fn Model.beats(self, winner: Size, loser: Size) -> Reason? {
+  (a, b) = (share(@held(winner), @scenario), share(@held(loser), @scenario))
+  if a.0 * b.1 != b.0 * a.1 {
+    return if a.0 * b.1 < b.0 * a.1 { :higher_share } else { none }
+  }
+
+  for team in reverse @recipients {
+    if winner != loser and team == loser { return :offered_lately }
+    if team == winner { return none }
+  }
+
+  if winner < loser { :listed_later } else { none }
+}
+
+fn Model.spare(self, machine: Size) -> Resources {
+  used = sum_of(@uses.filter(use => use.machine == machine).map(use => use.launch.batch.size))
+  capacity = @scenario.machines[machine].capacity
+  Resources { cpus: capacity.cpus - used.cpus, memory: capacity.memory - used.memory }
+}
+
+fn Model.held(self, team: Size) -> Resources {
+  sum_of(
+    @uses.filter(use => use.launch.team == team).map(use => use.launch.batch.size)
+      + @open.filter(offer => offer.team == team).map(offer => offer.size)
+  )
+}
+
+pub fn sum_of(sizes: [Resources]) -> Resources {
+  Resources { cpus: sizes.sum(size => size.cpus), memory: sizes.sum(size => size.memory) }
+}
+
+// The dominant share, as a numerator, a denominator and their unit.
+pub fn share(held: Resources, scenario: Scenario) -> (Int, Int, Text) {
+  total = sum_of(scenario.machines.map(plan => plan.capacity))
+  if held.cpus * total.memory < held.memory * total.cpus {
+    (held.memory, total.memory, "GB")
+  } else {
+    (held.cpus, total.cpus, "cpus")
+  }
+}
