@@ -41,5 +41,6 @@
 - The table of shares counts what's really running. An offer's explanation has the allocator's view,
   which also counts open offers, and launches that it doesn't yet know have finished.
 - The log leaves out lost reports, requests and statements, since each heartbeat repeats them.
-- The "refused" column counts acceptances that launched nothing, including the network's repeats.
+- The "refused" column counts acceptances that reached the allocator and launched nothing, including
+  the network's repeats.
 - Machines and teams never crash, and no two of them may have the same name.

@@ -13,21 +13,21 @@ import ./team { Habits, Workload }
 
 data Seen { machine: Int, team: Int, size: Resources, made: Int }
 
-type Auditor {
+pub type Auditor {
   scenario: Scenario,
   started: List<Int>,  // tasks, for each team
   finished: List<Int>,
   open: Map<OfferId, Seen> = Map(),
   accepted: Map<OfferId, Seen> = Map(),  // in time, and not yet started
   ids: Set<OfferId> = Set(),
-  passes: Set<(Int, Int)> = Set(),  // each team and machine where an offer was passed up
-  model: Model? = none,             // none while the allocator is down
+  passes: Set<(Int, Int)> = Set(),    // each team and machine where an offer was passed up
+  pub readonly model: Model? = none,  // none while the allocator is down
   starts: Int = 0,
-  offers: Map<OfferId, Expected> = Map(),  // all that the model has made
-  in_flight: Set<OfferId> = Set(),         // those that have neither arrived nor been lost
+  pub readonly offers: Map<OfferId, Expected> = Map(),  // all that the model has made
+  in_flight: Set<OfferId> = Set(),  // those that have neither arrived nor been lost
 }
 
-fn Auditor.new(scenario: Scenario) -> Auditor {
+pub fn Auditor.new(scenario: Scenario) -> Auditor {
   zeros = List.filled(scenario.teams.size, 0)
   Auditor { scenario, started: zeros, finished: zeros }
 }
@@ -138,10 +138,10 @@ fn check_decisions(events: [Event], expected: [Expected]) {
   expect decisions.map(each => (each.machine, each.offer.id, each.offer.team, each.offer.size))
     == expected.map(each => (each.machine, each.id, each.team, each.size))
   for at, decision in decisions {
-    for team, (held, reason) in expected[at].teams {
-      expect decision.standings[team].held == held
+    for team, candidate in expected[at].teams {
+      expect decision.standings[team].held == candidate.held
       expect decision.standings[team].exclusion
-        == if reason is :excluded(exclusion) { exclusion } else { none }
+        == if candidate.reason is :excluded(exclusion) { exclusion } else { none }
     }
   }
 }
@@ -166,7 +166,8 @@ fn Auditor.check_sending(edit self, expected: [Expected], arrived_or_lost: [Mess
   }
 }
 
-fn Auditor.step(edit self, edit simulation: Simulation) {
+// Runs and checks one tick, and returns what happened in it.
+pub fn Auditor.step(edit self, edit simulation: Simulation) -> List<Event> {
   now = simulation.now
   var network = copy simulation.network
   arrivals = network.deliver(now)
@@ -178,6 +179,7 @@ fn Auditor.step(edit self, edit simulation: Simulation) {
   check_decisions(events, expected)
   lost = events.filter_map(event => if event is :lost(message) { message } else { none })
   @check_sending(expected, arrivals + lost, now)
+  events
 }
 
 fn Auditor.check_books(self, simulation: Simulation) {
@@ -213,7 +215,7 @@ data SmallTeam {
   temper: Temper,
 } where cpus > 0 or memory > 0  // A scenario with an empty task is refused.
 
-data World {
+pub data World {
   machines: List<(Several, Several)>,
   teams: List<SmallTeam>,
   crashes: List<(Early, Several)>,
@@ -228,14 +230,16 @@ data World {
 } where machines.size <= 3 and teams.size <= 4
 
 // Each world also has a machine that fits any task, and a team, so that there's always work to do.
-fn World.scenario(self, seed: Int) -> Scenario {
-  machines = ([(Several(0), Several(0))] + @machines).map(((cpus, memory)) => MachinePlan {
+pub fn World.scenario(self, seed: Int) -> Scenario {
+  var machines = ([(Several(0), Several(0))] + @machines).map(((cpus, memory)) => MachinePlan {
     name: "",
     capacity: Resources { cpus: cpus + 4, memory: memory + 4 },
   })
 
   steady = SmallTeam { cpus: 1, memory: 2, tasks: 12, duration: 6, arrives: 0, temper: :prompt }
-  teams = (@teams + [steady]).map(team => team.plan())
+  var teams = (@teams + [steady]).map(team => team.plan())
+  for id, edit machine in machines { machine.name = "m{id}" }
+  for id, edit team in teams { team.name = "t{id}" }
   cuts = @cuts.map(((pick, at, ticks)) => {
     node: Node = if pick % 2 == 0 {
       :machine(pick / 2 % machines.size)
@@ -304,7 +308,7 @@ fn audit(scenario: Scenario) {
   var quiet_ticks = 0
   while quiet_ticks < 50 {
     expect simulation.now < 100_000
-    auditor.step(edit simulation)
+    _ = auditor.step(edit simulation)
     is_idle = booked(simulation) is some(machines) and machines.all(launches => launches.is_empty())
     if auditor.finished == due and is_idle { quiet_ticks += 1 }
   }

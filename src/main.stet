@@ -38,19 +38,19 @@ fn read_scenario(options: Options) -> Scenario {
   }
 }
 
-fn run(scenario: Scenario, options: Options, print: fn([u8]) fails io.Error) {
+fn run(scenario: Scenario, interval: Positive, is_quiet: Bool, print: fn([u8]) fails io.Error) {
   var simulation = Simulation(scenario), narrator = Narrator(scenario), summary = Summary(scenario)
-  var timeline = Timeline(scenario, options.interval else scenario.ticks.ceil_div(default_rows))
+  var timeline = Timeline(scenario, interval)
   for now in 0..scenario.ticks {
     for event in simulation.step() {
       summary.observe(event)
-      if not options.quiet { print(narrator.tell(event, now)) }
+      if not is_quiet { print(narrator.tell(event, now)) }
     }
 
     timeline.observe(simulation)
   }
 
-  if not options.quiet { print("\n") }
+  if not is_quiet { print("\n") }
   print("{timeline.text()}\n{summary.text(simulation)}")
 }
 
@@ -67,7 +67,8 @@ fn main() -> u8 {
     }
   }
 
-  io.with_stdout(print => run(scenario, options, print)) catch e {
+  interval = options.interval else scenario.ticks.ceil_div(default_rows)
+  io.with_stdout(print => run(scenario, interval, options.quiet, print)) catch e {
     return report_error(3, "the output is incomplete: {e.text()}")
   }
 

@@ -1,5 +1,7 @@
 // These tests run the real main on a simulated machine.
 import server/scenarios { CommandResult, run_command, start_command }
+import ./audit { World }
+import ./expected_output
 
 const classic: [u8] = embed "../examples/classic.json"
 const too_late: [u8] = embed "../examples/too-late.json"
@@ -18,6 +20,23 @@ test "the small examples print what was checked by hand" with scenarios {
     expect run_command("too-late") == CommandResult { stdout: too_late_output.utf8_lossy() }
     expect run_command("-", input: classic.utf8_lossy()) == run_command("classic")
   })
+}
+
+type Length = Int where 20 <= it <= 120
+type Interval = Int where 1 <= it <= 7
+
+test "the explanations and the tables are the model's" (
+  world: World,
+  seed: Int,
+  ticks: Length,
+  interval: Interval,
+) {
+  set_time_limit(120s)
+  base = world.scenario(seed)
+  scenario = Scenario { ..base, ticks }
+  var output = ""
+  run(scenario, interval, false, bytes => output.add(bytes.utf8_lossy()))
+  expected_output.check(output, scenario, interval)
 }
 
 test "a seed repeats a run exactly, and another seed changes it" with scenarios {

@@ -8,13 +8,16 @@ import ./scenario { Scenario }
 
 pub type Reason = chosen | higher_share | offered_lately | listed_later | excluded(Exclusion)
 
+// A team just before an offer, and why it did or didn't get it.
+pub data Candidate { held: Resources, open_offers: Int, reason: Reason }
+
 pub data Expected {
   id: OfferId,
   machine: Size,
   team: Size,
   size: Resources,
   made: Int,
-  teams: List<(Resources, Reason)>,  // What each held just before, and why it did or didn't get it.
+  teams: List<Candidate>,
 }
 
 data Use { machine: Size, launch: Launch }
@@ -33,7 +36,7 @@ pub type Model {
 
 pub fn Model.new(scenario: Scenario, epoch: Int) -> Model { Model { scenario, epoch } }
 
-fn Model.has_books(self) -> Bool { @reports.size == @scenario.machines.size }
+pub fn Model.has_books(self) -> Bool { @reports.size == @scenario.machines.size }
 
 pub fn Model.hear(edit self, message: Message, now: Int) {
   match message {
@@ -105,18 +108,18 @@ fn Model.next_offer(self, machine: Size, now: Int) -> Expected? {
   teams = List<Size>.filled_by(@scenario.teams.size, team => team)
   eligible = teams.filter(team => @exclusion(team, machine, now) is none)
   chosen = try eligible.first_where(team => eligible.all(rival => @beats(rival, team) is none))
-  reasons = teams.map(team => {
+  candidates = teams.map(team => {
     reason: Reason = if @exclusion(team, machine, now) is some(exclusion) {
       :excluded(exclusion)
     } else {
       @beats(chosen, team) else :chosen
     }
 
-    (@held(team), reason)
+    Candidate { held: @held(team), open_offers: @open.count(offer => offer.team == team), reason }
   })
 
   id = OfferId { epoch: @epoch, number: @recipients.size + 1 }
-  Expected { id, machine, team: chosen, size, made: now, teams: reasons }
+  Expected { id, machine, team: chosen, size, made: now, teams: candidates }
 }
 
 fn Model.exclusion(self, team: Size, machine: Size, now: Int) -> Exclusion? {
@@ -146,10 +149,18 @@ fn Model.beats(self, winner: Size, loser: Size) -> Reason? {
   if winner < loser { :listed_later } else { none }
 }
 
-fn Model.spare(self, machine: Size) -> Resources {
-  used = sum_of(@uses.filter(use => use.machine == machine).map(use => use.launch.batch.size))
+pub fn Model.used(self, machine: Size) -> Resources {
+  sum_of(@uses.filter(use => use.machine == machine).map(use => use.launch.batch.size))
+}
+
+pub fn Model.offered(self, machine: Size) -> Resources {
+  sum_of(@open.filter(offer => offer.machine == machine).map(offer => offer.size))
+}
+
+pub fn Model.spare(self, machine: Size) -> Resources {
+  taken = sum_of([@used(machine), @offered(machine)])
   capacity = @scenario.machines[machine].capacity
-  Resources { cpus: capacity.cpus - used.cpus, memory: capacity.memory - used.memory }
+  Resources { cpus: capacity.cpus - taken.cpus, memory: capacity.memory - taken.memory }
 }
 
 fn Model.held(self, team: Size) -> Resources {
