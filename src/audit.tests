@@ -19,6 +19,7 @@ pub type Auditor {
   finished: List<Int>,
   open: Map<OfferId, Seen> = Map(),
   accepted: Map<OfferId, Seen> = Map(),  // in time, and not yet started
+  ends: Map<OfferId, Int> = Map(),       // when each running launch has to finish
   ids: Set<OfferId> = Set(),
   passes: Set<(Int, Int)> = Set(),    // each team and machine where an offer was passed up
   pub readonly model: Model? = none,  // none while the allocator is down
@@ -65,12 +66,26 @@ fn Auditor.observe(edit self, event: Event, now: Int, simulation: Simulation) {
       seen =
         @accepted.swap_remove(launch.id) else panic("started with no timely acceptance, or twice")
       expect seen.machine == machine and seen.team == launch.team
+      @check_launch(launch, machine, seen.size)
+      @ends[launch.id] = now + @scenario.teams[launch.team].workload.duration
       @started[launch.team] += launch.batch.tasks
       expect @started[launch.team] <= @scenario.teams[launch.team].workload.tasks
     }
-    :finished(_, launch) => @finished[launch.team] += launch.batch.tasks
+    :finished(_, launch) => {
+      expect @ends.swap_remove(launch.id) == now
+      @finished[launch.team] += launch.batch.tasks
+    }
     else => {}
   }
+}
+
+// A launch takes up just what its tasks need, so nothing that they use can be counted as free.
+fn Auditor.check_launch(self, launch: Launch, machine: Size, offered: Resources) {
+  team = @scenario.teams[launch.team]
+  (tasks, size) = (launch.batch.tasks, launch.batch.size)
+  expect size.cpus == tasks * team.workload.task.cpus and size.cpus <= offered.cpus
+  expect size.memory == tasks * team.workload.task.memory and size.memory <= offered.memory
+  expect tasks <= team.habits.per_offer and not team.habits.avoids.has(machine)
 }
 
 fn Auditor.close(edit self, id: OfferId) -> Seen { @open.swap_remove(id) else panic("not open") }

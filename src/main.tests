@@ -44,6 +44,8 @@ test "a seed repeats a run exactly, and another seed changes it" with scenarios 
     output = run_command("stormy").stdout
     expect run_command("stormy --seed 1").stdout == output
     expect run_command("stormy --seed 2").stdout != output
+    reseeded = stormy.replace(`"seed": 1`, `"seed": 2`)
+    expect run_command("-", input: reseeded) == run_command("stormy --seed 2")
   })
 }
 

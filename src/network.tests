@@ -1,4 +1,5 @@
-import ./protocol { Request }
+import ./protocol { Answer, Offer, OfferId, Orders, Report, Request, Statement }
+import ./resources { Resources }
 
 fn request(team: Size, sent: Tick) -> Message { :request(team, Request { sent }) }
 
@@ -44,5 +45,26 @@ test "a cut loses one node's messages for just its span" {
   for now in 0..6 {
     expect network.send(request(0, now), now) == :on_its_way
     expect (network.send(request(1, now), now) == :lost) == (now is 2 | 3)
+  }
+}
+
+test "a cut loses what's sent to its node and from it, and nothing else" {
+  messages: List<Message> = [
+    :orders(0, Orders { epoch: 1 }),
+    :report(0, Report { epoch: 1, capacity: Resources {} }),
+    :offer(1, Offer { id: OfferId {}, machine: 0, size: Resources {} }),
+    :statement(1, Statement {}),
+    request(1, 0),
+    :answer(0, Answer { offer: OfferId {}, team: 1, batch: none }),
+  ]
+  cases: List<(Node, List<Message>)> = [
+    (:machine(0), messages[..2]),
+    (:team(1), messages[2..]),
+    (:machine(1), []),
+    (:team(0), []),
+  ]
+  for (node, lost) in cases {
+    var network = Network(Conditions {}, [Cut { node, span: Span { at: 0, ticks: 1 } }], 1)
+    expect messages.filter(message => network.send(message, 0) is :lost) == lost
   }
 }

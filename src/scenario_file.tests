@@ -35,6 +35,23 @@ test "every field is read" {
   }
 }
 
+test "the defaults are the ones in README.md" {
+  scenario = parse(
+    [
+      `{"machines": [{"name": "a", "cpus": 1, "memory": 1}],`,
+      `"teams": [{"name": "b", "cpus": 1, "memory": 1, "tasks": 1, "duration": 1}]}`,
+    ].join("")
+  )
+  expect scenario.ticks == 100 and scenario.seed == 1
+  expect scenario.timing == Timing { offer_timeout: 8, cooldown: 20, heartbeat: 5 }
+  expect scenario.conditions
+    == Conditions { loss_percent: 0, duplicate_percent: 0, min_delay: 1, max_delay: 1 }
+  expect scenario.cuts.is_empty() and scenario.crashes.is_empty()
+  expect scenario.teams[0].workload.arrives == 0
+  expect scenario.teams[0].habits
+    == Habits { per_offer: 1, answer_delay: 0, ignores_every: none, avoids: [] }
+}
+
 fn complaint(source: Str) -> Text {
   _ = parse(source) catch e { return e.message }
   "none"
@@ -43,16 +60,17 @@ fn complaint(source: Str) -> Text {
 fn after_replacing(part: Str, other: Str) -> Text { complaint(full.replace(part, other)) }
 
 test after_replacing {
-  `"name": "etl"`, `"name": "a"`             => "the name a is used twice"
-  `"name": "etl"`, `"name": "e\u001b"`       => `"teams[0].name": has to be printable, and not blank`
-  `"name": "etl"`, `"name": " "`             => `"teams[0].name": has to be printable, and not blank`
-  `["b"]`, `["etl"]`                         => "etl avoids etl, which isn't a machine"
-  `"node": "etl"`, `"node": "c"`             => "a cut names c, which isn't a machine or a team"
-  `"cpus": 4`, `"cpus": 0`                   => `"machines[0].cpus": must be at least 1`
-  `"cpus": 1`, `"cpus": 0`                   => `"teams[0]": a task has to need some cpus or memory`
-  `"min_delay": 2`, `"min_delay": 4`         => `"network": min_delay is above max_delay`
-  `"seed"`, `"sead"`                         => `line 2: sead isn't allowed here. Did you mean seed?`
-  `"cpus": 4`, `"cpus": 9223372036854775806` => "the machines have more than 9223372036854775807 cpus in all"
+  `"name": "etl"`, `"name": "a"`                 => "the name a is used twice"
+  `"name": "etl"`, `"name": "e\u001b"`           => `"teams[0].name": has to be printable, and not blank`
+  `"name": "etl"`, `"name": " "`                 => `"teams[0].name": has to be printable, and not blank`
+  `["b"]`, `["etl"]`                             => "etl avoids etl, which isn't a machine"
+  `"node": "etl"`, `"node": "c"`                 => "a cut names c, which isn't a machine or a team"
+  `"cpus": 4`, `"cpus": 0`                       => `"machines[0].cpus": must be at least 1`
+  `"cpus": 1`, `"cpus": 0`                       => `"teams[0]": a task has to need some cpus or memory`
+  `"min_delay": 2`, `"min_delay": 4`             => `"network": min_delay is above max_delay`
+  `"seed"`, `"sead"`                             => `line 2: sead isn't allowed here. Did you mean seed?`
+  `"cpus": 4`, `"cpus": 9223372036854775806`     => "the machines have more than 9223372036854775807 cpus in all"
+  `"memory": 8`, `"memory": 9223372036854775806` => "the machines have more than 9223372036854775807 memory in all"
 }
 
 test "a scenario needs a machine and a team" {
