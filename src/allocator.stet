@@ -25,6 +25,10 @@ pub fn Allocator.new(
   timing: Timing,
   now: Tick,
 ) -> Allocator {
+  // A team that hasn't been heard from may be able to use anything.
+  claim result.requests.size == team_count
+  claim every request in result.requests { request.need is :unknown and request.sent == 0 }
+
   Allocator {
     epoch,
     timing,
@@ -35,10 +39,22 @@ pub fn Allocator.new(
 }
 
 pub fn Allocator.receive_request(edit self, team: TeamId, request: Request) {
+  // A team's need is the one in the latest request that it sent, in whatever order they arrive.
+  claim @requests
+    == if request.sent < (old @requests)[team].sent {
+      old @requests
+    } else {
+      (old @requests).with_item_at(team, request)
+    }
+
+  claim identical(@phase, old @phase)
+
   if request.sent >= @requests[team].sent { @requests[team] = request }
 }
 
 pub fn Allocator.receive_report(edit self, machine: MachineId, report: Report, edit out: Outbox) {
+  claim @requests == old @requests
+
   // Until a machine has heard of this epoch, orders from before the restart may still reach it and
   // launch more than it has reported.
   if report.epoch != @epoch { return }
@@ -64,6 +80,8 @@ pub fn Allocator.receive_answer(
   now: Tick,
   edit out: Outbox,
 ) {
+  claim @requests == old @requests
+
   // Unless the offer is open, no machine is told anything, and the books stay as they were.
   claim if not (old @phase is :serving(books)
       and books.ledgers[machine].is_open(answer.offer, answer.team, now)) {
@@ -80,6 +98,8 @@ pub fn Allocator.receive_answer(
 }
 
 pub fn Allocator.tick(edit self, now: Tick, edit out: Outbox) {
+  claim @requests == old @requests
+
   is_heartbeat = (now - @up_since) % @timing.heartbeat == 0
   match edit @phase {
     :rebuilding(reports) => if is_heartbeat {

@@ -65,6 +65,7 @@ pub fn Books.from_reports(epoch: Int, reports: [Report], team_count: Size) -> Bo
   claim every machine, report in reports {
     result.ledgers[machine].capacity == report.capacity
       and result.ledgers[machine].launches == report.running
+      and result.ledgers[machine].passed.is_empty()
   }
 
   claim every machine in 0..reports.size {
@@ -113,7 +114,7 @@ pub spec fn is_eligible(
     :at_least(task) => task.cpus <= ledger.free.cpus and task.memory <= ledger.free.memory
   }
 
-  has_use and (not ledger.passed.has(team) or now >= ledger.last_pass + timing.cooldown)
+  has_use and not ledger.sits_out(team, now, timing)
 }
 
 fn exclusion(ledger: Ledger, team: TeamId, need: Need, now: Tick, timing: Timing) -> Exclusion? {
@@ -180,6 +181,14 @@ pub fn Books.make_offer(
 pub fn Books.expire(edit self, machine: MachineId, now: Tick) -> OpenOffer? {
   require machine < @ledgers.size
 
+  spec before = (old @ledgers)[machine]
+
+  claim if before.offer is some(open) and now >= open.made + open.timeout {
+    result == open and @ledgers[machine].offer is none and @ledgers[machine].adds_pass(before, now)
+  } else {
+    result is none and self == old self
+  }
+
   claim if result is some(offer) { @has_closed(machine, offer.id) }
 
   offer = try @ledgers[machine].expire(now)
@@ -206,6 +215,13 @@ pub fn Books.answer(edit self, machine: MachineId, answer: Answer, now: Tick) ->
     result == :launched(batch)
       and @ledgers[machine].launches
         == before.launches + [Launch { id: open.id, team: open.team, batch }]
+  }
+
+  // A team sits out for a decline that's in time, and for no other answer.
+  claim if before.is_open(answer.offer, answer.team, now) and answer.batch is none {
+    result is :declined and @ledgers[machine].adds_pass(before, now)
+  } else {
+    @ledgers[machine].has_same_passes(before)
   }
 
   offer = @ledgers[machine].offer else return :withdrawn

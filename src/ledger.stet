@@ -26,6 +26,16 @@ pub type Ledger {
   // Free, offered and used add up to the capacity.
   claim @accounts_for(:cpus) and @accounts_for(:memory)
   claim every method { @capacity == old @capacity }
+  // A team is never made to sit out for what another team did, or for an offer that it took up.
+  claim every method {
+    every team in @passed {
+      (old @passed).has(team)
+        or (old @offer is some(open)
+          and open.team == team
+          and @offer is none
+          and @launches == old @launches)
+    }
+  }
 
 pub spec fn Ledger.accounts_for(self, resource: Resource) -> Bool {
   offered = if @offer is some(open) { open.size.amount(resource) } else { 0 }
@@ -47,9 +57,22 @@ pub spec fn Ledger.is_open(self, id: OfferId, team: TeamId, now: Tick) -> Bool {
   @offer is some(open) and open.id == id and open.team == team and now < open.made + open.timeout
 }
 
+pub spec fn Ledger.sits_out(self, team: Int, now: Tick, timing: Timing) -> Bool {
+  now < @last_pass + timing.cooldown and any passer in @passed { passer == team }
+}
+
+// Whether the team that had the offer has joined those sitting out, and their cooldown starts now.
+pub spec fn Ledger.adds_pass(self, before: Ledger, now: Tick) -> Bool {
+  before.offer is some(open) and @passed == before.passed + [open.team] and @last_pass == now
+}
+
+pub spec fn Ledger.has_same_passes(self, before: Ledger) -> Bool {
+  @passed == before.passed and @last_pass == before.last_pass
+}
+
 pub fn Ledger.from_report(report: Report) -> Ledger {
   claim result.capacity == report.capacity and result.launches == report.running
-  claim result.offer is none
+  claim result.offer is none and result.passed.is_empty()
 
   free = report.capacity.minus(total_size(report.running))
   Ledger {
@@ -79,6 +102,14 @@ pub fn Ledger.open_offer(
   claim result == OpenOffer { id, team, size: old @free, made: now, timeout: timing.offer_timeout }
   claim @offer == result and @launches == old @launches
 
+  // A team whose cooldown is over is forgotten, so it won't sit out again if this offer is passed
+  // up.
+  claim every other: TeamId {
+    @passed.has(other) == (old self).sits_out(other, now, timing)
+  }
+
+  claim @last_pass == old @last_pass
+
   if now - @last_pass >= timing.cooldown { @passed.clear() }
   open = OpenOffer { id, team, size: @free, made: now, timeout: timing.offer_timeout }
   @offer = open
@@ -89,7 +120,7 @@ pub fn Ledger.open_offer(
 // Withdraws the offer and returns it, if its time is up.
 pub fn Ledger.expire(edit self, now: Tick) -> OpenOffer? {
   claim if old @offer is some(open) and now >= open.made + open.timeout {
-    result == open and @offer is none and @launches == old @launches
+    result == open and @offer is none and @launches == old @launches and @adds_pass(old self, now)
   } else {
     result is none and self == old self
   }
@@ -124,6 +155,8 @@ pub fn Ledger.answer(edit self, answer: Answer, now: Tick) -> Outcome {
       and not batch.size.fits_in(open.size)
   }
 
+  claim if result is :declined { @adds_pass(old self, now) } else { @has_same_passes(old self) }
+
   open = @offer else return :withdrawn
   if open.id != answer.offer or open.team != answer.team or open.has_expired(now) {
     return :withdrawn
@@ -146,7 +179,7 @@ pub fn Ledger.answer(edit self, answer: Answer, now: Tick) -> Outcome {
 pub fn Ledger.settle(edit self, report: Report) -> List<Launch> {
   claim result == (old @launches).filter(launch => report.has_finished(launch.id))
   claim @launches == (old @launches).filter(launch => not report.has_finished(launch.id))
-  claim @offer == old @offer
+  claim @offer == old @offer and @has_same_passes(old self)
   claim every team: TeamId {
     every kind: Resource {
       @held_by(team, kind) == (old self).held_by(team, kind) - used_by_team(result, team, kind)
