@@ -1,9 +1,12 @@
 // The rules that the allocator follows. Nothing but its epoch survives a crash, so each start
 // begins by asking the machines what they're running.
-import ./books { Books }
+import ./books { Books, is_due_an_offer }
 import ./fairness { TeamId }
 import ./outbox { Outbox }
-import ./protocol { Answer, MachineId, Offer, Orders, Report, Request, Statement, Tick, Timing }
+import ./protocol {
+  Answer, MachineId, Need, Offer, Orders, Report, Request, Statement, Tick, Timing,
+}
+import ./tick_rules { are_sent_in_order, follows, is_fair, is_recovered, is_served }
 
 pub type Phase =
   | rebuilding(reports: List<Report?>)  // one for each machine, once it has been heard from
@@ -100,6 +103,25 @@ pub fn Allocator.receive_answer(
 pub fn Allocator.tick(edit self, now: Tick, edit out: Outbox) {
   claim @requests == old @requests
 
+  spec needs = (old @requests).map(request => request.need)
+
+  // Each offer that's sent goes to the eligible team with the lowest dominant share.
+  claim every message in out.messages {
+    if message is :offer(team, offer) and not (old out.messages).has(message) {
+      @phase is :serving(books) and is_fair(team, offer, books, needs, now, @timing)
+    }
+  }
+
+  // Spare capacity is never held back from an eligible team, or left with one whose time is up.
+  claim if old @phase is :serving(before) {
+    @phase is :serving(books)
+      and are_sent_in_order(books, before, out.messages)
+      and every machine, ledger in books.ledgers {
+        not is_due_an_offer(ledger, needs, now, @timing)
+          and follows(ledger, before.ledgers[machine], now, @timing)
+      }
+  }
+
   is_heartbeat = (now - @up_since) % @timing.heartbeat == 0
   match edit @phase {
     :rebuilding(reports) => if is_heartbeat {
@@ -110,35 +132,59 @@ pub fn Allocator.tick(edit self, now: Tick, edit out: Outbox) {
     :serving(books) => {
       // Expired offers go first, so that they don't count against a team in this tick's choices.
       recover_offers(edit books, now, edit out)
-      make_offers(edit books, @requests, now, @timing, edit out)
-      if is_heartbeat {
-        for machine in 0..books.ledgers.size { send_launches(books, machine, edit out) }
-        for team in 0..@requests.size { out.send(:statement(team, statement(books, team, now))) }
-      }
+      make_offers(edit books, @requests.map(request => request.need), now, @timing, edit out)
+      if is_heartbeat { send_heartbeat(books, now, edit out) }
     }
   }
 }
 
 fn recover_offers(edit books: Books, now: Tick, edit out: Outbox) {
   for machine in 0..books.ledgers.size {
+    invariant books.ledgers.size == old books.ledgers.size
+    invariant every at, ledger in books.ledgers {
+      before = (old books.ledgers)[at]
+      if at < machine { is_recovered(ledger, before, now) } else { ledger == before }
+    }
+
     if books.expire(machine, now) is some(offer) { out.record(:expired(machine, offer)) }
   }
 }
 
-fn make_offers(
-  edit books: Books,
-  requests: [Request],
-  now: Tick,
-  timing: Timing,
-  edit out: Outbox,
-) {
-  needs = requests.map(request => request.need)
+fn make_offers(edit books: Books, needs: [Need], now: Tick, timing: Timing, edit out: Outbox) {
   for machine in 0..books.ledgers.size {
+    invariant books.ledgers.size == old books.ledgers.size
+    invariant every at, ledger in books.ledgers {
+      before = (old books.ledgers)[at]
+      if at < machine {
+        not is_due_an_offer(ledger, needs, now, timing) and is_served(ledger, before, now, timing)
+      } else {
+        ledger == before
+      }
+    }
+
+    invariant are_sent_in_order(books, old books, out.messages)
+    invariant every message in out.messages {
+      if message is :offer(team, offer) and not (old out.messages).has(message) {
+        is_fair(team, offer, books, needs, now, timing)
+      }
+    }
+
     decision = books.make_offer(machine, needs, now, timing) else continue
     offer = decision.offer
     out.send(:offer(offer.team, Offer { id: offer.id, machine, size: offer.size }))
     out.record(:offered(decision))
   }
+}
+
+fn send_heartbeat(books: Books, now: Tick, edit out: Outbox) {
+  claim every message in out.messages {
+    if message is :offer(_, _) { (old out.messages).has(message) }
+  }
+
+  claim every message in old out.messages { out.messages.has(message) }
+
+  for machine in 0..books.ledgers.size { send_launches(books, machine, edit out) }
+  for team in 0..books.accounts.size { out.send(:statement(team, statement(books, team, now))) }
 }
 
 fn send_launches(books: Books, machine: MachineId, edit out: Outbox) {

@@ -1,5 +1,5 @@
 // The allocator's books for the whole cluster, and the offers that it makes from them.
-import ./fairness { Exclusion, Standing, TeamId, has_no_larger_share }
+import ./fairness { Exclusion, Standing, TeamId, has_no_larger_share, is_within }
 import ./ledger { Ledger, OpenOffer, Outcome, used_by_team }
 import ./protocol { Answer, Launch, MachineId, Need, OfferId, Report, Tick, Timing }
 import ./resources { Resource, Resources }
@@ -108,13 +108,61 @@ pub spec fn is_eligible(
   now: Tick,
   timing: Timing,
 ) -> Bool {
-  has_use = match need {
+  can_use(need, ledger.free) and not ledger.sits_out(team, now, timing)
+}
+
+spec fn can_use(need: Need, spare: Resources) -> Bool {
+  match need {
     :unknown => true
     :nothing_waiting => false
-    :at_least(task) => task.cpus <= ledger.free.cpus and task.memory <= ledger.free.memory
+    :at_least(task) => task.cpus <= spare.cpus and task.memory <= spare.memory
   }
+}
 
-  has_use and not ledger.sits_out(team, now, timing)
+// Whether the machine has no offer out, though it has spare capacity and a team is eligible for it.
+pub spec fn is_due_an_offer(ledger: Ledger, needs: [Need], now: Tick, timing: Timing) -> Bool {
+  ledger.offer is none
+    and not ledger.free.is_empty()
+    and any team, need in needs { is_eligible(ledger, team, need, now, timing) }
+}
+
+// Whether the machine's open offer went to an eligible team, and no eligible team had a lower
+// dominant share. It leaves out later offers, so it can be asked once a tick's offers are all made.
+pub spec fn Books.has_fair_offer(
+  self,
+  machine: Int,
+  needs: [Need],
+  now: Tick,
+  timing: Timing,
+) -> Bool {
+  ledger = @ledgers[machine]
+  ledger.offer is some(open)
+    and open.team < needs.size
+    and can_use(needs[open.team], open.size)
+    and not ledger.sits_out(open.team, now, timing)
+    and every rival, need in needs {
+      if can_use(need, open.size) and not ledger.sits_out(rival, now, timing) {
+        @had_no_larger_share(open.team, rival, open.id)
+      }
+    }
+}
+
+spec fn Books.had_no_larger_share(self, team: Int, rival: Int, id: OfferId) -> Bool {
+  every mine: Resource {
+    part = held_before(@ledgers, id, team, mine)
+    whole = @total.amount(mine)
+    is_within(part, whole, held_before(@ledgers, id, rival, :cpus), @total.cpus)
+      or is_within(part, whole, held_before(@ledgers, id, rival, :memory), @total.memory)
+  }
+}
+
+// What a team is using on all the machines, and what it has on offer from before this offer.
+spec fn held_before(ledgers: [Ledger], id: OfferId, team: Int, resource: Resource) -> Int {
+  ledgers.sum(ledger => if ledger.offer is some(open) and open.id >= id {
+    used_by_team(ledger.launches, team, resource)
+  } else {
+    ledger.held_by(team, resource)
+  })
 }
 
 fn exclusion(ledger: Ledger, team: TeamId, need: Need, now: Tick, timing: Timing) -> Exclusion? {
@@ -137,10 +185,7 @@ pub fn Books.make_offer(
   spec before = (old @ledgers)[machine]
 
   // Spare capacity is never held back from an eligible team.
-  claim (result is not none)
-    == (before.offer is none
-      and not before.free.is_empty()
-      and any team, need in needs { is_eligible(before, team, need, now, timing) })
+  claim (result is not none) == is_due_an_offer(before, needs, now, timing)
   claim if result is none { self == old self }
   claim if result is some(decision) {
     @ledgers[machine].offer == decision.offer
@@ -161,6 +206,14 @@ pub fn Books.make_offer(
     }
   }
 
+  // The books still show that once other machines have been offered.
+  claim if result is not none { @has_fair_offer(machine, needs, now, timing) }
+  claim every other in 0..@ledgers.size {
+    if (old self).has_fair_offer(other, needs, now, timing) {
+      @has_fair_offer(other, needs, now, timing)
+    }
+  }
+
   if @ledgers[machine].offer is not none or @ledgers[machine].free.is_empty() { return none }
   standings = List.filled_by(needs.size, team => Standing {
     held: @accounts[team].held,
@@ -174,6 +227,25 @@ pub fn Books.make_offer(
   offer = @ledgers[machine].open_offer(@last_offer, team, now, timing)
   @accounts[team].hold(offer.size)
   @accounts[team].last_offer = offer.id.number
+
+  // Leaving this offer out gives the accounts that it was decided from.
+  prove every rival, account in old @accounts {
+    every kind: Resource {
+      held_before(@ledgers, offer.id, rival, kind) == account.held.amount(kind)
+    }
+  }
+
+  // It's later than every other offer, so it's left out for those too.
+  prove every id: OfferId {
+    every rival: TeamId {
+      every kind: Resource {
+        if id <= offer.id {
+          held_before(@ledgers, id, rival, kind) == held_before(old @ledgers, id, rival, kind)
+        }
+      }
+    }
+  }
+
   Decision { machine, offer, standings, total: @total }
 }
 

@@ -23,7 +23,7 @@ pub spec fn has_no_larger_share(a: Resources, b: Resources, total: Resources) ->
 }
 
 // part / whole <= other_part / other_whole
-spec fn is_within(part: Int, whole: Int, other_part: Int, other_whole: Int) -> Bool {
+pub spec fn is_within(part: Int, whole: Int, other_part: Int, other_whole: Int) -> Bool {
   part * other_whole <= other_part * whole
 }
 

@@ -57,6 +57,10 @@ pub spec fn Ledger.is_open(self, id: OfferId, team: TeamId, now: Tick) -> Bool {
   @offer is some(open) and open.id == id and open.team == team and now < open.made + open.timeout
 }
 
+pub spec fn Ledger.is_overdue(self, now: Tick) -> Bool {
+  @offer is some(open) and now >= open.made + open.timeout
+}
+
 pub spec fn Ledger.sits_out(self, team: Int, now: Tick, timing: Timing) -> Bool {
   now < @last_pass + timing.cooldown and any passer in @passed { passer == team }
 }

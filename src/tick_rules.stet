@@ -1,0 +1,83 @@
+// What one tick of the allocator has to do, in the words that its claims use. None of this runs.
+import ./books { Books }
+import ./fairness { TeamId }
+import ./ledger { Ledger }
+import ./protocol { Message, Need, Offer, Tick, Timing }
+
+// Whether the books have just this offer open to this team, and show that it was the eligible team
+// with the lowest dominant share.
+pub spec fn is_fair(
+  team: TeamId,
+  offer: Offer,
+  books: Books,
+  needs: [Need],
+  now: Tick,
+  timing: Timing,
+) -> Bool {
+  offer.machine < books.ledgers.size
+    and books.ledgers[offer.machine].offer is some(open)
+    and open.id == offer.id
+    and open.team == team
+    and open.size == offer.size
+    and books.has_fair_offer(offer.machine, needs, now, timing)
+}
+
+// Whether each offer that's new in the books has been sent, and they're in the machines' order.
+pub spec fn are_sent_in_order(books: Books, before: Books, messages: [Message]) -> Bool {
+  books.ledgers.size == before.ledgers.size and every machine, ledger in books.ledgers {
+    if ledger.offer is some(open) and before.ledgers[machine].offer != open {
+      messages.has(:offer(open.team, Offer { id: open.id, machine, size: open.size }))
+        and every earlier in 0..machine {
+          if books.ledgers[earlier].offer is some(other) { other.id < open.id }
+        }
+    }
+  }
+}
+
+// What a tick may do to one machine's ledger. It leaves an offer alone until its time is up. Then
+// its team joins those sitting out, and their cooldown starts again.
+pub spec fn follows(ledger: Ledger, before: Ledger, now: Tick, timing: Timing) -> Bool {
+  if before.offer is some(open) {
+    if before.is_overdue(now) {
+      has_no_old_offer(ledger, now, timing)
+        and ledger.launches == before.launches
+        and every team: TeamId {
+          ledger.sits_out(team, now, timing) == (team == open.team or before.passed.has(team))
+        }
+    } else {
+      ledger == before
+    }
+  } else {
+    is_served(ledger, before, now, timing)
+  }
+}
+
+// The first half of a tick, which withdraws offers.
+pub spec fn is_recovered(ledger: Ledger, before: Ledger, now: Tick) -> Bool {
+  if before.is_overdue(now) {
+    ledger.offer is none and ledger.launches == before.launches and ledger.adds_pass(before, now)
+  } else {
+    ledger == before
+  }
+}
+
+// The second half, which makes them.
+pub spec fn is_served(ledger: Ledger, before: Ledger, now: Tick, timing: Timing) -> Bool {
+  if before.offer is none {
+    has_no_old_offer(ledger, now, timing)
+      and ledger.launches == before.launches
+      and every team: TeamId {
+        ledger.sits_out(team, now, timing) == before.sits_out(team, now, timing)
+      }
+  } else {
+    ledger == before
+  }
+}
+
+spec fn has_no_old_offer(ledger: Ledger, now: Tick, timing: Timing) -> Bool {
+  if ledger.offer is some(open) {
+    open.made == now and open.timeout == timing.offer_timeout
+  } else {
+    true
+  }
+}
