@@ -64,6 +64,8 @@ fn Machine.start(edit self, launch: Launch, now: Tick) -> Bool {
 }
 
 pub fn Machine.tick(edit self, now: Tick, edit out: Outbox) {
+  claim if (old out).has_no_offers() { out.has_no_offers() }
+
   for job in @remove_finished(now) {
     out.record(:finished(@id, job.launch))
     @has_news = true

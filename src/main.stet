@@ -3,12 +3,16 @@ import cli
 import io
 import system
 import ./narrator { Narrator }
+import ./network
 import ./protocol { Positive }
 import ./scenario { Scenario }
 import ./scenario_file
 import ./simulation { Simulation }
 import ./summary { Summary }
 import ./timeline { Timeline }
+
+// Nothing gets past the claims about the offers that a step sends.
+claim never uses network.Network.send except [Simulation.step]
 
 const default_rows = 20
 

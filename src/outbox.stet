@@ -27,5 +27,9 @@ pub type Event =
 
 pub data Outbox { messages: List<Message> = [], events: List<Event> = [] }
 
+pub spec fn Outbox.has_no_offers(self) -> Bool {
+  every message in @messages { message is not :offer(_, _) }
+}
+
 pub fn Outbox.send(edit self, take message: Message) { @messages.push(message) }
 pub fn Outbox.record(edit self, take event: Event) { @events.push(event) }

@@ -28,12 +28,22 @@ pub fn Simulation.new(take scenario: Scenario) -> Simulation {
 
 // Runs one tick, and returns what happened in it, in order.
 pub fn Simulation.step(edit self) -> List<Event> {
+  // The only offers on the network are those of the allocator's tick, which are proved to be fair.
+  claim before Allocator.tick(_, now, out) { now == old @now and out.has_no_offers() }
+
+  claim before Network.send(_, message, _) {
+    if message is :offer(_, _) {
+      any Allocator.tick(_, _, out) returned _ { out.messages.has(message) }
+    }
+  }
+
   var out = Outbox {}
   @crash_or_start(edit out)
   for message in @network.deliver(@now) { @deliver(message, edit out) }
 
   for edit machine in @machines { machine.tick(@now, edit out) }
   for edit team in @teams { team.tick(@now, edit out) }
+  prove out.has_no_offers()
   if edit @allocator is some(allocator) { allocator.tick(@now, edit out) }
 
   Outbox { messages, events } = take out
@@ -60,6 +70,8 @@ fn Simulation.crash_or_start(edit self, edit out: Outbox) {
 }
 
 fn Simulation.deliver(edit self, message: Message, edit out: Outbox) {
+  claim if (old out).has_no_offers() { out.has_no_offers() }
+
   match message {
     :orders(machine, orders) => @machines[machine].receive_orders(orders, @now, edit out)
     :offer(team, offer) => @teams[team].receive_offer(offer, @now, edit out)

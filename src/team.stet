@@ -83,6 +83,8 @@ fn Team.batch_for(self, offer: Offer, now: Tick) -> Batch {
 }
 
 pub fn Team.tick(edit self, now: Tick, edit out: Outbox) {
+  claim if (old out).has_no_offers() { out.has_no_offers() }
+
   need: Need = if @waiting(now) > 0 { :at_least(@workload.task) } else { :nothing_waiting }
   if need != @last_need or now % @heartbeat == 0 {
     out.send(:request(@id, Request { sent: now, need }))
