@@ -13,12 +13,20 @@ pub type Phase =
   | serving(Books)
 
 pub type Allocator {
-  epoch: Int,
+  pub readonly epoch: Int,
   timing: Timing,
   up_since: Tick,
   requests: List<Request>,  // The latest from each team.
   pub readonly phase: Phase,
 }
+  // Its offers have its epoch, and its books only come from machines that have heard of that.
+  claim match @phase {
+    :rebuilding(reports) => every heard in reports {
+      if heard is some(report) { report.epoch == @epoch }
+    }
+    :serving(books) => books.last_offer.epoch == @epoch
+  }
+  claim every method { @epoch == old @epoch }
 
 // The epoch has to be greater than at any earlier start.
 pub fn Allocator.new(
@@ -28,6 +36,11 @@ pub fn Allocator.new(
   timing: Timing,
   now: Tick,
 ) -> Allocator {
+  claim result.epoch == epoch
+  claim result.phase is :rebuilding(reports)
+    and reports.size == machine_count
+    and every report in reports { report is none }
+
   // A team that hasn't been heard from may be able to use anything.
   claim result.requests.size == team_count
   claim every request in result.requests { request.need is :unknown and request.sent == 0 }
@@ -57,6 +70,31 @@ pub fn Allocator.receive_request(edit self, team: TeamId, request: Request) {
 
 pub fn Allocator.receive_report(edit self, machine: MachineId, report: Report, edit out: Outbox) {
   claim @requests == old @requests
+
+  claim if report.epoch != @epoch { identical(self, old self) }
+
+  // The books wait for every machine, and then count all that each one reported as running.
+  claim if old @phase is :rebuilding(reports) and @phase is :serving(books) {
+    books.ledgers.size == reports.size and every at, ledger in books.ledgers {
+      if at == machine {
+        ledger.launches == report.running
+      } else {
+        reports[at] is some(earlier) and ledger.launches == earlier.running
+      }
+    }
+  }
+
+  // From then on, a launch is only freed by a report from its machine that it has finished.
+  claim if old @phase is :serving(before) {
+    @phase is :serving(books)
+      and books.ledgers.size == before.ledgers.size
+      and every at, ledger in before.ledgers {
+        every launch in ledger.launches {
+          books.ledgers[at].launches.has(launch)
+            or (at == machine and report.has_finished(launch.id))
+        }
+      }
+  }
 
   // Until a machine has heard of this epoch, orders from before the restart may still reach it and
   // launch more than it has reported.
@@ -88,6 +126,11 @@ pub fn Allocator.receive_answer(
   // Unless the offer is open, no machine is told anything, and the books stay as they were.
   claim if not (old @phase is :serving(books)
       and books.ledgers[machine].is_open(answer.offer, answer.team, now)) {
+    identical(self, old self) and identical(out.messages, old out.messages)
+  }
+
+  // That includes every offer from before a restart.
+  claim if answer.offer.epoch != @epoch {
     identical(self, old self) and identical(out.messages, old out.messages)
   }
 

@@ -35,6 +35,7 @@ pub type Books {
       open.id.epoch == @last_offer.epoch and open.id <= @last_offer
     }
   }
+  claim every method { @last_offer.epoch == old @last_offer.epoch }
   // An offer that's closed is never open again.
   claim every method {
     @ledgers.size == old @ledgers.size and every machine in 0..@ledgers.size {
@@ -61,7 +62,7 @@ pub spec fn Books.has_closed(self, machine: Int, id: OfferId) -> Bool {
 
 // Takes a report from every machine, in order.
 pub fn Books.from_reports(epoch: Int, reports: [Report], team_count: Size) -> Books {
-  claim result.ledgers.size == reports.size
+  claim result.ledgers.size == reports.size and result.last_offer.epoch == epoch
   claim every machine, report in reports {
     result.ledgers[machine].capacity == report.capacity
       and result.ledgers[machine].launches == report.running

@@ -85,7 +85,8 @@ fn Machine.remove_finished(edit self, now: Tick) -> List<Running> {
 pub fn Machine.report(self) -> Report {
   // It never passes off a running launch as finished.
   claim every job in @running { not result.has_finished(job.launch.id) }
-  claim result.last_launch == @last_launch
+  claim every job in @running { result.running.has(job.launch) }
+  claim result.last_launch == @last_launch and result.epoch == @epoch
 
   Report {
     epoch: @epoch,

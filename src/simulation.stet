@@ -16,6 +16,9 @@ pub type Simulation {
   pub readonly network: Network,
   saved_epoch: Int = 0,  // This stands for the allocator's disk.
 }
+  // Each start of the allocator has a greater epoch than every earlier one.
+  claim if @allocator is some(allocator) { allocator.epoch == @saved_epoch }
+  claim every method { @saved_epoch >= old @saved_epoch }
 
 pub fn Simulation.new(take scenario: Scenario) -> Simulation {
   heartbeat = scenario.timing.heartbeat
@@ -28,6 +31,8 @@ pub fn Simulation.new(take scenario: Scenario) -> Simulation {
 
 // Runs one tick, and returns what happened in it, in order.
 pub fn Simulation.step(edit self) -> List<Event> {
+  claim before Allocator.new(epoch, _, _, _, _) { epoch > old @saved_epoch }
+
   // The only offers on the network are those of the allocator's tick, which are proved to be fair.
   claim before Allocator.tick(_, now, out) { now == old @now and out.has_no_offers() }
 
