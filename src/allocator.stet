@@ -196,6 +196,7 @@ fn recover_offers(edit books: Books, now: Tick, edit out: Outbox) {
 fn make_offers(edit books: Books, needs: [Need], now: Tick, timing: Timing, edit out: Outbox) {
   for machine in 0..books.ledgers.size {
     invariant books.ledgers.size == old books.ledgers.size
+    invariant books.last_offer >= old books.last_offer
     invariant every at, ledger in books.ledgers {
       before = (old books.ledgers)[at]
       if at < machine {

@@ -45,6 +45,16 @@ pub fn choose(standings: [Standing], total: Resources) -> TeamId? {
     }
   }
 
+  claim if result is some(chosen) {
+    every at, rival in standings {
+      if rival.exclusion is none
+          and has_no_larger_share(rival.held, standings[chosen].held, total) {
+        standings[chosen].last_offer < rival.last_offer
+          or (standings[chosen].last_offer == rival.last_offer and chosen <= at)
+      }
+    }
+  }
+
   chosen = try standings.find_min_by(
     standing => (
       standing.exclusion is not none,

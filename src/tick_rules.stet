@@ -22,11 +22,13 @@ pub spec fn is_fair(
     and books.has_fair_offer(offer.machine, needs, now, timing)
 }
 
-// Whether each offer that's new in the books has been sent, and they're in the machines' order.
+// Whether each offer that's new in the books has been sent, and they come after all the older
+// ones, in the machines' order.
 pub spec fn are_sent_in_order(books: Books, before: Books, messages: [Message]) -> Bool {
   books.ledgers.size == before.ledgers.size and every machine, ledger in books.ledgers {
     if ledger.offer is some(open) and before.ledgers[machine].offer != open {
-      messages.has(:offer(open.team, Offer { id: open.id, machine, size: open.size }))
+      open.id > before.last_offer
+        and messages.has(:offer(open.team, Offer { id: open.id, machine, size: open.size }))
         and every earlier in 0..machine {
           if books.ledgers[earlier].offer is some(other) { other.id < open.id }
         }
