@@ -4,7 +4,7 @@ import ./books { Books, is_due_an_offer }
 import ./fairness { TeamId }
 import ./outbox { Outbox }
 import ./protocol {
-  Answer, MachineId, Need, Offer, Orders, Report, Request, Statement, Tick, Timing,
+  Answer, Launch, MachineId, Need, Offer, Orders, Report, Request, Statement, Tick, Timing,
 }
 import ./tick_rules { are_sent_in_order, follows, is_fair, is_recovered, is_served }
 
@@ -84,14 +84,18 @@ pub fn Allocator.receive_report(edit self, machine: MachineId, report: Report, e
     }
   }
 
-  // From then on, a launch is only freed by a report from its machine that it has finished.
-  claim if old @phase is :serving(before) {
+  // From then on, a report frees just what its machine has finished, and leaves the rest alone.
+  claim if old @phase is :serving(before) and report.epoch == @epoch {
     @phase is :serving(books)
       and books.ledgers.size == before.ledgers.size
-      and every at, ledger in before.ledgers {
-        every launch in ledger.launches {
-          books.ledgers[at].launches.has(launch)
-            or (at == machine and report.has_finished(launch.id))
+      and every at, ledger in books.ledgers {
+        earlier = before.ledgers[at]
+        if at == machine {
+          ledger.launches == earlier.launches.filter(launch => not report.has_finished(launch.id))
+            and ledger.offer == earlier.offer
+            and ledger.has_same_passes(earlier)
+        } else {
+          ledger == earlier
         }
       }
   }
@@ -132,6 +136,21 @@ pub fn Allocator.receive_answer(
   // That includes every offer from before a restart.
   claim if answer.offer.epoch != @epoch {
     identical(self, old self) and identical(out.messages, old out.messages)
+  }
+
+  // If it's open, a decline makes the team sit out, and an acceptance that fits becomes a launch.
+  claim if old @phase is :serving(before)
+      and before.ledgers[machine].is_open(answer.offer, answer.team, now) {
+    earlier = before.ledgers[machine]
+    @phase is :serving(books) and match answer.batch {
+      none => books.ledgers[machine].adds_pass(earlier, now)
+      some(batch) => if earlier.offer is some(open) and batch.size.fits_in(open.size) {
+        books.ledgers[machine].launches
+          == earlier.launches + [Launch { id: open.id, team: open.team, batch }]
+      } else {
+        true
+      }
+    }
   }
 
   if edit @phase is :serving(books) {
