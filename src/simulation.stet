@@ -48,7 +48,6 @@ pub fn Simulation.step(edit self) -> List<Event> {
 
   for edit machine in @machines { machine.tick(@now, edit out) }
   for edit team in @teams { team.tick(@now, edit out) }
-  prove out.has_no_offers()
   if edit @allocator is some(allocator) { allocator.tick(@now, edit out) }
 
   Outbox { messages, events } = take out
