@@ -56,23 +56,42 @@ None of them uses a clock or a network. src/simulation.stet gives them the time 
 ## What's proved, and what's tested
 
 Proved:
-- By the allocator's books, each offer goes to an eligible team, and no eligible team has a lower
-  dominant share. Shares are compared exactly, and count what's used and on offer on every machine.
-  Keeping track of what teams need and who is sitting out, breaking ties and sending the offer are
-  only tested.
-- In the books, each machine's free, offered and used resources add up to its capacity, and none is
-  negative. On the machine itself, so do what's free and what's running.
-- An answer to an offer that isn't open to that team, or whose time is up, changes nothing in the
-  books and sends nothing to a machine. An offer that has expired, been declined or led to a launch
-  never opens again, and nor does one from an earlier epoch. That each restart has a new epoch is
-  only tested.
-- A timely acceptance that fits its offer is entered in the books as a launch, and a machine never
-  starts the same launch twice.
+- **Fair offers.** Each offer that's put on the network goes to an eligible team, and no eligible
+  team has a lower dominant share. Shares are compared exactly, and count all that the books have as
+  used or on offer on every machine, including offers made earlier in the same tick. That the books
+  match what's really running is only tested.
+- **Who is eligible.** The allocator goes by the latest request that it has had from each team. A
+  team sits out on a machine only after its own offer there was declined or expired, and for just
+  the time that NOTES.md gives. That a team's requests tell the truth is only tested.
+- **Which offers are made.** Once it has books, each of the allocator's ticks withdraws the offers
+  whose time is up, and no others. It then leaves no machine without an offer if it has spare
+  capacity and an eligible team, and offers them in their order. The choice among equal shares
+  follows the record of each team's last offer, but keeping that record is only tested.
+- **Capacity.** In the books, each machine's free, offered and used resources add up to its capacity,
+  and none is negative. On the machine itself, so do what's free and what's running.
+- **Withdrawn offers.** An answer to an offer that isn't open to that team, or whose time is up,
+  changes nothing in the books and sends nothing to a machine. An offer that has expired, been
+  declined or led to a launch never opens again. Each start of the allocator has a new epoch, and an
+  answer from an earlier one launches nothing.
+- **Launches.** A timely acceptance that fits its offer is entered in the books as a launch, and a
+  machine never starts the same launch twice. A machine's report has all that it's running. The books
+  are only rebuilt from a report by every machine in the new epoch, and a later report frees just the
+  launches that it shows as finished. That these steps together keep rules 4 and 5 of NOTES.md,
+  whatever the network does, is only tested.
 
 Checked at run time, where a failure would stop the run: a launch fits in what its machine really has
-free, and a report that the books are rebuilt from fits in its machine.
+free, a report that the books are rebuilt from fits in its machine, and no number overflows.
 
-Only tested, by an auditor that follows every tick of generated clusters with lost, repeated and late
-messages, cuts and crashes: what's really running is never free or on offer in the books, a machine
-only starts what was accepted in time, and every task of a team that answers in time runs exactly
-once, even beside teams that never answer. Reading scenarios and the output are tested by examples.
+Only tested:
+- An auditor (src/audit.tests) follows every tick of generated clusters with lost, repeated and late
+  messages, cuts and crashes. What's really running is never free or on offer in the books, a machine
+  only starts what was accepted in time, and every task of a team that can answer in time runs exactly
+  once, at its full size and length, even beside teams that never do. The clusters have up to 4
+  machines and 5 teams, tasks that need only cpus or only memory, messages that take up to 10 ticks
+  and answers that are held back for up to 30. One script runs 1,000 machines and 100 teams, and
+  checks how they end.
+- On those clusters, a plain model (src/model.tests) hears the same messages as the allocator, and
+  works out for itself who is eligible and which offers have to be sent. Each offer's explanation and
+  the numbers in the three tables are compared with it and with the machines' starts and finishes.
+- The rest of the log, the layout, reading scenarios, the network and the exit codes are tested by
+  examples.
