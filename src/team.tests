@@ -34,6 +34,15 @@ test "a careless team ignores some offers, and answers the others late" {
   expect team.answers([], 4) == [1, 1]
 }
 
+test "an offer that was ignored or declined isn't taken up when the network repeats it" {
+  var careless = Team(0, workload, Habits { ignores_every: 2 }, 5)
+  expect careless.answers([offer(1), offer(1), offer(2), offer(2)], 1) == [1]
+
+  var early = Team(0, Workload { ..workload, arrives: 5 }, Habits {}, 5)
+  expect early.answers([offer(1)], 4) == [0]
+  expect early.answers([offer(1)], 5).is_empty()
+}
+
 test "tasks wait again only once a statement shows that they weren't launched" {
   var team = Team(0, workload, Habits { per_offer: 2 }, 5)
   expect team.answers([offer(1), offer(2)], 1) == [2, 1]
