@@ -21,6 +21,7 @@ pub type Auditor {
   accepted: Map<OfferId, Seen> = Map(),  // in time, and not yet started
   ends: Map<OfferId, Int> = Map(),       // when each running launch has to finish
   ids: Set<OfferId> = Set(),
+  refused: Set<OfferId> = Set(),      // by their teams
   passes: Set<(Int, Int)> = Set(),    // each team and machine where an offer was passed up
   pub readonly model: Model? = none,  // none while the allocator is down
   starts: Int = 0,
@@ -46,7 +47,9 @@ fn Auditor.observe(edit self, event: Event, now: Int, simulation: Simulation) {
         made: now,
       }
     }
+    :refused(_, offer, _) => expect @refused.add(offer.id)
     :answered(_, answer, outcome) => {
+      if answer.batch is not none { expect not @refused.has(answer.offer) }
       is_in_time =
         @open.get(answer.offer) is some(seen) and now < seen.made + @scenario.timing.offer_timeout
       expect (outcome is :withdrawn) == not is_in_time

@@ -64,3 +64,44 @@ test "it tells the allocator its need when that changes, and at each heartbeat" 
     :request(0, Request { sent: 5, need: :at_least(task) }),
   ]
 }
+
+type Few = Int where 1 <= it <= 6
+type Arrival = offer_of(number: Few) | statement_up_to(number: Few)
+
+// The offers are of two machines and several sizes, and arrive in any order.
+test "a team does just the same if the network repeats its offers" (
+  arrivals: List<Arrival>,
+  arrives: Few,
+  ignores_every: Few?,
+  avoids_one: Bool,
+) {
+  habits = Habits {
+    ignores_every: ignores_every.map(period => Positive(period)),
+    avoids: if avoids_one { [1] } else { [] },
+  }
+
+  var plain = Team(0, Workload { ..workload, arrives }, habits, 5), plain_out = Outbox {}
+  var echoed = copy plain, echoed_out = Outbox {}, heard = Set<Few>()
+  for now, arrival in arrivals {
+    match arrival {
+      :offer_of(number) => {
+        each = Offer {
+          ..offer(number, Resources { cpus: 1, memory: 2 * number }),
+          machine: number % 2,
+        }
+
+        if heard.add(number) { plain.receive_offer(each, now, edit plain_out) }
+        echoed.receive_offer(each, now, edit echoed_out)
+      }
+      :statement_up_to(number) => {
+        statement = Statement { sent: now, last_offer: offer(number).id }
+        plain.receive_statement(statement)
+        echoed.receive_statement(statement)
+      }
+    }
+
+    plain.tick(now, edit plain_out)
+    echoed.tick(now, edit echoed_out)
+    expect echoed_out == plain_out
+  }
+}
