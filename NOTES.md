@@ -30,6 +30,8 @@
 - Of teams with equal shares, the one that has waited longest for an offer gets it, and then the one
   that's listed first.
 - An answer that arrives in the tick when its offer expires is too late.
+- A team decides on each offer once. It skips the network's repeats, and an offer that arrives after
+  a later one of the same machine. Neither is logged, or counts toward `ignores_every`.
 - The allocator can't tell a lost offer or answer from an ignored offer, so the team sits out for both.
 - Each decline or expiry on a machine restarts the cooldown for all who are sitting out on it, even
   if it ran out while that offer was open. Once the machine has been offered after the cooldown, they

@@ -30,7 +30,19 @@ pub type Team {
   promises: List<Promise> = [],
   delayed: Deque<DelayedAnswer> = Deque(),
   offers_seen: Int = 0,
+  latest_offers: Map<MachineId, OfferId> = Map(),
   last_need: Need = :unknown,
+}
+  claim every method {
+    every offer: Offer {
+      if (old self).is_past(offer) { @is_past(offer) }
+    }
+  }
+
+// Whether the team has already had this offer, or a later one of its machine. A machine has one
+// offer out at a time, so one that was overtaken has been withdrawn.
+fn Team.is_past(self, offer: Offer) -> Bool {
+  @latest_offers.get(offer.machine) is some(latest) and offer.id <= latest
 }
 
 pub fn Team.new(id: TeamId, workload: Workload, take habits: Habits, heartbeat: Positive) -> Team {
@@ -50,8 +62,16 @@ pub fn Team.receive_statement(edit self, statement: Statement) {
 }
 
 pub fn Team.receive_offer(edit self, offer: Offer, now: Tick, edit out: Outbox) {
-  if @promises.any(promise => promise.offer == offer.id) { return }  // It's a repeat.
+  // A team decides on each offer once, however often the network repeats it.
+  claim @is_past(offer)
+  claim if (old self).is_past(offer) {
+    identical(self, old self) and identical(out, old out)
+  } else {
+    @offers_seen == old @offers_seen + 1
+  }
 
+  if @is_past(offer) { return }
+  @latest_offers[offer.machine] = offer.id
   @offers_seen += 1
   batch: Batch? = @batch_for(offer, now) catch refusal {
     out.record(:refused(@id, offer, refusal))

@@ -43,6 +43,12 @@ test "an offer that was ignored or declined isn't taken up when the network repe
   expect early.answers([offer(1)], 5).is_empty()
 }
 
+test "an overtaken offer is only skipped if the later one was of the same machine" {
+  var team = Team(0, workload, Habits {}, 5)
+  expect team.answers([offer(3), offer(2)], 1) == [1]
+  expect team.answers([Offer { ..offer(1), machine: 1 }], 2) == [1]
+}
+
 test "tasks wait again only once a statement shows that they weren't launched" {
   var team = Team(0, workload, Habits { per_offer: 2 }, 5)
   expect team.answers([offer(1), offer(2)], 1) == [2, 1]
