@@ -1,10 +1,40 @@
 #!/bin/sh
-# A tick's work has to grow with the scenario's size, and not with its square. This run takes a
+# A tick's work has to grow with the scenario's size, and not with its square. Each run here takes a
 # second or two, and would take minutes if a list were searched once for each item of another.
 set -eu
-ulimit -t 20
+ulimit -t 20  # seconds of processor time, for each run
+status=0
 
-echo '{"ticks": 16010, "machines": [{"name": "pool", "cpus": 8000, "memory": 8000}],
-  "teams": [{"name": "t0", "cpus": 1, "memory": 1, "tasks": 8000, "duration": 99999}]}' > scenario.json
-"$PROGRAM" --quiet scenario.json > out || { echo "8000 tasks on one machine: exit code $?"; exit 1; }
-grep -qE '^t0 +8000 +8000 ' out
+# Takes the number of machines, each one's cpus, the number of teams, the number of cuts and the
+# run's length. Every cpu has to be in use by the end. The cuts come later, so they lose nothing.
+fill() {
+  awk -v machines="$1" -v cpus="$2" -v teams="$3" -v cuts="$4" -v ticks="$5" 'BEGIN {
+    printf "{\"ticks\": %d, \"machines\": [", ticks
+    for (i = 0; i < machines; i++)
+      printf "%s{\"name\": \"m%d\", \"cpus\": %d, \"memory\": %d}", i ? "," : "", i, cpus, cpus
+    printf "], \"teams\": ["
+    for (i = 0; i < teams; i++)
+      printf "%s{\"name\": \"t%d\", \"cpus\": 1, \"memory\": 1, \"tasks\": %d, \"duration\": %d}",
+        i ? "," : "", i, machines * cpus, ticks
+    printf "], \"cuts\": ["
+    for (i = 0; i < cuts; i++)
+      printf "%s{\"node\": \"m%d\", \"at\": %d, \"ticks\": 1}", i ? "," : "", i % machines, ticks + i
+    printf "]}"
+  }' > scenario.json
+
+  code=0
+  "$PROGRAM" --quiet --every "$5" scenario.json > out || code=$?
+  full=$(grep -cE "^m[0-9]+ +0/0 +0/0 +$2/$2 " out || true)
+  if [ "$code" != 0 ] || [ "$full" != "$1" ]; then
+    echo "fill $*: exit code $code, with $full of $1 machines full"
+    status=1
+  fi
+}
+
+#    machines cpus teams cuts   ticks
+fill 1        8000 1     0      16010
+fill 80000    4    1     0      20
+fill 2        20   80000 0      50
+fill 10000    20   2     100000 50
+
+exit "$status"
