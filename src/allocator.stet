@@ -18,7 +18,11 @@ pub type Allocator {
   up_since: Tick,
   requests: List<Request>,  // The latest from each team.
   pub readonly phase: Phase,
+  missing_reports: Int,
 }
+  claim if @phase is :rebuilding(reports) {
+    @missing_reports == reports.count(heard => heard is none)
+  }
   // Its offers have its epoch, and its books only come from machines that have heard of that.
   claim match @phase {
     :rebuilding(reports) => every heard in reports {
@@ -51,6 +55,7 @@ pub fn Allocator.new(
     up_since: now,
     requests: List.filled(team_count, Request {}),
     phase: :rebuilding(List<Report?>.filled(machine_count, none)),
+    missing_reports: machine_count,
   }
 }
 
@@ -106,8 +111,9 @@ pub fn Allocator.receive_report(edit self, machine: MachineId, report: Report, e
 
   match edit @phase {
     :rebuilding(reports) => {
+      if reports[machine] is none { @missing_reports -= 1 }
       reports[machine] = report
-      if reports.has(none) { return }
+      if @missing_reports > 0 { return }
       books = Books.from_reports(@epoch, reports.filter_map(each => each), @requests.size)
       out.record(:rebuilt(books.accounts))
       @phase = :serving(books)
@@ -265,6 +271,6 @@ fn statement(books: Books, team: TeamId, now: Tick) -> Statement {
     sent: now,
     launched: books.accounts[team].launched,
     last_offer: books.last_offer,
-    open,
+    open: Set.of(open),
   }
 }

@@ -56,7 +56,7 @@ test "a launch is sent again until the machine confirms it" {
 
 test "a late acceptance launches nothing, and the team's statement shows that" {
   var allocator = after_first_offer(), out = Outbox {}
-  open = Statement { sent: 5, last_offer: first, open: [first] }
+  open = Statement { sent: 5, last_offer: first, open: Set.of([first]) }
   expect allocator.sent_at(5) == [:statement(0, open)] and not open.covers(first)
 
   allocator.receive_answer(0, acceptance, 9, edit out)

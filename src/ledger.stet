@@ -190,11 +190,23 @@ pub fn Ledger.settle(edit self, report: Report) -> List<Launch> {
     }
   }
 
-  finished = @launches.filter(launch => report.has_finished(launch.id))
-  @launches.retain(launch => not report.has_finished(launch.id))
+  running = Set.of(report.running.map(launch => launch.id))
+  finished = @launches.filter(launch => is_over(launch.id, report.last_launch, running))
+  @launches.retain(launch => not is_over(launch.id, report.last_launch, running))
+  prove every team: TeamId {
+    every kind: Resource {
+      used_by_team(@launches, team, kind) + used_by_team(finished, team, kind)
+        == used_by_team(old @launches, team, kind)
+    }
+  }
+
   @free = @free.plus(total_size(finished))
   @confirmed = max(@confirmed, report.last_launch)
   finished
+}
+
+fn is_over(id: OfferId, last_launch: OfferId, running: Set<OfferId>) -> Bool {
+  id <= last_launch and not running.has(id)
 }
 
 // The launches that the machine may not have heard of, oldest first.

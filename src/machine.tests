@@ -17,7 +17,7 @@ test "a launch runs for its duration, and its start and end are reported at once
   machine.tick(4, edit out)
   expect machine.free == whole and out.messages.size == 2
   expect out.events == [:started(0, launch(1, 1)), :finished(0, launch(1, 1))]
-  expect machine.report().has_finished(launch(1, 1).id)
+  expect machine.report().running.is_empty() and machine.report().last_launch == launch(1, 1).id
 }
 
 test "repeated orders start nothing twice, even after it has finished" {

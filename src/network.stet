@@ -29,17 +29,22 @@ pub type Fate = on_its_way | lost
 
 pub type Network {
   conditions: Conditions,
-  cuts: List<Cut>,
+  cuts: Map<Node, List<Span>>,
   rng: random.Rng,
   arrivals: Map<Tick, List<Message>> = Map(),
 }
 
-pub fn Network.new(conditions: Conditions, take cuts: List<Cut>, seed: Int) -> Network {
-  Network { conditions, cuts, rng: random.new(seed) }
+pub fn Network.new(conditions: Conditions, cuts: [Cut], seed: Int) -> Network {
+  var spans = Map<Node, List<Span>>()
+  for cut in cuts { spans.get_or_insert(cut.node, []).push(cut.span) }
+  Network { conditions, cuts: spans, rng: random.new(seed) }
 }
 
 pub fn Network.send(edit self, take message: Message, now: Tick) -> Fate {
-  if @cuts.any(cut => cut.node == message.node() and cut.span.covers(now)) { return :lost }
+  if @cuts.get(message.node()) is some(spans) and spans.any(span => span.covers(now)) {
+    return :lost
+  }
+
   if @rng.below(100) < @conditions.loss_percent { return :lost }
   if @rng.below(100) < @conditions.duplicate_percent { @schedule(message, now) }
   @schedule(message, now)

@@ -77,7 +77,7 @@ pub data Statement {
   sent: Tick = 0,
   launched: Int = 0,                 // How many of its tasks have ever been launched.
   last_offer: OfferId = OfferId {},  // The latest offer to any team.
-  open: List<OfferId> = [],          // Its offers that are still open.
+  open: Set<OfferId> = Set(),        // Its offers that are still open.
 }
 
 // Whether all that this offer will ever launch is counted in `launched`.
@@ -100,6 +100,6 @@ pub data Report {
 }
 
 // Whether the report shows that this launch has been started, and is over.
-pub fn Report.has_finished(self, id: OfferId) -> Bool {
+pub spec fn Report.has_finished(self, id: OfferId) -> Bool {
   id <= @last_launch and not @running.any(launch => launch.id == id)
 }

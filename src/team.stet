@@ -28,11 +28,13 @@ pub type Team {
   heartbeat: Positive,
   statement: Statement = Statement {},
   promises: List<Promise> = [],
+  promised_tasks: Int = 0,
   delayed: Deque<DelayedAnswer> = Deque(),
   offers_seen: Int = 0,
   latest_offers: Map<MachineId, OfferId> = Map(),
   last_need: Need = :unknown,
 }
+  claim @promised_tasks == @promises.sum(promise => promise.tasks)
   claim every method {
     every offer: Offer {
       if (old self).is_past(offer) { @is_past(offer) }
@@ -51,7 +53,7 @@ pub fn Team.new(id: TeamId, workload: Workload, take habits: Habits, heartbeat: 
 
 fn Team.waiting(self, now: Tick) -> Int {
   if now < @workload.arrives { return 0 }
-  @workload.tasks - @statement.launched - @promises.sum(promise => promise.tasks)
+  @workload.tasks - @statement.launched - @promised_tasks
 }
 
 pub fn Team.receive_statement(edit self, statement: Statement) {
@@ -59,6 +61,7 @@ pub fn Team.receive_statement(edit self, statement: Statement) {
   if statement.sent < @statement.sent { return }
   @statement = statement
   @promises.retain(promise => not statement.covers(promise.offer))
+  @promised_tasks = @promises.sum(promise => promise.tasks)
 }
 
 pub fn Team.receive_offer(edit self, offer: Offer, now: Tick, edit out: Outbox) {
@@ -81,6 +84,7 @@ pub fn Team.receive_offer(edit self, offer: Offer, now: Tick, edit out: Outbox) 
 
   if batch is some(accepted) {
     @promises.push(Promise { offer: offer.id, tasks: accepted.tasks })
+    @promised_tasks += accepted.tasks
   }
 
   answer = Answer { offer: offer.id, team: @id, batch }

@@ -53,7 +53,12 @@ test "tasks wait again only once a statement shows that they weren't launched" {
   var team = Team(0, workload, Habits { per_offer: 2 }, 5)
   expect team.answers([offer(1), offer(2)], 1) == [2, 1]
 
-  team.receive_statement(Statement { sent: 2, last_offer: offer(1).id, open: [offer(1).id] })
+  team.receive_statement(Statement {
+    sent: 2,
+    last_offer: offer(1).id,
+    open: Set.of([offer(1).id]),
+  })
+
   expect team.waiting(3) == 0
   team.receive_statement(Statement { sent: 9, launched: 1, last_offer: OfferId { epoch: 2 } })
   expect team.waiting(10) == 2
