@@ -78,13 +78,25 @@ pub fn Allocator.receive_report(edit self, machine: MachineId, report: Report, e
 
   claim if report.epoch != @epoch { identical(self, old self) }
 
-  // The books wait for every machine, and then count all that each one reported as running.
+  // The books wait for every machine, and no longer. A report stands for its own machine alone.
+  claim if old @phase is :rebuilding(before) and report.epoch == @epoch {
+    is_complete = every at, heard in before { at == machine or heard is not none }
+    match @phase {
+      :rebuilding(reports) =>
+        not is_complete and identical(reports, before.with_item_at(machine, report))
+      :serving(_) => is_complete
+    }
+  }
+
+  // They then have each machine's capacity, and count all that it reported as running.
   claim if old @phase is :rebuilding(reports) and @phase is :serving(books) {
     books.ledgers.size == reports.size and every at, ledger in books.ledgers {
       if at == machine {
-        ledger.launches == report.running
+        ledger.capacity == report.capacity and ledger.launches == report.running
       } else {
-        reports[at] is some(earlier) and ledger.launches == earlier.running
+        reports[at] is some(earlier)
+          and ledger.capacity == earlier.capacity
+          and ledger.launches == earlier.running
       }
     }
   }
@@ -170,6 +182,9 @@ pub fn Allocator.receive_answer(
 
 pub fn Allocator.tick(edit self, now: Tick, edit out: Outbox) {
   claim @requests == old @requests
+
+  // However long a machine is silent, nothing is assumed about it.
+  claim if old @phase is :rebuilding(_) { identical(self, old self) }
 
   spec needs = (old @requests).map(request => request.need)
 

@@ -66,6 +66,13 @@ fn Machine.start(edit self, launch: Launch, now: Tick) -> Bool {
 pub fn Machine.tick(edit self, now: Tick, edit out: Outbox) {
   claim if (old out).has_no_offers() { out.has_no_offers() }
 
+  // All that it sends is its own report, as things stand, and it does so at every heartbeat.
+  claim identical(out.messages, old out.messages + [:report(@id, @report())])
+    or (now % @heartbeat != 0 and identical(out.messages, old out.messages))
+
+  // A launch leaves the machine when its time is up, and not before.
+  claim @running == (old @running).filter(job => now < job.since + job.launch.batch.duration)
+
   for job in @remove_finished(now) {
     out.record(:finished(@id, job.launch))
     @has_news = true
@@ -87,6 +94,7 @@ pub fn Machine.report(self) -> Report {
   claim every job in @running { not result.has_finished(job.launch.id) }
   claim every job in @running { result.running.has(job.launch) }
   claim result.last_launch == @last_launch and result.epoch == @epoch
+  claim result.capacity == @capacity and identical(result.started, @started)
 
   Report {
     epoch: @epoch,
