@@ -4,7 +4,7 @@ import ./books { Books, is_due_an_offer }
 import ./fairness { TeamId }
 import ./outbox { Outbox }
 import ./protocol {
-  Answer, Launch, MachineId, Need, Offer, Orders, Report, Request, Statement, Tick, Timing,
+  Answer, Launch, MachineId, Message, Need, Offer, Orders, Report, Request, Statement, Tick, Timing,
 }
 import ./tick_rules { are_sent_in_order, follows, is_fair, is_recovered, is_served }
 
@@ -14,7 +14,7 @@ pub type Phase =
 
 pub type Allocator {
   pub readonly epoch: Int,
-  timing: Timing,
+  pub readonly timing: Timing,
   up_since: Tick,
   requests: List<Request>,  // The latest from each team.
   pub readonly phase: Phase,
@@ -30,7 +30,26 @@ pub type Allocator {
     }
     :serving(books) => books.last_offer.epoch == @epoch
   }
-  claim every method { @epoch == old @epoch }
+  claim every method { @epoch == old @epoch and @timing == old @timing }
+
+// Whether each launch that's newly sent to a machine is one that the books have on that machine.
+spec fn Allocator.orders_only_booked_launches(
+  self,
+  messages: [Message],
+  before: [Message],
+) -> Bool {
+  every message in messages {
+    if message is :orders(machine, orders) and not before.has(message) {
+      every launch in orders.launches {
+        @phase is :serving(books) and is_booked(books, machine, launch)
+      }
+    }
+  }
+}
+
+spec fn is_booked(books: Books, machine: Int, launch: Launch) -> Bool {
+  0 <= machine < books.ledgers.size and books.ledgers[machine].launches.has(launch)
+}
 
 // The epoch has to be greater than at any earlier start.
 pub fn Allocator.new(
@@ -40,7 +59,7 @@ pub fn Allocator.new(
   timing: Timing,
   now: Tick,
 ) -> Allocator {
-  claim result.epoch == epoch
+  claim result.epoch == epoch and result.timing == timing
   claim result.phase is :rebuilding(reports)
     and reports.size == machine_count
     and every report in reports { report is none }
@@ -74,7 +93,7 @@ pub fn Allocator.receive_request(edit self, team: TeamId, request: Request) {
 }
 
 pub fn Allocator.receive_report(edit self, machine: MachineId, report: Report, edit out: Outbox) {
-  claim @requests == old @requests
+  claim @requests == old @requests and identical(out.messages, old out.messages)
 
   claim if report.epoch != @epoch { identical(self, old self) }
 
@@ -171,6 +190,8 @@ pub fn Allocator.receive_answer(
     }
   }
 
+  claim @orders_only_booked_launches(out.messages, old out.messages)
+
   if edit @phase is :serving(books) {
     outcome = books.answer(machine, answer, now)
     out.record(:answered(machine, answer, outcome))
@@ -204,6 +225,8 @@ pub fn Allocator.tick(edit self, now: Tick, edit out: Outbox) {
           and follows(ledger, before.ledgers[machine], now, @timing)
       }
   }
+
+  claim @orders_only_booked_launches(out.messages, old out.messages)
 
   is_heartbeat = (now - @up_since) % @timing.heartbeat == 0
   match edit @phase {

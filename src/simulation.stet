@@ -31,7 +31,13 @@ pub fn Simulation.new(take scenario: Scenario) -> Simulation {
 
 // Runs one tick, and returns what happened in it, in order.
 pub fn Simulation.step(edit self) -> List<Event> {
-  claim before Allocator.new(epoch, _, _, _, _) { epoch > old @saved_epoch }
+  claim before Allocator.new(epoch, _, _, timing, _) {
+    epoch > old @saved_epoch and timing == old @scenario.timing
+  }
+
+  // An answer is judged by the tick in which it arrives.
+  claim before Allocator.receive_answer(_, _, _, now, _) { now == old @now }
+  claim @now == old @now + 1
 
   // The only offers on the network are those of the allocator's tick, which are proved to be fair.
   claim before Allocator.tick(_, now, out) { now == old @now and out.has_no_offers() }
