@@ -36,6 +36,12 @@ pub type Books {
     }
   }
   claim every method { @last_offer.epoch == old @last_offer.epoch }
+  // Only a new offer changes who has waited longest for one.
+  claim every method {
+    @accounts.size == old @accounts.size and every team, account in @accounts {
+      if @last_offer == old @last_offer { account.last_offer == (old @accounts)[team].last_offer }
+    }
+  }
   // An offer that's closed is never open again.
   claim every method {
     @ledgers.size == old @ledgers.size and every machine in 0..@ledgers.size {
@@ -204,6 +210,29 @@ pub fn Books.make_offer(
           @total,
         )
       }
+    }
+  }
+
+  // Nor has an eligible team with the same share waited longer.
+  claim if result is some(decision) {
+    chosen = (old @accounts)[decision.offer.team]
+    every rival, account in old @accounts {
+      if is_eligible(before, rival, needs[rival], now, timing)
+          and has_no_larger_share(account.held, chosen.held, @total) {
+        chosen.last_offer <= account.last_offer
+      }
+    }
+  }
+
+  // The team goes to the back of the line for ties, and the others keep their places.
+  claim if result is some(decision) {
+    @last_offer.number == old @last_offer.number + 1 and every team, account in @accounts {
+      account.last_offer
+        == if team == decision.offer.team {
+          @last_offer.number
+        } else {
+          (old @accounts)[team].last_offer
+        }
     }
   }
 

@@ -13,9 +13,15 @@ pub fn Resources.amount(self, resource: Resource) -> Amount {
   }
 }
 
-pub fn Resources.is_empty(self) -> Bool { @cpus == 0 and @memory == 0 }
+pub fn Resources.is_empty(self) -> Bool {
+  claim result == every kind: Resource { @amount(kind) == 0 }
+
+  @cpus == 0 and @memory == 0
+}
 
 pub fn Resources.fits_in(self, room: Resources) -> Bool {
+  claim result == every kind: Resource { @amount(kind) <= room.amount(kind) }
+
   @cpus <= room.cpus and @memory <= room.memory
 }
 
