@@ -109,6 +109,23 @@ fn Team.batch_for(self, offer: Offer, now: Tick) -> Batch {
 pub fn Team.tick(edit self, now: Tick, edit out: Outbox) {
   claim if (old out).has_no_offers() { out.has_no_offers() }
 
+  // It asks for room just when it has a task that's neither launched nor set aside.
+  spec is_waiting = now >= old @workload.arrives
+    and old @statement.launched + (old @promises).sum(promise => promise.tasks)
+      < old @workload.tasks
+  spec truth = Request {
+    sent: now,
+    need: if is_waiting { :at_least(old @workload.task) } else { :nothing_waiting },
+  }
+
+  claim every message in out.messages {
+    if message is :request(_, _) and not (old out.messages).has(message) {
+      message == :request(@id, truth)
+    }
+  }
+
+  claim if now % @heartbeat == 0 { out.messages.has(:request(@id, truth)) }
+
   need: Need = if @waiting(now) > 0 { :at_least(@workload.task) } else { :nothing_waiting }
   if need != @last_need or now % @heartbeat == 0 {
     out.send(:request(@id, Request { sent: now, need }))
