@@ -1,5 +1,5 @@
 import ./network { Cut, Span }
-import ./protocol { Positive, Timing }
+import ./protocol { Orders, Positive, Report, Request, Timing }
 import ./resources { Amount, Resources }
 import ./scenario { MachinePlan, TeamPlan }
 import ./team { Habits, Workload }
@@ -77,4 +77,22 @@ test "nothing is offered while one machine has been silent since the start" {
   scenario = Scenario { ..classic(), machines: [machine_of(9, 18), machine_of(1, 1)], cuts: [cut] }
   expect started(scenario) == [0, 0]
   expect started(Scenario { ..scenario, ticks: 150 }) == [3, 2]
+}
+
+test "each lost message is recorded once, whether a cut lost it or the allocator was down" {
+  scenario = Scenario {
+    machines: [machine_of(1, 1)],
+    teams: [team_of(1, 1)],
+    cuts: [Cut { node: :machine(0), span: Span { at: 0, ticks: 1 } }],
+    crashes: [Span { at: 1, ticks: 1 }],
+  }
+
+  var simulation = Simulation(scenario)
+  size = Resources { cpus: 1, memory: 1 }
+  expect simulation.step() == [
+    :booted(1),
+    :lost(:report(0, Report { epoch: 0, capacity: size })),
+    :lost(:orders(0, Orders { epoch: 1 })),
+  ]
+  expect simulation.step() == [:crashed, :lost(:request(0, Request { need: :at_least(size) }))]
 }
