@@ -4,13 +4,23 @@
 
 - **Who is "eligible"?** The spec doesn't say. Here a team is eligible for a machine's spare capacity
   unless it has said that it has no waiting tasks, or that its task is larger than what's spare, or
-  it's sitting out on that machine after declining or ignoring an offer of it.
+  it's sitting out on that machine after declining or ignoring an offer of it. So one lost offer can
+  cost a team its whole share: with the default cooldown, an equal rival fills a machine of 8 cpus
+  in the meantime. A team could be let off its first expiry, but silent teams would then waste more.
 - **What if a machine stays silent after a restart?** No share can be exact without it, so the
-  allocator makes no offers until every machine has reported, however long that takes.
+  allocator makes no offers until every machine has reported, however long that takes. It could go on
+  without that machine after a while, with shares that leave it out.
+- **What if a machine goes silent later?** It's still offered, and tasks that are accepted onto it
+  wait until it's heard from, even while other machines are idle. It could be left out of offers
+  after some missed heartbeats.
 - **Should capacity be saved up for a large task?** It isn't, and running tasks are never stopped. So
   a team with large tasks can wait for as long as small tasks keep filling the gaps.
 - **May a team take more than its fair share of one offer?** It may, up to all of it. Fairness decides
   who gets each offer, so a team with a large `per_offer` can get well ahead until its tasks finish.
+- **Should a restart remember who was sitting out?** It doesn't, since the books come from the
+  machines alone. So rule 6 needs the allocator to stay up for an `offer_timeout` for each silent team.
+  With a restart every 10 ticks, one silent team that's listed first gets every offer. Even without
+  restarts, ten silent teams hold a machine for 80 ticks in every 100.
 
 ## Rules that must always hold
 
@@ -21,7 +31,8 @@
    made before a restart.
 4. What my tasks are using is never offered to anyone, even after lost messages or a restart.
 5. Each of my tasks runs once: none is started twice, and none is forgotten.
-6. Teams that decline or ignore their offers can't keep a machine from a team that would use it.
+6. While the allocator stays up, teams that decline or ignore their offers can't keep a machine for
+   good from a team that would use it.
 
 ## Other rules that a user would notice
 
@@ -43,6 +54,8 @@
 - The table of shares counts what's really running. An offer's explanation has the allocator's view,
   which also counts open offers, and launches that it doesn't yet know have finished.
 - The log leaves out lost reports, requests and statements, since each heartbeat repeats them.
-- The "refused" column counts acceptances that reached the allocator and launched nothing, including
+- The "refused" column counts acceptances that reached the allocator and were turned away, including
   the network's repeats.
+- A crash can lose a launch that hasn't reached its machine. It still counts as "accepted", and its
+  tasks go back to waiting with no line in the log.
 - Machines and teams never crash, and no two of them may have the same name.

@@ -62,22 +62,25 @@ Proved:
   match what's really running is only tested.
 - **Who is eligible.** The allocator goes by the latest request that it has had from each team. A
   team sits out on a machine only after its own offer there was declined or expired, and for just
-  the time that NOTES.md gives. That a team's requests tell the truth is only tested.
+  the time that NOTES.md gives. A team asks for room just when, by its own count, it has a task
+  that's neither launched nor set aside. That its count is right is only tested.
 - **Which offers are made.** Once it has books, each of the allocator's ticks withdraws the offers
   whose time is up, and no others. It then leaves no machine without an offer if it has spare
   capacity and an eligible team, and offers them in their order. The choice among equal shares
-  follows the record of each team's last offer, but keeping that record is only tested.
+  follows the record of each team's last offer, which each new offer updates.
 - **Capacity.** In the books, each machine's free, offered and used resources add up to its capacity,
   and none is negative. On the machine itself, so do what's free and what's running.
 - **Withdrawn offers.** An answer to an offer that isn't open to that team, or whose time is up,
   changes nothing in the books and sends nothing to a machine. An offer that has expired, been
   declined or led to a launch never opens again. Each start of the allocator has a new epoch, and an
-  answer from an earlier one launches nothing.
-- **Launches.** A timely acceptance that fits its offer is entered in the books as a launch, and a
-  machine never starts the same launch twice. A machine's report has all that it's running. The books
-  are only rebuilt from a report by every machine in the new epoch, and a later report frees just the
+  answer from an earlier one launches nothing. The allocator only orders a machine to launch what
+  the books have on that machine.
+- **Launches.** A team never decides on the same offer twice. A timely acceptance that fits its offer
+  is entered in the books as a launch, and a machine never starts the same launch twice. Each report
+  that a machine sends has its capacity and all that it's running. The books are rebuilt as soon as
+  every machine has reported in the new epoch, and not before, and a later report frees just the
   launches that it shows as finished. That these steps together keep rules 4 and 5 of NOTES.md,
-  whatever the network does, is only tested.
+  whatever the network does, is only tested, and so is rule 6.
 
 Checked at run time, where a failure would stop the run: a launch fits in what its machine really has
 free, a report that the books are rebuilt from fits in its machine, and no number overflows.
@@ -89,7 +92,8 @@ Only tested:
   once, at its full size and length, even beside teams that never do. The clusters have up to 4
   machines and 5 teams, tasks that need only cpus or only memory, messages that take up to 10 ticks
   and answers that are held back for up to 30. One script runs 1,000 machines and 100 teams, and
-  checks how they end.
+  checks how they end. Another puts a time limit on runs with 8,000 tasks on one machine, 80,000
+  machines, 80,000 teams or 100,000 cuts.
 - On those clusters, a plain model (src/model.tests) hears the same messages as the allocator, and
   works out for itself who is eligible and which offers have to be sent. Each offer's explanation and
   the numbers in the three tables are compared with it and with the machines' starts and finishes.
