@@ -7,16 +7,9 @@
   it's sitting out on that machine after declining or ignoring an offer of it. So one lost offer can
   cost a team its whole share: with the default cooldown, an equal rival fills a machine of 8 cpus
   in the meantime. A team could be let off its first expiry, but silent teams would then waste more.
-- **What if a machine stays silent after a restart?** No share can be exact without it, so the
-  allocator makes no offers until every machine has reported, however long that takes. It could go on
-  without that machine after a while, with shares that leave it out.
 - **What if a machine goes silent later?** It's still offered, and tasks that are accepted onto it
   wait until it's heard from, even while other machines are idle. It could be left out of offers
   after some missed heartbeats.
-- **Should capacity be saved up for a large task?** It isn't, and running tasks are never stopped. So
-  a team with large tasks can wait for as long as small tasks keep filling the gaps.
-- **May a team take more than its fair share of one offer?** It may, up to all of it. Fairness decides
-  who gets each offer, so a team with a large `per_offer` can get well ahead until its tasks finish.
 - **Should a restart remember who was sitting out?** It doesn't, since the books come from the
   machines alone. So rule 6 needs the allocator to stay up for an `offer_timeout` for each silent team.
   With a restart every 10 ticks, one silent team that's listed first gets every offer. Even without
@@ -38,6 +31,12 @@
 
 - An offer is all that's free on one machine, and a machine has one offer out at a time. Machines are
   offered in the order that they're listed.
+- After a start, there are no offers until every machine has reported, however long that takes. A run
+  that ends in that state names the machines that haven't, in the order that they're listed.
+- A team may take a whole offer. Fairness decides who gets each offer, so a team with a large
+  `per_offer` can get well ahead until its tasks finish.
+- Room isn't saved for a large task, for now, and running tasks are never stopped. So a team with
+  large tasks can wait for as long as small tasks keep filling the gaps.
 - Of teams with equal shares, the one that has waited longest for an offer gets it, and then the one
   that's listed first.
 - An answer that arrives in the tick when its offer expires is too late.
