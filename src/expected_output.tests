@@ -32,6 +32,10 @@ pub fn check(output: Str, scenario: Scenario, interval: Int) {
   if auditor.model is some(allocator) and allocator.has_books() {
     expect books_table[2..]
       == List.filled_by(scenario.machines.size, id => machine_row(id, allocator, scenario))
+  } else if auditor.model is some(allocator) {
+    names = allocator.unheard().map(id => "m{id}").join(", ")
+    expect books_table
+      == ["The allocator is still rebuilding its books, and is waiting for {names}."]
   } else {
     expect books_table.size == 1
   }

@@ -6,8 +6,12 @@ import ./expected_output
 const classic: [u8] = embed "../examples/classic.json"
 const too_late: [u8] = embed "../examples/too-late.json"
 const stormy: [u8] = embed "../examples/stormy.json"
-const classic_output: [u8] = embed "../test/golden/classic.txt"
-const too_late_output: [u8] = embed "../test/golden/too-late.txt"
+const golden_files = embed "../test/golden/"
+
+fn golden(name: Str) -> Text {
+  file = golden_files.first_where(each => each.0 == name) else panic("no such golden file")
+  file.1.utf8_lossy()
+}
 
 fn with_examples(scene: fn()) {
   files = [("classic", classic), ("too-late", too_late), ("stormy", stormy)]
@@ -16,10 +20,22 @@ fn with_examples(scene: fn()) {
 
 test "the small examples print what was checked by hand" with scenarios {
   with_examples(() => {
-    expect run_command("classic") == CommandResult { stdout: classic_output.utf8_lossy() }
-    expect run_command("too-late") == CommandResult { stdout: too_late_output.utf8_lossy() }
+    expect run_command("classic") == CommandResult { stdout: golden("classic.txt") }
+    expect run_command("too-late") == CommandResult { stdout: golden("too-late.txt") }
     expect run_command("-", input: classic.utf8_lossy()) == run_command("classic")
   })
+}
+
+// Runs test/golden/NAME.json, which has to print just what NAME.txt has.
+fn check_golden(name: Str, options: Str) {
+  with_examples(() => {
+    expect run_command("- {options}", input: golden("{name}.json"))
+      == CommandResult { stdout: golden("{name}.txt") }
+  })
+}
+
+test "a run that ends with no books names the machines that haven't reported" with scenarios {
+  check_golden("still-rebuilding", "--quiet --every 10")
 }
 
 type Length = Int where 20 <= it <= 120
@@ -83,7 +99,8 @@ test "the last table shows an open offer, or says why there are no books" with s
     expect run_command("too-late --ticks 16").stdout
       .ends_with("m1        0/0      2/7   2/1       4/8\n")
     expect run_command("too-late --ticks 19").stdout.ends_with("down, so there are no books.\n")
-    expect run_command("too-late --ticks 21").stdout.ends_with("still rebuilding its books.\n")
+    expect run_command("too-late --ticks 21").stdout
+      .ends_with("still rebuilding its books, and is waiting for m1.\n")
   })
 }
 

@@ -38,6 +38,11 @@ pub fn Model.new(scenario: Scenario, epoch: Int) -> Model { Model { scenario, ep
 
 pub fn Model.has_books(self) -> Bool { @reports.size == @scenario.machines.size }
 
+pub fn Model.unheard(self) -> List<Size> {
+  machines = List<Size>.filled_by(@scenario.machines.size, machine => machine)
+  machines.filter(machine => not @reports.has(machine))
+}
+
 pub fn Model.hear(edit self, message: Message, now: Int) {
   match message {
     :request(team, request) => {

@@ -1,9 +1,10 @@
 // The tables at the end of a run: what came of each team's offers, and the books for each machine.
 import unicode
+import ./books { Books }
 import ./outbox { Event }
 import ./resources { Resources }
-import ./protocol { total_size }
-import ./scenario { Scenario }
+import ./protocol { Report, total_size }
+import ./scenario { MachinePlan, Scenario }
 import ./simulation { Simulation }
 
 data Tally {
@@ -38,7 +39,7 @@ pub fn Summary.observe(edit self, event: Event) {
 }
 
 pub fn Summary.text(self, simulation: Simulation) -> Text {
-  "{@teams_table(simulation.scenario)}\n{books_table(simulation)}"
+  "{@teams_table(simulation.scenario)}\n{final_books(simulation)}"
 }
 
 fn Summary.teams_table(self, scenario: Scenario) -> Text {
@@ -66,11 +67,26 @@ fn Summary.teams_table(self, scenario: Scenario) -> Text {
   titled("Tasks and offers", rows)
 }
 
-fn books_table(simulation: Simulation) -> Text {
+fn final_books(simulation: Simulation) -> Text {
   some(allocator) =
     simulation.allocator else return "The allocator is down, so there are no books.\n"
-  :serving(books) = allocator.phase else return "The allocator is still rebuilding its books.\n"
+  machines = simulation.scenario.machines
+  match allocator.phase {
+    :rebuilding(reports) => still_rebuilding(reports, machines)
+    :serving(books) => books_table(books, machines)
+  }
+}
 
+fn still_rebuilding(reports: [Report?], machines: [MachinePlan]) -> Text {
+  var missing = List<Text>()
+  for machine, report in reports {
+    if report is none { missing.push(machines[machine].name) }
+  }
+
+  "The allocator is still rebuilding its books, and is waiting for {missing.join(", ")}.\n"
+}
+
+fn books_table(books: Books, machines: [MachinePlan]) -> Text {
   var rows: List<List<Text>> = [["machine", "free", "offered", "used", "capacity"]]
   for machine, ledger in books.ledgers {
     sizes = [
@@ -79,9 +95,7 @@ fn books_table(simulation: Simulation) -> Text {
       total_size(ledger.launches),
       ledger.capacity,
     ]
-    rows.push(
-      [simulation.scenario.machines[machine].name] + sizes.map(size => "{size.cpus}/{size.memory}")
-    )
+    rows.push([machines[machine].name] + sizes.map(size => "{size.cpus}/{size.memory}"))
   }
 
   titled("The books at the end, in cpus/GB", rows)
