@@ -38,6 +38,10 @@ test "a run that ends with no books names the machines that haven't reported" wi
   check_golden("still-rebuilding", "--quiet --every 10")
 }
 
+test "two equal teams end with half each, though the first offer is lost" with scenarios {
+  check_golden("lost-offer", "--quiet --every 10")
+}
+
 type Length = Int where 20 <= it <= 120
 type Interval = Int where 1 <= it <= 7
 
