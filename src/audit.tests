@@ -13,6 +13,8 @@ import ./team { Habits, Workload }
 
 data Seen { machine: Int, team: Int, size: Resources, made: Int }
 
+fn Seen.place(self) -> (Int, Int) { (@team, @machine) }
+
 pub type Auditor {
   scenario: Scenario,
   started: List<Int>,  // tasks, for each team
@@ -21,9 +23,10 @@ pub type Auditor {
   accepted: Map<OfferId, Seen> = Map(),  // in time, and not yet started
   ends: Map<OfferId, Int> = Map(),       // when each running launch has to finish
   ids: Set<OfferId> = Set(),
-  refused: Set<OfferId> = Set(),      // by their teams
-  passes: Set<(Int, Int)> = Set(),    // each team and machine where an offer was passed up
-  pub readonly model: Model? = none,  // none while the allocator is down
+  refused: Set<OfferId> = Set(),           // by their teams
+  declines: Set<(Int, Int)> = Set(),       // by team and machine, in this epoch
+  expiries: Map<(Int, Int), Int> = Map(),  // likewise
+  pub readonly model: Model? = none,       // none while the allocator is down
   starts: Int = 0,
   pub readonly offers: Map<OfferId, Expected> = Map(),  // all that the model has made
   in_flight: Set<OfferId> = Set(),  // those that have neither arrived nor been lost
@@ -54,16 +57,17 @@ fn Auditor.observe(edit self, event: Event, now: Int, simulation: Simulation) {
         @open.get(answer.offer) is some(seen) and now < seen.made + @scenario.timing.offer_timeout
       expect (outcome is :withdrawn) == not is_in_time
       if outcome is :launched(_) { @accepted[answer.offer] = @close(answer.offer) }
-      if outcome is :declined { @pass(answer.offer) }
+      if outcome is :declined { @declines.add(@close(answer.offer).place()) }
       expect outcome is not :too_large
     }
     :expired(_, offer) => {
       expect now == @open[offer.id].made + @scenario.timing.offer_timeout
-      @pass(offer.id)
+      @expiries.increment(@close(offer.id).place())
     }
     :crashed => {
       @open.clear()
-      @passes.clear()
+      @declines.clear()
+      @expiries.clear()
     }
     :started(machine, launch) => {
       seen =
@@ -93,9 +97,9 @@ fn Auditor.check_launch(self, launch: Launch, machine: Size, offered: Resources)
 
 fn Auditor.close(edit self, id: OfferId) -> Seen { @open.swap_remove(id) else panic("not open") }
 
-fn Auditor.pass(edit self, id: OfferId) {
-  seen = @close(id)
-  @passes.add((seen.team, seen.machine))
+// Whether the team has passed up more of the machine's offers than one lost message would explain.
+fn Auditor.is_to_blame(self, team: Int, machine: Int) -> Bool {
+  @declines.has((team, machine)) or (@expiries.get((team, machine)) else 0) > 1
 }
 
 // What the allocator counts as used on each machine, unless it's down or rebuilding.
@@ -130,7 +134,7 @@ fn Auditor.check_choice(self, decision: Decision, simulation: Simulation) {
     match standing.exclusion {
       none => expect not is_less(@share(team, simulation), @share(offer.team, simulation))
       some(:too_small) => expect task.cpus > offer.size.cpus or task.memory > offer.size.memory
-      some(:sitting_out) => expect @passes.has((team, decision.machine))
+      some(:sitting_out) => expect @is_to_blame(team, decision.machine)
       some(:no_work) => {}  // The model checks this one against the requests.
     }
   }
