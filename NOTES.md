@@ -2,11 +2,6 @@
 
 ## Open questions about the spec
 
-- **Who is "eligible"?** The spec doesn't say. Here a team is eligible for a machine's spare capacity
-  unless it has said that it has no waiting tasks, or that its task is larger than what's spare, or
-  it's sitting out on that machine after declining or ignoring an offer of it. So one lost offer can
-  cost a team its whole share: with the default cooldown, an equal rival fills a machine of 8 cpus
-  in the meantime. A team could be let off its first expiry, but silent teams would then waste more.
 - **What if a machine goes silent later?** It's still offered, and tasks that are accepted onto it
   wait until it's heard from, even while other machines are idle. It could be left out of offers
   after some missed heartbeats.
@@ -26,9 +21,13 @@
 5. Each of my tasks runs once: none is started twice, and none is forgotten.
 6. While the allocator stays up, teams that decline or ignore their offers can't keep a machine for
    good from a team that would use it.
+7. A single lost offer or answer never makes my team sit out, if it has accepted all its other offers
+   of that machine in time.
 
 ## Other rules that a user would notice
 
+- A team is eligible for a machine's spare capacity unless it has said that it has no waiting tasks,
+  or that its task is larger than what's spare, or it's sitting out on that machine.
 - An offer is all that's free on one machine, and a machine has one offer out at a time. Machines are
   offered in the order that they're listed.
 - After a start, there are no offers until every machine has reported, however long that takes. A run
@@ -42,12 +41,15 @@
 - An answer that arrives in the tick when its offer expires is too late.
 - A team decides on each offer once. It skips the network's repeats, and an offer that arrives after
   a later one of the same machine. Neither is logged, or counts toward `ignores_every`.
-- The allocator can't tell a lost offer or answer from an ignored offer, so the team sits out for both.
-- Each decline or expiry on a machine restarts the cooldown for all who are sitting out on it, even
-  if it ran out while that offer was open. Once the machine has been offered after the cooldown, they
-  don't sit out again until they pass again themselves.
+- The allocator can't tell a lost offer or answer from an ignored offer. When an offer expires, its
+  team is let off if it accepted its previous offer of that machine in time, or has had no earlier
+  offer of that machine in this epoch. It doesn't sit out, and nobody's cooldown restarts. The offer
+  still counts as expired.
+- Every other expiry, and every decline, makes the team sit out on that machine. It also restarts the
+  cooldown for all who are sitting out there, even if it ran out while that offer was open. Once the
+  machine has been offered after the cooldown, they don't sit out again until they pass again themselves.
 - A team that hasn't been heard from since the allocator started is eligible for any offer.
-- A restart forgets who was sitting out, and who had waited longest.
+- A restart forgets who was sitting out, who had passed up an offer and who had waited longest.
 - Tasks that are set aside for an acceptance don't count as waiting, even if it's delayed or lost,
   until a statement shows that they weren't launched.
 - The table of shares counts what's really running. An offer's explanation has the allocator's view,

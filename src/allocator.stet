@@ -226,6 +226,17 @@ pub fn Allocator.tick(edit self, now: Tick, edit out: Outbox) {
       }
   }
 
+  // One lost offer or answer never makes a team sit out, if it has accepted its other offers there.
+  claim if old @phase is :serving(before) and @phase is :serving(books) {
+    every machine, earlier in before.ledgers {
+      every team: TeamId {
+        if not earlier.on_notice.has(team) and not earlier.passed.has(team) {
+          not books.ledgers[machine].sits_out(team, now, @timing)
+        }
+      }
+    }
+  }
+
   claim @orders_only_booked_launches(out.messages, old out.messages)
 
   is_heartbeat = (now - @up_since) % @timing.heartbeat == 0
@@ -252,7 +263,7 @@ fn recover_offers(edit books: Books, now: Tick, edit out: Outbox) {
       if at < machine { is_recovered(ledger, before, now) } else { ledger == before }
     }
 
-    if books.expire(machine, now) is some(offer) { out.record(:expired(machine, offer)) }
+    if books.expire(machine, now) is some(expiry) { out.record(:expired(machine, expiry)) }
   }
 }
 

@@ -61,8 +61,11 @@ test "a late acceptance launches nothing, and the team's statement shows that" {
 
   allocator.receive_answer(0, acceptance, 9, edit out)
   expect out == Outbox { events: [:answered(0, acceptance, :withdrawn)] }
-  closed = Statement { sent: 10, last_offer: first }
-  expect allocator.sent_at(10) == [:statement(0, closed)] and closed.covers(first)
+
+  // The team is let off, so it has a new offer by the time of the statement.
+  next = Offer { id: OfferId { epoch: 2, number: 2 }, machine: 0, size: capacity }
+  closed = Statement { sent: 10, last_offer: next.id, open: Set.of([next.id]) }
+  expect allocator.sent_at(10) == [:offer(0, next), :statement(0, closed)] and closed.covers(first)
 }
 
 test "a request that was overtaken by a newer one is ignored" {

@@ -2,6 +2,7 @@
 // The auditor keeps its own record of offers and does its own arithmetic. It watches the network
 // too, so that a plain model can say who is eligible and which offers have to be sent.
 import ./books { Decision }
+import ./ledger { Expiry }
 import ./model { Expected, Model }
 import ./network { Conditions, Cut, Span }
 import ./outbox { Event }
@@ -60,7 +61,8 @@ fn Auditor.observe(edit self, event: Event, now: Int, simulation: Simulation) {
       if outcome is :declined { @declines.add(@close(answer.offer).place()) }
       expect outcome is not :too_large
     }
-    :expired(_, offer) => {
+    :expired(_, Expiry { offer, is_let_off }) => {
+      expect @model is some(allocator) and is_let_off == allocator.lets_off(@offers[offer.id])
       expect now == @open[offer.id].made + @scenario.timing.offer_timeout
       @expiries.increment(@close(offer.id).place())
     }

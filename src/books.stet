@@ -1,6 +1,6 @@
 // The allocator's books for the whole cluster, and the offers that it makes from them.
 import ./fairness { Exclusion, Standing, TeamId, has_no_larger_share, is_within }
-import ./ledger { Ledger, OpenOffer, Outcome, used_by_team }
+import ./ledger { Expiry, Ledger, OpenOffer, Outcome, used_by_team }
 import ./protocol { Answer, Launch, MachineId, Need, OfferId, Report, Tick, Timing }
 import ./resources { Resource, Resources }
 
@@ -73,6 +73,7 @@ pub fn Books.from_reports(epoch: Int, reports: [Report], team_count: Size) -> Bo
     result.ledgers[machine].capacity == report.capacity
       and result.ledgers[machine].launches == report.running
       and result.ledgers[machine].passed.is_empty()
+      and result.ledgers[machine].on_notice.is_empty()
   }
 
   claim every machine in 0..reports.size {
@@ -279,23 +280,23 @@ pub fn Books.make_offer(
   Decision { machine, offer, standings, total: @total }
 }
 
-// Withdraws a machine's offer and returns it, if its time is up.
-pub fn Books.expire(edit self, machine: MachineId, now: Tick) -> OpenOffer? {
+// Withdraws a machine's offer, if its time is up.
+pub fn Books.expire(edit self, machine: MachineId, now: Tick) -> Expiry? {
   require machine < @ledgers.size
 
   spec before = (old @ledgers)[machine]
 
   claim if before.offer is some(open) and now >= open.made + open.timeout {
-    result == open and @ledgers[machine].offer is none and @ledgers[machine].adds_pass(before, now)
+    result?.offer == open and @ledgers[machine].records_expiry(before, now)
   } else {
     result is none and self == old self
   }
 
-  claim if result is some(offer) { @has_closed(machine, offer.id) }
+  claim if result is some(expiry) { @has_closed(machine, expiry.offer.id) }
 
-  offer = try @ledgers[machine].expire(now)
-  @accounts[offer.team].release(offer.size)
-  offer
+  expiry = try @ledgers[machine].expire(now)
+  @accounts[expiry.offer.team].release(expiry.offer.size)
+  expiry
 }
 
 pub fn Books.answer(edit self, machine: MachineId, answer: Answer, now: Tick) -> Outcome {

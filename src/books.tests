@@ -40,7 +40,7 @@ test "an outstanding offer counts toward a share until it's recovered" {
   expect books.offer_to(2) == 0
   expect books.offer_to(2) is none
 
-  expect books.expire(2, 5)?.team == 0
+  expect books.expire(2, 5)?.offer.team == 0
   expect books.accounts[0].held == batch.size
 }
 
@@ -77,18 +77,27 @@ test "a team that declines a machine sits out there for the cooldown, and nowher
   expect books.make_offer(1, needs, 5, timing) is not none
 }
 
+test "a team is let off its first expiry on each machine, and not the next" {
+  var books = rebuilt()
+  needs: List<Need> = [:nothing_waiting, :unknown]
+  for (machine, is_let_off) in [(1, true), (2, true), (1, false)] {
+    expect books.offer_to(machine, needs) == 1
+    expect books.expire(machine, 5)?.is_let_off == is_let_off
+  }
+}
+
 test "silent teams can't take turns with a machine, though the cooldown is shorter than an offer" {
   var books = Books.from_reports(2, [idle], 3), offered = List<TeamId>()
   _ = books.make_offer(0, [:unknown, :nothing_waiting, :nothing_waiting], 0, timing)
   _ = books.answer(0, acceptance(1, 0), 0)
 
-  // Team 0 now has the highest share, and teams 1 and 2 never answer.
-  for now in 0..=10 {
+  // Team 0 now has the highest share, and teams 1 and 2 never answer. Each is let off once.
+  for now in 0..=20 {
     _ = books.expire(0, now)
     if books.make_offer(0, [:unknown, :unknown, :unknown], now, timing) is some(decision) {
       offered.push(decision.offer.team)
     }
   }
 
-  expect offered == [1, 2, 0]
+  expect offered == [1, 2, 1, 2, 0]
 }

@@ -114,7 +114,7 @@ fn team_row(team: Int, events: [Event], scenario: Scenario) -> Text {
   })
 
   offers = events.count(event => event is :offered(decision) and decision.offer.team == team)
-  expired = events.count(event => event is :expired(_, offer) and offer.team == team)
+  expired = events.count(event => event is :expired(_, expiry) and expiry.offer.team == team)
 
   // Whether each answer was an acceptance, and whether it was in time.
   answers = events.filter_map(event => {

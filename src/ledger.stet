@@ -7,6 +7,9 @@ pub data OpenOffer { id: OfferId, team: TeamId, size: Resources, made: Tick, tim
 
 pub fn OpenOffer.has_expired(self, now: Tick) -> Bool { now - @made >= @timeout }
 
+// An offer whose time ran out. A team that's let off doesn't sit out for it.
+pub data Expiry { offer: OpenOffer, is_let_off: Bool }
+
 // What came of an answer. Only :launched and :declined change the ledger.
 pub type Outcome = launched(Batch) | declined | withdrawn | too_large
 
@@ -19,9 +22,11 @@ pub type Ledger {
   pub readonly launches: List<Launch> = [],
   // The latest launch that the machine is known to have started.
   pub readonly confirmed: OfferId = OfferId {},
-  // The teams that have lately declined or ignored an offer, and when the last of them did.
+  // The teams that have lately been made to sit out, and when the last of them was.
   pub readonly passed: List<TeamId> = [],
   pub readonly last_pass: Tick = 0,
+  // The teams whose previous offer was declined or expired. They aren't let off the next expiry.
+  pub readonly on_notice: Set<TeamId> = Set(),
 }
   // Free, offered and used add up to the capacity.
   claim @accounts_for(:cpus) and @accounts_for(:memory)
@@ -34,6 +39,18 @@ pub type Ledger {
           and open.team == team
           and @offer is none
           and @launches == old @launches)
+    }
+  }
+  // A team is put on notice when its offer closes with no launch, and taken off when it closes with
+  // one. Nothing else changes that.
+  claim every method {
+    every team: TeamId {
+      @on_notice.has(team)
+        == if old @offer is some(open) and open.team == team and @offer is none {
+          @launches == old @launches
+        } else {
+          (old @on_notice).has(team)
+        }
     }
   }
 
@@ -74,9 +91,21 @@ pub spec fn Ledger.has_same_passes(self, before: Ledger) -> Bool {
   @passed == before.passed and @last_pass == before.last_pass
 }
 
+// Whether the offer has been withdrawn as expired. Its team sits out only if it was on notice.
+pub spec fn Ledger.records_expiry(self, before: Ledger, now: Tick) -> Bool {
+  before.offer is some(open)
+    and @offer is none
+    and @launches == before.launches
+    and if before.on_notice.has(open.team) {
+      @adds_pass(before, now)
+    } else {
+      @has_same_passes(before)
+    }
+}
+
 pub fn Ledger.from_report(report: Report) -> Ledger {
   claim result.capacity == report.capacity and result.launches == report.running
-  claim result.offer is none and result.passed.is_empty()
+  claim result.offer is none and result.passed.is_empty() and result.on_notice.is_empty()
 
   free = report.capacity.minus(total_size(report.running))
   Ledger {
@@ -121,26 +150,31 @@ pub fn Ledger.open_offer(
   open
 }
 
-// Withdraws the offer and returns it, if its time is up.
-pub fn Ledger.expire(edit self, now: Tick) -> OpenOffer? {
+// Withdraws the offer, if its time is up. One expiry may only mean that a message was lost, so the
+// team is let off unless it passed up its previous offer too.
+pub fn Ledger.expire(edit self, now: Tick) -> Expiry? {
   claim if old @offer is some(open) and now >= open.made + open.timeout {
-    result == open and @offer is none and @launches == old @launches and @adds_pass(old self, now)
+    result == Expiry { offer: open, is_let_off: not (old @on_notice).has(open.team) }
+      and @records_expiry(old self, now)
   } else {
     result is none and self == old self
   }
 
   open = try @offer
   if not open.has_expired(now) { return none }
-  @recover(open, now)
-  open
+  is_let_off = not @on_notice.has(open.team)
+  @recover(open, now, is_let_off)
+  Expiry { offer: open, is_let_off }
 }
 
 // Takes back an offer that its team has passed up.
-fn Ledger.recover(edit self, open: OpenOffer, now: Tick) {
+fn Ledger.recover(edit self, open: OpenOffer, now: Tick, is_let_off: Bool) {
   require @offer == open
 
   @free = @free.plus(open.size)
   @offer = none
+  @on_notice.add(open.team)
+  if is_let_off { return }
   @passed.push(open.team)
   @last_pass = now
 }
@@ -167,7 +201,7 @@ pub fn Ledger.answer(edit self, answer: Answer, now: Tick) -> Outcome {
   }
 
   batch = answer.batch else {
-    @recover(open, now)
+    @recover(open, now, is_let_off: false)
     return :declined
   }
 
@@ -175,6 +209,7 @@ pub fn Ledger.answer(edit self, answer: Answer, now: Tick) -> Outcome {
   @launches.push(Launch { id: open.id, team: open.team, batch })
   @free = @free.plus(open.size.minus(batch.size))
   @offer = none
+  _ = @on_notice.swap_remove(open.team)
   :launched(batch)
 }
 

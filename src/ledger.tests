@@ -29,7 +29,7 @@ test "a declined offer is recovered, and can't be accepted afterward" {
 test "an ignored offer is recovered at its deadline" {
   var ledger = on_offer()
   expect ledger.expire(14) is none
-  expect ledger.expire(15)?.id == first
+  expect ledger.expire(15)?.offer.id == first
   expect ledger.free == whole
 }
 

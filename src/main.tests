@@ -42,6 +42,10 @@ test "two equal teams end with half each, though the first offer is lost" with s
   check_golden("lost-offer", "--quiet --every 10")
 }
 
+test "a team is let off an expiry, unless it passed up its previous offer too" with scenarios {
+  check_golden(each("let-off", "expiry-after-decline"), "--every 20")
+}
+
 type Length = Int where 20 <= it <= 120
 type Interval = Int where 1 <= it <= 7
 

@@ -30,7 +30,8 @@ pub type Model {
   requests: Map<Size, Request> = Map(),
   uses: List<Use> = [],
   open: List<Expected> = [],
-  recipients: List<Size> = [],                     // The team that got each offer so far.
+  offers: List<Expected> = [],                     // All that it has made.
+  accepted: Set<OfferId> = Set(),                  // in time
   sits_out_until: Map<(Size, Size), Int> = Map(),  // by machine and team
 }
 
@@ -55,6 +56,7 @@ pub fn Model.hear(edit self, message: Message, now: Int) {
       if @is_overdue(offer, now) { return }
       batch = answer.batch else return @pass(offer, now)
       @open.retain(each => each.id != offer.id)
+      @accepted.add(offer.id)
       launch = Launch { id: offer.id, team: offer.team, batch }
       @uses.push(Use { machine: offer.machine, launch })
     }
@@ -78,6 +80,19 @@ fn Model.is_overdue(self, offer: Expected, now: Int) -> Bool {
   now >= offer.made + @scenario.timing.offer_timeout
 }
 
+// Whether the team accepted its previous offer of that machine in time, or had none.
+pub fn Model.lets_off(self, offer: Expected) -> Bool {
+  earlier = @offers.last_where(each => {
+    each.id < offer.id and each.team == offer.team and each.machine == offer.machine
+  })
+
+  if earlier is some(previous) { @accepted.has(previous.id) } else { true }
+}
+
+fn Model.expire(edit self, offer: Expected, now: Int) {
+  if @lets_off(offer) { @open.retain(each => each.id != offer.id) } else { @pass(offer, now) }
+}
+
 fn Model.pass(edit self, offer: Expected, now: Int) {
   @open.retain(each => each.id != offer.id)
   for team in 0..@scenario.teams.size {
@@ -91,7 +106,7 @@ fn Model.pass(edit self, offer: Expected, now: Int) {
 pub fn Model.tick(edit self, now: Int) -> List<Expected> {
   if not @has_books() { return [] }
   for offer in copy @open {
-    if @is_overdue(offer, now) { @pass(offer, now) }
+    if @is_overdue(offer, now) { @expire(offer, now) }
   }
 
   var offers = List<Expected>()
@@ -99,7 +114,7 @@ pub fn Model.tick(edit self, now: Int) -> List<Expected> {
     offer = @next_offer(machine, now) else continue
     @sits_out_until.retain(((place, _), until) => place != machine or now < until)
     @open.push(offer)
-    @recipients.push(offer.team)
+    @offers.push(offer)
     offers.push(offer)
   }
 
@@ -123,7 +138,7 @@ fn Model.next_offer(self, machine: Size, now: Int) -> Expected? {
     Candidate { held: @held(team), open_offers: @open.count(offer => offer.team == team), reason }
   })
 
-  id = OfferId { epoch: @epoch, number: @recipients.size + 1 }
+  id = OfferId { epoch: @epoch, number: @offers.size + 1 }
   Expected { id, machine, team: chosen, size, made: now, teams: candidates }
 }
 
@@ -146,9 +161,9 @@ fn Model.beats(self, winner: Size, loser: Size) -> Reason? {
     return if a.0 * b.1 < b.0 * a.1 { :higher_share } else { none }
   }
 
-  for team in reverse @recipients {
-    if winner != loser and team == loser { return :offered_lately }
-    if team == winner { return none }
+  for offer in reverse @offers {
+    if winner != loser and offer.team == loser { return :offered_lately }
+    if offer.team == winner { return none }
   }
 
   if winner < loser { :listed_later } else { none }

@@ -2,7 +2,7 @@
 import unicode
 import ./books { Account, Decision }
 import ./fairness { Exclusion, TeamId }
-import ./ledger { Outcome }
+import ./ledger { Expiry, Outcome }
 import ./outbox { Event, Refusal }
 import ./protocol { Answer, Launch, Message, OfferId, Tick }
 import ./scenario { Scenario }
@@ -43,7 +43,7 @@ fn Narrator.remember(edit self, event: Event) {
       @open_offers.clear()
     }
     :offered(decision) => @open_offers.increment(decision.offer.team)
-    :expired(_, offer) => @open_offers[offer.team] -= 1
+    :expired(_, expiry) => @open_offers[expiry.offer.team] -= 1
     :answered(_, answer, :launched(_) | :declined) => @open_offers[answer.team] -= 1
     else => {}
   }
@@ -57,8 +57,7 @@ fn Narrator.headline(self, event: Event) -> Text? {
     :offered(Decision { machine, offer, .. }) =>
       "{name(offer.id)} goes to {@teams[offer.team]}: {amounts(offer.size)} on {@machines[machine]}"
     :answered(_, answer, outcome) => @answered(answer, outcome)
-    :expired(_, offer) =>
-      "{name(offer.id)} is withdrawn, with no answer from {@teams[offer.team]} in time"
+    :expired(_, expiry) => @expired(expiry)
     :freed(machine, launch) =>
       "the books free {amounts(launch.batch.size)} on {@machines[machine]}, from {name(launch.id)}"
     :started(machine, launch) => "{@machines[machine]} starts {@launched(launch)}"
@@ -99,6 +98,12 @@ fn Narrator.answered(self, answer: Answer, outcome: Outcome) -> Text {
     :withdrawn => "{team} accepts {offer}, which {state}, so this launches nothing"
     :too_large => "{team} accepts more than {offer} has, so this launches nothing"
   }
+}
+
+fn Narrator.expired(self, expiry: Expiry) -> Text {
+  team = @teams[expiry.offer.team]
+  ending = if expiry.is_let_off { ", but {team} is let off" } else { "" }
+  "{name(expiry.offer.id)} is withdrawn, with no answer from {team} in time{ending}"
 }
 
 table refusing(refusal: Refusal, offer: Str) -> Text {

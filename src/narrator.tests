@@ -46,8 +46,12 @@ test "the log tells what came of an offer" {
     == "web declines offer 1.7, which is from before the restart"
   expect line(:answered(2, acceptance, :too_large))
     == "web accepts more than offer 2.7 has, so this launches nothing"
-  expect line(:expired(2, OpenOffer { id, team: 1, size, made: 0, timeout: 8 }))
+
+  open = OpenOffer { id, team: 1, size, made: 0, timeout: 8 }
+  expect line(:expired(2, Expiry { offer: open, is_let_off: false }))
     == "offer 2.7 is withdrawn, with no answer from web in time"
+  expect line(:expired(2, Expiry { offer: open, is_let_off: true }))
+    == "offer 2.7 is withdrawn, with no answer from web in time, but web is let off"
 }
 
 test "the log tells why a team passes up an offer" {

@@ -2,7 +2,7 @@
 // what they did in an outbox.
 import ./books { Account, Decision }
 import ./fairness { TeamId }
-import ./ledger { OpenOffer, Outcome }
+import ./ledger { Expiry, Outcome }
 import ./protocol { Answer, Launch, MachineId, Message, Offer }
 
 // Why a team doesn't take up an offer.
@@ -13,7 +13,7 @@ pub type Event =
   | rebuilt(List<Account>)
   | offered(Decision)
   | answered(MachineId, Answer, Outcome)
-  | expired(MachineId, OpenOffer)
+  | expired(MachineId, Expiry)
   | freed(MachineId, Launch)
   // At a machine:
   | started(MachineId, Launch)

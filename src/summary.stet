@@ -28,7 +28,7 @@ pub fn Summary.observe(edit self, event: Event) {
     :started(_, launch) => @tallies[launch.team].started += launch.batch.tasks
     :finished(_, launch) => @tallies[launch.team].finished += launch.batch.tasks
     :offered(decision) => @tallies[decision.offer.team].offers += 1
-    :expired(_, offer) => @tallies[offer.team].expired += 1
+    :expired(_, expiry) => @tallies[expiry.offer.team].expired += 1
     :answered(_, answer, outcome) => match outcome {
       :launched(_) => @tallies[answer.team].accepted += 1
       :declined => @tallies[answer.team].declined += 1

@@ -37,14 +37,19 @@ pub spec fn are_sent_in_order(books: Books, before: Books, messages: [Message]) 
 }
 
 // What a tick may do to one machine's ledger. It leaves an offer alone until its time is up. Then
-// its team joins those sitting out, and their cooldown starts again.
+// its team, if it was on notice, joins those sitting out, and their cooldown starts again.
 pub spec fn follows(ledger: Ledger, before: Ledger, now: Tick, timing: Timing) -> Bool {
   if before.offer is some(open) {
     if before.is_overdue(now) {
       has_no_old_offer(ledger, now, timing)
         and ledger.launches == before.launches
         and every team: TeamId {
-          ledger.sits_out(team, now, timing) == (team == open.team or before.passed.has(team))
+          ledger.sits_out(team, now, timing)
+            == if before.on_notice.has(open.team) {
+              team == open.team or before.passed.has(team)
+            } else {
+              before.sits_out(team, now, timing)
+            }
         }
     } else {
       ledger == before
@@ -56,11 +61,7 @@ pub spec fn follows(ledger: Ledger, before: Ledger, now: Tick, timing: Timing) -
 
 // The first half of a tick, which withdraws offers.
 pub spec fn is_recovered(ledger: Ledger, before: Ledger, now: Tick) -> Bool {
-  if before.is_overdue(now) {
-    ledger.offer is none and ledger.launches == before.launches and ledger.adds_pass(before, now)
-  } else {
-    ledger == before
-  }
+  if before.is_overdue(now) { ledger.records_expiry(before, now) } else { ledger == before }
 }
 
 // The second half, which makes them.
