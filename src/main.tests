@@ -46,6 +46,10 @@ test "a team is let off an expiry, unless it passed up its previous offer too" w
   check_golden(each("let-off", "expiry-after-decline"), "--every 20")
 }
 
+test "a restart every 10 ticks doesn't give a silent team every offer" with scenarios {
+  check_golden("frequent-restarts", "--quiet --every 20")
+}
+
 type Length = Int where 20 <= it <= 120
 type Interval = Int where 1 <= it <= 7
 
