@@ -27,6 +27,7 @@ pub type Auditor {
   refused: Set<OfferId> = Set(),           // by their teams
   declines: Set<(Int, Int)> = Set(),       // by team and machine, in this epoch
   expiries: Map<(Int, Int), Int> = Map(),  // likewise
+  recipients: Set<Int> = Set(),            // the teams that have had an offer in this epoch
   pub readonly model: Model? = none,       // none while the allocator is down
   starts: Int = 0,
   pub readonly offers: Map<OfferId, Expected> = Map(),  // all that the model has made
@@ -44,6 +45,7 @@ fn Auditor.observe(edit self, event: Event, now: Int, simulation: Simulation) {
       @check_choice(decision, simulation)
       offer = decision.offer
       expect @ids.add(offer.id)
+      @recipients.add(offer.team)
       @open[offer.id] = Seen {
         machine: decision.machine,
         team: offer.team,
@@ -70,6 +72,7 @@ fn Auditor.observe(edit self, event: Event, now: Int, simulation: Simulation) {
       @open.clear()
       @declines.clear()
       @expiries.clear()
+      @recipients.clear()
     }
     :started(machine, launch) => {
       seen =
@@ -139,6 +142,12 @@ fn Auditor.check_choice(self, decision: Decision, simulation: Simulation) {
       some(:sitting_out) => expect @is_to_blame(team, decision.machine)
       some(:no_work) => {}  // The model checks this one against the requests.
     }
+  }
+
+  // If the team that this epoch starts at holds nothing, it gets the first offer that it can.
+  first = (offer.id.epoch - 1) % @scenario.teams.size
+  if decision.standings[first].exclusion is none and @share(first, simulation).0 == 0 {
+    expect offer.team == first or @recipients.has(first)
   }
 }
 

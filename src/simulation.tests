@@ -56,20 +56,41 @@ test "teams take turns with a machine that only has room for one task" {
   expect started(Scenario { machines: [machine_of(1, 1)], teams, ticks: 270 }) == [10, 10, 10]
 }
 
-test "teams that ignore, decline or answer too late can't keep a machine from one that works" {
-  idler = match each(0..3) {
-    0 => Habits { ignores_every: 1 }
-    1 => Habits { avoids: [0] }
-    else => Habits { answer_delay: 6 }
+type Idler = ignoring | declining | late
+
+fn Idler.team(self) -> TeamPlan {
+  habits = match self {
+    :ignoring => Habits { ignores_every: 1 }
+    :declining => Habits { avoids: [0] }
+    :late => Habits { answer_delay: 6 }
   }
 
+  team_of(1, 1, habits: habits)
+}
+
+test "teams that ignore, decline or answer too late can't keep a machine from one that works" {
+  idler = each(Idler.all)
   scenario = Scenario {
     machines: [machine_of(4, 4)],
-    teams: [team_of(1, 1, habits: idler), team_of(1, 1, habits: idler), team_of(1, 1)],
+    teams: [idler.team(), idler.team(), team_of(1, 1)],
     timing: Timing { cooldown: Positive(each(1, 20)) },
   }
 
   expect started(scenario) == [0, 0, 4]
+}
+
+type Idlers = List<Idler> where it.size <= 4
+type Uptime = Int where 5 <= it <= 30  // It takes 5 ticks to rebuild the books and have an answer.
+
+test "wherever a working team is listed, it starts a task within one epoch for each team" (
+  before: Idlers,
+  after: Idlers,
+  uptime: Uptime,
+) {
+  teams = before.map(idler => idler.team()) + [team_of(1, 1)] + after.map(idler => idler.team())
+  crashes = List.filled_by(teams.size, i => Span { at: (i + 1) * uptime, ticks: 0 })
+  ticks = teams.size * uptime + 1
+  expect started(Scenario { machines: [machine_of(4, 4)], teams, crashes, ticks })[before.size] > 0
 }
 
 test "nothing is offered while one machine has been silent since the start" {
