@@ -5,10 +5,6 @@
 - **What if a machine goes silent later?** It's still offered, and tasks that are accepted onto it
   wait until it's heard from, even while other machines are idle. It could be left out of offers
   after some missed heartbeats.
-- **Should a restart remember who was sitting out?** It doesn't, since the books come from the
-  machines alone. So rule 6 needs the allocator to stay up for an `offer_timeout` for each silent team.
-  With a restart every 10 ticks, one silent team that's listed first gets every offer. Even without
-  restarts, ten silent teams hold a machine for 80 ticks in every 100.
 
 ## Rules that must always hold
 
@@ -19,8 +15,9 @@
    made before a restart.
 4. What my tasks are using is never offered to anyone, even after lost messages or a restart.
 5. Each of my tasks runs once: none is started twice, and none is forgotten.
-6. While the allocator stays up, teams that decline or ignore their offers can't keep a machine for
-   good from a team that would use it.
+6. Teams that decline or ignore offers can't keep a machine for good while the allocator stays up.
+   Across restarts, if my team holds nothing, it gets the first offer that it's eligible for in each
+   epoch that starts at it.
 7. A single lost offer or answer never makes my team sit out, if it has accepted all its other offers
    of that machine in time.
 
@@ -36,8 +33,11 @@
   `per_offer` can get well ahead until its tasks finish.
 - Room isn't saved for a large task, for now, and running tasks are never stopped. So a team with
   large tasks can wait for as long as small tasks keep filling the gaps.
-- Of teams with equal shares, the one that has waited longest for an offer gets it, and then the one
-  that's listed first.
+- Of teams with equal shares, the one that has waited longest for an offer gets it. After that, ties
+  go round the list of teams from a start that moves: epoch 1 starts at the first team, epoch 2 at
+  the second, and so on, wrapping round. A team that loses only for this reason is "tied, but listed
+  later" if it's listed after the chosen team, and otherwise "tied, but this epoch starts further
+  down the list".
 - An answer that arrives in the tick when its offer expires is too late.
 - A team decides on each offer once. It skips the network's repeats, and an offer that arrives after
   a later one of the same machine. Neither is logged, or counts toward `ignores_every`.

@@ -53,6 +53,10 @@ are in parentheses.
 
 None of them uses a clock or a network. src/simulation.stet gives them the time and their messages.
 
+Each epoch starts its ties one team further down the list, so that restarts don't favor one team.
+Very frequent restarts can still slow or stall a team, since each one withdraws the open offers and
+forgets who was sitting out.
+
 ## What's proved, and what's tested
 
 Proved:

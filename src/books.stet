@@ -36,6 +36,8 @@ pub type Books {
     }
   }
   claim every method { @last_offer.epoch == old @last_offer.epoch }
+  // Nobody has waited longer than a team that has had no offer.
+  claim @last_offer.number >= 0 and every account in @accounts { account.last_offer >= 0 }
   // Only a new offer changes who has waited longest for one.
   claim every method {
     @accounts.size == old @accounts.size and every team, account in @accounts {
@@ -69,6 +71,7 @@ pub spec fn Books.has_closed(self, machine: Int, id: OfferId) -> Bool {
 // Takes a report from every machine, in order.
 pub fn Books.from_reports(epoch: Int, reports: [Report], team_count: Size) -> Books {
   claim result.ledgers.size == reports.size and result.last_offer.epoch == epoch
+  claim every account in result.accounts { account.last_offer == 0 }
   claim every machine, report in reports {
     result.ledgers[machine].capacity == report.capacity
       and result.ledgers[machine].launches == report.running
@@ -173,6 +176,14 @@ spec fn held_before(ledgers: [Ledger], id: OfferId, team: Int, resource: Resourc
   })
 }
 
+// Epoch 1 starts at the first team, epoch 2 at the second, and so on, wrapping round.
+spec fn Books.starting_team(self) -> Int { (@last_offer.epoch - 1).floor_mod(@accounts.size) }
+
+spec fn Books.steps_from_start(self, team: Int) -> Int {
+  steps = team - @starting_team()
+  if steps < 0 { steps + @accounts.size } else { steps }
+}
+
 fn exclusion(ledger: Ledger, team: TeamId, need: Need, now: Tick, timing: Timing) -> Exclusion? {
   if need is :nothing_waiting { return :no_work }
   if need is :at_least(task) and not task.fits_in(ledger.free) { return :too_small }
@@ -214,14 +225,28 @@ pub fn Books.make_offer(
     }
   }
 
-  // Nor has an eligible team with the same share waited longer.
+  // Nor has an eligible team with the same share waited longer. If it has waited as long, it's
+  // further round the list from this epoch's start.
   claim if result is some(decision) {
     chosen = (old @accounts)[decision.offer.team]
     every rival, account in old @accounts {
       if is_eligible(before, rival, needs[rival], now, timing)
           and has_no_larger_share(account.held, chosen.held, @total) {
-        chosen.last_offer <= account.last_offer
+        chosen.last_offer < account.last_offer
+          or (chosen.last_offer == account.last_offer
+            and @steps_from_start(decision.offer.team) <= @steps_from_start(rival))
       }
+    }
+  }
+
+  // If the team that this epoch starts at holds nothing, it gets the first offer that it can.
+  claim if result is some(decision) {
+    first = @starting_team()
+    account = (old @accounts)[first]
+    if account.held.is_empty()
+        and account.last_offer == 0
+        and is_eligible(before, first, needs[first], now, timing) {
+      decision.offer.team == first
     }
   }
 
@@ -246,9 +271,13 @@ pub fn Books.make_offer(
   }
 
   if @ledgers[machine].offer is not none or @ledgers[machine].free.is_empty() { return none }
+
+  // A restart forgets whose turn it was. If ties always began at one team, it could win them all.
+  start = (@last_offer.epoch - 1).floor_mod(needs.size)
   standings = List.filled_by(needs.size, team => Standing {
     held: @accounts[team].held,
     last_offer: @accounts[team].last_offer,
+    is_before_start: team < start,
     exclusion: exclusion(@ledgers[machine], team, needs[team], now, timing),
   })
 

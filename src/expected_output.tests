@@ -99,6 +99,7 @@ table words_for(reason: Reason) -> Str {
   :higher_share           => "higher share"
   :offered_lately         => "tied, but had an offer more recently"
   :listed_later           => "tied, but listed later"
+  :before_start           => "tied, but this epoch starts further down the list"
   :excluded(:no_work)     => "not eligible: says it has no waiting tasks"
   :excluded(:too_small)   => "not eligible: its task doesn't fit"
   :excluded(:sitting_out) => "not eligible: passed up this machine lately"

@@ -9,8 +9,9 @@ pub type Exclusion = no_work | too_small | sitting_out
 
 // All that the choice takes into account about one team.
 pub data Standing {
-  held: Resources,      // What it's using, and what it has been offered.
-  last_offer: Int = 0,  // The number of its latest offer, or 0 if it has had none.
+  held: Resources,                // What it's using, and what it has been offered.
+  last_offer: Int = 0,            // The number of its latest offer, or 0 if it has had none.
+  is_before_start: Bool = false,  // Whether this epoch starts further down the list.
   exclusion: Exclusion? = none,
 }
 
@@ -27,8 +28,17 @@ pub spec fn is_within(part: Int, whole: Int, other_part: Int, other_whole: Int) 
   part * other_whole <= other_part * whole
 }
 
+spec fn is_reached_first(standings: [Standing], team: Int, rival: Int) -> Bool {
+  if standings[team].is_before_start == standings[rival].is_before_start {
+    team <= rival
+  } else {
+    standings[rival].is_before_start
+  }
+}
+
 // Returns the eligible team with the lowest dominant share. Of teams with equal shares, it's the
-// one that has waited longest for an offer, so that they take turns, and then the first.
+// one that has waited longest for an offer, so that they take turns, and then the first on the way
+// round the list from this epoch's start.
 pub fn choose(standings: [Standing], total: Resources) -> TeamId? {
   require total.cpus > 0 and total.memory > 0
 
@@ -50,7 +60,8 @@ pub fn choose(standings: [Standing], total: Resources) -> TeamId? {
       if rival.exclusion is none
           and has_no_larger_share(rival.held, standings[chosen].held, total) {
         standings[chosen].last_offer < rival.last_offer
-          or (standings[chosen].last_offer == rival.last_offer and chosen <= at)
+          or (standings[chosen].last_offer == rival.last_offer
+            and is_reached_first(standings, chosen, at))
       }
     }
   }
@@ -60,6 +71,7 @@ pub fn choose(standings: [Standing], total: Resources) -> TeamId? {
       standing.exclusion is not none,
       standing.held.scaled_share(total),
       standing.last_offer,
+      standing.is_before_start,
     )
   )
   if standings[chosen].exclusion is none { chosen } else { none }

@@ -29,3 +29,11 @@ test "a tie goes to the team that has waited longest, and then to the first" {
   expect choose([recent, earlier], cluster) == 1
   expect choose([recent, earlier, earlier], cluster) == 1
 }
+
+test "the epoch's start only settles a tie in both share and wait" {
+  plain = holding(1, 1)
+  early = Standing { ..plain, is_before_start: true }
+  expect choose([early, plain, plain], cluster) == 1
+  expect choose([early, early, holding(2, 1)], cluster) == 0
+  expect choose([early, Standing { ..plain, last_offer: 1 }], cluster) == 0
+}

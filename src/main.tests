@@ -50,6 +50,10 @@ test "a restart every 10 ticks doesn't give a silent team every offer" with scen
   check_golden("frequent-restarts", "--quiet --every 20")
 }
 
+test "in epoch 2, ties go round from the second team, and the log says so" with scenarios {
+  check_golden("second-epoch", "--every 20")
+}
+
 type Length = Int where 20 <= it <= 120
 type Interval = Int where 1 <= it <= 7
 

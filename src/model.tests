@@ -6,7 +6,13 @@ import ./protocol { Launch, Message, OfferId, Report, Request }
 import ./resources { Resources }
 import ./scenario { Scenario }
 
-pub type Reason = chosen | higher_share | offered_lately | listed_later | excluded(Exclusion)
+pub type Reason =
+  | chosen
+  | higher_share
+  | offered_lately
+  | listed_later
+  | before_start
+  | excluded(Exclusion)
 
 // A team just before an offer, and why it did or didn't get it.
 pub data Candidate { held: Resources, open_offers: Int, reason: Reason }
@@ -166,7 +172,15 @@ fn Model.beats(self, winner: Size, loser: Size) -> Reason? {
     if offer.team == winner { return none }
   }
 
-  if winner < loser { :listed_later } else { none }
+  // Each restart moves the team at the front of the line to the back.
+  var line = List<Size>.filled_by(@scenario.teams.size, team => team)
+  for _ in 1..@epoch {
+    front = line.remove(0)
+    line.push(front)
+  }
+
+  if line.first_where(team => team == winner or team == loser) == loser { return none }
+  if winner < loser { :listed_later } else { :before_start }
 }
 
 pub fn Model.used(self, machine: Size) -> Resources {

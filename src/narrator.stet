@@ -153,8 +153,10 @@ fn verdict(decision: Decision, team: TeamId) -> Text {
 
   if standing.last_offer > chosen.last_offer {
     "tied, but had an offer more recently"
-  } else {
+  } else if team > decision.offer.team {
     "tied, but listed later"
+  } else {
+    "tied, but this epoch starts further down the list"
   }
 }
 
