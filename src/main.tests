@@ -54,6 +54,10 @@ test "in epoch 2, ties go round from the second team, and the log says so" with 
   check_golden("second-epoch", "--every 20")
 }
 
+test "tasks go to an idle machine, and not to one that went silent long ago" with scenarios {
+  check_golden("silent-machine", "--every 20")
+}
+
 type Length = Int where 20 <= it <= 120
 type Interval = Int where 1 <= it <= 7
 
