@@ -28,6 +28,7 @@ pub type Auditor {
   declines: Set<(Int, Int)> = Set(),       // by team and machine, in this epoch
   expiries: Map<(Int, Int), Int> = Map(),  // likewise
   recipients: Set<Int> = Set(),            // the teams that have had an offer in this epoch
+  reported: Map<(Int, Int), Int> = Map(),  // when a report last arrived, by machine and epoch
   pub readonly model: Model? = none,       // none while the allocator is down
   starts: Int = 0,
   pub readonly offers: Map<OfferId, Expected> = Map(),  // all that the model has made
@@ -44,6 +45,7 @@ fn Auditor.observe(edit self, event: Event, now: Int, simulation: Simulation) {
     :offered(decision) => {
       @check_choice(decision, simulation)
       offer = decision.offer
+      expect now <= @reported[(decision.machine, offer.id.epoch)] + 3 * @scenario.timing.heartbeat
       expect @ids.add(offer.id)
       @recipients.add(offer.team)
       @open[offer.id] = Seen {
@@ -205,6 +207,9 @@ pub fn Auditor.step(edit self, edit simulation: Simulation) -> List<Event> {
   var network = copy simulation.network
   arrivals = network.deliver(now)
   expected = @predict(arrivals, now)
+  for message in arrivals {
+    if message is :report(machine, report) { @reported[(machine, report.epoch)] = now }
+  }
 
   events = simulation.step()
   for event in events { @observe(event, now, simulation) }
