@@ -2,9 +2,7 @@
 
 ## Open questions about the spec
 
-- **What if a machine goes silent later?** It's still offered, and tasks that are accepted onto it
-  wait until it's heard from, even while other machines are idle. It could be left out of offers
-  after some missed heartbeats.
+None.
 
 ## Rules that must always hold
 
@@ -20,6 +18,7 @@
    epoch that starts at it.
 7. A single lost offer or answer never makes my team sit out, if it has accepted all its other offers
    of that machine in time.
+8. A silent machine is never newly offered.
 
 ## Other rules that a user would notice
 
@@ -29,6 +28,12 @@
   offered in the order that they're listed.
 - After a start, there are no offers until every machine has reported, however long that takes. A run
   that ends in that state names the machines that haven't, in the order that they're listed.
+- A machine is silent once more than three heartbeats' worth of ticks have passed since a report of
+  this epoch last reached the allocator from it. Its open offer, its launches and its part in the
+  shares stay as they are. It can be offered again in the tick when its next report arrives.
+- Once there are books, each silence is logged once, in the machines' order, after that tick's expiries
+  and before its offers. Its end is logged before anything that the report frees. A silence that ends
+  before it could be logged gets neither line.
 - A team may take a whole offer. Fairness decides who gets each offer, so a team with a large
   `per_offer` can get well ahead until its tasks finish.
 - Room isn't saved for a large task, for now, and running tasks are never stopped. So a team with

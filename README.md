@@ -57,6 +57,9 @@ Each epoch starts its ties one team further down the list, so that restarts don'
 Very frequent restarts can still slow or stall a team, since each one withdraws the open offers and
 forgets who was sitting out.
 
+A machine that hasn't been heard from for more than three heartbeats is silent, and gets no new offer
+until it reports again. Tasks already accepted onto a silent machine still wait for it.
+
 ## What's proved, and what's tested
 
 Proved:

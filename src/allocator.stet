@@ -1,12 +1,15 @@
 // The rules that the allocator follows. Nothing but its epoch survives a crash, so each start
 // begins by asking the machines what they're running.
 import ./books { Books, is_due_an_offer }
+import ./contact { Contact }
 import ./fairness { TeamId }
 import ./outbox { Outbox }
 import ./protocol {
   Answer, Launch, MachineId, Message, Need, Offer, Orders, Report, Request, Statement, Tick, Timing,
 }
-import ./tick_rules { are_sent_in_order, follows, is_fair, is_recovered, is_served }
+import ./tick_rules {
+  are_sent_in_order, follows, has_same_reports, is_fair, is_recovered, is_served,
+}
 
 pub type Phase =
   | rebuilding(reports: List<Report?>)  // one for each machine, once it has been heard from
@@ -17,6 +20,7 @@ pub type Allocator {
   pub readonly timing: Timing,
   up_since: Tick,
   requests: List<Request>,  // The latest from each team.
+  contacts: List<Contact>,  // One for each machine.
   pub readonly phase: Phase,
   missing_reports: Int,
 }
@@ -29,6 +33,10 @@ pub type Allocator {
       if heard is some(report) { report.epoch == @epoch }
     }
     :serving(books) => books.last_offer.epoch == @epoch
+  }
+  claim @contacts.size == match @phase {
+    :rebuilding(reports) => reports.size
+    :serving(books) => books.ledgers.size
   }
   claim every method { @epoch == old @epoch and @timing == old @timing }
 
@@ -73,6 +81,7 @@ pub fn Allocator.new(
     timing,
     up_since: now,
     requests: List.filled(team_count, Request {}),
+    contacts: List.filled(machine_count, Contact {}),
     phase: :rebuilding(List<Report?>.filled(machine_count, none)),
     missing_reports: machine_count,
   }
@@ -87,15 +96,26 @@ pub fn Allocator.receive_request(edit self, team: TeamId, request: Request) {
       (old @requests).with_item_at(team, request)
     }
 
-  claim identical(@phase, old @phase)
+  claim identical(@phase, old @phase) and @contacts == old @contacts
 
   if request.sent >= @requests[team].sent { @requests[team] = request }
 }
 
-pub fn Allocator.receive_report(edit self, machine: MachineId, report: Report, edit out: Outbox) {
+pub fn Allocator.receive_report(
+  edit self,
+  machine: MachineId,
+  report: Report,
+  now: Tick,
+  edit out: Outbox,
+) {
   claim @requests == old @requests and identical(out.messages, old out.messages)
 
   claim if report.epoch != @epoch { identical(self, old self) }
+
+  // Any report of this epoch ends its own machine's silence, with or without books.
+  claim if report.epoch == @epoch {
+    @contacts == (old @contacts).with_item_at(machine, Contact { last_report: now })
+  }
 
   // The books wait for every machine, and no longer. A report stands for its own machine alone.
   claim if old @phase is :rebuilding(before) and report.epoch == @epoch {
@@ -140,6 +160,9 @@ pub fn Allocator.receive_report(edit self, machine: MachineId, report: Report, e
   // launch more than it has reported.
   if report.epoch != @epoch { return }
 
+  if @contacts[machine].is_silence_logged { out.record(:heard_again(machine)) }
+  @contacts[machine] = Contact { last_report: now }
+
   match edit @phase {
     :rebuilding(reports) => {
       if reports[machine] is none { @missing_reports -= 1 }
@@ -162,7 +185,7 @@ pub fn Allocator.receive_answer(
   now: Tick,
   edit out: Outbox,
 ) {
-  claim @requests == old @requests
+  claim @requests == old @requests and @contacts == old @contacts
 
   // Unless the offer is open, no machine is told anything, and the books stay as they were.
   claim if not (old @phase is :serving(books)
@@ -203,8 +226,9 @@ pub fn Allocator.receive_answer(
 
 pub fn Allocator.tick(edit self, now: Tick, edit out: Outbox) {
   claim @requests == old @requests
+  claim has_same_reports(@contacts, old @contacts)
 
-  // However long a machine is silent, nothing is assumed about it.
+  // However long a machine takes to report, nothing is assumed about it.
   claim if old @phase is :rebuilding(_) { identical(self, old self) }
 
   spec needs = (old @requests).map(request => request.need)
@@ -216,12 +240,21 @@ pub fn Allocator.tick(edit self, now: Tick, edit out: Outbox) {
     }
   }
 
-  // Spare capacity is never held back from an eligible team, or left with one whose time is up.
+  // A silent machine is never newly offered.
+  claim every message in out.messages {
+    if message is :offer(_, offer) and not (old out.messages).has(message) {
+      not (old @contacts)[offer.machine].is_silent(now, @timing)
+    }
+  }
+
+  // No other machine's spare capacity is held back from an eligible team, and none is left with a
+  // team whose time is up.
   claim if old @phase is :serving(before) {
     @phase is :serving(books)
       and are_sent_in_order(books, before, out.messages)
       and every machine, ledger in books.ledgers {
-        not is_due_an_offer(ledger, needs, now, @timing)
+        (@contacts[machine].is_silent(now, @timing)
+            or not is_due_an_offer(ledger, needs, now, @timing))
           and follows(ledger, before.ledgers[machine], now, @timing)
       }
   }
@@ -249,7 +282,15 @@ pub fn Allocator.tick(edit self, now: Tick, edit out: Outbox) {
     :serving(books) => {
       // Expired offers go first, so that they don't count against a team in this tick's choices.
       recover_offers(edit books, now, edit out)
-      make_offers(edit books, @requests.map(request => request.need), now, @timing, edit out)
+      log_silences(edit @contacts, now, @timing, edit out)
+      make_offers(
+        edit books,
+        @requests.map(request => request.need),
+        @contacts,
+        now,
+        @timing,
+        edit out,
+      )
       if is_heartbeat { send_heartbeat(books, now, edit out) }
     }
   }
@@ -267,13 +308,29 @@ fn recover_offers(edit books: Books, now: Tick, edit out: Outbox) {
   }
 }
 
-fn make_offers(edit books: Books, needs: [Need], now: Tick, timing: Timing, edit out: Outbox) {
+fn log_silences(edit contacts: [Contact], now: Tick, timing: Timing, edit out: Outbox) {
+  for machine, edit contact in contacts {
+    if contact.is_silent(now, timing) and not contact.is_silence_logged {
+      out.record(:went_silent(machine))
+      contact.is_silence_logged = true
+    }
+  }
+}
+
+fn make_offers(
+  edit books: Books,
+  needs: [Need],
+  contacts: [Contact],
+  now: Tick,
+  timing: Timing,
+  edit out: Outbox,
+) {
   for machine in 0..books.ledgers.size {
     invariant books.ledgers.size == old books.ledgers.size
     invariant books.last_offer >= old books.last_offer
     invariant every at, ledger in books.ledgers {
       before = (old books.ledgers)[at]
-      if at < machine {
+      if at < machine and not contacts[at].is_silent(now, timing) {
         not is_due_an_offer(ledger, needs, now, timing) and is_served(ledger, before, now, timing)
       } else {
         ledger == before
@@ -284,9 +341,11 @@ fn make_offers(edit books: Books, needs: [Need], now: Tick, timing: Timing, edit
     invariant every message in out.messages {
       if message is :offer(team, offer) and not (old out.messages).has(message) {
         is_fair(team, offer, books, needs, now, timing)
+          and not contacts[offer.machine].is_silent(now, timing)
       }
     }
 
+    if contacts[machine].is_silent(now, timing) { continue }
     decision = books.make_offer(machine, needs, now, timing) else continue
     offer = decision.offer
     out.send(:offer(offer.team, Offer { id: offer.id, machine, size: offer.size }))

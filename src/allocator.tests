@@ -1,3 +1,4 @@
+import ./outbox { Event }
 import ./protocol { Batch, Launch, Message, OfferId }
 import ./resources { Resources }
 
@@ -15,9 +16,15 @@ fn Allocator.sent_at(edit self, now: Tick) -> List<Message> {
   out.messages
 }
 
-fn Allocator.hear(edit self, machine: MachineId, report: Report) {
+fn Allocator.events_at(edit self, now: Tick) -> List<Event> {
   var out = Outbox {}
-  @receive_report(machine, report, edit out)
+  @tick(now, edit out)
+  out.events
+}
+
+fn Allocator.hear(edit self, machine: MachineId, report: Report, now: Tick = 0) {
+  var out = Outbox {}
+  @receive_report(machine, report, now, edit out)
 }
 
 // In its second epoch, with one machine and one team, which was offered the machine at tick 1.
@@ -74,4 +81,48 @@ test "a request that was overtaken by a newer one is ignored" {
   allocator.receive_request(0, Request { sent: 2, need: :nothing_waiting })
   allocator.receive_request(0, Request { sent: 1, need: :at_least(capacity) })
   expect allocator.sent_at(4).is_empty()
+}
+
+test "silences are logged once, in the machines' order, between a tick's expiries and offers" {
+  var allocator = Allocator(2, 3, 1, timing, 0)
+  for machine in reverse 0..3 { allocator.hear(machine, idle) }
+  expect allocator.events_at(8) is [:offered(_), :offered(_), :offered(_)]
+
+  allocator.hear(1, idle, 15)
+  expect allocator.events_at(15).is_empty()
+  events = allocator.events_at(16)
+  expect events[..3] is [:expired(0, _), :expired(1, _), :expired(2, _)]
+  expect events[3..] is [:went_silent(0), :went_silent(2), :offered(next)] and next.machine == 1
+  expect allocator.events_at(17).is_empty()
+}
+
+test "a silent machine keeps its offer and its launch, until a report of this epoch frees it" {
+  var allocator = Allocator(2, 1, 1, timing, 0), out = Outbox {}
+  allocator.hear(0, idle)
+  expect allocator.events_at(15) is [:offered(_)]
+  expect allocator.events_at(16) == [:went_silent(0)]
+  allocator.receive_answer(0, acceptance, 17, edit out)
+  expect allocator.sent_at(20).has(:orders(0, Orders { epoch: 2, launches: [launch] }))
+
+  out = Outbox {}
+  allocator.receive_report(0, Report { ..idle, epoch: 1 }, 70, edit out)
+  expect out.events.is_empty()
+  for _ in 0..2 {
+    allocator.receive_report(0, Report { ..idle, last_launch: first }, 71, edit out)
+  }
+
+  expect out.events == [:heard_again(0), :freed(0, launch)]
+}
+
+test "a silence counts from before the books are rebuilt, but is only logged once they are" {
+  var allocator = Allocator(2, 3, 1, timing, 0), out = Outbox {}
+  allocator.hear(0, idle)
+  allocator.hear(1, idle)
+  expect allocator.events_at(30).is_empty()
+
+  // Machine 1 is back before any tick with books has found it silent.
+  allocator.receive_report(2, idle, 31, edit out)
+  allocator.receive_report(1, idle, 31, edit out)
+  expect out.events is [:rebuilt(_)]
+  expect allocator.events_at(31) is [:went_silent(0), :offered(_), :offered(_)]
 }

@@ -29,6 +29,7 @@ pub type Auditor {
   expiries: Map<(Int, Int), Int> = Map(),  // likewise
   recipients: Set<Int> = Set(),            // the teams that have had an offer in this epoch
   reported: Map<(Int, Int), Int> = Map(),  // when a report last arrived, by machine and epoch
+  silent: Set<Int> = Set(),                // the machines that the log has as silent
   pub readonly model: Model? = none,       // none while the allocator is down
   starts: Int = 0,
   pub readonly offers: Map<OfferId, Expected> = Map(),  // all that the model has made
@@ -70,11 +71,14 @@ fn Auditor.observe(edit self, event: Event, now: Int, simulation: Simulation) {
       expect now == @open[offer.id].made + @scenario.timing.offer_timeout
       @expiries.increment(@close(offer.id).place())
     }
+    :went_silent(machine) => expect @silent.add(machine)
+    :heard_again(machine) => expect @silent.swap_remove(machine)
     :crashed => {
       @open.clear()
       @declines.clear()
       @expiries.clear()
       @recipients.clear()
+      @silent.clear()
     }
     :started(machine, launch) => {
       seen =
@@ -214,10 +218,19 @@ pub fn Auditor.step(edit self, edit simulation: Simulation) -> List<Event> {
   events = simulation.step()
   for event in events { @observe(event, now, simulation) }
   @check_books(simulation)
+  @check_silences(now)
   check_decisions(events, expected)
   lost = events.filter_map(event => if event is :lost(message) { message } else { none })
   @check_sending(expected, arrivals + lost, now)
   events
+}
+
+// Once there are books, the log has told of just the silences that the model has.
+fn Auditor.check_silences(self, now: Int) {
+  some(allocator) = @model else return
+  for machine in 0..@scenario.machines.size {
+    expect @silent.has(machine) == (allocator.has_books() and allocator.is_silent(machine, now))
+  }
 }
 
 fn Auditor.check_books(self, simulation: Simulation) {

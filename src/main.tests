@@ -58,6 +58,10 @@ test "tasks go to an idle machine, and not to one that went silent long ago" wit
   check_golden("silent-machine", "--every 20")
 }
 
+test "a silent machine is offered in the tick when it's heard from again" with scenarios {
+  check_golden("heard-again", "--every 20")
+}
+
 type Length = Int where 20 <= it <= 120
 type Interval = Int where 1 <= it <= 7
 

@@ -33,6 +33,7 @@ pub type Model {
   scenario: Scenario,
   epoch: Int,
   reports: Map<Size, Report> = Map(),
+  silent_from: Map<Size, Int> = Map(),  // by machine, unless it reports again
   requests: Map<Size, Request> = Map(),
   uses: List<Use> = [],
   open: List<Expected> = [],
@@ -56,7 +57,10 @@ pub fn Model.hear(edit self, message: Message, now: Int) {
       is_overtaken = @requests.get(team) is some(latest) and latest.sent > request.sent
       if not is_overtaken { @requests[team] = request }
     }
-    :report(machine, report) => if report.epoch == @epoch { @hear_report(machine, report) }
+    :report(machine, report) => if report.epoch == @epoch {
+      @silent_from[machine] = now + 3 * @scenario.timing.heartbeat + 1
+      @hear_report(machine, report)
+    }
     :answer(_, answer) => {
       offer = copy @open.first_where(each => each.id == answer.offer) else return
       if @is_overdue(offer, now) { return }
@@ -127,7 +131,10 @@ pub fn Model.tick(edit self, now: Int) -> List<Expected> {
   offers
 }
 
+pub fn Model.is_silent(self, machine: Size, now: Int) -> Bool { now >= @silent_from[machine] }
+
 fn Model.next_offer(self, machine: Size, now: Int) -> Expected? {
+  if @is_silent(machine, now) { return none }
   size = @spare(machine)
   if size == Resources {} or @open.any(offer => offer.machine == machine) { return none }
 

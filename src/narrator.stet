@@ -60,6 +60,8 @@ fn Narrator.headline(self, event: Event) -> Text? {
     :expired(_, expiry) => @expired(expiry)
     :freed(machine, launch) =>
       "the books free {amounts(launch.batch.size)} on {@machines[machine]}, from {name(launch.id)}"
+    :went_silent(machine) => "{@machines[machine]} has gone silent, so it isn't offered"
+    :heard_again(machine) => "{@machines[machine]} is heard from again"
     :started(machine, launch) => "{@machines[machine]} starts {@launched(launch)}"
     :finished(machine, launch) => "{@machines[machine]} finishes {@launched(launch)}"
     :refused(team, offer, refusal) => "{@teams[team]} {refusing(refusal, name(offer.id))}"

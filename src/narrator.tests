@@ -29,6 +29,8 @@ test "the log tells of launches and of the books" {
   expect line(:started(2, launch)) == "deep starts 3 tasks for web, from offer 2.7"
   expect line(:finished(2, launch)) == "deep finishes 3 tasks for web, from offer 2.7"
   expect line(:freed(2, launch)) == "the books free 2 cpus and 6 GB on deep, from offer 2.7"
+  expect line(:went_silent(2)) == "deep has gone silent, so it isn't offered"
+  expect line(:heard_again(2)) == "deep is heard from again"
   expect line(:rebuilt([
     Account { held: size },
     Account {},

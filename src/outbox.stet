@@ -15,6 +15,8 @@ pub type Event =
   | answered(MachineId, Answer, Outcome)
   | expired(MachineId, Expiry)
   | freed(MachineId, Launch)
+  | went_silent(MachineId)
+  | heard_again(MachineId)
   // At a machine:
   | started(MachineId, Launch)
   | finished(MachineId, Launch)

@@ -35,8 +35,9 @@ pub fn Simulation.step(edit self) -> List<Event> {
     epoch > old @saved_epoch and timing == old @scenario.timing
   }
 
-  // An answer is judged by the tick in which it arrives.
+  // An answer or a report is judged by the tick in which it arrives.
   claim before Allocator.receive_answer(_, _, _, now, _) { now == old @now }
+  claim before Allocator.receive_report(_, _, _, now, _) { now == old @now }
   claim @now == old @now + 1
 
   // The only offers on the network are those of the allocator's tick, which are proved to be fair.
@@ -88,7 +89,7 @@ fn Simulation.deliver(edit self, message: Message, edit out: Outbox) {
     :statement(team, statement) => @teams[team].receive_statement(statement)
     :report(machine, report) => {
       edit allocator = @allocator else return out.record(:lost(message))
-      allocator.receive_report(machine, report, edit out)
+      allocator.receive_report(machine, report, @now, edit out)
     }
     :request(team, request) => {
       edit allocator = @allocator else return out.record(:lost(message))

@@ -1,5 +1,6 @@
 // What one tick of the allocator has to do, in the words that its claims use. None of this runs.
 import ./books { Books }
+import ./contact { Contact }
 import ./fairness { TeamId }
 import ./ledger { Ledger }
 import ./protocol { Message, Need, Offer, Tick, Timing }
@@ -83,4 +84,10 @@ spec fn has_no_old_offer(ledger: Ledger, now: Tick, timing: Timing) -> Bool {
   } else {
     true
   }
+}
+
+// A tick never changes when a machine was last heard from.
+pub spec fn has_same_reports(contacts: [Contact], before: [Contact]) -> Bool {
+  contacts.size == before.size
+    and every machine, contact in contacts { contact.last_report == before[machine].last_report }
 }
