@@ -2,7 +2,13 @@
 
 ## Open questions about the spec
 
-None.
+- **Should a cooldown stop while its machine is silent?** It runs on, since eligibility stands as
+  written. So teams that ignore offers can keep a machine for as long as it keeps going silent, which
+  strains rule 6. With two such teams, and a machine that's cut off for 39 ticks in every 40, a working
+  team started 1 task in 5,000 ticks. It filled the machine once the cuts ended.
+- **Should a team be let off again and again?** One that ignores every second offer is, so it never
+  sits out. If its tasks are short enough for its share to stay the lowest, it gets every offer until
+  they run out, just as a prompt team would. Rule 6 is read as allowing that, since it uses the machine.
 
 ## Rules that must always hold
 
@@ -52,7 +58,8 @@ None.
   still counts as expired.
 - Every other expiry, and every decline, makes the team sit out on that machine. It also restarts the
   cooldown for all who are sitting out there, even if it ran out while that offer was open. Once the
-  machine has been offered after the cooldown, they don't sit out again until they pass again themselves.
+  machine has been offered after the cooldown, they don't sit out again until they pass again
+  themselves.
 - A team that hasn't been heard from since the allocator started is eligible for any offer.
 - A restart forgets who was sitting out, who had passed up an offer and who had waited longest.
 - Tasks that are set aside for an acceptance don't count as waiting, even if it's delayed or lost,

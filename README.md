@@ -36,22 +36,26 @@ are in parentheses.
 | `machines` | A list of `name`, `cpus` and `memory` |
 | `teams` | A list of `name`, the `cpus`, `memory` and `duration` of one task, and the number of `tasks`. A team may also have `arrives` (0), `per_offer` (1: the most tasks it launches from one offer), `answer_delay` (0), `ignores_every` (never: with 3, it ignores every third offer) and `avoids` (none: the machines that it declines) |
 | `ticks`, `seed` | The run's length (100), and the network's seed (1) |
-| `timing` | `offer_timeout` (8), `cooldown` (20: how long a team sits out on a machine after passing it up) and `heartbeat` (5: how often nodes repeat themselves) |
+| `timing` | `offer_timeout` (8), `cooldown` (20: how long a team sits out on a machine after declining an offer of it, or after an expiry that it isn't let off) and `heartbeat` (5: how often nodes repeat themselves) |
 | `network` | `loss_percent` (0), `duplicate_percent` (0), `min_delay` (1) and `max_delay` (1) |
 | `crashes` | A list of `at` and `ticks`, for when the allocator is down. With 0 ticks it restarts at once |
 | `cuts` | A list of `node`, `at` and `ticks`. Messages sent to or from that machine or team in that time are lost |
 
 ## How the nodes work
 
-- **The allocator** (src/allocator.stet, with books, ledger and fairness) saves only its epoch, the
-  number of times it has started. Each offer's id has the epoch in it. It counts a launch as used from
-  the acceptance until the machine reports it finished, and sends it until the machine confirms it.
+- **The allocator** (src/allocator.stet, with books, ledger, contact and fairness) saves only its
+  epoch, the number of times it has started. Each offer's id has the epoch in it. It counts a launch as
+  used from the acceptance until the machine reports it finished, and sends it until the machine
+  confirms it.
 - **A machine** (src/machine.stet) reports all that it's running. Once it has heard of an epoch it
   refuses launches from earlier ones, so a restarted allocator can trust that report.
 - **A team** (src/team.stet) sets tasks aside when it accepts. The allocator's regular statement tells
   it how many were launched and which offers are open, and the rest go back to waiting.
 
 None of them uses a clock or a network. src/simulation.stet gives them the time and their messages.
+
+An expiry may only mean that a message was lost. So the team is let off, and doesn't sit out, if it
+accepted its previous offer of that machine in time, or has had no earlier one in this epoch.
 
 Each epoch starts its ties one team further down the list, so that restarts don't favor one team.
 Very frequent restarts can still slow or stall a team, since each one withdraws the open offers and
@@ -71,10 +75,16 @@ Proved:
   team sits out on a machine only after its own offer there was declined or expired, and for just
   the time that NOTES.md gives. A team asks for room just when, by its own count, it has a task
   that's neither launched nor set aside. That its count is right is only tested.
+- **One lost offer or answer.** An expiry makes a team sit out just when its previous offer of that
+  machine, in this epoch, was declined or expired too. Any other expiry restarts nobody's cooldown.
+- **Silent machines.** No offer of a machine is sent once more than three heartbeats' worth of ticks
+  have passed since a report of this epoch last arrived from it.
 - **Which offers are made.** Once it has books, each of the allocator's ticks withdraws the offers
   whose time is up, and no others. It then leaves no machine without an offer if it has spare
-  capacity and an eligible team, and offers them in their order. The choice among equal shares
-  follows the record of each team's last offer, which each new offer updates.
+  capacity and an eligible team and isn't silent, and offers them in their order.
+- **Ties.** The choice among equal shares follows the record of each team's last offer, which each new
+  offer updates, and then goes round the list from the epoch's start. If the team at that start holds
+  nothing in the books, it gets the first offer of the epoch that it's eligible for.
 - **Capacity.** In the books, each machine's free, offered and used resources add up to its capacity,
   and none is negative. On the machine itself, so do what's free and what's running.
 - **Withdrawn offers.** An answer to an offer that isn't open to that team, or whose time is up,
@@ -87,7 +97,8 @@ Proved:
   that a machine sends has its capacity and all that it's running. The books are rebuilt as soon as
   every machine has reported in the new epoch, and not before, and a later report frees just the
   launches that it shows as finished. That these steps together keep rules 4 and 5 of NOTES.md,
-  whatever the network does, is only tested, and so is rule 6.
+  whatever the network does, is only tested. So is the first half of rule 6, that teams that decline
+  or ignore offers can't keep a machine for good.
 
 Checked at run time, where a failure would stop the run: a launch fits in what its machine really has
 free, a report that the books are rebuilt from fits in its machine, and no number overflows.
@@ -102,7 +113,8 @@ Only tested:
   checks how they end. Another puts a time limit on runs with 8,000 tasks on one machine, 80,000
   machines, 80,000 teams or 100,000 cuts.
 - On those clusters, a plain model (src/model.tests) hears the same messages as the allocator, and
-  works out for itself who is eligible and which offers have to be sent. Each offer's explanation and
-  the numbers in the three tables are compared with it and with the machines' starts and finishes.
+  works out for itself who is eligible, who is let off, which machines are silent and which offers
+  have to be sent. Each offer's explanation, the numbers in the three tables and the machines that a
+  run ends up waiting for are compared with it and with the machines' starts and finishes.
 - The rest of the log, the layout, reading scenarios, the network and the exit codes are tested by
   examples.
