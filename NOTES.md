@@ -2,13 +2,7 @@
 
 ## Open questions about the spec
 
-- **Should a cooldown stop while its machine is silent?** It runs on, since eligibility stands as
-  written. So teams that ignore offers can keep a machine for as long as it keeps going silent, which
-  strains rule 6. With two such teams, and a machine that's cut off for 39 ticks in every 40, a working
-  team started 1 task in 5,000 ticks. It filled the machine once the cuts ended.
-- **Should a team be let off again and again?** One that ignores every second offer is, so it never
-  sits out. If its tasks are short enough for its share to stay the lowest, it gets every offer until
-  they run out, just as a prompt team would. Rule 6 is read as allowing that, since it uses the machine.
+None.
 
 ## Rules that must always hold
 
@@ -19,17 +13,23 @@
    made before a restart.
 4. What my tasks are using is never offered to anyone, even after lost messages or a restart.
 5. Each of my tasks runs once: none is started twice, and none is forgotten.
-6. Teams that decline or ignore offers can't keep a machine for good while the allocator stays up.
-   Across restarts, if my team holds nothing, it gets the first offer that it's eligible for in each
-   epoch that starts at it.
+6. Teams that decline or ignore offers can't keep a machine for good while the allocator stays up,
+   unless that machine keeps going silent. Across restarts, if my team holds nothing, it gets the
+   first offer that it's eligible for in each epoch that starts at it.
 7. A single lost offer or answer never makes my team sit out, if it has accepted all its other offers
    of that machine in time.
 8. A silent machine is never newly offered.
+9. A saving never holds my team back for a team that's behind mine in line.
+10. While a machine is saved for my team, it's never offered to a team behind mine whose task could be
+    due to end after my room is due.
+11. With `patience` and no faults, smaller tasks can't keep my team out for good, if it holds nothing,
+    accepts its offers in time and has a task that fits some machine.
 
 ## Other rules that a user would notice
 
 - A team is eligible for a machine's spare capacity unless it has said that it has no waiting tasks,
-  or that its task is larger than what's spare, or it's sitting out on that machine.
+  or that its task is larger than what's spare, or it's sitting out on that machine, or a saving
+  holds it back. Its row gives the first of those reasons that applies.
 - An offer is all that's free on one machine, and a machine has one offer out at a time. Machines are
   offered in the order that they're listed.
 - After a start, there are no offers until every machine has reported, however long that takes. A run
@@ -42,8 +42,8 @@
   before it could be logged gets neither line.
 - A team may take a whole offer. Fairness decides who gets each offer, so a team with a large
   `per_offer` can get well ahead until its tasks finish.
-- Room isn't saved for a large task, for now, and running tasks are never stopped. So a team with
-  large tasks can wait for as long as small tasks keep filling the gaps.
+- Running tasks are never stopped. Without `patience` no room is saved either, so a team with large
+  tasks can wait for as long as small tasks keep filling the gaps.
 - Of teams with equal shares, the one that has waited longest for an offer gets it. After that, ties
   go round the list of teams from a start that moves: epoch 1 starts at the first team, epoch 2 at
   the second, and so on, wrapping round. A team that loses only for this reason is "tied, but listed
@@ -60,8 +60,12 @@
   cooldown for all who are sitting out there, even if it ran out while that offer was open. Once the
   machine has been offered after the cooldown, they don't sit out again until they pass again
   themselves.
-- A team that hasn't been heard from since the allocator started is eligible for any offer.
-- A restart forgets who was sitting out, who had passed up an offer and who had waited longest.
+- A cooldown runs on while its machine is silent.
+- A team may be let off again and again, so one that ignores every second offer never sits out.
+- A team that hasn't been heard from since the allocator started is eligible for any offer, unless a
+  saving holds it back.
+- A restart forgets who was sitting out, who had passed up an offer and who had waited longest. It
+  also forgets the counts and savings below, and doesn't log that.
 - Tasks that are set aside for an acceptance don't count as waiting, even if it's delayed or lost,
   until a statement shows that they weren't launched.
 - The table of shares counts what's really running. An offer's explanation has the allocator's view,
@@ -72,3 +76,31 @@
 - A crash can lose a launch that hasn't reached its machine. It still counts as "accepted", and its
   tasks go back to waiting with no line in the log.
 - Machines and teams never crash, and no two of them may have the same name.
+
+### Saving room, with `patience`
+
+- For each offer, all teams stand in line: lowest share first, and then as ties go. A team is passed
+  over when an offer goes to a team behind it, and its own row says "its task doesn't fit". It's
+  starved once its count of these reaches `patience`.
+- A launch is due to end its duration after it entered the books, by acceptance or by rebuilding. A
+  team's room on a machine is due at the first tick, from this one on, when its task would fit if other
+  teams' launches ended when due and its own never did. Open offers don't count. These ticks are exact,
+  however long the durations.
+- A team's requests give its duration and the machines that it avoids, for these rules alone. So it's
+  still offered a machine that it avoids.
+- In each tick with books, after the silences and before the offers, each team in listed order takes
+  both of these steps:
+  1. Its count returns to 0, and any saving ends, if its latest request doesn't ask for room, or its
+     saved machine is silent, or it's sitting out there, or an acceptance of its there has just entered
+     the books. Being let off, or launching elsewhere, ends nothing.
+  2. If it's starved, it saves the machine where its room is due soonest, and the first listed of
+     equals. That leaves out machines that are silent, have an open offer or would never have room,
+     and those that it avoids or is sitting out on. A team has one saved machine at most, and moves
+     only if its room is then due strictly sooner than it now is. Several teams may save one machine.
+- A saving holds back each team that's behind its saver in line, unless now, plus `offer_timeout`, plus
+  that team's duration, is at most the tick when the saver's room is due. A team that hasn't been heard
+  from can't meet this. Its row names the first in line that holds it back.
+- Saved room counts as free, and in nobody's share.
+- The log tells when a saving starts, moves or ends, and not when its due tick changes. After the table
+  of books, even with `--quiet`, the savings that stand are listed in the teams' order, as of the last
+  tick.
