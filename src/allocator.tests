@@ -79,7 +79,7 @@ test "a request that was overtaken by a newer one is ignored" {
   var allocator = Allocator(2, 1, 1, timing, 0)
   allocator.hear(0, idle)
   allocator.receive_request(0, Request { sent: 2, need: :nothing_waiting })
-  allocator.receive_request(0, Request { sent: 1, need: :at_least(capacity) })
+  allocator.receive_request(0, Request { sent: 1, need: :at_least(capacity, 50) })
   expect allocator.sent_at(4).is_empty()
 }
 

@@ -126,7 +126,7 @@ spec fn can_use(need: Need, spare: Resources) -> Bool {
   match need {
     :unknown => true
     :nothing_waiting => false
-    :at_least(task) => task.cpus <= spare.cpus and task.memory <= spare.memory
+    :at_least(task, _) => task.cpus <= spare.cpus and task.memory <= spare.memory
   }
 }
 
@@ -186,7 +186,7 @@ spec fn Books.steps_from_start(self, team: Int) -> Int {
 
 fn exclusion(ledger: Ledger, team: TeamId, need: Need, now: Tick, timing: Timing) -> Exclusion? {
   if need is :nothing_waiting { return :no_work }
-  if need is :at_least(task) and not task.fits_in(ledger.free) { return :too_small }
+  if need is :at_least(task, _) and not task.fits_in(ledger.free) { return :too_small }
   if ledger.is_sitting_out(team, now, timing) { return :sitting_out }
   none
 }

@@ -46,9 +46,9 @@ test "an outstanding offer counts toward a share until it's recovered" {
 
 test "a team is only offered what it could use" {
   var books = rebuilt()
-  expect books.offer_to(0, [:nothing_waiting, :at_least(capacity)]) is none
-  expect books.offer_to(0, [:unknown, :at_least(capacity)]) == 0
-  expect books.offer_to(1, [:unknown, :at_least(capacity)]) == 1
+  expect books.offer_to(0, [:nothing_waiting, :at_least(capacity, 9)]) is none
+  expect books.offer_to(0, [:unknown, :at_least(capacity, 9)]) == 0
+  expect books.offer_to(1, [:unknown, :at_least(capacity, 9)]) == 1
 }
 
 test "an acceptance from before the restart launches nothing, though its number is in use again" {

@@ -159,7 +159,7 @@ fn Model.exclusion(self, team: Size, machine: Size, now: Int) -> Exclusion? {
   need = @requests.get(team)?.need else :unknown
   if need is :nothing_waiting { return :no_work }
   spare = @spare(machine)
-  if need is :at_least(task) and (task.cpus > spare.cpus or task.memory > spare.memory) {
+  if need is :at_least(task, _) and (task.cpus > spare.cpus or task.memory > spare.memory) {
     return :too_small
   }
 

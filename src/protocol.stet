@@ -63,10 +63,12 @@ pub fn total_size(launches: [Launch]) -> Resources {
   }
 }
 
-// The least that a team can use. One that hasn't been heard from may be able to use anything.
-pub type Need = unknown | nothing_waiting | at_least(Resources)
+// The least that a team can use, which is one task. A team that hasn't been heard from may be able
+// to use anything.
+pub type Need = unknown | nothing_waiting | at_least(task: Resources, duration: Positive)
 
-pub data Request { sent: Tick = 0, need: Need = :unknown }
+// The task's duration, and the machines that the team avoids, only matter for saving room.
+pub data Request { sent: Tick = 0, need: Need = :unknown, avoids: List<MachineId> = [] }
 
 // All that a machine has spare.
 pub data Offer { id: OfferId, machine: MachineId, size: Resources }

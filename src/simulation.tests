@@ -115,5 +115,6 @@ test "each lost message is recorded once, whether a cut lost it or the allocator
     :lost(:report(0, Report { epoch: 0, capacity: size })),
     :lost(:orders(0, Orders { epoch: 1 })),
   ]
-  expect simulation.step() == [:crashed, :lost(:request(0, Request { need: :at_least(size) }))]
+  expect simulation.step()
+    == [:crashed, :lost(:request(0, Request { need: :at_least(size, 1000) }))]
 }

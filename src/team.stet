@@ -115,7 +115,12 @@ pub fn Team.tick(edit self, now: Tick, edit out: Outbox) {
       < old @workload.tasks
   spec truth = Request {
     sent: now,
-    need: if is_waiting { :at_least(old @workload.task) } else { :nothing_waiting },
+    need: if is_waiting {
+      :at_least(old @workload.task, old @workload.duration)
+    } else {
+      :nothing_waiting
+    },
+    avoids: old @habits.avoids,
   }
 
   claim every message in out.messages {
@@ -126,9 +131,14 @@ pub fn Team.tick(edit self, now: Tick, edit out: Outbox) {
 
   claim if now % @heartbeat == 0 { out.messages.has(:request(@id, truth)) }
 
-  need: Need = if @waiting(now) > 0 { :at_least(@workload.task) } else { :nothing_waiting }
+  need: Need = if @waiting(now) > 0 {
+    :at_least(@workload.task, @workload.duration)
+  } else {
+    :nothing_waiting
+  }
+
   if need != @last_need or now % @heartbeat == 0 {
-    out.send(:request(@id, Request { sent: now, need }))
+    out.send(:request(@id, Request { sent: now, need, avoids: @habits.avoids }))
   }
 
   @last_need = need

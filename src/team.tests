@@ -67,12 +67,13 @@ test "tasks wait again only once a statement shows that they weren't launched" {
 }
 
 test "it tells the allocator its need when that changes, and at each heartbeat" {
-  var team = Team(0, Workload { ..workload, arrives: 2 }, Habits {}, 5), out = Outbox {}
+  var team = Team(0, Workload { ..workload, arrives: 2 }, Habits { avoids: [3] }, 5)
+  var out = Outbox {}
   for now in 0..=6 { team.tick(now, edit out) }
   expect out.messages == [
-    :request(0, Request { sent: 0, need: :nothing_waiting }),
-    :request(0, Request { sent: 2, need: :at_least(task) }),
-    :request(0, Request { sent: 5, need: :at_least(task) }),
+    :request(0, Request { sent: 0, need: :nothing_waiting, avoids: [3] }),
+    :request(0, Request { sent: 2, need: :at_least(task, 10), avoids: [3] }),
+    :request(0, Request { sent: 5, need: :at_least(task, 10), avoids: [3] }),
   ]
 }
 
