@@ -130,13 +130,14 @@ pub fn Allocator.receive_report(
   // They then have each machine's capacity, and count all that it reported as running.
   claim if old @phase is :rebuilding(reports) and @phase is :serving(books) {
     books.ledgers.size == reports.size and every at, ledger in books.ledgers {
-      if at == machine {
-        ledger.capacity == report.capacity and ledger.launches == report.running
-      } else {
-        reports[at] is some(earlier)
-          and ledger.capacity == earlier.capacity
-          and ledger.launches == earlier.running
-      }
+      ledger.rebuilt == now
+        and if at == machine {
+          ledger.capacity == report.capacity and ledger.launches == report.running
+        } else {
+          reports[at] is some(earlier)
+            and ledger.capacity == earlier.capacity
+            and ledger.launches == earlier.running
+        }
     }
   }
 
@@ -168,7 +169,7 @@ pub fn Allocator.receive_report(
       if reports[machine] is none { @missing_reports -= 1 }
       reports[machine] = report
       if @missing_reports > 0 { return }
-      books = Books.from_reports(@epoch, reports.filter_map(each => each), @requests.size)
+      books = Books.from_reports(@epoch, reports.filter_map(each => each), @requests.size, now)
       out.record(:rebuilt(books.accounts))
       @phase = :serving(books)
     }
@@ -206,7 +207,7 @@ pub fn Allocator.receive_answer(
       none => books.ledgers[machine].adds_pass(earlier, now)
       some(batch) => if earlier.offer is some(open) and batch.size.fits_in(open.size) {
         books.ledgers[machine].launches
-          == earlier.launches + [Launch { id: open.id, team: open.team, batch }]
+          == earlier.launches + [Launch { id: open.id, team: open.team, batch, accepted: now }]
       } else {
         true
       }

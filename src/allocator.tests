@@ -7,7 +7,7 @@ const idle = Report { epoch: 2, capacity }
 const first = OfferId { epoch: 2, number: 1 }
 const batch = Batch { tasks: 1, size: capacity, duration: 50 }
 const acceptance = Answer { offer: first, team: 0, batch }
-const launch = Launch { id: first, team: 0, batch }
+const launch = Launch { id: first, team: 0, batch, accepted: 3 }
 const timing = Timing { offer_timeout: 8, cooldown: 20, heartbeat: 5 }
 
 fn Allocator.sent_at(edit self, now: Tick) -> List<Message> {
@@ -102,7 +102,8 @@ test "a silent machine keeps its offer and its launch, until a report of this ep
   expect allocator.events_at(15) is [:offered(_)]
   expect allocator.events_at(16) == [:went_silent(0)]
   allocator.receive_answer(0, acceptance, 17, edit out)
-  expect allocator.sent_at(20).has(:orders(0, Orders { epoch: 2, launches: [launch] }))
+  waiting = Launch { ..launch, accepted: 17 }
+  expect allocator.sent_at(20).has(:orders(0, Orders { epoch: 2, launches: [waiting] }))
 
   out = Outbox {}
   allocator.receive_report(0, Report { ..idle, epoch: 1 }, 70, edit out)
@@ -111,7 +112,7 @@ test "a silent machine keeps its offer and its launch, until a report of this ep
     allocator.receive_report(0, Report { ..idle, last_launch: first }, 71, edit out)
   }
 
-  expect out.events == [:heard_again(0), :freed(0, launch)]
+  expect out.events == [:heard_again(0), :freed(0, waiting)]
 }
 
 test "a silence counts from before the books are rebuilt, but is only logged once they are" {

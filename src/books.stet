@@ -69,12 +69,13 @@ pub spec fn Books.has_closed(self, machine: Int, id: OfferId) -> Bool {
 }
 
 // Takes a report from every machine, in order.
-pub fn Books.from_reports(epoch: Int, reports: [Report], team_count: Size) -> Books {
+pub fn Books.from_reports(epoch: Int, reports: [Report], team_count: Size, now: Tick) -> Books {
   claim result.ledgers.size == reports.size and result.last_offer.epoch == epoch
   claim every account in result.accounts { account.last_offer == 0 }
   claim every machine, report in reports {
     result.ledgers[machine].capacity == report.capacity
       and result.ledgers[machine].launches == report.running
+      and result.ledgers[machine].rebuilt == now
       and result.ledgers[machine].passed.is_empty()
       and result.ledgers[machine].on_notice.is_empty()
   }
@@ -102,7 +103,7 @@ pub fn Books.from_reports(epoch: Int, reports: [Report], team_count: Size) -> Bo
     }
 
     for team, tasks in report.started { accounts[team].launched += tasks }
-    ledgers.push(Ledger.from_report(report))
+    ledgers.push(Ledger.from_report(report, now))
     total = total.plus(report.capacity)
   }
 
@@ -346,7 +347,7 @@ pub fn Books.answer(edit self, machine: MachineId, answer: Answer, now: Tick) ->
       and batch.size.fits_in(open.size) {
     result == :launched(batch)
       and @ledgers[machine].launches
-        == before.launches + [Launch { id: open.id, team: open.team, batch }]
+        == before.launches + [Launch { id: open.id, team: open.team, batch, accepted: now }]
   }
 
   // A team sits out for a decline that's in time, and for no other answer.

@@ -16,7 +16,7 @@ fn acceptance(number: Int, team: TeamId) -> Answer {
 
 // Team 0 has one small task on machine 0, which is its third, from before the restart.
 fn rebuilt() -> Books {
-  launch = Launch { id: OfferId { epoch: 1, number: 8 }, team: 0, batch }
+  launch = Launch { id: OfferId { epoch: 1, number: 8 }, team: 0, batch, accepted: 0 }
   busy = Report {
     ..idle,
     running: [launch],
@@ -24,7 +24,7 @@ fn rebuilt() -> Books {
     started: Map.of_pairs([(0, 3)]),
   }
 
-  Books.from_reports(2, [busy, idle, idle], 2)
+  Books.from_reports(2, [busy, idle, idle], 2, 0)
 }
 
 test "the books are rebuilt from what the machines report" {
@@ -87,7 +87,7 @@ test "a team is let off its first expiry on each machine, and not the next" {
 }
 
 test "silent teams can't take turns with a machine, though the cooldown is shorter than an offer" {
-  var books = Books.from_reports(2, [idle], 3), offered = List<TeamId>()
+  var books = Books.from_reports(2, [idle], 3, 0), offered = List<TeamId>()
   _ = books.make_offer(0, [:unknown, :nothing_waiting, :nothing_waiting], 0, timing)
   _ = books.answer(0, acceptance(1, 0), 0)
 

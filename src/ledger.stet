@@ -1,6 +1,8 @@
 // The allocator's account of one machine: what's free, what's on offer and what's in use.
 import ./fairness { TeamId }
-import ./protocol { Answer, Batch, Launch, OfferId, Report, Tick, Timing, total_size, used_by }
+import ./protocol {
+  Answer, Batch, Launch, LongTick, OfferId, Report, Tick, Timing, total_size, used_by,
+}
 import ./resources { Resource, Resources }
 
 pub data OpenOffer { id: OfferId, team: TeamId, size: Resources, made: Tick, timeout: Int }
@@ -16,6 +18,7 @@ pub type Outcome = launched(Batch) | declined | withdrawn | too_large
 // A machine has one offer out at a time, so that its spare capacity isn't split into scraps.
 pub type Ledger {
   pub readonly capacity: Resources,
+  pub readonly rebuilt: Tick,  // When the books were rebuilt.
   pub readonly free: Resources,
   pub readonly offer: OpenOffer? = none,
   // A launch is in use from when it's accepted until the machine reports that it has finished.
@@ -30,7 +33,7 @@ pub type Ledger {
 }
   // Free, offered and used add up to the capacity.
   claim @accounts_for(:cpus) and @accounts_for(:memory)
-  claim every method { @capacity == old @capacity }
+  claim every method { @capacity == old @capacity and @rebuilt == old @rebuilt }
   // A team is never made to sit out for what another team did, or for an offer that it took up.
   claim every method {
     every team in @passed {
@@ -103,17 +106,25 @@ pub spec fn Ledger.records_expiry(self, before: Ledger, now: Tick) -> Bool {
     }
 }
 
-pub fn Ledger.from_report(report: Report) -> Ledger {
+pub fn Ledger.from_report(report: Report, now: Tick) -> Ledger {
   claim result.capacity == report.capacity and result.launches == report.running
+  claim result.rebuilt == now
   claim result.offer is none and result.passed.is_empty() and result.on_notice.is_empty()
 
   free = report.capacity.minus(total_size(report.running))
   Ledger {
     capacity: report.capacity,
+    rebuilt: now,
     free,
     launches: report.running,
     confirmed: report.last_launch,
   }
+}
+
+// A launch's duration counts from when it entered the books. One that was accepted before a restart
+// entered them when they were rebuilt.
+pub fn Ledger.due_to_end(self, launch: Launch) -> LongTick {
+  i128(max(launch.accepted, @rebuilt)) + launch.batch.duration
 }
 
 // Each pass restarts the cooldown for every team that's sitting out. With a clock for each, two
@@ -184,7 +195,8 @@ pub fn Ledger.answer(edit self, answer: Answer, now: Tick) -> Outcome {
   claim match result {
     :launched(batch) => answer.batch == batch
       and @offer is none
-      and @launches == old @launches + [Launch { id: answer.offer, team: answer.team, batch }]
+      and @launches
+        == old @launches + [Launch { id: answer.offer, team: answer.team, batch, accepted: now }]
     :declined => answer.batch is none and @offer is none and @launches == old @launches
     :withdrawn => self == old self
     :too_large => self == old self
@@ -206,7 +218,7 @@ pub fn Ledger.answer(edit self, answer: Answer, now: Tick) -> Outcome {
   }
 
   if not batch.size.fits_in(open.size) { return :too_large }
-  @launches.push(Launch { id: open.id, team: open.team, batch })
+  @launches.push(Launch { id: open.id, team: open.team, batch, accepted: now })
   @free = @free.plus(open.size.minus(batch.size))
   @offer = none
   _ = @on_notice.swap_remove(open.team)

@@ -2,11 +2,11 @@ const whole = Resources { cpus: 8, memory: 32 }
 const first = OfferId { epoch: 1, number: 1 }
 const batch = Batch { tasks: 2, size: Resources { cpus: 2, memory: 8 }, duration: 5 }
 const acceptance = Answer { offer: first, team: 0, batch }
-const launch = Launch { id: first, team: 0, batch }
+const launch = Launch { id: first, team: 0, batch, accepted: 11 }
 
 // An idle machine, all of which is on offer to team 0 from tick 10 until tick 15.
 fn on_offer() -> Ledger {
-  var ledger = Ledger.from_report(Report { epoch: 1, capacity: whole })
+  var ledger = Ledger.from_report(Report { epoch: 1, capacity: whole }, 0)
   _ = ledger.open_offer(first, 0, 10, Timing { offer_timeout: 5 })
   ledger
 }
@@ -16,7 +16,7 @@ test "accepting part of an offer frees the rest" {
   expect ledger.free.is_empty()
   expect ledger.answer(acceptance, 14) == :launched(batch)
   expect ledger.free == Resources { cpus: 6, memory: 24 }
-  expect ledger.unconfirmed() == [launch]
+  expect ledger.unconfirmed() == [Launch { ..launch, accepted: 14 }]
 }
 
 test "a declined offer is recovered, and can't be accepted afterward" {

@@ -4,7 +4,7 @@ const whole = Resources { cpus: 4, memory: 16 }
 
 fn launch(epoch: Int, number: Int) -> Launch {
   batch = Batch { tasks: 2, size: Resources { cpus: 2, memory: 6 }, duration: 3 }
-  Launch { id: OfferId { epoch, number }, team: 0, batch }
+  Launch { id: OfferId { epoch, number }, team: 0, batch, accepted: 0 }
 }
 
 test "a launch runs for its duration, and its start and end are reported at once" {

@@ -67,7 +67,7 @@ pub fn Model.hear(edit self, message: Message, now: Int) {
       batch = answer.batch else return @pass(offer, now)
       @open.retain(each => each.id != offer.id)
       @accepted.add(offer.id)
-      launch = Launch { id: offer.id, team: offer.team, batch }
+      launch = Launch { id: offer.id, team: offer.team, batch, accepted: now }
       @uses.push(Use { machine: offer.machine, launch })
     }
     :orders(_, _) | :offer(_, _) | :statement(_, _) => {}

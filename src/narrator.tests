@@ -7,7 +7,7 @@ import ./team { Workload }
 const size = Resources { cpus: 2, memory: 6 }
 const id = OfferId { epoch: 2, number: 7 }
 const batch = Batch { tasks: 3, size, duration: 9 }
-const launch = Launch { id, team: 1, batch }
+const launch = Launch { id, team: 1, batch, accepted: 0 }
 const offer = Offer { id, machine: 2, size }
 const acceptance = Answer { offer: id, team: 1, batch }
 const decline = Answer { ..acceptance, batch: none }

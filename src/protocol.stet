@@ -4,6 +4,7 @@ import ./fairness { TeamId }
 import ./resources { Resource, Resources }
 
 pub type Tick = Int where 0 <= it
+pub type LongTick = i128  // A tick plus a duration, which may be too large for an Int.
 pub type Positive = Int where 1 <= it
 
 // In ticks.
@@ -48,7 +49,7 @@ pub OfferId is Ordered
 pub data Batch { tasks: Positive, size: Resources, duration: Positive }
 
 // A batch that has been accepted onto a machine. It has the id of the offer that it came from.
-pub data Launch { id: OfferId, team: TeamId, batch: Batch }
+pub data Launch { id: OfferId, team: TeamId, batch: Batch, accepted: Tick }
 
 pub spec fn used_by(launches: [Launch], resource: Resource) -> Int {
   launches.sum(launch => launch.batch.size.amount(resource))
