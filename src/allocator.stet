@@ -7,6 +7,7 @@ import ./outbox { Outbox }
 import ./protocol {
   Answer, Launch, MachineId, Message, Need, Offer, Orders, Report, Request, Statement, Tick, Timing,
 }
+import ./savings { Saving, Wait, count_passed_over, review }
 import ./tick_rules {
   are_sent_in_order, follows, has_same_reports, is_fair, is_recovered, is_served,
 }
@@ -20,6 +21,7 @@ pub type Allocator {
   pub readonly timing: Timing,
   up_since: Tick,
   requests: List<Request>,  // The latest from each team.
+  waits: List<Wait>,        // One for each team.
   contacts: List<Contact>,  // One for each machine.
   pub readonly phase: Phase,
   missing_reports: Int,
@@ -81,11 +83,15 @@ pub fn Allocator.new(
     timing,
     up_since: now,
     requests: List.filled(team_count, Request {}),
+    waits: List.filled(team_count, Wait {}),
     contacts: List.filled(machine_count, Contact {}),
     phase: :rebuilding(List<Report?>.filled(machine_count, none)),
     missing_reports: machine_count,
   }
 }
+
+// The savings that stand, in the teams' order.
+pub fn Allocator.savings(self) -> List<Saving> { @waits.filter_map(wait => wait.saving) }
 
 pub fn Allocator.receive_request(edit self, team: TeamId, request: Request) {
   // A team's need is the one in the latest request that it sent, in whatever order they arrive.
@@ -284,8 +290,10 @@ pub fn Allocator.tick(edit self, now: Tick, edit out: Outbox) {
       // Expired offers go first, so that they don't count against a team in this tick's choices.
       recover_offers(edit books, now, edit out)
       log_silences(edit @contacts, now, @timing, edit out)
+      review(edit @waits, @requests, books.ledgers, @contacts, now, @timing, edit out)
       make_offers(
         edit books,
+        edit @waits,
         @requests.map(request => request.need),
         @contacts,
         now,
@@ -320,6 +328,7 @@ fn log_silences(edit contacts: [Contact], now: Tick, timing: Timing, edit out: O
 
 fn make_offers(
   edit books: Books,
+  edit waits: [Wait],
   needs: [Need],
   contacts: [Contact],
   now: Tick,
@@ -350,6 +359,7 @@ fn make_offers(
     decision = books.make_offer(machine, needs, now, timing) else continue
     offer = decision.offer
     out.send(:offer(offer.team, Offer { id: offer.id, machine, size: offer.size }))
+    if timing.patience is not none { count_passed_over(edit waits, decision) }
     out.record(:offered(decision))
   }
 }

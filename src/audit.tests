@@ -6,7 +6,7 @@ import ./ledger { Expiry }
 import ./model { Expected, Model }
 import ./network { Conditions, Cut, Span }
 import ./outbox { Event }
-import ./protocol { Launch, Message, Node, Offer, OfferId, Timing }
+import ./protocol { Launch, Message, Node, Offer, OfferId, Positive, Timing }
 import ./resources { Resources }
 import ./scenario { MachinePlan, Scenario, TeamPlan }
 import ./simulation { Simulation }
@@ -278,6 +278,7 @@ pub data World {
   offer_timeout: Several,
   cooldown: Several,
   heartbeat: Few,
+  patience: Few?,
 } where machines.size <= 3 and teams.size <= 4
 
 // Each world also has a machine that fits any task, and a team, so that there's always work to do.
@@ -310,6 +311,7 @@ pub fn World.scenario(self, seed: Int) -> Scenario {
       offer_timeout: 2 * @min_delay + 3 + @offer_timeout,
       cooldown: @cooldown + 1,
       heartbeat: @heartbeat,
+      patience: @patience.map(count => Positive(count)),
     },
     conditions: Conditions {
       loss_percent: @loss,
@@ -392,6 +394,7 @@ test "every rule holds when the allocator keeps restarting on a slow, lossy netw
     offer_timeout: 6,
     cooldown: 0,
     heartbeat: 1,
+    patience: each(none, 1),
   }
 
   for seed in 0..30 {
@@ -421,6 +424,7 @@ test "every rule holds for tasks of one resource, and answers around their deadl
     offer_timeout: 3,
     cooldown: 4,
     heartbeat: 2,
+    patience: each(none, 1),
   }
 
   for seed in 0..3 { audit(world.scenario(seed)) }

@@ -11,6 +11,7 @@ import ./simulation { Simulation }
 pub fn check(output: Str, scenario: Scenario, interval: Int) {
   var simulation = Simulation(scenario), auditor = Auditor(scenario)
   var events = List<Event>(), running = List<Launch>(), shares = List<Text>()
+  var news = List<Text>()
   for now in 0..scenario.ticks {
     for event in auditor.step(edit simulation) {
       if event is :started(_, launch) { running.push(launch) }
@@ -18,6 +19,7 @@ pub fn check(output: Str, scenario: Scenario, interval: Int) {
       events.push(event)
     }
 
+    if auditor.model is some(allocator) { news.append(allocator.news.map(text => "{now} {text}")) }
     if now % interval == 0 or now == scenario.ticks - 1 {
       shares.push("{now} {shares_row(running, scenario)}{state(auditor.model)}")
     }
@@ -26,12 +28,14 @@ pub fn check(output: Str, scenario: Scenario, interval: Int) {
   [log, shares_table, teams_table, books_table] = sections(output) else panic("not four sections")
   expect log.filter(line => line.contains(" goes to ") or not line[0].is_digit())
     == auditor.offers.values().flat_map(offer => explanation(offer, scenario))
+  expect log.filter(line => line[0].is_digit() and line.contains(" saved for ")) == news
   expect shares_table[2..].map(line => without_bars(line)) == shares
   expect teams_table[2..]
     == List.filled_by(scenario.teams.size, id => team_row(id, events, scenario))
   if auditor.model is some(allocator) and allocator.has_books() {
     expect books_table[2..]
       == List.filled_by(scenario.machines.size, id => machine_row(id, allocator, scenario))
+        + allocator.savings(scenario.ticks - 1)
   } else if auditor.model is some(allocator) {
     names = allocator.unheard().map(id => "m{id}").join(", ")
     expect books_table

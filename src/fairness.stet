@@ -36,6 +36,22 @@ spec fn is_reached_first(standings: [Standing], team: Int, rival: Int) -> Bool {
   }
 }
 
+// Where a team stands in line for an offer, whether or not it's eligible. The least is at the
+// front.
+pub data Place { share: i128, last_offer: Int, is_before_start: Bool, team: TeamId }
+
+pub Place is Ordered
+
+pub fn place(standings: [Standing], team: TeamId, total: Resources) -> Place {
+  standing = standings[team]
+  Place {
+    share: standing.held.scaled_share(total),
+    last_offer: standing.last_offer,
+    is_before_start: standing.is_before_start,
+    team,
+  }
+}
+
 // Returns the eligible team with the lowest dominant share. Of teams with equal shares, it's the
 // one that has waited longest for an offer, so that they take turns, and then the first on the way
 // round the list from this epoch's start.

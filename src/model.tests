@@ -26,7 +26,7 @@ pub data Expected {
   teams: List<Candidate>,
 }
 
-data Use { machine: Size, launch: Launch }
+data Use { machine: Size, launch: Launch, entered: Int }
 
 // It lasts from one start of the allocator until the next crash.
 pub type Model {
@@ -37,9 +37,13 @@ pub type Model {
   requests: Map<Size, Request> = Map(),
   uses: List<Use> = [],
   open: List<Expected> = [],
-  offers: List<Expected> = [],                     // All that it has made.
-  accepted: Set<OfferId> = Set(),                  // in time
+  offers: List<Expected> = [],  // All that it has made.
+  accepted: Set<OfferId> = Set(),  // in time
   sits_out_until: Map<(Size, Size), Int> = Map(),  // by machine and team
+  passed_over: Map<Size, Int> = Map(),  // by team
+  saved: Map<Size, Size> = Map(),  // each saver's machine
+  just_launched: Set<(Size, Size)> = Set(),  // by machine and team, since the last tick
+  pub readonly news: List<Text> = [],  // what the log has to say of savings in the last tick
 }
 
 pub fn Model.new(scenario: Scenario, epoch: Int) -> Model { Model { scenario, epoch } }
@@ -59,7 +63,7 @@ pub fn Model.hear(edit self, message: Message, now: Int) {
     }
     :report(machine, report) => if report.epoch == @epoch {
       @silent_from[machine] = now + 3 * @scenario.timing.heartbeat + 1
-      @hear_report(machine, report)
+      @hear_report(machine, report, now)
     }
     :answer(_, answer) => {
       offer = copy @open.first_where(each => each.id == answer.offer) else return
@@ -68,13 +72,14 @@ pub fn Model.hear(edit self, message: Message, now: Int) {
       @open.retain(each => each.id != offer.id)
       @accepted.add(offer.id)
       launch = Launch { id: offer.id, team: offer.team, batch, accepted: now }
-      @uses.push(Use { machine: offer.machine, launch })
+      @uses.push(Use { machine: offer.machine, launch, entered: now })
+      @just_launched.add((offer.machine, offer.team))
     }
     :orders(_, _) | :offer(_, _) | :statement(_, _) => {}
   }
 }
 
-fn Model.hear_report(edit self, machine: Size, report: Report) {
+fn Model.hear_report(edit self, machine: Size, report: Report, now: Int) {
   if @has_books() {
     @uses.retain(use => {
       use.machine != machine or use.launch.id > report.last_launch or report.running.has(use.launch)
@@ -82,7 +87,10 @@ fn Model.hear_report(edit self, machine: Size, report: Report) {
   } else {
     @reports[machine] = report
     @uses.retain(use => use.machine != machine)
-    for launch in report.running { @uses.push(Use { machine, launch }) }
+    for launch in report.running { @uses.push(Use { machine, launch, entered: now }) }
+
+    // None enters the books until the last machine has reported.
+    for edit use in @uses { use.entered = now }
   }
 }
 
@@ -119,16 +127,94 @@ pub fn Model.tick(edit self, now: Int) -> List<Expected> {
     if @is_overdue(offer, now) { @expire(offer, now) }
   }
 
+  @news.clear()
+  for team in 0..@scenario.teams.size {
+    @end_saving(team, now)
+    @save(team, now)
+  }
+
+  @just_launched.clear()
+
   var offers = List<Expected>()
   for machine in 0..@scenario.machines.size {
     offer = @next_offer(machine, now) else continue
     @sits_out_until.retain(((place, _), until) => place != machine or now < until)
+    for team, candidate in offer.teams {
+      if candidate.reason == :excluded(:too_small) and @beats(team, offer.team) is not none {
+        @passed_over.increment(team)
+      }
+    }
+
     @open.push(offer)
     @offers.push(offer)
     offers.push(offer)
   }
 
   offers
+}
+
+fn Model.end_saving(edit self, team: Size, now: Int) {
+  asks_for_room = @requests.get(team)?.need is some(:at_least(_, _))
+  is_done_there = @saved.get(team) is some(machine)
+    and (@is_silent(machine, now)
+      or @sits_out(team, machine, now)
+      or @just_launched.has((machine, team)))
+  if asks_for_room and not is_done_there { return }
+  _ = @passed_over.swap_remove(team)
+  machine = @saved.swap_remove(team) else return
+  @news.push("m{machine} is no longer saved for t{team}")
+}
+
+fn Model.save(edit self, team: Size, now: Int) {
+  patience = @scenario.timing.patience else return
+  if (@passed_over.get(team) else 0) < patience { return }
+  choices = List<Size>
+    .filled_by(@scenario.machines.size, machine => machine)
+    .filter_map(machine => {
+      is_left_out = @is_silent(machine, now)
+        or @open.any(offer => offer.machine == machine)
+        or @scenario.teams[team].habits.avoids.has(machine)
+        or @sits_out(team, machine, now)
+      if is_left_out { none } else { (try @room_due(team, machine, now), machine) }
+    })
+
+  (due, machine) = choices.min() else return
+  var text = "m{machine} is saved for t{team}"
+  if @saved.get(team) is some(earlier) {
+    if due >= @saved_room_due(team, now) { return }
+    text.add(" instead of m{earlier}")
+  }
+
+  @saved[team] = machine
+  @news.push("{text}, with room due at tick {due}")
+}
+
+// Tries this tick, and each later one at which a launch is due to end.
+fn Model.room_due(self, team: Size, machine: Size, now: Int) -> Int? {
+  uses = @uses.filter(use => use.machine == machine)
+  capacity = @scenario.machines[machine].capacity
+  ticks = [now] + uses.map(use => use.entered + use.launch.batch.duration)
+  ticks.sorted().first_where(tick => {
+    left =
+      uses.filter(use => use.launch.team == team or use.entered + use.launch.batch.duration > tick)
+    needed = sum_of(left.map(use => use.launch.batch.size) + [@scenario.teams[team].workload.task])
+    tick >= now and needed.cpus <= capacity.cpus and needed.memory <= capacity.memory
+  })
+}
+
+fn Model.saved_room_due(self, team: Size, now: Int) -> Int {
+  @room_due(team, @saved[team], now) else panic("a saved machine would never have room")
+}
+
+// The lines that follow the table of books, if the run ends with this tick.
+pub fn Model.savings(self, now: Int) -> List<Text> {
+  @saved.keys().sorted().map(team => {
+    "m{@saved[team]} is saved for t{team}, with room due at tick {@saved_room_due(team, now)}."
+  })
+}
+
+fn Model.sits_out(self, team: Size, machine: Size, now: Int) -> Bool {
+  @sits_out_until.get((machine, team)) is some(until) and now < until
 }
 
 pub fn Model.is_silent(self, machine: Size, now: Int) -> Bool { now >= @silent_from[machine] }
@@ -163,7 +249,7 @@ fn Model.exclusion(self, team: Size, machine: Size, now: Int) -> Exclusion? {
     return :too_small
   }
 
-  if @sits_out_until.get((machine, team)) is some(until) and now < until { return :sitting_out }
+  if @sits_out(team, machine, now) { return :sitting_out }
   none
 }
 

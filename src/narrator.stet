@@ -6,7 +6,7 @@ import ./ledger { Expiry, Outcome }
 import ./outbox { Event, Refusal }
 import ./protocol { Answer, Launch, Message, OfferId, Tick }
 import ./scenario { Scenario }
-import ./wording { amounts, fraction, percent, tasks }
+import ./wording { amounts, fraction, percent, saved_room, tasks }
 
 pub type Narrator {
   machines: List<Text>,
@@ -62,6 +62,14 @@ fn Narrator.headline(self, event: Event) -> Text? {
       "the books free {amounts(launch.batch.size)} on {@machines[machine]}, from {name(launch.id)}"
     :went_silent(machine) => "{@machines[machine]} has gone silent, so it isn't offered"
     :heard_again(machine) => "{@machines[machine]} is heard from again"
+    :saved(saving, instead_of) => saved_room(
+      @machines[saving.machine],
+      @teams[saving.team],
+      saving.due,
+      instead_of.map(machine => @machines[machine][..]),
+    )
+    :no_longer_saved(saving) =>
+      "{@machines[saving.machine]} is no longer saved for {@teams[saving.team]}"
     :started(machine, launch) => "{@machines[machine]} starts {@launched(launch)}"
     :finished(machine, launch) => "{@machines[machine]} finishes {@launched(launch)}"
     :refused(team, offer, refusal) => "{@teams[team]} {refusing(refusal, name(offer.id))}"

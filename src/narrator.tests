@@ -1,6 +1,7 @@
 import ./ledger { OpenOffer }
 import ./protocol { Batch, Offer, Orders, Report, Request, Statement }
 import ./resources { Resources }
+import ./savings { Saving }
 import ./scenario { MachinePlan, TeamPlan }
 import ./team { Workload }
 
@@ -54,6 +55,14 @@ test "the log tells what came of an offer" {
     == "offer 2.7 is withdrawn, with no answer from web in time"
   expect line(:expired(2, Expiry { offer: open, is_let_off: true }))
     == "offer 2.7 is withdrawn, with no answer from web in time, but web is let off"
+}
+
+test "the log tells when a saving starts, moves and ends" {
+  saving = Saving { team: 1, machine: 2, due: 40 }
+  expect line(:saved(saving, none)) == "deep is saved for web, with room due at tick 40"
+  expect line(:saved(saving, 0))
+    == "deep is saved for web instead of wide, with room due at tick 40"
+  expect line(:no_longer_saved(saving)) == "deep is no longer saved for web"
 }
 
 test "the log tells why a team passes up an offer" {

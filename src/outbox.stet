@@ -4,6 +4,7 @@ import ./books { Account, Decision }
 import ./fairness { TeamId }
 import ./ledger { Expiry, Outcome }
 import ./protocol { Answer, Launch, MachineId, Message, Offer }
+import ./savings { Saving }
 
 // Why a team doesn't take up an offer.
 pub type Refusal = ignoring | no_work | avoided_machine | too_small
@@ -17,6 +18,8 @@ pub type Event =
   | freed(MachineId, Launch)
   | went_silent(MachineId)
   | heard_again(MachineId)
+  | saved(Saving, instead_of: MachineId?)
+  | no_longer_saved(Saving)
   // At a machine:
   | started(MachineId, Launch)
   | finished(MachineId, Launch)

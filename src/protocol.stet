@@ -7,11 +7,12 @@ pub type Tick = Int where 0 <= it
 pub type LongTick = i128  // A tick plus a duration, which may be too large for an Int.
 pub type Positive = Int where 1 <= it
 
-// In ticks.
+// In ticks, except for `patience`.
 pub data Timing {
   offer_timeout: Positive = 8,  // How long a team has to answer an offer.
   cooldown: Positive = 20,  // How long it sits out on a machine after passing up an offer of it.
   heartbeat: Positive = 5,  // How often each node repeats itself, in case a message was lost.
+  patience: Positive? = none,  // How many times a team is passed over before room is saved for it.
 }
 
 pub Timing is Json

@@ -6,7 +6,7 @@ const full = """
       "name": "etl", "cpus": 1, "memory": 0, "tasks": 5, "duration": 6, "arrives": 7,
       "per_offer": 2, "answer_delay": 3, "ignores_every": 4, "avoids": ["b"]
     }],
-    "timing": \{"offer_timeout": 11, "cooldown": 12, "heartbeat": 13},
+    "timing": \{"offer_timeout": 11, "cooldown": 12, "heartbeat": 13, "patience": 18},
     "network": \{"loss_percent": 10, "duplicate_percent": 20, "min_delay": 2, "max_delay": 3},
     "cuts": [\{"node": "etl", "at": 14, "ticks": 15}],
     "crashes": [\{"at": 16, "ticks": 17}]
@@ -28,7 +28,7 @@ test "every field is read" {
     ],
     ticks: 50,
     seed: -7,
-    timing: Timing { offer_timeout: 11, cooldown: 12, heartbeat: 13 },
+    timing: Timing { offer_timeout: 11, cooldown: 12, heartbeat: 13, patience: 18 },
     conditions: Conditions { loss_percent: 10, duplicate_percent: 20, min_delay: 2, max_delay: 3 },
     cuts: [Cut { node: :team(0), span: Span { at: 14, ticks: 15 } }],
     crashes: [Span { at: 16, ticks: 17 }],
@@ -43,7 +43,7 @@ test "the defaults are the ones in README.md" {
     ].join("")
   )
   expect scenario.ticks == 100 and scenario.seed == 1
-  expect scenario.timing == Timing { offer_timeout: 8, cooldown: 20, heartbeat: 5 }
+  expect scenario.timing == Timing { offer_timeout: 8, cooldown: 20, heartbeat: 5, patience: none }
   expect scenario.conditions
     == Conditions { loss_percent: 0, duplicate_percent: 0, min_delay: 1, max_delay: 1 }
   expect scenario.cuts.is_empty() and scenario.crashes.is_empty()
@@ -68,6 +68,7 @@ test after_replacing {
   `"cpus": 4`, `"cpus": 0`                       => `"machines[0].cpus": must be at least 1`
   `"cpus": 1`, `"cpus": 0`                       => `"teams[0]": a task has to need some cpus or memory`
   `"min_delay": 2`, `"min_delay": 4`             => `"network": min_delay is above max_delay`
+  `"patience": 18`, `"patience": 0`              => `"timing.patience": must be at least 1`
   `"seed"`, `"sead"`                             => `line 2: sead isn't allowed here. Did you mean seed?`
   `"cpus": 4`, `"cpus": 9223372036854775806`     => "the machines have more than 9223372036854775807 cpus in all"
   `"memory": 8`, `"memory": 9223372036854775806` => "the machines have more than 9223372036854775807 memory in all"

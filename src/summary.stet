@@ -1,11 +1,14 @@
-// The tables at the end of a run: what came of each team's offers, and the books for each machine.
+// The tables at the end of a run: what came of each team's offers, the books for each machine, and
+// the savings that stand.
 import unicode
 import ./books { Books }
 import ./outbox { Event }
 import ./resources { Resources }
 import ./protocol { Report, total_size }
+import ./savings { Saving }
 import ./scenario { MachinePlan, Scenario }
 import ./simulation { Simulation }
+import ./wording { saved_room }
 
 data Tally {
   started: Int = 0,
@@ -73,7 +76,8 @@ fn final_books(simulation: Simulation) -> Text {
   machines = simulation.scenario.machines
   match allocator.phase {
     :rebuilding(reports) => still_rebuilding(reports, machines)
-    :serving(books) => books_table(books, machines)
+    :serving(books) =>
+      books_table(books, machines) + savings_list(allocator.savings(), simulation.scenario)
   }
 }
 
@@ -99,6 +103,16 @@ fn books_table(books: Books, machines: [MachinePlan]) -> Text {
   }
 
   titled("The books at the end, in cpus/GB", rows)
+}
+
+fn savings_list(savings: [Saving], scenario: Scenario) -> Text {
+  var text = ""
+  for saving in savings {
+    machine = scenario.machines[saving.machine].name
+    text.add("{saved_room(machine, scenario.teams[saving.team].name, saving.due)}.\n")
+  }
+
+  text
 }
 
 // The first column holds names, and the rest hold numbers.

@@ -1,4 +1,5 @@
-// How amounts and shares are written in the output.
+// How amounts, shares and savings are written in the output.
+import ./protocol { LongTick }
 import ./resources { Resources }
 
 pub fn amounts(size: Resources) -> Text {
@@ -25,6 +26,11 @@ pub fn fraction(held: Resources, total: Resources) -> Text {
     :cpus => "{held.cpus}/{total.cpus} cpus"
     :memory => "{held.memory}/{total.memory} GB"
   }
+}
+
+pub fn saved_room(machine: Str, team: Str, due: LongTick, instead_of: Str? = none) -> Text {
+  moved = if instead_of is some(earlier) { " instead of {earlier}" } else { "" }
+  "{machine} is saved for {team}{moved}, with room due at tick {due}"
 }
 
 test "a share is shown by its dominant resource" {
