@@ -335,6 +335,7 @@ fn make_offers(
   timing: Timing,
   edit out: Outbox,
 ) {
+  savings = waits.filter_map(wait => wait.saving)
   for machine in 0..books.ledgers.size {
     invariant books.ledgers.size == old books.ledgers.size
     invariant books.last_offer >= old books.last_offer
@@ -356,7 +357,7 @@ fn make_offers(
     }
 
     if contacts[machine].is_silent(now, timing) { continue }
-    decision = books.make_offer(machine, needs, now, timing) else continue
+    decision = books.make_offer(machine, needs, savings, now, timing) else continue
     offer = decision.offer
     out.send(:offer(offer.team, Offer { id: offer.id, machine, size: offer.size }))
     if timing.patience is not none { count_passed_over(edit waits, decision) }

@@ -146,6 +146,7 @@ fn Auditor.check_choice(self, decision: Decision, simulation: Simulation) {
       none => expect not is_less(@share(team, simulation), @share(offer.team, simulation))
       some(:too_small) => expect task.cpus > offer.size.cpus or task.memory > offer.size.memory
       some(:sitting_out) => expect @is_to_blame(team, decision.machine)
+      some(:saved_for(_)) => expect @scenario.timing.patience is not none
       some(:no_work) => {}  // The model checks this one against the requests.
     }
   }

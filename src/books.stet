@@ -1,8 +1,10 @@
 // The allocator's books for the whole cluster, and the offers that it makes from them.
 import ./fairness { Exclusion, Standing, TeamId, has_no_larger_share, is_within }
+import ./holds { hold_back }
 import ./ledger { Expiry, Ledger, OpenOffer, Outcome, used_by_team }
 import ./protocol { Answer, Launch, MachineId, Need, OfferId, Report, Tick, Timing }
 import ./resources { Resource, Resources }
+import ./savings { Saving }
 
 pub data Account {
   held: Resources = Resources {},  // What the team is using, and what it has been offered.
@@ -192,11 +194,13 @@ fn exclusion(ledger: Ledger, team: TeamId, need: Need, now: Tick, timing: Timing
   none
 }
 
-// Offers a machine's spare capacity, if it has any and a team is eligible. Takes each team's need.
+// Offers a machine's spare capacity, if it has any and a team is eligible. Takes each team's need,
+// and the savings that stand on any machine.
 pub fn Books.make_offer(
   edit self,
   machine: MachineId,
   needs: [Need],
+  savings: [Saving],
   now: Tick,
   timing: Timing,
 ) -> Decision? {
@@ -275,13 +279,15 @@ pub fn Books.make_offer(
 
   // A restart forgets whose turn it was. If ties always began at one team, it could win them all.
   start = (@last_offer.epoch - 1).floor_mod(needs.size)
-  standings = List.filled_by(needs.size, team => Standing {
+  var standings = List.filled_by(needs.size, team => Standing {
     held: @accounts[team].held,
     last_offer: @accounts[team].last_offer,
     is_before_start: team < start,
     exclusion: exclusion(@ledgers[machine], team, needs[team], now, timing),
   })
 
+  saved_here = savings.filter(saving => saving.machine == machine)
+  hold_back(edit standings, saved_here, needs, @total, now, timing)
   team = try fairness.choose(standings, @total)
 
   @last_offer.number += 1

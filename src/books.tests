@@ -7,7 +7,7 @@ const timing = Timing { offer_timeout: 5, cooldown: 3 }
 const anything: List<Need> = [:unknown, :unknown]
 
 fn Books.offer_to(edit self, machine: MachineId, needs: [Need] = anything) -> TeamId? {
-  @make_offer(machine, needs, 0, timing)?.offer.team
+  @make_offer(machine, needs, [], 0, timing)?.offer.team
 }
 
 fn acceptance(number: Int, team: TeamId) -> Answer {
@@ -72,9 +72,9 @@ test "a team that declines a machine sits out there for the cooldown, and nowher
   needs: List<Need> = [:nothing_waiting, :unknown]
   expect books.offer_to(1, needs) == 1
   expect books.answer(1, Answer { ..acceptance(1, 1), batch: none }, 2) == :declined
-  expect books.make_offer(2, needs, 2, timing) is not none
-  expect books.make_offer(1, needs, 4, timing) is none
-  expect books.make_offer(1, needs, 5, timing) is not none
+  expect books.make_offer(2, needs, [], 2, timing) is not none
+  expect books.make_offer(1, needs, [], 4, timing) is none
+  expect books.make_offer(1, needs, [], 5, timing) is not none
 }
 
 test "a team is let off its first expiry on each machine, and not the next" {
@@ -88,13 +88,13 @@ test "a team is let off its first expiry on each machine, and not the next" {
 
 test "silent teams can't take turns with a machine, though the cooldown is shorter than an offer" {
   var books = Books.from_reports(2, [idle], 3, 0), offered = List<TeamId>()
-  _ = books.make_offer(0, [:unknown, :nothing_waiting, :nothing_waiting], 0, timing)
+  _ = books.make_offer(0, [:unknown, :nothing_waiting, :nothing_waiting], [], 0, timing)
   _ = books.answer(0, acceptance(1, 0), 0)
 
   // Team 0 now has the highest share, and teams 1 and 2 never answer. Each is let off once.
   for now in 0..=20 {
     _ = books.expire(0, now)
-    if books.make_offer(0, [:unknown, :unknown, :unknown], now, timing) is some(decision) {
+    if books.make_offer(0, [:unknown, :unknown, :unknown], [], now, timing) is some(decision) {
       offered.push(decision.offer.team)
     }
   }

@@ -98,15 +98,16 @@ fn explanation(offer: Expected, scenario: Scenario) -> List<Text> {
   lines
 }
 
-table words_for(reason: Reason) -> Str {
-  :chosen                 => "chosen: lowest eligible share"
-  :higher_share           => "higher share"
-  :offered_lately         => "tied, but had an offer more recently"
-  :listed_later           => "tied, but listed later"
-  :before_start           => "tied, but this epoch starts further down the list"
-  :excluded(:no_work)     => "not eligible: says it has no waiting tasks"
-  :excluded(:too_small)   => "not eligible: its task doesn't fit"
-  :excluded(:sitting_out) => "not eligible: passed up this machine lately"
+table words_for(reason: Reason) -> Text {
+  :chosen                      => "chosen: lowest eligible share"
+  :higher_share                => "higher share"
+  :offered_lately              => "tied, but had an offer more recently"
+  :listed_later                => "tied, but listed later"
+  :before_start                => "tied, but this epoch starts further down the list"
+  :excluded(:no_work)          => "not eligible: says it has no waiting tasks"
+  :excluded(:too_small)        => "not eligible: its task doesn't fit"
+  :excluded(:sitting_out)      => "not eligible: passed up this machine lately"
+  :excluded(:saved_for(saver)) => "not eligible: room is saved for t{saver}"
 }
 
 fn team_row(team: Int, events: [Event], scenario: Scenario) -> Text {

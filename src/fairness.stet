@@ -5,7 +5,7 @@ import ./resources { Resource, Resources }
 pub type TeamId = Size
 
 // Why a team isn't eligible for an offer.
-pub type Exclusion = no_work | too_small | sitting_out
+pub type Exclusion = no_work | too_small | sitting_out | saved_for(TeamId)
 
 // All that the choice takes into account about one team.
 pub data Standing {

@@ -17,7 +17,11 @@ test "shares that a float couldn't tell apart are compared exactly" {
 }
 
 test "a team that isn't eligible is passed over, however little it has" {
-  excluded = Standing { ..holding(0, 0), exclusion: each(Exclusion.all) }
+  excluded = Standing {
+    ..holding(0, 0),
+    exclusion: each(Exclusion.no_work, :too_small, :sitting_out, :saved_for(1)),
+  }
+
   expect choose([excluded, holding(9, 18)], cluster) == 1
   expect choose([excluded], cluster) is none
   expect choose([], cluster) is none

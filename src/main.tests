@@ -62,6 +62,47 @@ test "a silent machine is offered in the tick when it's heard from again" with s
   check_golden("heard-again", "--every 20")
 }
 
+test "with patience, a team of 12-cpu tasks gets its share beside 1-cpu tasks" with scenarios {
+  check_golden("large-tasks", "--quiet --every 500")
+}
+
+test "a saved machine is only offered for tasks that end before its room is due" with scenarios {
+  check_golden("saved-room", "--every 20")
+}
+
+test "a team saves the machine with the soonest room, unless it avoids it" with scenarios {
+  check_golden("soonest-room", "--every 20")
+}
+
+test "a saving ends when its team sits out, and not when it's let off" with scenarios {
+  check_golden("saver-sits-out", "--every 20")
+}
+
+test "a silence ends a saving, and a restart forgets it" with scenarios {
+  check_golden("saving-interrupted", "--every 20")
+}
+
+test "two teams may save one machine, and neither holds back a team ahead of it" with scenarios {
+  check_golden("two-savers", "--every 20")
+}
+
+test "a saving moves to sooner room, from a tick too large for 64 bits" with scenarios {
+  check_golden("saving-moves", "--every 20")
+}
+
+test "a patience of 0 is refused" with scenarios {
+  scenario = [
+    `{"timing": {"patience": 0}, "machines": [{"name": "m1", "cpus": 4, "memory": 8}],`,
+    `"teams": [{"name": "web", "cpus": 1, "memory": 1, "tasks": 1, "duration": 5}]}`,
+  ].join("")
+  with_examples(() => {
+    expect run_command("-", input: scenario) == CommandResult {
+      exit_code: 1,
+      stderr: "fair-offers: \"timing.patience\": must be at least 1\n",
+    }
+  })
+}
+
 type Length = Int where 20 <= it <= 120
 type Interval = Int where 1 <= it <= 7
 

@@ -250,7 +250,14 @@ fn Model.exclusion(self, team: Size, machine: Size, now: Int) -> Exclusion? {
   }
 
   if @sits_out(team, machine, now) { return :sitting_out }
-  none
+  holders = @saved.keys().filter(saver => {
+    ends_in_time = need is :at_least(_, _)
+      and now + @scenario.timing.offer_timeout + @scenario.teams[team].workload.duration
+        <= @saved_room_due(saver, now)
+    @saved[saver] == machine and @beats(saver, team) is not none and not ends_in_time
+  })
+
+  :saved_for(try holders.first_where(saver => holders.all(other => @beats(other, saver) is none)))
 }
 
 // Why the loser comes after the winner, if it does.

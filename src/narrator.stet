@@ -145,17 +145,17 @@ fn Narrator.explanation(self, decision: Decision) -> Text {
       @teams[team],
       percent(standing.held, decision.total),
       fraction(standing.held, decision.total) + counting,
-      verdict(decision, team),
+      @verdict(decision, team),
     ])
   }
 
   unicode.format_table(rows, [:left, :right])
 }
 
-fn verdict(decision: Decision, team: TeamId) -> Text {
+fn Narrator.verdict(self, decision: Decision, team: TeamId) -> Text {
   standing = decision.standings[team]
   chosen = decision.standings[decision.offer.team]
-  if standing.exclusion is some(exclusion) { return "not eligible: {excuse(exclusion)}" }
+  if standing.exclusion is some(exclusion) { return "not eligible: {@excuse(exclusion)}" }
   if team == decision.offer.team { return "chosen: lowest eligible share" }
   if standing.held.scaled_share(decision.total) > chosen.held.scaled_share(decision.total) {
     return "higher share"
@@ -170,8 +170,11 @@ fn verdict(decision: Decision, team: TeamId) -> Text {
   }
 }
 
-table excuse(exclusion: Exclusion) -> Str {
-  :no_work     => "says it has no waiting tasks"
-  :too_small   => "its task doesn't fit"
-  :sitting_out => "passed up this machine lately"
+fn Narrator.excuse(self, exclusion: Exclusion) -> Text {
+  match exclusion {
+    :no_work => "says it has no waiting tasks"
+    :too_small => "its task doesn't fit"
+    :sitting_out => "passed up this machine lately"
+    :saved_for(saver) => "room is saved for {@teams[saver]}"
+  }
 }
