@@ -8,11 +8,13 @@ import ./network { Conditions, Cut, Span }
 import ./outbox { Event }
 import ./protocol { Launch, Message, Node, Offer, OfferId, Positive, Timing }
 import ./resources { Resources }
+import ./savings { Saving }
 import ./scenario { MachinePlan, Scenario, TeamPlan }
 import ./simulation { Simulation }
 import ./team { Habits, Workload }
 
-data Seen { machine: Int, team: Int, size: Resources, made: Int }
+// `ahead` has the teams that had a lower share when the offer was made.
+data Seen { machine: Int, team: Int, size: Resources, made: Int, ahead: List<Int> }
 
 fn Seen.place(self) -> (Int, Int) { (@team, @machine) }
 
@@ -49,11 +51,14 @@ fn Auditor.observe(edit self, event: Event, now: Int, simulation: Simulation) {
       expect now <= @reported[(decision.machine, offer.id.epoch)] + 3 * @scenario.timing.heartbeat
       expect @ids.add(offer.id)
       @recipients.add(offer.team)
+      teams = List<Int>.filled_by(@scenario.teams.size, team => team)
+      share = @share(offer.team, simulation)
       @open[offer.id] = Seen {
         machine: decision.machine,
         team: offer.team,
         size: offer.size,
         made: now,
+        ahead: teams.filter(team => is_less(@share(team, simulation), share)),
       }
     }
     :refused(_, offer, _) => expect @refused.add(offer.id)
@@ -146,7 +151,8 @@ fn Auditor.check_choice(self, decision: Decision, simulation: Simulation) {
       none => expect not is_less(@share(team, simulation), @share(offer.team, simulation))
       some(:too_small) => expect task.cpus > offer.size.cpus or task.memory > offer.size.memory
       some(:sitting_out) => expect @is_to_blame(team, decision.machine)
-      some(:saved_for(_)) => expect @scenario.timing.patience is not none
+      some(:saved_for(saver)) =>
+        expect saver != team and not is_less(@share(team, simulation), @share(saver, simulation))
       some(:no_work) => {}  // The model checks this one against the requests.
     }
   }
@@ -216,10 +222,12 @@ pub fn Auditor.step(edit self, edit simulation: Simulation) -> List<Event> {
     if message is :report(machine, report) { @reported[(machine, report.epoch)] = now }
   }
 
+  earlier = savings_of(simulation)
   events = simulation.step()
   for event in events { @observe(event, now, simulation) }
   @check_books(simulation)
   @check_silences(now)
+  @check_savings(earlier, savings_of(simulation), events, now)
   check_decisions(events, expected)
   lost = events.filter_map(event => if event is :lost(message) { message } else { none })
   @check_sending(expected, arrivals + lost, now)
@@ -231,6 +239,24 @@ fn Auditor.check_silences(self, now: Int) {
   some(allocator) = @model else return
   for machine in 0..@scenario.machines.size {
     expect @silent.has(machine) == (allocator.has_books() and allocator.is_silent(machine, now))
+  }
+}
+
+fn savings_of(simulation: Simulation) -> List<Saving> { simulation.allocator?.savings() else [] }
+
+// Saved room is only ever put off by a launch there, of a team that didn't have a higher share.
+fn Auditor.check_savings(self, earlier: [Saving], savings: [Saving], events: [Event], now: Int) {
+  expect savings.map(
+    each => "m{each.machine} is saved for t{each.team}, with room due at tick {each.due}."
+  ) == (@model?.savings(now) else [])
+  for saving in savings {
+    before = earlier.first_where(each => each.team == saving.team) else continue
+    if saving.due <= max(before.due, now) { continue }
+    expect events.any(event => {
+      event is :answered(machine, answer, :launched(_))
+        and machine == before.machine
+        and not @accepted[answer.offer].ahead.has(saving.team)
+    })
   }
 }
 
@@ -325,6 +351,25 @@ pub fn World.scenario(self, seed: Int) -> Scenario {
   }
 }
 
+// The same world with patience, on smaller machines, and with tasks long enough to fit others
+// around.
+pub fn World.crowded_scenario(self, seed: Int) -> Scenario {
+  var scenario = @scenario(seed)
+  scenario.timing.patience = Positive(@patience else 1)
+  for edit machine in scenario.machines {
+    machine.capacity = Resources {
+      cpus: 4 + machine.capacity.cpus % 2,
+      memory: 4 + machine.capacity.memory % 4,
+    }
+  }
+
+  for edit team in scenario.teams {
+    team.workload.duration = 1 + team.workload.duration * team.workload.duration / 3
+  }
+
+  scenario
+}
+
 fn SmallTeam.plan(self) -> TeamPlan {
   habits = match @temper {
     :prompt => Habits {}
@@ -351,7 +396,7 @@ fn can_answer_in_time(team: TeamPlan, scenario: Scenario) -> Bool {
 
 // Runs until every team that can answer in time has finished all of its tasks, the others have
 // finished none, and the books show that.
-fn audit(scenario: Scenario) {
+pub fn audit(scenario: Scenario) {
   var simulation = Simulation(scenario), auditor = Auditor(scenario)
   due = scenario.teams.map(team => if can_answer_in_time(team, scenario) {
     Int(team.workload.tasks)
@@ -371,6 +416,11 @@ fn audit(scenario: Scenario) {
 test "every rule holds at every tick, and every task runs once" (world: World, seed: Int) {
   set_time_limit(120s)
   audit(world.scenario(seed))
+}
+
+test "every rule holds while room is being saved" (world: World, seed: Int) {
+  set_time_limit(120s)
+  audit(world.crowded_scenario(seed))
 }
 
 // Generated worlds seldom have this many restarts, with orders still in flight across each.

@@ -111,9 +111,10 @@ test "the explanations and the tables are the model's" (
   seed: Int,
   ticks: Length,
   interval: Interval,
+  is_crowded: Bool,
 ) {
   set_time_limit(120s)
-  base = world.scenario(seed)
+  base = if is_crowded { world.crowded_scenario(seed) } else { world.scenario(seed) }
   scenario = Scenario { ..base, ticks }
   var output = ""
   run(scenario, interval, false, bytes => output.add(bytes.utf8_lossy()))

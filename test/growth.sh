@@ -31,10 +31,41 @@ fill() {
   fi
 }
 
+# Takes the number of machines, each one's cpus, the number of teams of each size and the run's
+# length. Each large team needs a whole machine, avoids all but the last, and has to end up saving it.
+save() {
+  awk -v machines="$1" -v cpus="$2" -v teams="$3" -v ticks="$4" 'BEGIN {
+    printf "{\"ticks\": %d, \"timing\": {\"patience\": 1}, \"machines\": [", ticks
+    for (i = 0; i < machines; i++)
+      printf "%s{\"name\": \"m%d\", \"cpus\": %d, \"memory\": %d}", i ? "," : "", i, cpus, cpus
+    task = "{\"name\": \"%s\", \"cpus\": %d, \"memory\": 1, \"tasks\": %d, \"duration\": %d, \"arrives\": %d"
+    printf "], \"teams\": [" task "}", "long", 1, machines * cpus, 10 * ticks, 0
+    for (i = 0; i < teams; i++) {
+      printf "," task ", \"avoids\": [", "large" i, cpus, 1, 1, ticks / 2
+      for (j = 0; j < machines - 1; j++) printf "%s\"m%d\"", j ? "," : "", j
+      printf "]}," task "}", "short" i, 1, 1000, 1, ticks / 2 + 6
+    }
+    printf "]}"
+  }' > scenario.json
+
+  code=0
+  "$PROGRAM" --quiet --every "$4" scenario.json > out || code=$?
+  savers=$(grep -c "^m$(($1 - 1)) is saved for large" out || true)
+  if [ "$code" != 0 ] || [ "$savers" != "$3" ]; then
+    echo "save $*: exit code $code, with $savers of $3 savings"
+    status=1
+  fi
+}
+
 #    machines cpus teams cuts   ticks
 fill 1        8000 1     0      16010
 fill 80000    4    1     0      20
 fill 2        20   80000 0      50
 fill 10000    20   2     100000 50
+
+#    machines cpus teams ticks
+save 1        8000 1     16000
+save 80000    20   1     20
+save 2        40   40000 50
 
 exit "$status"
