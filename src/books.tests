@@ -101,3 +101,23 @@ test "silent teams can't take turns with a machine, though the cooldown is short
 
   expect offered == [1, 2, 1, 2, 0]
 }
+
+// Who is excluded from an offer of an idle machine at tick 0, when the line is in the teams' order.
+fn exclusions(needs: [Need], savings: [Saving]) -> List<Exclusion?> {
+  var books = Books.from_reports(1, [idle, idle], needs.size, 0)
+  decision = books.make_offer(0, needs, savings, 0, timing) else panic("no offer was made")
+  decision.standings.map(standing => standing.exclusion)
+}
+
+test "a team that hasn't been heard from is held back by any saver ahead of it on that machine" {
+  saving = Saving { team: 1, machine: 0, due: 1000 }
+  needs: List<Need> = [:unknown, :at_least(capacity, 9), :unknown]
+  expect exclusions(needs, [saving]) == [none, none, :saved_for(1)]
+  expect exclusions(needs, [Saving { ..saving, machine: 1 }]) == [none, none, none]
+}
+
+test "a row names the first saver in line whose room the team could delay" {
+  savings = [(2, 20), (1, 40), (0, 30)].map(((team, due)) => Saving { team, machine: 0, due })
+  needs = [1, 1, 1, 15, 16, 25, 26].map(duration => Need.at_least(capacity, duration))
+  expect exclusions(needs, savings)[3..] == [none, :saved_for(2), :saved_for(2), :saved_for(0)]
+}
