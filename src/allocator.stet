@@ -7,9 +7,11 @@ import ./outbox { Outbox }
 import ./protocol {
   Answer, Launch, MachineId, Message, Need, Offer, Orders, Report, Request, Statement, Tick, Timing,
 }
-import ./savings { Saving, Wait, count_passed_over, review }
+import ./savings {
+  Cluster, Saving, Wait, are_savers_starved, count_passed_over, review, savings_in,
+}
 import ./tick_rules {
-  are_sent_in_order, follows, has_same_reports, is_fair, is_recovered, is_served,
+  are_sent_in_order, follows, has_same_reports, is_fair, is_recovered, is_served, stands,
 }
 
 pub type Phase =
@@ -40,6 +42,7 @@ pub type Allocator {
     :rebuilding(reports) => reports.size
     :serving(books) => books.ledgers.size
   }
+  claim @waits.size == @requests.size and are_savers_starved(@waits, @timing)
   claim every method { @epoch == old @epoch and @timing == old @timing }
 
 // Whether each launch that's newly sent to a machine is one that the books have on that machine.
@@ -78,6 +81,9 @@ pub fn Allocator.new(
   claim result.requests.size == team_count
   claim every request in result.requests { request.need is :unknown and request.sent == 0 }
 
+  // A restart forgets counts and savings.
+  claim every wait in result.waits { wait == Wait {} }
+
   Allocator {
     epoch,
     timing,
@@ -90,8 +96,7 @@ pub fn Allocator.new(
   }
 }
 
-// The savings that stand, in the teams' order.
-pub fn Allocator.savings(self) -> List<Saving> { @waits.filter_map(wait => wait.saving) }
+pub fn Allocator.savings(self) -> List<Saving> { savings_in(@waits) }
 
 pub fn Allocator.receive_request(edit self, team: TeamId, request: Request) {
   // A team's need is the one in the latest request that it sent, in whatever order they arrive.
@@ -102,7 +107,7 @@ pub fn Allocator.receive_request(edit self, team: TeamId, request: Request) {
       (old @requests).with_item_at(team, request)
     }
 
-  claim identical(@phase, old @phase) and @contacts == old @contacts
+  claim identical(@phase, old @phase) and @contacts == old @contacts and @waits == old @waits
 
   if request.sent >= @requests[team].sent { @requests[team] = request }
 }
@@ -114,7 +119,9 @@ pub fn Allocator.receive_report(
   now: Tick,
   edit out: Outbox,
 ) {
-  claim @requests == old @requests and identical(out.messages, old out.messages)
+  claim @requests == old @requests
+    and @waits == old @waits
+    and identical(out.messages, old out.messages)
 
   claim if report.epoch != @epoch { identical(self, old self) }
 
@@ -192,7 +199,7 @@ pub fn Allocator.receive_answer(
   now: Tick,
   edit out: Outbox,
 ) {
-  claim @requests == old @requests and @contacts == old @contacts
+  claim @requests == old @requests and @contacts == old @contacts and @waits == old @waits
 
   // Unless the offer is open, no machine is told anything, and the books stay as they were.
   claim if not (old @phase is :serving(books)
@@ -243,9 +250,16 @@ pub fn Allocator.tick(edit self, now: Tick, edit out: Outbox) {
   // Each offer that's sent goes to the eligible team with the lowest dominant share.
   claim every message in out.messages {
     if message is :offer(team, offer) and not (old out.messages).has(message) {
-      @phase is :serving(books) and is_fair(team, offer, books, needs, now, @timing)
+      @phase is :serving(books) and is_fair(team, offer, books, needs, @savings(), now, @timing)
     }
   }
+
+  // The savings that those offers went by have the true tick when their room is due.
+  claim if @phase is :serving(books) {
+    every saving in @savings() { stands(saving, books, needs, @contacts, now, @timing) }
+  }
+
+  claim if @timing.patience is none { @savings().is_empty() }
 
   // A silent machine is never newly offered.
   claim every message in out.messages {
@@ -261,7 +275,7 @@ pub fn Allocator.tick(edit self, now: Tick, edit out: Outbox) {
       and are_sent_in_order(books, before, out.messages)
       and every machine, ledger in books.ledgers {
         (@contacts[machine].is_silent(now, @timing)
-            or not is_due_an_offer(ledger, needs, now, @timing))
+            or not is_due_an_offer(ledger, machine, needs, @savings(), now, @timing))
           and follows(ledger, before.ledgers[machine], now, @timing)
       }
   }
@@ -290,7 +304,10 @@ pub fn Allocator.tick(edit self, now: Tick, edit out: Outbox) {
       // Expired offers go first, so that they don't count against a team in this tick's choices.
       recover_offers(edit books, now, edit out)
       log_silences(edit @contacts, now, @timing, edit out)
-      review(edit @waits, @requests, books.ledgers, @contacts, now, @timing, edit out)
+      cluster = Cluster { ledgers: books.ledgers, contacts: @contacts, now, timing: @timing }
+      review(edit @waits, @requests, cluster, edit out)
+      spec saved = savings_in(@waits)
+      prove every saving in saved { stands(saving, books, needs, @contacts, now, @timing) }
       make_offers(
         edit books,
         edit @waits,
@@ -300,6 +317,15 @@ pub fn Allocator.tick(edit self, now: Tick, edit out: Outbox) {
         @timing,
         edit out,
       )
+      prove savings_in(@waits) == saved
+      prove every saving in saved { stands(saving, books, needs, @contacts, now, @timing) }
+      prove if old @phase is :serving(before) { are_sent_in_order(books, before, out.messages) }
+      prove if old @phase is :serving(before) {
+        every machine, ledger in books.ledgers {
+          follows(ledger, before.ledgers[machine], now, @timing)
+        }
+      }
+
       if is_heartbeat { send_heartbeat(books, now, edit out) }
     }
   }
@@ -335,23 +361,63 @@ fn make_offers(
   timing: Timing,
   edit out: Outbox,
 ) {
-  savings = waits.filter_map(wait => wait.saving)
+  require contacts.size == books.ledgers.size
+
+  claim savings_in(waits) == savings_in(old waits)
+  claim if are_savers_starved(old waits, timing) { are_savers_starved(waits, timing) }
+
+  claim are_sent_in_order(books, old books, out.messages)
+  claim every message in out.messages {
+    (old out.messages).has(message)
+      or (message is :offer(team, offer)
+        and is_fair(team, offer, books, needs, savings_in(waits), now, timing)
+        and not contacts[offer.machine].is_silent(now, timing))
+  }
+
+  claim every machine, ledger in books.ledgers {
+    before = (old books.ledgers)[machine]
+    if contacts[machine].is_silent(now, timing) {
+      ledger == before
+    } else {
+      not is_due_an_offer(ledger, machine, needs, savings_in(waits), now, timing)
+        and is_served(ledger, before, now, timing)
+    }
+  }
+
+  // Offers don't change when anyone's room is due.
+  claim every saving: Saving {
+    if stands(saving, old books, needs, contacts, now, timing) {
+      stands(saving, books, needs, contacts, now, timing)
+    }
+  }
+
+  savings = savings_in(waits)
   for machine in 0..books.ledgers.size {
     invariant books.ledgers.size == old books.ledgers.size
     invariant books.last_offer >= old books.last_offer
     invariant every at, ledger in books.ledgers {
       before = (old books.ledgers)[at]
       if at < machine and not contacts[at].is_silent(now, timing) {
-        not is_due_an_offer(ledger, needs, now, timing) and is_served(ledger, before, now, timing)
+        not is_due_an_offer(ledger, at, needs, savings, now, timing)
+          and is_served(ledger, before, now, timing)
       } else {
         ledger == before
       }
     }
 
+    invariant every at, ledger in books.ledgers {
+      ledger.capacity == (old books.ledgers)[at].capacity
+        and ledger.rebuilt == (old books.ledgers)[at].rebuilt
+    }
+
+    invariant every team, wait in waits {
+      wait.saving == (old waits)[team].saving and wait.passed_over >= (old waits)[team].passed_over
+    }
+
     invariant are_sent_in_order(books, old books, out.messages)
     invariant every message in out.messages {
       if message is :offer(team, offer) and not (old out.messages).has(message) {
-        is_fair(team, offer, books, needs, now, timing)
+        is_fair(team, offer, books, needs, savings, now, timing)
           and not contacts[offer.machine].is_silent(now, timing)
       }
     }

@@ -1,6 +1,6 @@
 // The allocator's books for the whole cluster, and the offers that it makes from them.
 import ./fairness { Exclusion, Standing, TeamId, has_no_larger_share, is_within }
-import ./holds { hold_back }
+import ./holds { ends_by, hold_back }
 import ./ledger { Expiry, Ledger, OpenOffer, Outcome, used_by_team }
 import ./protocol { Answer, Launch, MachineId, Need, OfferId, Report, Tick, Timing }
 import ./resources { Resource, Resources }
@@ -115,14 +115,37 @@ pub fn Books.from_reports(epoch: Int, reports: [Report], team_count: Size, now: 
 fn Account.hold(edit self, size: Resources) { @held = @held.plus(size) }
 fn Account.release(edit self, size: Resources) { @held = @held.minus(size) }
 
-pub spec fn is_eligible(
-  ledger: Ledger,
+// Whether the team is ahead of its rival in line: by a lower share, then by having waited longer
+// for an offer, and then by coming first on the way round the list from this epoch's start.
+spec fn Books.is_ahead(self, team: Int, rival: Int) -> Bool {
+  mine = @accounts.get(team) else return false
+  theirs = @accounts.get(rival) else return false
+  not has_no_larger_share(theirs.held, mine.held, @total)
+    or (has_no_larger_share(mine.held, theirs.held, @total)
+      and (mine.last_offer < theirs.last_offer
+        or (mine.last_offer == theirs.last_offer
+          and @steps_from_start(team) < @steps_from_start(rival))))
+}
+
+// Whether the saving is of this machine, and the team's task could be due to end after its room is.
+spec fn could_delay(saving: Saving, machine: Int, need: Need, now: Tick, timing: Timing) -> Bool {
+  saving.machine == machine and not ends_by(saving.due, need, now, timing)
+}
+
+spec fn Books.is_eligible(
+  self,
+  machine: Int,
   team: TeamId,
   need: Need,
+  savings: [Saving],
   now: Tick,
   timing: Timing,
 ) -> Bool {
-  can_use(need, ledger.free) and not ledger.sits_out(team, now, timing)
+  can_use(need, @ledgers[machine].free)
+    and not @ledgers[machine].sits_out(team, now, timing)
+    and every saving in savings {
+      not (@is_ahead(saving.team, team) and could_delay(saving, machine, need, now, timing))
+    }
 }
 
 spec fn can_use(need: Need, spare: Resources) -> Bool {
@@ -133,35 +156,61 @@ spec fn can_use(need: Need, spare: Resources) -> Bool {
   }
 }
 
-// Whether the machine has no offer out, though it has spare capacity and a team is eligible for it.
-pub spec fn is_due_an_offer(ledger: Ledger, needs: [Need], now: Tick, timing: Timing) -> Bool {
-  ledger.offer is none
-    and not ledger.free.is_empty()
-    and any team, need in needs { is_eligible(ledger, team, need, now, timing) }
+// Whether the machine has no offer out, though it has spare capacity and a team is eligible for it
+// wherever that team stands in line.
+pub spec fn is_due_an_offer(
+  ledger: Ledger,
+  machine: Int,
+  needs: [Need],
+  savings: [Saving],
+  now: Tick,
+  timing: Timing,
+) -> Bool {
+  ledger.offer is none and not ledger.free.is_empty() and any team, need in needs {
+    can_use(need, ledger.free)
+      and not ledger.sits_out(team, now, timing)
+      and every saving in savings {
+        saving.team == team or not could_delay(saving, machine, need, now, timing)
+      }
+  }
 }
 
-// Whether the machine's open offer went to an eligible team, and no eligible team had a lower
-// dominant share. It leaves out later offers, so it can be asked once a tick's offers are all made.
+// Whether the machine's open offer went to a team that could use it, and couldn't delay the room of
+// a saver with a lower dominant share. A rival that could use it, and had a lower share, was held
+// back by a saver whose share was no higher than the rival's. This leaves out later offers, so it
+// can be asked once a tick's offers are all made.
 pub spec fn Books.has_fair_offer(
   self,
   machine: Int,
   needs: [Need],
+  savings: [Saving],
   now: Tick,
   timing: Timing,
 ) -> Bool {
+  opaque
   ledger = @ledgers[machine]
   ledger.offer is some(open)
     and open.team < needs.size
     and can_use(needs[open.team], open.size)
     and not ledger.sits_out(open.team, now, timing)
+    and (every saving in savings {
+      if could_delay(saving, machine, needs[open.team], now, timing) {
+        @had_no_larger_share(open.team, saving.team, open.id)
+      }
+    })
     and every rival, need in needs {
       if can_use(need, open.size) and not ledger.sits_out(rival, now, timing) {
-        @had_no_larger_share(open.team, rival, open.id)
+        @had_no_larger_share(open.team, rival, open.id) or any saving in savings {
+          saving.team != rival
+            and could_delay(saving, machine, need, now, timing)
+            and @had_no_larger_share(saving.team, rival, open.id)
+        }
       }
     }
 }
 
 spec fn Books.had_no_larger_share(self, team: Int, rival: Int, id: OfferId) -> Bool {
+  opaque
   every mine: Resource {
     part = held_before(@ledgers, id, team, mine)
     whole = @total.amount(mine)
@@ -194,6 +243,51 @@ fn exclusion(ledger: Ledger, team: TeamId, need: Need, now: Tick, timing: Timing
   none
 }
 
+// All that the choice for an offer of this machine goes by.
+fn Books.standings(
+  self,
+  machine: MachineId,
+  needs: [Need],
+  savings: [Saving],
+  now: Tick,
+  timing: Timing,
+) -> List<Standing> {
+  require machine < @ledgers.size and needs.size == @accounts.size
+
+  claim result.size == needs.size and every team, standing in result {
+    standing.held == @accounts[team].held
+      and standing.last_offer == @accounts[team].last_offer
+      and standing.is_before_start == (team < @starting_team())
+  }
+
+  claim every team, standing in result {
+    (standing.exclusion is none) == @is_eligible(machine, team, needs[team], savings, now, timing)
+  }
+
+  claim every saving in savings {
+    if saving.machine == machine { saving.team < needs.size }
+  }
+
+  // A restart forgets whose turn it was. If ties always began at one team, it could win them all.
+  start = (@last_offer.epoch - 1).floor_mod(needs.size)
+  var standings = List.filled_by(needs.size, team => Standing {
+    held: @accounts[team].held,
+    last_offer: @accounts[team].last_offer,
+    is_before_start: team < start,
+    exclusion: exclusion(@ledgers[machine], team, needs[team], now, timing),
+  })
+
+  prove every team in 0..needs.size {
+    every rival in 0..needs.size {
+      fairness.is_ahead(standings, team, rival, @total) == @is_ahead(team, rival)
+    }
+  }
+
+  saved_here = savings.filter(saving => saving.machine == machine)
+  hold_back(edit standings, saved_here, needs, @total, now, timing)
+  standings
+}
+
 // Offers a machine's spare capacity, if it has any and a team is eligible. Takes each team's need,
 // and the savings that stand on any machine.
 pub fn Books.make_offer(
@@ -209,18 +303,30 @@ pub fn Books.make_offer(
   spec before = (old @ledgers)[machine]
 
   // Spare capacity is never held back from an eligible team.
-  claim (result is not none) == is_due_an_offer(before, needs, now, timing)
+  claim (result is not none)
+    == (before.offer is none and not before.free.is_empty() and any team, need in needs {
+      (old self).is_eligible(machine, team, need, savings, now, timing)
+    })
+
+  claim if is_due_an_offer(before, machine, needs, savings, now, timing) { result is not none }
   claim if result is none { self == old self }
   claim if result is some(decision) {
     @ledgers[machine].offer == decision.offer
       and decision.offer.size == before.free
-      and is_eligible(before, decision.offer.team, needs[decision.offer.team], now, timing)
+      and (old self).is_eligible(
+        machine,
+        decision.offer.team,
+        needs[decision.offer.team],
+        savings,
+        now,
+        timing,
+      )
   }
 
   // No eligible team has a lower dominant share than the one that gets the offer.
   claim if result is some(decision) {
     every rival, need in needs {
-      if is_eligible(before, rival, need, now, timing) {
+      if (old self).is_eligible(machine, rival, need, savings, now, timing) {
         has_no_larger_share(
           (old @accounts)[decision.offer.team].held,
           (old @accounts)[rival].held,
@@ -235,11 +341,21 @@ pub fn Books.make_offer(
   claim if result is some(decision) {
     chosen = (old @accounts)[decision.offer.team]
     every rival, account in old @accounts {
-      if is_eligible(before, rival, needs[rival], now, timing)
+      if (old self).is_eligible(machine, rival, needs[rival], savings, now, timing)
           and has_no_larger_share(account.held, chosen.held, @total) {
         chosen.last_offer < account.last_offer
           or (chosen.last_offer == account.last_offer
             and @steps_from_start(decision.offer.team) <= @steps_from_start(rival))
+      }
+    }
+  }
+
+  // No saver's room can be put off by an offer to a team that's behind it in line.
+  claim if result is some(decision) {
+    every saving in savings {
+      if saving.machine == machine and (old self).is_ahead(saving.team, decision.offer.team) {
+        needs[decision.offer.team] is :at_least(_, duration)
+          and decision.offer.made + decision.offer.timeout + duration <= saving.due
       }
     }
   }
@@ -250,7 +366,7 @@ pub fn Books.make_offer(
     account = (old @accounts)[first]
     if account.held.is_empty()
         and account.last_offer == 0
-        and is_eligible(before, first, needs[first], now, timing) {
+        and (old self).is_eligible(machine, first, needs[first], savings, now, timing) {
       decision.offer.team == first
     }
   }
@@ -268,26 +384,16 @@ pub fn Books.make_offer(
   }
 
   // The books still show that once other machines have been offered.
-  claim if result is not none { @has_fair_offer(machine, needs, now, timing) }
+  claim if result is not none { @has_fair_offer(machine, needs, savings, now, timing) }
   claim every other in 0..@ledgers.size {
-    if (old self).has_fair_offer(other, needs, now, timing) {
-      @has_fair_offer(other, needs, now, timing)
+    if (old self).has_fair_offer(other, needs, savings, now, timing) {
+      @has_fair_offer(other, needs, savings, now, timing)
     }
   }
 
   if @ledgers[machine].offer is not none or @ledgers[machine].free.is_empty() { return none }
 
-  // A restart forgets whose turn it was. If ties always began at one team, it could win them all.
-  start = (@last_offer.epoch - 1).floor_mod(needs.size)
-  var standings = List.filled_by(needs.size, team => Standing {
-    held: @accounts[team].held,
-    last_offer: @accounts[team].last_offer,
-    is_before_start: team < start,
-    exclusion: exclusion(@ledgers[machine], team, needs[team], now, timing),
-  })
-
-  saved_here = savings.filter(saving => saving.machine == machine)
-  hold_back(edit standings, saved_here, needs, @total, now, timing)
+  standings = @standings(machine, needs, savings, now, timing)
   team = try fairness.choose(standings, @total)
 
   @last_offer.number += 1
@@ -310,6 +416,38 @@ pub fn Books.make_offer(
           held_before(@ledgers, id, rival, kind) == held_before(old @ledgers, id, rival, kind)
         }
       }
+    }
+  }
+
+  // So each share compares as it did, for this offer and for the earlier ones.
+  prove every one in 0..needs.size {
+    every rival in 0..needs.size {
+      @had_no_larger_share(one, rival, offer.id)
+        == has_no_larger_share((old @accounts)[one].held, (old @accounts)[rival].held, @total)
+    }
+  }
+
+  prove every id: OfferId {
+    every one: TeamId {
+      every rival: TeamId {
+        if id <= offer.id {
+          @had_no_larger_share(one, rival, id) == (old self).had_no_larger_share(one, rival, id)
+        }
+      }
+    }
+  }
+
+  prove every saving in savings {
+    every rival in 0..needs.size {
+      if (old self).is_ahead(saving.team, rival) {
+        saving.team != rival and @had_no_larger_share(saving.team, rival, offer.id)
+      }
+    }
+  }
+
+  prove every rival, need in needs {
+    if (old self).is_eligible(machine, rival, need, savings, now, timing) {
+      @had_no_larger_share(team, rival, offer.id)
     }
   }
 

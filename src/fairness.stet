@@ -36,6 +36,15 @@ spec fn is_reached_first(standings: [Standing], team: Int, rival: Int) -> Bool {
   }
 }
 
+// Whether the team is ahead of its rival in line: by a lower share, or else as ties go.
+pub spec fn is_ahead(standings: [Standing], team: Int, rival: Int, total: Resources) -> Bool {
+  (mine, theirs) = (standings[team], standings[rival])
+  not has_no_larger_share(theirs.held, mine.held, total)
+    or (has_no_larger_share(mine.held, theirs.held, total)
+      and (mine.last_offer < theirs.last_offer
+        or (mine.last_offer == theirs.last_offer and not is_reached_first(standings, rival, team))))
+}
+
 // Where a team stands in line for an offer, whether or not it's eligible. The least is at the
 // front.
 pub data Place { share: i128, last_offer: Int, is_before_start: Bool, team: TeamId }
@@ -43,12 +52,26 @@ pub data Place { share: i128, last_offer: Int, is_before_start: Bool, team: Team
 pub Place is Ordered
 
 pub fn place(standings: [Standing], team: TeamId, total: Resources) -> Place {
+  require team < standings.size
+  claim never panics
+
   standing = standings[team]
   Place {
     share: standing.held.scaled_share(total),
     last_offer: standing.last_offer,
     is_before_start: standing.is_before_start,
     team,
+  }
+}
+
+pub proof fn places_are_in_line(standings: [Standing], total: Resources) {
+  require total.cpus > 0 and total.memory > 0
+
+  claim every team in 0..standings.size {
+    every rival in 0..standings.size {
+      (place(standings, team, total) < place(standings, rival, total))
+        == is_ahead(standings, team, rival, total)
+    }
   }
 }
 

@@ -86,7 +86,7 @@ test "two teams may save one machine, and neither holds back a team ahead of it"
   check_golden("two-savers", "--every 20")
 }
 
-test "a saving moves to sooner room, from a tick too large for 64 bits" with scenarios {
+test "a saving moves to sooner room, from a tick too large for an Int" with scenarios {
   check_golden("saving-moves", "--every 20")
 }
 

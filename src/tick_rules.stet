@@ -2,8 +2,10 @@
 import ./books { Books }
 import ./contact { Contact }
 import ./fairness { TeamId }
+import ./forecast { is_room_due }
 import ./ledger { Ledger }
 import ./protocol { Message, Need, Offer, Tick, Timing }
+import ./savings { Saving }
 
 // Whether the books have just this offer open to this team, and show that it was the eligible team
 // with the lowest dominant share.
@@ -12,6 +14,7 @@ pub spec fn is_fair(
   offer: Offer,
   books: Books,
   needs: [Need],
+  savings: [Saving],
   now: Tick,
   timing: Timing,
 ) -> Bool {
@@ -20,7 +23,7 @@ pub spec fn is_fair(
     and open.id == offer.id
     and open.team == team
     and open.size == offer.size
-    and books.has_fair_offer(offer.machine, needs, now, timing)
+    and books.has_fair_offer(offer.machine, needs, savings, now, timing)
 }
 
 // Whether each offer that's new in the books has been sent, and they come after all the older
@@ -90,4 +93,22 @@ spec fn has_no_old_offer(ledger: Ledger, now: Tick, timing: Timing) -> Bool {
 pub spec fn has_same_reports(contacts: [Contact], before: [Contact]) -> Bool {
   contacts.size == before.size
     and every machine, contact in contacts { contact.last_report == before[machine].last_report }
+}
+
+// Whether the saving's tick is just when its team's room is due, and the team could be offered it.
+pub spec fn stands(
+  saving: Saving,
+  books: Books,
+  needs: [Need],
+  contacts: [Contact],
+  now: Tick,
+  timing: Timing,
+) -> Bool {
+  opaque
+  books.ledgers.get(saving.machine) is some(ledger)
+    and needs.get(saving.team) is some(:at_least(task, _))
+    and is_room_due(ledger, saving.team, task, now, saving.due)
+    and not ledger.sits_out(saving.team, now, timing)
+    and contacts.get(saving.machine) is some(contact)
+    and not contact.is_silent(now, timing)
 }
