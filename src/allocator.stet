@@ -11,7 +11,8 @@ import ./savings {
   Cluster, Saving, Wait, are_savers_starved, count_passed_over, review, savings_in,
 }
 import ./tick_rules {
-  are_sent_in_order, follows, has_same_reports, is_fair, is_recovered, is_served, stands,
+  are_sent_in_order, expiries_keep_the_order, follows, has_same_reports, is_fair, is_recovered,
+  is_served, stands,
 }
 
 pub type Phase =
@@ -303,6 +304,7 @@ pub fn Allocator.tick(edit self, now: Tick, edit out: Outbox) {
     :serving(books) => {
       // Expired offers go first, so that they don't count against a team in this tick's choices.
       recover_offers(edit books, now, edit out)
+      spec recovered = books
       log_silences(edit @contacts, now, @timing, edit out)
       cluster = Cluster { ledgers: books.ledgers, contacts: @contacts, now, timing: @timing }
       review(edit @waits, @requests, cluster, edit out)
@@ -319,11 +321,22 @@ pub fn Allocator.tick(edit self, now: Tick, edit out: Outbox) {
       )
       prove savings_in(@waits) == saved
       prove every saving in saved { stands(saving, books, needs, @contacts, now, @timing) }
-      prove if old @phase is :serving(before) { are_sent_in_order(books, before, out.messages) }
+      prove if old @phase is :serving(before) {
+        are_sent_in_order(books, before, out.messages)
+      } by {
+        if old @phase is :serving(before) {
+          expiries_keep_the_order(books, recovered, before, out.messages, now)
+        }
+      }
+
       prove if old @phase is :serving(before) {
         every machine, ledger in books.ledgers {
           follows(ledger, before.ledgers[machine], now, @timing)
         }
+      }
+
+      prove every message in out.messages {
+        message is :offer(_, _) or (old out.messages).has(message)
       }
 
       if is_heartbeat { send_heartbeat(books, now, edit out) }
@@ -437,6 +450,11 @@ fn send_heartbeat(books: Books, now: Tick, edit out: Outbox) {
   }
 
   claim every message in old out.messages { out.messages.has(message) }
+  claim every message in out.messages {
+    if message is :orders(machine, orders) and not (old out.messages).has(message) {
+      every launch in orders.launches { is_booked(books, machine, launch) }
+    }
+  }
 
   for machine in 0..books.ledgers.size { send_launches(books, machine, edit out) }
   for team in 0..books.accounts.size { out.send(:statement(team, statement(books, team, now))) }

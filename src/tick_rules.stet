@@ -40,6 +40,24 @@ pub spec fn are_sent_in_order(books: Books, before: Books, messages: [Message]) 
   }
 }
 
+// An offer that's new since a tick's expiries is just one that's new since its start.
+pub proof fn expiries_keep_the_order(
+  books: Books,
+  recovered: Books,
+  before: Books,
+  messages: [Message],
+  now: Tick,
+) {
+  require are_sent_in_order(books, recovered, messages)
+  require recovered.last_offer == before.last_offer
+    and recovered.ledgers.size == before.ledgers.size
+  require every machine, ledger in recovered.ledgers {
+    is_recovered(ledger, before.ledgers[machine], now)
+  }
+
+  claim are_sent_in_order(books, before, messages)
+}
+
 // What a tick may do to one machine's ledger. It leaves an offer alone until its time is up. Then
 // its team, if it was on notice, joins those sitting out, and their cooldown starts again.
 pub spec fn follows(ledger: Ledger, before: Ledger, now: Tick, timing: Timing) -> Bool {
