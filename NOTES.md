@@ -2,7 +2,15 @@
 
 ## Open questions about the spec
 
-None.
+- **Should a team still be offered a machine that it avoids?** It is, since its requests name those
+  machines for savings alone. Until it declines, that offer counts in its share, so smaller tasks can
+  get ahead of it on its saved machine. With a `patience` of 1 and a `cooldown` of 5, a team that avoided
+  the larger of two machines started none of its 50 tasks in 5,000 ticks. With a `cooldown` of 20, it
+  started them all. Rule 11 is read as leaving it out, since it doesn't accept those offers.
+- **Should a short silence end a saving?** It does, and the team's count returns to 0. Uneven delays can
+  cause one with nothing lost, so rule 11 counts them as a fault. With a `heartbeat` of 1 and 900-tick
+  tasks in its way, a team started 20 tasks in 20,000 ticks when each message took 1 tick, and none
+  when they took from 1 to 20.
 
 ## Rules that must always hold
 

@@ -36,17 +36,17 @@ are in parentheses.
 | `machines` | A list of `name`, `cpus` and `memory` |
 | `teams` | A list of `name`, the `cpus`, `memory` and `duration` of one task, and the number of `tasks`. A team may also have `arrives` (0), `per_offer` (1: the most tasks it launches from one offer), `answer_delay` (0), `ignores_every` (never: with 3, it ignores every third offer) and `avoids` (none: the machines that it declines) |
 | `ticks`, `seed` | The run's length (100), and the network's seed (1) |
-| `timing` | `offer_timeout` (8), `cooldown` (20: how long a team sits out on a machine after declining an offer of it, or after an expiry that it isn't let off) and `heartbeat` (5: how often nodes repeat themselves) |
+| `timing` | `offer_timeout` (8), `cooldown` (20: how long a team sits out on a machine after declining an offer of it, or after an expiry that it isn't let off), `heartbeat` (5: how often nodes repeat themselves) and `patience` (none: how many times a team is passed over before a machine is saved for it) |
 | `network` | `loss_percent` (0), `duplicate_percent` (0), `min_delay` (1) and `max_delay` (1) |
 | `crashes` | A list of `at` and `ticks`, for when the allocator is down. With 0 ticks it restarts at once |
 | `cuts` | A list of `node`, `at` and `ticks`. Messages sent to or from that machine or team in that time are lost |
 
 ## How the nodes work
 
-- **The allocator** (src/allocator.stet, with books, ledger, contact and fairness) saves only its
-  epoch, the number of times it has started. Each offer's id has the epoch in it. It counts a launch as
-  used from the acceptance until the machine reports it finished, and sends it until the machine
-  confirms it.
+- **The allocator** (src/allocator.stet, with books, ledger, contact, fairness, savings, forecast and
+  holds) keeps only its epoch across a crash, which is the number of times it has started. Each offer's
+  id has the epoch in it. It counts a launch as used from the acceptance until the machine reports it
+  finished, and sends it until the machine confirms it.
 - **A machine** (src/machine.stet) reports all that it's running. Once it has heard of an epoch it
   refuses launches from earlier ones, so a restarted allocator can trust that report.
 - **A team** (src/team.stet) sets tasks aside when it accepts. The allocator's regular statement tells
@@ -66,6 +66,27 @@ until it reports again. Tasks already accepted onto a silent machine still wait 
 on during a silence, which is a limit of rule 6 in NOTES.md: teams that ignore offers can keep a
 machine for as long as it keeps going silent.
 
+## Saving room for large tasks
+
+Small tasks can fill each gap before it's large enough for a large one. With `patience`, a team is
+starved once that many offers have gone to teams behind it in line because its own task didn't fit. The
+allocator then saves it the machine where its room is due soonest. Teams behind it are only offered that
+machine if their tasks would be due to end by then, and teams ahead of it aren't held back:
+
+     8  m1 is saved for train, with room due at tick 38
+     9  offer 1.4 goes to ci: 1 cpu and 5 GB on m1
+          web    75.0%  3/4 cpus  not eligible: room is saved for train
+          train   0.0%  0/4 cpus  not eligible: its task doesn't fit
+          docs    0.0%  0/4 cpus  not eligible: room is saved for train
+          ci      0.0%  0/4 cpus  chosen: lowest eligible share
+
+Those lines are from test/golden/saved-room.json. Running tasks are never stopped, and saved room counts
+as free. The savings that stand at the end are listed after the books. NOTES.md has the exact rules.
+
+A restart forgets a saving and a silence ends it, so a large task can still be kept out if those come
+often. So can one whose team keeps being offered a machine that it avoids. Each tick may look through
+all the launches once for each starved team: 1,000 of those beside 6,000 launches take about 7 ms a tick.
+
 ## What's proved, and what's tested
 
 Proved:
@@ -77,13 +98,24 @@ Proved:
   team sits out on a machine only after its own offer there was declined or expired, and for just
   the time that NOTES.md gives. A team asks for room just when, by its own count, it has a task
   that's neither launched nor set aside. That its count is right is only tested.
+- **Who is held back.** Each choice of a team holds back just those that are behind a saver of that
+  machine in line, and whose tasks could be due to end after that saver's room is due (rules 9 and 10 of
+  NOTES.md). For the offers that a whole tick sends, that's proved where the two teams' shares differ,
+  and only tested where they tie. Without `patience`, nothing is ever saved.
+- **When room is due.** After each tick, every saving has the exact tick when its team's room is due by
+  the books. Its team is asking for room and isn't sitting out there, and its machine isn't silent.
+- **Starving and saving.** Counting an offer adds one for just the teams that it passed over. The two
+  steps start, move and end just the savings that NOTES.md gives, and a restart forgets them all. That
+  each tick takes those steps and counts each offer once is only tested, and so is rule 11, that smaller
+  tasks can't keep a team out for good.
 - **One lost offer or answer.** An expiry makes a team sit out just when its previous offer of that
   machine, in this epoch, was declined or expired too. Any other expiry restarts nobody's cooldown.
 - **Silent machines.** No offer of a machine is sent once more than three heartbeats' worth of ticks
   have passed since a report of this epoch last arrived from it.
 - **Which offers are made.** Once it has books, each of the allocator's ticks withdraws the offers
   whose time is up, and no others. It then leaves no machine without an offer if it has spare
-  capacity and an eligible team and isn't silent, and offers them in their order.
+  capacity and an eligible team and isn't silent, and offers them in their order. Where that team is
+  only eligible because it's ahead of a saver, this is proved of each choice, and tested of the tick.
 - **Ties.** The choice among equal shares follows the record of each team's last offer, which each new
   offer updates, and then goes round the list from the epoch's start. If the team at that start holds
   nothing in the books, it gets the first offer of the epoch that it's eligible for.
@@ -103,7 +135,8 @@ Proved:
   or ignore offers can't keep a machine for good.
 
 Checked at run time, where a failure would stop the run: a launch fits in what its machine really has
-free, a report that the books are rebuilt from fits in its machine, and no number overflows.
+free, a report that the books are rebuilt from fits in its machine, a saved machine would still have
+room some day, and no number overflows.
 
 Only tested:
 - An auditor (src/audit.tests) follows every tick of generated clusters with lost, repeated and late
@@ -113,10 +146,13 @@ Only tested:
   machines and 5 teams, tasks that need only cpus or only memory, messages that take up to 10 ticks
   and answers that are held back for up to 30. One script runs 1,000 machines and 100 teams, and
   checks how they end. Another puts a time limit on runs with 8,000 tasks on one machine, 80,000
-  machines, 80,000 teams or 100,000 cuts.
+  machines, 80,000 teams or 100,000 cuts, and on runs of about those sizes that save room.
 - On those clusters, a plain model (src/model.tests) hears the same messages as the allocator, and
-  works out for itself who is eligible, who is let off, which machines are silent and which offers
-  have to be sent. Each offer's explanation, the numbers in the three tables and the machines that a
-  run ends up waiting for are compared with it and with the machines' starts and finishes.
+  works out for itself who is eligible, who is let off, which machines are silent or saved and which
+  offers have to be sent. Each offer's explanation, the lines about savings, the numbers in the three
+  tables and the machines that a run ends up waiting for are compared with it and with the machines'
+  starts and finishes.
+- On generated clusters with `patience` and no faults (src/savings.tests), a team whose tasks each need
+  a whole machine starts them all, beside teams whose small tasks never run out.
 - The rest of the log, the layout, reading scenarios, the network and the exit codes are tested by
   examples.
