@@ -93,7 +93,8 @@ Proved:
 - **Fair offers.** Each offer that's put on the network goes to an eligible team, and no eligible
   team has a lower dominant share. Shares are compared exactly, and count all that the books have as
   used or on offer on every machine, including offers made earlier in the same tick. That the books
-  match what's really running is only tested.
+  match what's really running is only tested. For a team that's tied with a saver, see "Who is held
+  back".
 - **Who is eligible.** The allocator goes by the latest request that it has had from each team. A
   team sits out on a machine only after its own offer there was declined or expired, and for just
   the time that NOTES.md gives. A team asks for room just when, by its own count, it has a task
