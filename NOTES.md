@@ -2,15 +2,10 @@
 
 ## Open questions about the spec
 
-- **Should a team still be offered a machine that it avoids?** It is, since its requests name those
-  machines for savings alone. Until it declines, that offer counts in its share, so smaller tasks can
-  get ahead of it on its saved machine. With a `patience` of 1 and a `cooldown` of 5, a team that avoided
-  the larger of two machines started none of its 50 tasks in 5,000 ticks. With a `cooldown` of 20, it
-  started them all. Rule 11 is read as leaving it out, since it doesn't accept those offers.
-- **Should a short silence end a saving?** It does, and the team's count returns to 0. Uneven delays can
-  cause one with nothing lost, so rule 11 counts them as a fault. With a `heartbeat` of 1 and 900-tick
-  tasks in its way, a team started 20 tasks in 20,000 ticks when each message took 1 tick, and none
-  when they took from 1 to 20.
+- **Should a team ever give up on the tasks that it has on a missing machine?** It doesn't. After a
+  restart, nobody can tell whether that machine started them, so running them elsewhere could break
+  rule 5. If the machine is dead for good, a task that it never started waits for good, even while
+  other machines are idle. The team's other tasks aren't held up.
 
 ## Rules that must always hold
 
@@ -31,7 +26,12 @@
 10. While a machine is saved for my team, it's never offered to a team behind mine whose task could be
     due to end after my room is due.
 11. With `patience` and no faults, smaller tasks can't keep my team out for good, if it holds nothing,
-    accepts its offers in time and has a task that fits some machine.
+    accepts its offers in time and has a task that fits some machine. This has two limits. It leaves out
+    a team that's offered a machine that it avoids, since that offer counts in its share until it
+    declines. And uneven delays count as a fault, since even a short silence ends a saving.
+12. Once `report_timeout` has passed, a dead machine never keeps the machines that have reported from
+    being offered.
+13. A machine is never offered before it has reported in this epoch.
 
 ## Other rules that a user would notice
 
@@ -40,8 +40,9 @@
   holds it back. Its row gives the first of those reasons that applies.
 - An offer is all that's free on one machine, and a machine has one offer out at a time. Machines are
   offered in the order that they're listed.
-- After a start, there are no offers until every machine has reported, however long that takes. A run
-  that ends in that state names the machines that haven't, in the order that they're listed.
+- After a start, there are no books and no offers until every machine has reported, or `report_timeout`
+  ends the wait. A run that ends in that state names the machines that haven't, in the order that
+  they're listed.
 - A machine is silent once more than three heartbeats' worth of ticks have passed since a report of
   this epoch last reached the allocator from it. Its open offer, its launches and its part in the
   shares stay as they are. It can be offered again in the tick when its next report arrives.
@@ -85,26 +86,45 @@
   tasks go back to waiting with no line in the log.
 - Machines and teams never crash, and no two of them may have the same name.
 
+### Missing machines, with `report_timeout`
+
+- If there are still no books that many ticks after a start, they're rebuilt from the reports that have
+  come. If none has, that happens in the first tick when some have. It comes after that tick's messages,
+  and just before its silences, savings and offers. The line names the missing machines in listed order.
+- A missing machine isn't offered, saved or logged as silent. It's called for its report at each
+  heartbeat, in its listed place among the machines' orders.
+- The shares that decide and explain offers count only the machines in the books, both for what's held
+  and for the totals. The table of shares counts the whole cluster, and says "rebuilding" only while
+  there are no books.
+- A missing machine joins the books when its first report of this epoch arrives, and can be offered in
+  that tick. The line gives what's running on it alone.
+- Tasks that a team had launched on a missing machine, or set aside for it, stay that way until it
+  joins (rule 5). Those for the other machines are settled by each statement.
+- A missing machine has no row in the table of books. A line after that table, and before any savings,
+  names those that are still missing, even with `--quiet`.
+
 ### Saving room, with `patience`
 
 - For each offer, all teams stand in line: lowest share first, and then as ties go. A team is passed
   over when an offer goes to a team behind it, and its own row says "its task doesn't fit". It's
   starved once its count of these reaches `patience`.
-- A launch is due to end its duration after it entered the books, by acceptance or by rebuilding. A
-  team's room on a machine is due at the first tick, from this one on, when its task would fit if other
-  teams' launches ended when due and its own never did. Open offers don't count. These ticks are exact,
-  however long the durations.
+- A launch is due to end its duration after it entered the books, by acceptance, by rebuilding or when
+  its machine joined. A team's room on a machine is due at the first tick, from this one on, when its
+  task would fit if other teams' launches ended when due and its own never did. Open offers don't
+  count. These ticks are exact, however long the durations.
 - A team's requests give its duration and the machines that it avoids, for these rules alone. So it's
   still offered a machine that it avoids.
 - In each tick with books, after the silences and before the offers, each team in listed order takes
   both of these steps:
   1. Its count returns to 0, and any saving ends, if its latest request doesn't ask for room, or its
      saved machine is silent, or it's sitting out there, or an acceptance of its there has just entered
-     the books. Being let off, or launching elsewhere, ends nothing.
+     the books. However short a silence is, it counts. Being let off, or launching elsewhere, ends
+     nothing.
   2. If it's starved, it saves the machine where its room is due soonest, and the first listed of
-     equals. That leaves out machines that are silent, have an open offer or would never have room,
-     and those that it avoids or is sitting out on. A team has one saved machine at most, and moves
-     only if its room is then due strictly sooner than it now is. Several teams may save one machine.
+     equals. That leaves out machines that are missing or silent, have an open offer or would never
+     have room, and those that it avoids or is sitting out on. A team has one saved machine at most,
+     and moves only if its room is then due strictly sooner than it now is. Several teams may save one
+     machine.
 - A saving holds back each team that's behind its saver in line, unless now, plus `offer_timeout`, plus
   that team's duration, is at most the tick when the saver's room is due. A team that hasn't been heard
   from can't meet this. Its row names the first in line that holds it back.

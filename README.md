@@ -83,9 +83,10 @@ machine if their tasks would be due to end by then, and teams ahead of it aren't
 Those lines are from test/golden/saved-room.json. Running tasks are never stopped, and saved room counts
 as free. The savings that stand at the end are listed after the books. NOTES.md has the exact rules.
 
-A restart forgets a saving and a silence ends it, so a large task can still be kept out if those come
-often. So can one whose team keeps being offered a machine that it avoids. Each tick may look through
-all the launches once for each starved team: 1,000 of those beside 6,000 launches take about 7 ms a tick.
+A restart forgets a saving and even a short silence ends it, so a large task can still be kept out if
+those come often. So can one whose team keeps being offered a machine that it avoids. These are limits of
+rule 11 in NOTES.md. Each tick may look through all the launches once for each starved team: 1,000 of
+those beside 6,000 launches take about 7 ms a tick.
 
 ## What's proved, and what's tested
 
