@@ -1,4 +1,5 @@
 import ./outbox { Event }
+import ./placements { Placements }
 import ./protocol { Batch, Launch, Message, OfferId }
 import ./resources { Resources }
 
@@ -58,13 +59,13 @@ test "a launch is sent again until the machine confirms it" {
 
   allocator.hear(0, Report { ..idle, running: [launch], last_launch: first })
   expect allocator.sent_at(10)
-    == [:statement(0, Statement { sent: 10, launched: 1, last_offer: first })]
+    == [:statement(0, Statement { sent: 10, launched: Placements([(0, 1)]), last_offer: first })]
 }
 
 test "a late acceptance launches nothing, and the team's statement shows that" {
   var allocator = after_first_offer(), out = Outbox {}
   open = Statement { sent: 5, last_offer: first, open: Set.of([first]) }
-  expect allocator.sent_at(5) == [:statement(0, open)] and not open.covers(first)
+  expect allocator.sent_at(5) == [:statement(0, open)] and not open.covers(first, 0)
 
   allocator.receive_answer(0, acceptance, 9, edit out)
   expect out == Outbox { events: [:answered(0, acceptance, :withdrawn)] }
@@ -72,7 +73,8 @@ test "a late acceptance launches nothing, and the team's statement shows that" {
   // The team is let off, so it has a new offer by the time of the statement.
   next = Offer { id: OfferId { epoch: 2, number: 2 }, machine: 0, size: capacity }
   closed = Statement { sent: 10, last_offer: next.id, open: Set.of([next.id]) }
-  expect allocator.sent_at(10) == [:offer(0, next), :statement(0, closed)] and closed.covers(first)
+  expect allocator.sent_at(10) == [:offer(0, next), :statement(0, closed)]
+    and closed.covers(first, 0)
 }
 
 test "a request that was overtaken by a newer one is ignored" {

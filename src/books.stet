@@ -2,13 +2,14 @@
 import ./fairness { Exclusion, Standing, TeamId, has_no_larger_share, is_within }
 import ./holds { ends_by, hold_back }
 import ./ledger { Expiry, Ledger, OpenOffer, Outcome, used_by_team }
+import ./placements { Placements }
 import ./protocol { Answer, Launch, MachineId, Need, OfferId, Report, Tick, Timing }
 import ./resources { Resource, Resources }
 import ./savings { Saving }
 
 pub data Account {
   held: Resources = Resources {},  // What the team is using, and what it has been offered.
-  launched: Int = 0,               // How many of its tasks have ever been launched.
+  launched: Placements = Placements(),
   last_offer: Int = 0,
 }
 
@@ -89,7 +90,7 @@ pub fn Books.from_reports(epoch: Int, reports: [Report], team_count: Size, now: 
   }
 
   var accounts = List.filled(team_count, Account {}), ledgers = List<Ledger>(), total = Resources {}
-  for report in reports {
+  for machine, report in reports {
     // The accounts match the machines that have been added so far.
     invariant is_tallied(accounts, ledgers)
 
@@ -104,7 +105,7 @@ pub fn Books.from_reports(epoch: Int, reports: [Report], team_count: Size, now: 
       accounts[launch.team].hold(launch.batch.size)
     }
 
-    for team, tasks in report.started { accounts[team].launched += tasks }
+    for team, tasks in report.started { accounts[team].launched.add(machine, tasks) }
     ledgers.push(Ledger.from_report(report, now))
     total = total.plus(report.capacity)
   }
@@ -506,7 +507,7 @@ pub fn Books.answer(edit self, machine: MachineId, answer: Answer, now: Tick) ->
   match outcome {
     :launched(batch) => {
       @accounts[offer.team].release(offer.size.minus(batch.size))
-      @accounts[offer.team].launched += batch.tasks
+      @accounts[offer.team].launched.add(machine, batch.tasks)
     }
     :declined => @accounts[offer.team].release(offer.size)
     :withdrawn | :too_large => {}

@@ -30,7 +30,8 @@ fn rebuilt() -> Books {
 test "the books are rebuilt from what the machines report" {
   books = rebuilt()
   expect books.total == Resources { cpus: 12, memory: 24 }
-  expect books.accounts == [Account { held: batch.size, launched: 3 }, Account {}]
+  expect books.accounts
+    == [Account { held: batch.size, launched: Placements([(0, 3)]) }, Account {}]
   expect books.ledgers[0].free == Resources { cpus: 3, memory: 7 }
 }
 
@@ -58,13 +59,14 @@ test "an acceptance from before the restart launches nothing, though its number 
   expect books.answer(1, stale, 1) == :withdrawn
   expect books.answer(1, acceptance(1, 1), 1) == :launched(batch)
   expect books.answer(1, acceptance(1, 1), 1) == :withdrawn
-  expect books.accounts[1] == Account { held: batch.size, launched: 1, last_offer: 1 }
+  expect books.accounts[1]
+    == Account { held: batch.size, launched: Placements([(1, 1)]), last_offer: 1 }
 }
 
 test "a finished launch no longer counts toward a share" {
   var books = rebuilt()
   expect books.settle(0, Report { ..idle, last_launch: OfferId { epoch: 1, number: 8 } }).size == 1
-  expect books.accounts[0] == Account { launched: 3 }
+  expect books.accounts[0] == Account { launched: Placements([(0, 3)]) }
 }
 
 test "a team that declines a machine sits out there for the cooldown, and nowhere else" {

@@ -1,6 +1,7 @@
 // What the nodes say to each other. Any message may be lost, late, repeated or out of order.
 import json { Json }
 import ./fairness { TeamId }
+import ./placements { Placements }
 import ./resources { Resource, Resources }
 
 pub type Tick = Int where 0 <= it
@@ -79,13 +80,17 @@ pub data Offer { id: OfferId, machine: MachineId, size: Resources }
 // whatever was lost on the way and even if the allocator has restarted.
 pub data Statement {
   sent: Tick = 0,
-  launched: Int = 0,                 // How many of its tasks have ever been launched.
+  launched: Placements = Placements(),
   last_offer: OfferId = OfferId {},  // The latest offer to any team.
   open: Set<OfferId> = Set(),        // Its offers that are still open.
+  // The machines that aren't in the books, of which it can say nothing. All teams share one set.
+  missing: Frozen<Set<MachineId>> = Frozen.of(Set()),
 }
 
-// Whether all that this offer will ever launch is counted in `launched`.
-pub fn Statement.covers(self, id: OfferId) -> Bool { id <= @last_offer and not @open.has(id) }
+// Whether all that this offer of this machine will ever launch is counted in `launched`.
+pub fn Statement.covers(self, id: OfferId, machine: MachineId) -> Bool {
+  id <= @last_offer and not @open.has(id) and not @missing.has(machine)
+}
 
 // A team's answer to an offer. With no batch, it declines.
 pub data Answer { offer: OfferId, team: TeamId, batch: Batch? }

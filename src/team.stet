@@ -1,6 +1,7 @@
 // The rules that a team's scheduler follows. It knows nothing of other teams, or of shares.
 import ./fairness { TeamId }
 import ./outbox { Outbox, Refusal }
+import ./placements { Placements }
 import ./protocol {
   Answer, Batch, MachineId, Need, Offer, OfferId, Positive, Request, Statement, Tick,
 }
@@ -17,7 +18,7 @@ pub data Habits {
 }
 
 // Tasks that are set aside for an acceptance, until a statement shows whether they were launched.
-data Promise { offer: OfferId, tasks: Positive }
+data Promise { offer: OfferId, machine: MachineId, tasks: Positive }
 
 data DelayedAnswer { machine: MachineId, answer: Answer, decided: Tick }
 
@@ -26,7 +27,9 @@ pub type Team {
   workload: Workload,
   habits: Habits,
   heartbeat: Positive,
-  statement: Statement = Statement {},
+  last_statement: Tick = 0,  // When the latest one was sent.
+  // For each machine, as of the latest statement that had it in the books.
+  launched: Placements = Placements(),
   promises: List<Promise> = [],
   promised_tasks: Int = 0,
   delayed: Deque<DelayedAnswer> = Deque(),
@@ -53,14 +56,23 @@ pub fn Team.new(id: TeamId, workload: Workload, take habits: Habits, heartbeat: 
 
 fn Team.waiting(self, now: Tick) -> Int {
   if now < @workload.arrives { return 0 }
-  @workload.tasks - @statement.launched - @promised_tasks
+  @workload.tasks - @launched.total - @promised_tasks
 }
 
 pub fn Team.receive_statement(edit self, statement: Statement) {
   // An older one may count fewer launches, and the promises that stood for them are gone.
-  if statement.sent < @statement.sent { return }
-  @statement = statement
-  @promises.retain(promise => not statement.covers(promise.offer))
+  if statement.sent < @last_statement { return }
+  @last_statement = statement.sent
+
+  // A missing machine may have started its tasks. If they went back to waiting, they'd run twice.
+  earlier = replace(edit @launched, statement.launched)
+  if not statement.missing.is_empty() {
+    for machine, tasks in earlier.by_machine.value {
+      if statement.missing.has(machine) { @launched.add(machine, tasks) }
+    }
+  }
+
+  @promises.retain(promise => not statement.covers(promise.offer, promise.machine))
   @promised_tasks = @promises.sum(promise => promise.tasks)
 }
 
@@ -83,7 +95,7 @@ pub fn Team.receive_offer(edit self, offer: Offer, now: Tick, edit out: Outbox) 
   }
 
   if batch is some(accepted) {
-    @promises.push(Promise { offer: offer.id, tasks: accepted.tasks })
+    @promises.push(Promise { offer: offer.id, machine: offer.machine, tasks: accepted.tasks })
     @promised_tasks += accepted.tasks
   }
 
@@ -111,8 +123,7 @@ pub fn Team.tick(edit self, now: Tick, edit out: Outbox) {
 
   // It asks for room just when it has a task that's neither launched nor set aside.
   spec is_waiting = now >= old @workload.arrives
-    and old @statement.launched + (old @promises).sum(promise => promise.tasks)
-      < old @workload.tasks
+    and old @launched.total + (old @promises).sum(promise => promise.tasks) < old @workload.tasks
   spec truth = Request {
     sent: now,
     need: if is_waiting {

@@ -60,10 +60,38 @@ test "tasks wait again only once a statement shows that they weren't launched" {
   })
 
   expect team.waiting(3) == 0
-  team.receive_statement(Statement { sent: 9, launched: 1, last_offer: OfferId { epoch: 2 } })
+  team.receive_statement(Statement {
+    sent: 9,
+    launched: Placements([(0, 1)]),
+    last_offer: OfferId { epoch: 2 },
+  })
+
   expect team.waiting(10) == 2
   team.receive_statement(Statement { sent: 5, last_offer: offer(2).id })
   expect team.waiting(11) == 2
+}
+
+test "tasks for a missing machine stay as they were, while those for the others are settled" {
+  var team = Team(0, Workload { ..workload, tasks: 10 }, Habits {}, 5)
+  team.receive_statement(Statement { sent: 1, launched: Placements([(0, 2), (1, 3)]) })
+  expect team.answers([offer(1), Offer { ..offer(2), machine: 1 }], 2) == [1, 1]
+  expect team.waiting(2) == 3
+
+  // Machine 0 only ever started one task. Machine 1 may have started all four.
+  without_one = Statement {
+    launched: Placements([(0, 1)]),
+    last_offer: OfferId { epoch: 2 },
+    missing: Frozen.of(Set.of([1])),
+  }
+
+  for sent in [5, 10] {
+    team.receive_statement(Statement { ..without_one, sent })
+    expect team.waiting(sent) == 5
+  }
+
+  // It turns out to have started none.
+  team.receive_statement(Statement { ..without_one, sent: 15, missing: Frozen.of(Set()) })
+  expect team.waiting(15) == 9
 }
 
 test "it tells the allocator its need when that changes, and at each heartbeat" {
