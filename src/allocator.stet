@@ -183,7 +183,7 @@ pub fn Allocator.receive_report(
       if reports[machine] is none { @missing_reports -= 1 }
       reports[machine] = report
       if @missing_reports > 0 { return }
-      books = Books.from_reports(@epoch, reports.filter_map(each => each), @requests.size, now)
+      books = Books.from_reports(@epoch, reports, @requests.size, now)
       out.record(:rebuilt(books.accounts))
       @phase = :serving(books)
     }

@@ -27,7 +27,7 @@ pub type Books {
   pub readonly accounts: List<Account>,
   pub readonly last_offer: OfferId,
 }
-  // Shares are fractions of all the machines' capacity.
+  // Shares are fractions of the capacity of all the machines in the books.
   claim @total.cpus == @ledgers.sum(ledger => ledger.capacity.cpus)
   claim @total.memory == @ledgers.sum(ledger => ledger.capacity.memory)
   // A team's account is never out of step with the ledgers, and counts its open offers.
@@ -71,46 +71,61 @@ pub spec fn Books.has_closed(self, machine: Int, id: OfferId) -> Bool {
   id <= @last_offer and not (@ledgers[machine].offer is some(open) and open.id == id)
 }
 
-// Takes a report from every machine, in order.
-pub fn Books.from_reports(epoch: Int, reports: [Report], team_count: Size, now: Tick) -> Books {
+// Takes each machine's report, in order. A machine that has none is missing.
+pub fn Books.from_reports(epoch: Int, reports: [Report?], team_count: Size, now: Tick) -> Books {
   claim result.ledgers.size == reports.size and result.last_offer.epoch == epoch
   claim every account in result.accounts { account.last_offer == 0 }
-  claim every machine, report in reports {
-    result.ledgers[machine].capacity == report.capacity
-      and result.ledgers[machine].launches == report.running
-      and result.ledgers[machine].rebuilt == now
-      and result.ledgers[machine].passed.is_empty()
-      and result.ledgers[machine].on_notice.is_empty()
-  }
-
+  claim every machine, report in reports { result.ledgers[machine].is_rebuilt_from(report, now) }
   claim every machine in 0..reports.size {
     every id: OfferId {
       if id.epoch < epoch { result.has_closed(machine, id) }
     }
   }
 
-  var accounts = List.filled(team_count, Account {}), ledgers = List<Ledger>(), total = Resources {}
-  for machine, report in reports {
-    // The accounts match the machines that have been added so far.
-    invariant is_tallied(accounts, ledgers)
-
-    for done, launch in report.running {
-      invariant every team, account in accounts {
-        every kind: Resource {
-          account.held.amount(kind)
-            == held_by(ledgers, team, kind) + used_by_team(report.running[..done], team, kind)
-        }
-      }
-
-      accounts[launch.team].hold(launch.batch.size)
-    }
-
-    for team, tasks in report.started { accounts[team].launched.add(machine, tasks) }
-    ledgers.push(Ledger.from_report(report, now))
-    total = total.plus(report.capacity)
+  var books = Books {
+    total: Resources {},
+    ledgers: List.filled(reports.size, Ledger.missing()),
+    accounts: List.filled(team_count, Account {}),
+    last_offer: OfferId { epoch },
   }
 
-  Books { total, ledgers, accounts, last_offer: OfferId { epoch } }
+  for machine, heard in reports {
+    if heard is some(report) { books.join(machine, report, now) }
+  }
+
+  books
+}
+
+// Enters a missing machine, with all that it's running.
+pub fn Books.join(edit self, machine: MachineId, report: Report, now: Tick) {
+  require machine < @ledgers.size and @ledgers[machine].is_missing
+
+  for done, launch in report.running {
+    invariant @accounts.size == old @accounts.size
+    invariant every team, account in @accounts {
+      every kind: Resource {
+        account.held.amount(kind)
+          == (old @accounts)[team].held.amount(kind)
+            + used_by_team(report.running[..done], team, kind)
+      }
+    }
+
+    @accounts[launch.team].hold(launch.batch.size)
+  }
+
+  for team, tasks in report.started { @accounts[team].launched.add(machine, tasks) }
+  @ledgers[machine] = Ledger.from_report(report, now)
+  @total = @total.plus(report.capacity)
+}
+
+// The machines that haven't entered the books, in listed order.
+pub fn Books.missing(self) -> List<MachineId> {
+  var missing = List<MachineId>()
+  for machine, ledger in @ledgers {
+    if ledger.is_missing { missing.push(machine) }
+  }
+
+  missing
 }
 
 fn Account.hold(edit self, size: Resources) { @held = @held.plus(size) }

@@ -14,18 +14,13 @@ fn acceptance(number: Int, team: TeamId) -> Answer {
   Answer { offer: OfferId { epoch: 2, number }, team, batch }
 }
 
-// Team 0 has one small task on machine 0, which is its third, from before the restart.
-fn rebuilt() -> Books {
+// Team 0 has one small task on this machine, which is its third, from before the restart.
+fn busy() -> Report {
   launch = Launch { id: OfferId { epoch: 1, number: 8 }, team: 0, batch, accepted: 0 }
-  busy = Report {
-    ..idle,
-    running: [launch],
-    last_launch: launch.id,
-    started: Map.of_pairs([(0, 3)]),
-  }
-
-  Books.from_reports(2, [busy, idle, idle], 2, 0)
+  Report { ..idle, running: [launch], last_launch: launch.id, started: Map.of_pairs([(0, 3)]) }
 }
+
+fn rebuilt() -> Books { Books.from_reports(2, [busy(), idle, idle], 2, 0) }
 
 test "the books are rebuilt from what the machines report" {
   books = rebuilt()
@@ -33,6 +28,19 @@ test "the books are rebuilt from what the machines report" {
   expect books.accounts
     == [Account { held: batch.size, launched: Placements([(0, 3)]) }, Account {}]
   expect books.ledgers[0].free == Resources { cpus: 3, memory: 7 }
+}
+
+test "a missing machine isn't offered or counted until it joins the books" {
+  var books = Books.from_reports(2, [none, idle, none], 2, 0)
+  expect books.missing() == [0, 2] and books.total == capacity
+  expect books.offer_to(0) is none
+  expect books.answer(0, acceptance(1, 0), 1) == :withdrawn
+
+  books.join(0, busy(), 30)
+  expect books.missing() == [2] and books.total == capacity.times(2)
+  expect books.accounts == rebuilt().accounts
+  expect books.ledgers[0].due_to_end(busy().running[0]) == 39
+  expect books.offer_to(0) == 1
 }
 
 test "an outstanding offer counts toward a share until it's recovered" {

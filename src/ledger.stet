@@ -18,7 +18,8 @@ pub type Outcome = launched(Batch) | declined | withdrawn | too_large
 // A machine has one offer out at a time, so that its spare capacity isn't split into scraps.
 pub type Ledger {
   pub readonly capacity: Resources,
-  pub readonly rebuilt: Tick,  // When the books were rebuilt.
+  pub readonly rebuilt: Tick,             // When the machine entered the books.
+  pub readonly is_missing: Bool = false,  // Whether it has yet to enter them.
   pub readonly free: Resources,
   pub readonly offer: OpenOffer? = none,
   // A launch is in use from when it's accepted until the machine reports that it has finished.
@@ -33,7 +34,13 @@ pub type Ledger {
 }
   // Free, offered and used add up to the capacity.
   claim @accounts_for(:cpus) and @accounts_for(:memory)
-  claim every method { @capacity == old @capacity and @rebuilt == old @rebuilt }
+  claim every method {
+    @capacity == old @capacity and @rebuilt == old @rebuilt and @is_missing == old @is_missing
+  }
+  // A missing machine adds nothing to any share or total, and has nothing to offer.
+  claim if @is_missing {
+    @capacity.is_empty() and @launches.is_empty() and @offer is none
+  }
   // A team is never made to sit out for what another team did, or for an offer that it took up.
   claim every method {
     every team in @passed {
@@ -106,9 +113,25 @@ pub spec fn Ledger.records_expiry(self, before: Ledger, now: Tick) -> Bool {
     }
 }
 
+// Whether the ledger has just what the machine reported, or is missing if it hasn't.
+pub spec fn Ledger.is_rebuilt_from(self, heard: Report?, now: Tick) -> Bool {
+  @offer is none and @passed.is_empty() and @on_notice.is_empty() and match heard {
+    none => @is_missing
+    some(report) => not @is_missing
+      and @capacity == report.capacity
+      and @launches == report.running
+      and @rebuilt == now
+  }
+}
+
+// Keeps a machine's place in the list until it reports.
+pub fn Ledger.missing() -> Ledger {
+  Ledger { capacity: Resources {}, rebuilt: 0, is_missing: true, free: Resources {} }
+}
+
 pub fn Ledger.from_report(report: Report, now: Tick) -> Ledger {
   claim result.capacity == report.capacity and result.launches == report.running
-  claim result.rebuilt == now
+  claim result.rebuilt == now and not result.is_missing
   claim result.offer is none and result.passed.is_empty() and result.on_notice.is_empty()
 
   free = report.capacity.minus(total_size(report.running))
@@ -122,7 +145,7 @@ pub fn Ledger.from_report(report: Report, now: Tick) -> Ledger {
 }
 
 // A launch's duration counts from when it entered the books. One that was accepted before a restart
-// entered them when they were rebuilt.
+// entered them when its machine did.
 pub fn Ledger.due_to_end(self, launch: Launch) -> LongTick {
   i128(max(launch.accepted, @rebuilt)) + launch.batch.duration
 }
@@ -141,7 +164,7 @@ pub fn Ledger.open_offer(
   now: Tick,
   timing: Timing,
 ) -> OpenOffer {
-  require @offer is none
+  require @offer is none and not @is_missing
 
   claim result == OpenOffer { id, team, size: old @free, made: now, timeout: timing.offer_timeout }
   claim @offer == result and @launches == old @launches
