@@ -183,14 +183,28 @@ pub fn Allocator.receive_report(
       if reports[machine] is none { @missing_reports -= 1 }
       reports[machine] = report
       if @missing_reports > 0 { return }
-      books = Books.from_reports(@epoch, reports, @requests.size, now)
-      out.record(:rebuilt(books.accounts))
-      @phase = :serving(books)
+      @phase = :serving(rebuild(@epoch, reports, @requests.size, now, edit out))
     }
-    :serving(books) => for launch in books.settle(machine, report) {
-      out.record(:freed(machine, launch))
+    :serving(books) => if books.ledgers[machine].is_missing {
+      books.join(machine, report, now)
+      out.record(:joined(machine, report.running))
+    } else {
+      for launch in books.settle(machine, report) { out.record(:freed(machine, launch)) }
     }
   }
+}
+
+fn rebuild(epoch: Int, reports: [Report?], team_count: Size, now: Tick, edit out: Outbox) -> Books {
+  books = Books.from_reports(epoch, reports, team_count, now)
+  out.record(:rebuilt(books.accounts, books.missing()))
+  books
+}
+
+// Whether it's time to make do with the reports that have come.
+fn Allocator.has_waited_enough(self, now: Tick) -> Bool {
+  @timing.report_timeout is some(timeout)
+    and now - @up_since >= timeout
+    and @missing_reports < @contacts.size
 }
 
 pub fn Allocator.receive_answer(
@@ -293,6 +307,10 @@ pub fn Allocator.tick(edit self, now: Tick, edit out: Outbox) {
   }
 
   claim @orders_only_booked_launches(out.messages, old out.messages)
+
+  if @phase is :rebuilding(reports) and @has_waited_enough(now) {
+    @phase = :serving(rebuild(@epoch, reports, @requests.size, now, edit out))
+  }
 
   is_heartbeat = (now - @up_since) % @timing.heartbeat == 0
   match edit @phase {
@@ -456,8 +474,18 @@ fn send_heartbeat(books: Books, now: Tick, edit out: Outbox) {
     }
   }
 
-  for machine in 0..books.ledgers.size { send_launches(books, machine, edit out) }
-  for team in 0..books.accounts.size { out.send(:statement(team, statement(books, team, now))) }
+  for machine, ledger in books.ledgers {
+    if ledger.is_missing {
+      out.send(:orders(machine, Orders { epoch: books.last_offer.epoch }))
+    } else {
+      send_launches(books, machine, edit out)
+    }
+  }
+
+  missing = Frozen.of(Set.of(books.missing()))
+  for team in 0..books.accounts.size {
+    out.send(:statement(team, statement(books, team, missing, now)))
+  }
 }
 
 fn send_launches(books: Books, machine: MachineId, edit out: Outbox) {
@@ -466,7 +494,7 @@ fn send_launches(books: Books, machine: MachineId, edit out: Outbox) {
   out.send(:orders(machine, Orders { epoch: books.last_offer.epoch, launches }))
 }
 
-fn statement(books: Books, team: TeamId, now: Tick) -> Statement {
+fn statement(books: Books, team: TeamId, missing: Frozen<Set<MachineId>>, now: Tick) -> Statement {
   open = books.ledgers.filter_map(ledger => {
     if ledger.offer is some(offer) and offer.team == team { offer.id } else { none }
   })
@@ -476,5 +504,6 @@ fn statement(books: Books, team: TeamId, now: Tick) -> Statement {
     launched: books.accounts[team].launched,
     last_offer: books.last_offer,
     open: Set.of(open),
+    missing,
   }
 }

@@ -126,6 +126,37 @@ test "a silence counts from before the books are rebuilt, but is only logged onc
   // Machine 1 is back before any tick with books has found it silent.
   allocator.receive_report(2, idle, 31, edit out)
   allocator.receive_report(1, idle, 31, edit out)
-  expect out.events is [:rebuilt(_)]
+  expect out.events is [:rebuilt(_, [])]
   expect allocator.events_at(31) is [:went_silent(0), :offered(_), :offered(_)]
+}
+
+const impatient = Timing { ..timing, report_timeout: 20 }
+
+test "the timeout counts from the start, and comes before that tick's silences and offers" {
+  var allocator = Allocator(2, 4, 1, impatient, 100)
+  allocator.hear(1, idle, 101)
+  allocator.hear(2, Report { ..idle, epoch: 1 }, 110)
+  allocator.hear(3, idle, 110)
+  expect allocator.events_at(119).is_empty()
+  expect allocator.events_at(120) is [:rebuilt(_, [0, 2]), :went_silent(1), :offered(decision)]
+    and decision.machine == 3
+    and decision.total == capacity.times(2)
+}
+
+test "a missing machine is called in its place among the orders, until it reports in this epoch" {
+  var allocator = Allocator(2, 3, 1, impatient, 0), out = Outbox {}
+  allocator.hear(1, idle, 21)
+  expect allocator.events_at(21) is [:rebuilt(_, [0, 2]), :offered(_)]
+  allocator.receive_answer(1, acceptance, 23, edit out)
+  poll = Orders { epoch: 2 }
+  orders = Orders { epoch: 2, launches: [Launch { ..launch, accepted: 23 }] }
+  expect allocator.sent_at(25)[..3] == [:orders(0, poll), :orders(1, orders), :orders(2, poll)]
+
+  out = Outbox {}
+  allocator.receive_report(0, Report { ..idle, epoch: 1 }, 26, edit out)
+  for _ in 0..2 { allocator.receive_report(2, idle, 26, edit out) }
+  expect out.events == [:joined(2, [])]
+  expect allocator.events_at(26) is [:offered(decision)] and decision.machine == 2
+  expect allocator.sent_at(30) is [:orders(0, _), :orders(1, _), :statement(0, told)]
+    and told.missing.keys() == [0]
 }

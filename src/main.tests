@@ -103,6 +103,48 @@ test "a patience of 0 is refused" with scenarios {
   })
 }
 
+test "after report_timeout, offers and their shares go by the machines that have reported"
+    with scenarios {
+  check_golden("missing-machines", "--every 20")
+}
+
+test "a missing machine is offered in the tick when it joins the books" with scenarios {
+  check_golden("late-joiner", "--every 20")
+}
+
+test "a report that arrives in the timeout's own tick is in time" with scenarios {
+  check_golden("last-report-in-time", "--every 20")
+}
+
+test "with no reports by the timeout, the books are rebuilt once there's one" with scenarios {
+  check_golden("no-reports-yet", "--every 20")
+}
+
+test "each start of the allocator has its own timeout" with scenarios {
+  check_golden("restart-without-machine", "--every 20")
+}
+
+test "a missing machine isn't saved, and is named before the savings" with scenarios {
+  check_golden("missing-not-saved", "--every 20")
+}
+
+test "a run that ends before the timeout is still rebuilding" with scenarios {
+  check_golden("ends-before-timeout", "--every 20")
+}
+
+test "a report_timeout of 0 is refused" with scenarios {
+  scenario = [
+    `{"timing": {"report_timeout": 0}, "machines": [{"name": "m1", "cpus": 2, "memory": 4}],`,
+    `"teams": [{"name": "web", "cpus": 1, "memory": 1, "tasks": 1, "duration": 5}]}`,
+  ].join("")
+  with_examples(() => {
+    expect run_command("-", input: scenario) == CommandResult {
+      exit_code: 1,
+      stderr: "fair-offers: \"timing.report_timeout\": must be at least 1\n",
+    }
+  })
+}
+
 type Length = Int where 20 <= it <= 120
 type Interval = Int where 1 <= it <= 7
 
@@ -176,7 +218,7 @@ test "numbers as large as can be read don't overflow" with scenarios {
     `{"name": "a", "cpus": 1, "memory": 1, "tasks": MAX, "duration": MAX, "per_offer": MAX},`,
     `{"name": "b", "cpus": MAX, "memory": 0, "tasks": 1, "duration": 1, "arrives": MAX,`,
     `"answer_delay": MAX, "ignores_every": MAX}],`,
-    `"timing": {"offer_timeout": MAX, "cooldown": MAX, "heartbeat": MAX},`,
+    `"timing": {"offer_timeout": MAX, "cooldown": MAX, "heartbeat": MAX, "report_timeout": MAX},`,
     `"crashes": [{"at": 50, "ticks": MAX}], "cuts": [{"node": "m", "at": MAX, "ticks": MAX}]}`,
   ].join("").replace("MAX", "{Int.max_value()}")
   with_examples(() => {

@@ -4,7 +4,8 @@ import ./books { Account, Decision }
 import ./fairness { Exclusion, TeamId }
 import ./ledger { Expiry, Outcome }
 import ./outbox { Event, Refusal }
-import ./protocol { Answer, Launch, Message, OfferId, Tick }
+import ./protocol { Answer, Launch, MachineId, Message, OfferId, Tick }
+import ./resources { Resources }
 import ./scenario { Scenario }
 import ./wording { amounts, fraction, percent, saved_room, tasks }
 
@@ -53,7 +54,8 @@ fn Narrator.headline(self, event: Event) -> Text? {
   match event {
     :booted(epoch) => "the allocator starts epoch {epoch} with empty books, and asks the machines"
     :crashed => "the allocator crashes, which withdraws all open offers"
-    :rebuilt(accounts) => "the books are rebuilt: {@holdings(accounts)}"
+    :rebuilt(accounts, missing) => @rebuilt(accounts, missing)
+    :joined(machine, running) => @joined(machine, running)
     :offered(Decision { machine, offer, .. }) =>
       "{name(offer.id)} goes to {@teams[offer.team]}: {amounts(offer.size)} on {@machines[machine]}"
     :answered(_, answer, outcome) => @answered(answer, outcome)
@@ -83,10 +85,26 @@ fn Narrator.launched(self, launch: Launch) -> Text {
   "{tasks(launch.batch.tasks)} for {@teams[launch.team]}, from {name(launch.id)}"
 }
 
-fn Narrator.holdings(self, accounts: [Account]) -> Text {
+fn Narrator.rebuilt(self, accounts: [Account], missing: [MachineId]) -> Text {
+  names = missing.map(machine => @machines[machine])
+  without = if names.is_empty() { "" } else { " without {names.join(", ")}" }
+  "the books are rebuilt{without}: {@holdings(accounts.map(account => account.held))}"
+}
+
+fn Narrator.joined(self, machine: MachineId, running: [Launch]) -> Text {
+  var used = List.filled(@teams.size, Resources {})
+  for launch in running {
+    used[launch.team] = used[launch.team].plus(launch.batch.size)
+  }
+
+  "{@machines[machine]} joins the books: {@holdings(used)}"
+}
+
+// Takes what each team is using.
+fn Narrator.holdings(self, used: [Resources]) -> Text {
   var parts = List<Text>()
-  for team, account in accounts {
-    if not account.held.is_empty() { parts.push("{@teams[team]} uses {amounts(account.held)}") }
+  for team, size in used {
+    if not size.is_empty() { parts.push("{@teams[team]} uses {amounts(size)}") }
   }
 
   if parts.is_empty() { "nothing is running" } else { parts.join("; ") }

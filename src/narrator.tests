@@ -1,6 +1,5 @@
 import ./ledger { OpenOffer }
 import ./protocol { Batch, Offer, Orders, Report, Request, Statement }
-import ./resources { Resources }
 import ./savings { Saving }
 import ./scenario { MachinePlan, TeamPlan }
 import ./team { Workload }
@@ -32,11 +31,17 @@ test "the log tells of launches and of the books" {
   expect line(:freed(2, launch)) == "the books free 2 cpus and 6 GB on deep, from offer 2.7"
   expect line(:went_silent(2)) == "deep has gone silent, so it isn't offered"
   expect line(:heard_again(2)) == "deep is heard from again"
-  expect line(:rebuilt([
-    Account { held: size },
-    Account {},
-    Account { held: Resources { memory: 1 } },
-  ])) == "the books are rebuilt: cache uses 2 cpus and 6 GB; etl uses 0 cpus and 1 GB"
+  accounts = [Account { held: size }, Account {}, Account { held: Resources { memory: 1 } }]
+  expect line(:rebuilt(accounts, []))
+    == "the books are rebuilt: cache uses 2 cpus and 6 GB; etl uses 0 cpus and 1 GB"
+}
+
+test "the log tells which machines are missing, and what's running on one that joins" {
+  expect line(:rebuilt([], [0, 2]))
+    == "the books are rebuilt without wide, deep: nothing is running"
+  expect line(:joined(2, [])) == "deep joins the books: nothing is running"
+  expect line(:joined(2, [launch, Launch { ..launch, team: 0 }, launch]))
+    == "deep joins the books: cache uses 2 cpus and 6 GB; web uses 4 cpus and 12 GB"
 }
 
 test "the log tells what came of an offer" {

@@ -11,7 +11,8 @@ pub type Refusal = ignoring | no_work | avoided_machine | too_small
 
 pub type Event =
   // At the allocator:
-  | rebuilt(List<Account>)
+  | rebuilt(List<Account>, missing: List<MachineId>)
+  | joined(MachineId, running: List<Launch>)
   | offered(Decision)
   | answered(MachineId, Answer, Outcome)
   | expired(MachineId, Expiry)

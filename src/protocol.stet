@@ -14,6 +14,7 @@ pub data Timing {
   cooldown: Positive = 20,  // How long it sits out on a machine after passing up an offer of it.
   heartbeat: Positive = 5,  // How often each node repeats itself, in case a message was lost.
   patience: Positive? = none,  // How many times a team is passed over before room is saved for it.
+  report_timeout: Positive? = none,  // How long after its start the allocator waits for reports.
 }
 
 pub Timing is Json

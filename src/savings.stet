@@ -146,7 +146,8 @@ spec fn Cluster.is_next(
 }
 
 spec fn Cluster.may_save(self, team: TeamId, machine: Int, avoids: [MachineId]) -> Bool {
-  @ledgers[machine].offer is none
+  not @ledgers[machine].is_missing
+    and @ledgers[machine].offer is none
     and not @contacts[machine].is_silent(@now, @timing)
     and not @ledgers[machine].sits_out(team, @now, @timing)
     and every avoided in avoids { avoided != machine }
@@ -245,7 +246,8 @@ fn Cluster.soonest_room(
   for machine, ledger in @ledgers {
     invariant @is_soonest(soonest, team, task, avoids, machine)
 
-    if ledger.offer is not none
+    if ledger.is_missing
+        or ledger.offer is not none
         or @contacts[machine].is_silent(@now, @timing)
         or avoided.has(machine)
         or ledger.is_sitting_out(team, @now, @timing) {

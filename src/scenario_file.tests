@@ -6,7 +6,9 @@ const full = """
       "name": "etl", "cpus": 1, "memory": 0, "tasks": 5, "duration": 6, "arrives": 7,
       "per_offer": 2, "answer_delay": 3, "ignores_every": 4, "avoids": ["b"]
     }],
-    "timing": \{"offer_timeout": 11, "cooldown": 12, "heartbeat": 13, "patience": 18},
+    "timing": \{
+      "offer_timeout": 11, "cooldown": 12, "heartbeat": 13, "patience": 18, "report_timeout": 19
+    },
     "network": \{"loss_percent": 10, "duplicate_percent": 20, "min_delay": 2, "max_delay": 3},
     "cuts": [\{"node": "etl", "at": 14, "ticks": 15}],
     "crashes": [\{"at": 16, "ticks": 17}]
@@ -28,7 +30,13 @@ test "every field is read" {
     ],
     ticks: 50,
     seed: -7,
-    timing: Timing { offer_timeout: 11, cooldown: 12, heartbeat: 13, patience: 18 },
+    timing: Timing {
+      offer_timeout: 11,
+      cooldown: 12,
+      heartbeat: 13,
+      patience: 18,
+      report_timeout: 19,
+    },
     conditions: Conditions { loss_percent: 10, duplicate_percent: 20, min_delay: 2, max_delay: 3 },
     cuts: [Cut { node: :team(0), span: Span { at: 14, ticks: 15 } }],
     crashes: [Span { at: 16, ticks: 17 }],
@@ -43,7 +51,8 @@ test "the defaults are the ones in README.md" {
     ].join("")
   )
   expect scenario.ticks == 100 and scenario.seed == 1
-  expect scenario.timing == Timing { offer_timeout: 8, cooldown: 20, heartbeat: 5, patience: none }
+  expect scenario.timing
+    == Timing { offer_timeout: 8, cooldown: 20, heartbeat: 5, patience: none, report_timeout: none }
   expect scenario.conditions
     == Conditions { loss_percent: 0, duplicate_percent: 0, min_delay: 1, max_delay: 1 }
   expect scenario.cuts.is_empty() and scenario.crashes.is_empty()

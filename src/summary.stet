@@ -76,8 +76,9 @@ fn final_books(simulation: Simulation) -> Text {
   machines = simulation.scenario.machines
   match allocator.phase {
     :rebuilding(reports) => still_rebuilding(reports, machines)
-    :serving(books) =>
-      books_table(books, machines) + savings_list(allocator.savings(), simulation.scenario)
+    :serving(books) => books_table(books, machines)
+      + still_missing(books, machines)
+      + savings_list(allocator.savings(), simulation.scenario)
   }
 }
 
@@ -93,6 +94,7 @@ fn still_rebuilding(reports: [Report?], machines: [MachinePlan]) -> Text {
 fn books_table(books: Books, machines: [MachinePlan]) -> Text {
   var rows: List<List<Text>> = [["machine", "free", "offered", "used", "capacity"]]
   for machine, ledger in books.ledgers {
+    if ledger.is_missing { continue }
     sizes = [
       ledger.free,
       ledger.offer?.size else Resources {},
@@ -103,6 +105,11 @@ fn books_table(books: Books, machines: [MachinePlan]) -> Text {
   }
 
   titled("The books at the end, in cpus/GB", rows)
+}
+
+fn still_missing(books: Books, machines: [MachinePlan]) -> Text {
+  names = books.missing().map(machine => machines[machine].name)
+  if names.is_empty() { "" } else { "The books are still missing {names.join(", ")}.\n" }
 }
 
 fn savings_list(savings: [Saving], scenario: Scenario) -> Text {
