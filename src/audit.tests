@@ -48,6 +48,7 @@ fn Auditor.observe(edit self, event: Event, now: Int, simulation: Simulation) {
     :offered(decision) => {
       @check_choice(decision, simulation)
       offer = decision.offer
+      expect @has_reported(decision.machine)
       expect now <= @reported[(decision.machine, offer.id.epoch)] + 3 * @scenario.timing.heartbeat
       expect @ids.add(offer.id)
       @recipients.add(offer.team)
@@ -133,12 +134,18 @@ fn Auditor.share(self, team: Int, simulation: Simulation) -> (Int, Int) {
     }
   }
 
-  cpus =
-    (Int(sizes.sum(size => size.cpus)), Int(@scenario.machines.sum(plan => plan.capacity.cpus)))
-  memory =
-    (Int(sizes.sum(size => size.memory)), Int(@scenario.machines.sum(plan => plan.capacity.memory)))
+  var total = Resources {}
+  for machine, plan in @scenario.machines {
+    if @has_reported(machine) { total = total.plus(plan.capacity) }
+  }
+
+  cpus = (Int(sizes.sum(size => size.cpus)), Int(total.cpus))
+  memory = (Int(sizes.sum(size => size.memory)), Int(total.memory))
   if is_less(cpus, memory) { memory } else { cpus }
 }
+
+// In this epoch.
+fn Auditor.has_reported(self, machine: Int) -> Bool { @reported.has((machine, @starts)) }
 
 fn is_less(a: (Int, Int), b: (Int, Int)) -> Bool { a.0 * b.1 < b.0 * a.1 }
 
@@ -170,7 +177,7 @@ fn Auditor.predict(edit self, arrivals: [Message], now: Int) -> List<Expected> {
   is_down = @scenario.crashes.any(crash => crash.at <= now < crash.at + crash.ticks)
   if @model is none and not is_down {
     @starts += 1
-    @model = Model(@scenario, @starts)
+    @model = Model(@scenario, @starts, now)
   }
 
   edit allocator = @model else return []
@@ -238,7 +245,7 @@ pub fn Auditor.step(edit self, edit simulation: Simulation) -> List<Event> {
 fn Auditor.check_silences(self, now: Int) {
   some(allocator) = @model else return
   for machine in 0..@scenario.machines.size {
-    expect @silent.has(machine) == (allocator.has_books() and allocator.is_silent(machine, now))
+    expect @silent.has(machine) == (allocator.has_books and allocator.is_silent(machine, now))
   }
 }
 
@@ -264,6 +271,9 @@ fn Auditor.check_books(self, simulation: Simulation) {
   some(allocator) = simulation.allocator else return
   :serving(books) = allocator.phase else return
   for machine, ledger in books.ledgers {
+    expect ledger.is_missing == not @has_reported(machine)
+    if ledger.is_missing { continue }
+
     offered = @open.values().filter(seen => seen.machine == machine).map(seen => seen.size)
     parts = offered + ledger.launches.map(launch => launch.batch.size) + [ledger.free]
     expect parts.sum(part => part.cpus) == @scenario.machines[machine].capacity.cpus
@@ -306,6 +316,7 @@ pub data World {
   cooldown: Several,
   heartbeat: Few,
   patience: Few?,
+  report_timeout: Several? = none,
 } where machines.size <= 3 and teams.size <= 4
 
 // Each world also has a machine that fits any task, and a team, so that there's always work to do.
@@ -339,6 +350,7 @@ pub fn World.scenario(self, seed: Int) -> Scenario {
       cooldown: @cooldown + 1,
       heartbeat: @heartbeat,
       patience: @patience.map(count => Positive(count)),
+      report_timeout: @report_timeout.map(ticks => Positive(ticks + 1)),
     },
     conditions: Conditions {
       loss_percent: @loss,
@@ -446,6 +458,7 @@ test "every rule holds when the allocator keeps restarting on a slow, lossy netw
     cooldown: 0,
     heartbeat: 1,
     patience: each(none, 1),
+    report_timeout: each(none, 3),
   }
 
   for seed in 0..30 {
@@ -476,6 +489,7 @@ test "every rule holds for tasks of one resource, and answers around their deadl
     cooldown: 4,
     heartbeat: 2,
     patience: each(none, 1),
+    report_timeout: each(none, 3),
   }
 
   for seed in 0..3 { audit(world.scenario(seed)) }

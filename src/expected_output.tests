@@ -11,7 +11,7 @@ import ./simulation { Simulation }
 pub fn check(output: Str, scenario: Scenario, interval: Int) {
   var simulation = Simulation(scenario), auditor = Auditor(scenario)
   var events = List<Event>(), running = List<Launch>(), shares = List<Text>()
-  var news = List<Text>()
+  var news = List<Text>(), entries = List<Text>()
   for now in 0..scenario.ticks {
     for event in auditor.step(edit simulation) {
       if event is :started(_, launch) { running.push(launch) }
@@ -19,7 +19,13 @@ pub fn check(output: Str, scenario: Scenario, interval: Int) {
       events.push(event)
     }
 
-    if auditor.model is some(allocator) { news.append(allocator.news.map(text => "{now} {text}")) }
+    if auditor.model is some(allocator) {
+      news.append(allocator.news.map(text => "{now} {text}"))
+      for (tick, text) in allocator.entries {
+        if tick == now { entries.push("{now} {text}") }
+      }
+    }
+
     if now % interval == 0 or now == scenario.ticks - 1 {
       shares.push("{now} {shares_row(running, scenario)}{state(auditor.model)}")
     }
@@ -27,15 +33,15 @@ pub fn check(output: Str, scenario: Scenario, interval: Int) {
 
   [log, shares_table, teams_table, books_table] = sections(output) else panic("not four sections")
   expect log.filter(line => line.contains(" goes to ") or not line[0].is_digit())
-    == auditor.offers.values().flat_map(offer => explanation(offer, scenario))
+    == auditor.offers.values().flat_map(offer => explanation(offer))
   expect log.filter(line => line[0].is_digit() and line.contains(" saved for ")) == news
+  expect log.filter(line => line.contains(" are rebuilt") or line.contains(" joins ")) == entries
   expect shares_table[2..].map(line => without_bars(line)) == shares
   expect teams_table[2..]
     == List.filled_by(scenario.teams.size, id => team_row(id, events, scenario))
-  if auditor.model is some(allocator) and allocator.has_books() {
+  if auditor.model is some(allocator) and allocator.has_books {
     expect books_table[2..]
-      == List.filled_by(scenario.machines.size, id => machine_row(id, allocator, scenario))
-        + allocator.savings(scenario.ticks - 1)
+      == books_rows(allocator, scenario) + allocator.savings(scenario.ticks - 1)
   } else if auditor.model is some(allocator) {
     names = allocator.unheard().map(id => "m{id}").join(", ")
     expect books_table
@@ -61,8 +67,8 @@ fn sections(output: Str) -> List<List<Text>> {
 
 fn without_bars(line: Str) -> Text { line.words().filter(word => word.is_ascii()).join(" ") }
 
-fn percent(held: Resources, scenario: Scenario) -> Text {
-  (part, whole, _) = share(held, scenario)
+fn percent(held: Resources, total: Resources) -> Text {
+  (part, whole, _) = share(held, total)
   tenths = (2000 * part + whole) / (2 * whole)
   "{tenths / 10}.{tenths % 10}%"
 }
@@ -71,23 +77,23 @@ fn shares_row(running: [Launch], scenario: Scenario) -> Text {
   List
     .filled_by(scenario.teams.size, team => {
       sizes = running.filter(launch => launch.team == team).map(launch => launch.batch.size)
-      percent(sum_of(sizes), scenario)
+      percent(sum_of(sizes), sum_of(scenario.machines.map(plan => plan.capacity)))
     })
     .join(" ")
 }
 
 fn state(allocator: Model?) -> Text {
   some(up) = allocator else return " allocator down"
-  if up.has_books() { "" } else { " rebuilding" }
+  if up.has_books { "" } else { " rebuilding" }
 }
 
-fn explanation(offer: Expected, scenario: Scenario) -> List<Text> {
+fn explanation(offer: Expected) -> List<Text> {
   size = "{offer.size.cpus.with_noun("cpu", "cpus")} and {offer.size.memory} GB"
   name = "offer {offer.id.epoch}.{offer.id.number}"
   var lines: List<Text> = ["{offer.made} {name} goes to t{offer.team}: {size} on m{offer.machine}"]
   for team, candidate in offer.teams {
-    (part, whole, unit) = share(candidate.held, scenario)
-    var line = "t{team} {percent(candidate.held, scenario)} {part}/{whole} {unit}"
+    (part, whole, unit) = share(candidate.held, offer.total)
+    var line = "t{team} {percent(candidate.held, offer.total)} {part}/{whole} {unit}"
     if candidate.open_offers > 0 {
       line.add(", with {candidate.open_offers.with_noun("open offer", "open offers")}")
     }
@@ -133,6 +139,20 @@ fn team_row(team: Int, events: [Event], scenario: Scenario) -> Text {
   refused = answers.count(answer => answer == (true, false))
   tasks = scenario.teams[team].workload.tasks
   "t{team} {tasks} {started} {finished} {offers} {accepted} {declined} {expired} {refused}"
+}
+
+fn books_rows(allocator: Model, scenario: Scenario) -> List<Text> {
+  missing = allocator.unheard()
+  var rows = List<Text>()
+  for id in 0..scenario.machines.size {
+    if not missing.has(id) { rows.push(machine_row(id, allocator, scenario)) }
+  }
+
+  if not missing.is_empty() {
+    rows.push("The books are still missing {missing.map(id => "m{id}").join(", ")}.")
+  }
+
+  rows
 }
 
 fn machine_row(machine: Size, allocator: Model, scenario: Scenario) -> Text {

@@ -24,6 +24,7 @@ pub data Expected {
   size: Resources,
   made: Int,
   teams: List<Candidate>,
+  total: Resources,  // of the machines in the books
 }
 
 data Use { machine: Size, launch: Launch, entered: Int }
@@ -32,6 +33,8 @@ data Use { machine: Size, launch: Launch, entered: Int }
 pub type Model {
   scenario: Scenario,
   epoch: Int,
+  started: Int,
+  pub readonly has_books: Bool = false,
   reports: Map<Size, Report> = Map(),
   silent_from: Map<Size, Int> = Map(),  // by machine, unless it reports again
   requests: Map<Size, Request> = Map(),
@@ -44,11 +47,12 @@ pub type Model {
   saved: Map<Size, Size> = Map(),  // each saver's machine
   just_launched: Set<(Size, Size)> = Set(),  // by machine and team, since the last tick
   pub readonly news: List<Text> = [],  // what the log has to say of savings in the last tick
+  pub readonly entries: List<(Int, Text)> = [],  // each line of a rebuilding or a join, by tick
 }
 
-pub fn Model.new(scenario: Scenario, epoch: Int) -> Model { Model { scenario, epoch } }
-
-pub fn Model.has_books(self) -> Bool { @reports.size == @scenario.machines.size }
+pub fn Model.new(scenario: Scenario, epoch: Int, started: Int) -> Model {
+  Model { scenario, epoch, started }
+}
 
 pub fn Model.unheard(self) -> List<Size> {
   machines = List<Size>.filled_by(@scenario.machines.size, machine => machine)
@@ -80,7 +84,7 @@ pub fn Model.hear(edit self, message: Message, now: Int) {
 }
 
 fn Model.hear_report(edit self, machine: Size, report: Report, now: Int) {
-  if @has_books() {
+  if @has_books and @reports.has(machine) {
     @uses.retain(use => {
       use.machine != machine or use.launch.id > report.last_launch or report.running.has(use.launch)
     })
@@ -88,10 +92,36 @@ fn Model.hear_report(edit self, machine: Size, report: Report, now: Int) {
     @reports[machine] = report
     @uses.retain(use => use.machine != machine)
     for launch in report.running { @uses.push(Use { machine, launch, entered: now }) }
-
-    // None enters the books until the last machine has reported.
-    for edit use in @uses { use.entered = now }
+    if @has_books {
+      there = @uses.filter(use => use.machine == machine)
+      @entries.push((now, "m{machine} joins the books: {@running(there)}"))
+    } else if @unheard().is_empty() {
+      @rebuild(now)
+    }
   }
+}
+
+fn Model.rebuild(edit self, now: Int) {
+  @has_books = true
+  for edit use in @uses { use.entered = now }
+  var text = "the books are rebuilt"
+  for at, machine in @unheard() {
+    text.add(if at == 0 { " without m{machine}" } else { ", m{machine}" })
+  }
+
+  @entries.push((now, "{text}: {@running(@uses)}"))
+}
+
+fn Model.running(self, uses: [Use]) -> Text {
+  if uses.is_empty() { return "nothing is running" }
+  Set.of(uses.map(use => use.launch.team))
+    .keys()
+    .sorted()
+    .map(team => {
+      size = sum_of(uses.filter(use => use.launch.team == team).map(use => use.launch.batch.size))
+      "t{team} uses {size.cpus.with_noun("cpu", "cpus")} and {size.memory} GB"
+    })
+    .join("; ")
 }
 
 fn Model.is_overdue(self, offer: Expected, now: Int) -> Bool {
@@ -122,7 +152,9 @@ fn Model.pass(edit self, offer: Expected, now: Int) {
 
 // Returns the offers that have to be made in this tick, in order.
 pub fn Model.tick(edit self, now: Int) -> List<Expected> {
-  if not @has_books() { return [] }
+  is_time_up = @scenario.timing.report_timeout is some(timeout) and now >= @started + timeout
+  if not @has_books and is_time_up and not @reports.is_empty() { @rebuild(now) }
+  if not @has_books { return [] }
   for offer in copy @open {
     if @is_overdue(offer, now) { @expire(offer, now) }
   }
@@ -171,7 +203,8 @@ fn Model.save(edit self, team: Size, now: Int) {
   choices = List<Size>
     .filled_by(@scenario.machines.size, machine => machine)
     .filter_map(machine => {
-      is_left_out = @is_silent(machine, now)
+      is_left_out = not @reports.has(machine)
+        or @is_silent(machine, now)
         or @open.any(offer => offer.machine == machine)
         or @scenario.teams[team].habits.avoids.has(machine)
         or @sits_out(team, machine, now)
@@ -217,10 +250,12 @@ fn Model.sits_out(self, team: Size, machine: Size, now: Int) -> Bool {
   @sits_out_until.get((machine, team)) is some(until) and now < until
 }
 
-pub fn Model.is_silent(self, machine: Size, now: Int) -> Bool { now >= @silent_from[machine] }
+pub fn Model.is_silent(self, machine: Size, now: Int) -> Bool {
+  @silent_from.get(machine) is some(tick) and now >= tick
+}
 
 fn Model.next_offer(self, machine: Size, now: Int) -> Expected? {
-  if @is_silent(machine, now) { return none }
+  if not @reports.has(machine) or @is_silent(machine, now) { return none }
   size = @spare(machine)
   if size == Resources {} or @open.any(offer => offer.machine == machine) { return none }
 
@@ -238,7 +273,7 @@ fn Model.next_offer(self, machine: Size, now: Int) -> Expected? {
   })
 
   id = OfferId { epoch: @epoch, number: @offers.size + 1 }
-  Expected { id, machine, team: chosen, size, made: now, teams: candidates }
+  Expected { id, machine, team: chosen, size, made: now, teams: candidates, total: @total() }
 }
 
 fn Model.exclusion(self, team: Size, machine: Size, now: Int) -> Exclusion? {
@@ -262,7 +297,7 @@ fn Model.exclusion(self, team: Size, machine: Size, now: Int) -> Exclusion? {
 
 // Why the loser comes after the winner, if it does.
 fn Model.beats(self, winner: Size, loser: Size) -> Reason? {
-  (a, b) = (share(@held(winner), @scenario), share(@held(loser), @scenario))
+  (a, b) = (share(@held(winner), @total()), share(@held(loser), @total()))
   if a.0 * b.1 != b.0 * a.1 {
     return if a.0 * b.1 < b.0 * a.1 { :higher_share } else { none }
   }
@@ -304,13 +339,16 @@ fn Model.held(self, team: Size) -> Resources {
   )
 }
 
+fn Model.total(self) -> Resources {
+  sum_of(@reports.keys().map(machine => @scenario.machines[machine].capacity))
+}
+
 pub fn sum_of(sizes: [Resources]) -> Resources {
   Resources { cpus: sizes.sum(size => size.cpus), memory: sizes.sum(size => size.memory) }
 }
 
 // The dominant share, as a numerator, a denominator and their unit.
-pub fn share(held: Resources, scenario: Scenario) -> (Int, Int, Text) {
-  total = sum_of(scenario.machines.map(plan => plan.capacity))
+pub fn share(held: Resources, total: Resources) -> (Int, Int, Text) {
   if held.cpus * total.memory < held.memory * total.cpus {
     (held.memory, total.memory, "GB")
   } else {
