@@ -401,7 +401,7 @@ fn SmallTeam.plan(self) -> TeamPlan {
   }
 }
 
-fn can_answer_in_time(team: TeamPlan, scenario: Scenario) -> Bool {
+pub fn can_answer_in_time(team: TeamPlan, scenario: Scenario) -> Bool {
   quickest = 2 * scenario.conditions.min_delay + team.habits.answer_delay
   team.habits.ignores_every != 1 and quickest < scenario.timing.offer_timeout
 }

@@ -132,6 +132,11 @@ test "a run that ends before the timeout is still rebuilding" with scenarios {
   check_golden("ends-before-timeout", "--every 20")
 }
 
+test "after a restart, a lost launch is made again, and one on a missing machine isn't"
+    with scenarios {
+  check_golden("missing-but-busy", "--every 20")
+}
+
 test "a report_timeout of 0 is refused" with scenarios {
   scenario = [
     `{"timing": {"report_timeout": 0}, "machines": [{"name": "m1", "cpus": 2, "memory": 4}],`,

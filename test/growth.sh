@@ -57,6 +57,34 @@ save() {
   fi
 }
 
+# Takes the number of machines, the number of teams and the run's length. The allocator restarts once
+# every machine is full. All but the first are missing from then on, and every second one joins again
+# near the end.
+miss() {
+  awk -v machines="$1" -v teams="$2" -v ticks="$3" 'BEGIN {
+    printf "{\"ticks\": %d, \"timing\": {\"report_timeout\": 3}, \"machines\": [", ticks
+    for (i = 0; i < machines; i++)
+      printf "%s{\"name\": \"m%d\", \"cpus\": 1, \"memory\": 1}", i ? "," : "", i
+    printf "], \"teams\": ["
+    for (i = 0; i < teams; i++)
+      printf "%s{\"name\": \"t%d\", \"cpus\": 1, \"memory\": 1, \"tasks\": %d, \"duration\": %d}",
+        i ? "," : "", i, machines, ticks
+    printf "], \"crashes\": [{\"at\": 10, \"ticks\": 0}], \"cuts\": ["
+    for (i = 1; i < machines; i++)
+      printf "%s{\"node\": \"m%d\", \"at\": 10, \"ticks\": %d}", (i > 1) ? "," : "", i, i % 2 ? ticks : ticks - 20
+    printf "]}"
+  }' > scenario.json
+
+  code=0
+  "$PROGRAM" --every "$3" scenario.json > out || code=$?
+  full=$(grep -cE '^m[0-9]+ +0/0 +0/0 +1/1 ' out || true)
+  missing=$(grep '^The books are still missing' out | tr , '\n' | grep -c . || true)
+  if [ "$code" != 0 ] || [ "$full" != $(($1 / 2)) ] || [ "$missing" != $(($1 / 2)) ]; then
+    echo "miss $*: exit code $code, with $full machines full and $missing missing"
+    status=1
+  fi
+}
+
 #    machines cpus teams cuts   ticks
 fill 1        8000 1     0      16010
 fill 80000    4    1     0      20
@@ -67,5 +95,9 @@ fill 10000    20   2     100000 50
 save 1        8000 1     16000
 save 80000    20   1     20
 save 2        40   40000 50
+
+#    machines teams ticks
+miss 80000    1     50
+miss 4        40000 50
 
 exit "$status"

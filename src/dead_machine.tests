@@ -1,0 +1,84 @@
+// What a dead machine may cost the teams, with `report_timeout`. The auditor follows each run, so
+// no machine is offered before it has reported, and no task is started twice.
+import ./audit { Auditor, World, can_answer_in_time }
+import ./network { Cut, Span }
+import ./protocol { OfferId, Positive, Tick }
+import ./resources { Resources }
+import ./scenario { MachinePlan, Scenario }
+import ./simulation { Simulation }
+
+type Wait = Int where 1 <= it <= 30
+type Early = Int where 0 <= it <= 60
+
+const forever = Int.max_value()
+
+// Adds a machine, last in the list, which is cut off for that span.
+fn with_cut_machine(take scenario: Scenario, span: Span, timeout: Positive) -> Scenario {
+  scenario.cuts.push(Cut { node: :machine(scenario.machines.size), span })
+  scenario.machines.push(MachinePlan { name: "cut", capacity: Resources { cpus: 8, memory: 8 } })
+  scenario.timing.report_timeout = timeout
+  scenario
+}
+
+test "a machine that's dead from the start holds up no task" (
+  world: World,
+  seed: Int,
+  timeout: Wait,
+) {
+  set_time_limit(120s)
+  audit.audit(
+    with_cut_machine(world.crowded_scenario(seed), Span { at: 0, ticks: forever }, timeout)
+  )
+}
+
+// The allocator restarts at least twice while the machine is cut off.
+fn with_restarts(take scenario: Scenario, cut: Span, uptime: Tick, timeout: Positive) -> Scenario {
+  for count in 1..=2 {
+    scenario.crashes.push(Span { at: cut.at + count * uptime, ticks: 0 })
+  }
+
+  with_cut_machine(scenario, cut, timeout)
+}
+
+test "every task runs once, though a busy machine is missing after restarts" (
+  world: World,
+  seed: Int,
+  at: Early,
+  uptime: Wait,
+  timeout: Wait,
+) {
+  set_time_limit(120s)
+  audit.audit(with_restarts(world.scenario(seed), Span { at, ticks: 150 }, uptime, timeout))
+}
+
+test "a machine that dies for good holds up only the tasks that were accepted onto it" (
+  world: World,
+  seed: Int,
+  at: Early,
+  uptime: Wait,
+  timeout: Wait,
+) {
+  set_time_limit(120s)
+  scenario = with_restarts(world.scenario(seed), Span { at, ticks: forever }, uptime, timeout)
+  dead = scenario.machines.size - 1
+  var simulation = Simulation(scenario), auditor = Auditor(scenario), accepted = Set<OfferId>()
+
+  // For each team, the tasks that have neither started elsewhere nor been accepted onto it.
+  var left = scenario.teams.map(team => {
+    if can_answer_in_time(team, scenario) { Int(team.workload.tasks) } else { 0 }
+  })
+
+  while simulation.now < 200 or left.any(tasks => tasks > 0) {
+    expect simulation.now < 100_000
+    for event in auditor.step(edit simulation) {
+      match event {
+        :started(machine, launch) if machine != dead => left[launch.team] -= launch.batch.tasks
+        :answered(machine, answer, _) | :lost(:answer(machine, answer))
+          if machine == dead => if accepted.add(answer.offer) {
+            left[answer.team] -= answer.batch?.tasks else 0
+          }
+        else => {}
+      }
+    }
+  }
+}
