@@ -11,8 +11,8 @@ import ./savings {
   Cluster, Saving, Wait, are_savers_starved, count_passed_over, review, savings_in,
 }
 import ./tick_rules {
-  are_sent_in_order, expiries_keep_the_order, follows, has_same_reports, is_fair, is_recovered,
-  is_served, stands,
+  are_sent_in_order, expiries_keep_the_order, follows, has_same_machines, has_same_reports, is_fair,
+  is_first_tick, is_recovered, is_served, stands,
 }
 
 pub type Phase =
@@ -43,8 +43,23 @@ pub type Allocator {
     :rebuilding(reports) => reports.size
     :serving(books) => books.ledgers.size
   }
+  // A machine is waited for, or missing, just until a report of this epoch arrives from it.
+  claim every machine, contact in @contacts {
+    (contact.last_report is none) == match @phase {
+      :rebuilding(reports) => reports[machine] is none
+      :serving(books) => books.ledgers[machine].is_missing
+    }
+  }
   claim @waits.size == @requests.size and are_savers_starved(@waits, @timing)
-  claim every method { @epoch == old @epoch and @timing == old @timing }
+  // A machine is never saved before it has reported.
+  claim every wait in @waits {
+    if wait.saving is some(saving) {
+      @contacts.get(saving.machine) is some(contact) and contact.last_report is not none
+    }
+  }
+  claim every method {
+    @epoch == old @epoch and @timing == old @timing and @up_since == old @up_since
+  }
 
 // Whether each launch that's newly sent to a machine is one that the books have on that machine.
 spec fn Allocator.orders_only_booked_launches(
@@ -73,7 +88,7 @@ pub fn Allocator.new(
   timing: Timing,
   now: Tick,
 ) -> Allocator {
-  claim result.epoch == epoch and result.timing == timing
+  claim result.epoch == epoch and result.timing == timing and result.up_since == now
   claim result.phase is :rebuilding(reports)
     and reports.size == machine_count
     and every report in reports { report is none }
@@ -131,7 +146,8 @@ pub fn Allocator.receive_report(
     @contacts == (old @contacts).with_item_at(machine, Contact { last_report: now })
   }
 
-  // The books wait for every machine, and no longer. A report stands for its own machine alone.
+  // The last report that's awaited brings the books, and no other does. A report stands for its own
+  // machine alone.
   claim if old @phase is :rebuilding(before) and report.epoch == @epoch {
     is_complete = every at, heard in before { at == machine or heard is not none }
     match @phase {
@@ -144,24 +160,25 @@ pub fn Allocator.receive_report(
   // They then have each machine's capacity, and count all that it reported as running.
   claim if old @phase is :rebuilding(reports) and @phase is :serving(books) {
     books.ledgers.size == reports.size and every at, ledger in books.ledgers {
-      ledger.rebuilt == now
+      not ledger.is_missing
         and if at == machine {
-          ledger.capacity == report.capacity and ledger.launches == report.running
+          ledger.is_rebuilt_from(report, now)
         } else {
-          reports[at] is some(earlier)
-            and ledger.capacity == earlier.capacity
-            and ledger.launches == earlier.running
+          ledger.is_rebuilt_from(reports[at], now)
         }
     }
   }
 
-  // From then on, a report frees just what its machine has finished, and leaves the rest alone.
+  // From then on, a report enters its machine if that's missing. Otherwise it frees just what its
+  // machine has finished. It leaves the rest alone.
   claim if old @phase is :serving(before) and report.epoch == @epoch {
     @phase is :serving(books)
       and books.ledgers.size == before.ledgers.size
       and every at, ledger in books.ledgers {
         earlier = before.ledgers[at]
-        if at == machine {
+        if at == machine and earlier.is_missing {
+          ledger.is_rebuilt_from(report, now)
+        } else if at == machine {
           ledger.launches == earlier.launches.filter(launch => not report.has_finished(launch.id))
             and ledger.offer == earlier.offer
             and ledger.has_same_passes(earlier)
@@ -195,6 +212,9 @@ pub fn Allocator.receive_report(
 }
 
 fn rebuild(epoch: Int, reports: [Report?], team_count: Size, now: Tick, edit out: Outbox) -> Books {
+  claim result.ledgers.size == reports.size
+  claim every machine, ledger in result.ledgers { ledger.is_rebuilt_from(reports[machine], now) }
+
   books = Books.from_reports(epoch, reports, team_count, now)
   out.record(:rebuilt(books.accounts, books.missing()))
   books
@@ -257,8 +277,17 @@ pub fn Allocator.tick(edit self, now: Tick, edit out: Outbox) {
   claim @requests == old @requests
   claim has_same_reports(@contacts, old @contacts)
 
-  // However long a machine takes to report, nothing is assumed about it.
-  claim if old @phase is :rebuilding(_) { identical(self, old self) }
+  // The wait for reports ends just when its time is up and some have come. The books then have
+  // just the machines that sent those, and all that they're running.
+  claim if old @phase is :rebuilding(reports) {
+    if @timing.report_timeout is some(timeout)
+        and now >= @up_since + timeout
+        and (any heard in reports { heard is not none }) {
+      @phase is :serving(books) and is_first_tick(books, reports, out.messages, now)
+    } else {
+      identical(self, old self)
+    }
+  }
 
   spec needs = (old @requests).map(request => request.need)
 
@@ -276,22 +305,38 @@ pub fn Allocator.tick(edit self, now: Tick, edit out: Outbox) {
 
   claim if @timing.patience is none { @savings().is_empty() }
 
-  // A silent machine is never newly offered.
+  // A silent machine is never newly offered, and nor is one that hasn't reported in this epoch.
   claim every message in out.messages {
     if message is :offer(_, offer) and not (old out.messages).has(message) {
-      not (old @contacts)[offer.machine].is_silent(now, @timing)
+      contact = (old @contacts)[offer.machine]
+      contact.last_report is not none and not contact.is_silent(now, @timing)
     }
   }
 
-  // No other machine's spare capacity is held back from an eligible team, and none is left with a
-  // team whose time is up.
+  // Once the timeout has passed, what other machines do never keeps one that has reported out of
+  // the books.
+  claim every machine, contact in @contacts {
+    if @timing.report_timeout is some(timeout)
+        and now >= @up_since + timeout
+        and contact.last_report is not none {
+      @phase is :serving(books) and not books.ledgers[machine].is_missing
+    }
+  }
+
+  // Unless a machine is silent, its spare capacity is never held back from an eligible team.
+  claim if @phase is :serving(books) {
+    every machine, ledger in books.ledgers {
+      @contacts[machine].is_silent(now, @timing)
+        or not is_due_an_offer(ledger, machine, needs, @savings(), now, @timing)
+    }
+  }
+
+  // The new offers are all sent, and none is left with a team whose time is up.
   claim if old @phase is :serving(before) {
     @phase is :serving(books)
       and are_sent_in_order(books, before, out.messages)
       and every machine, ledger in books.ledgers {
-        (@contacts[machine].is_silent(now, @timing)
-            or not is_due_an_offer(ledger, machine, needs, @savings(), now, @timing))
-          and follows(ledger, before.ledgers[machine], now, @timing)
+        follows(ledger, before.ledgers[machine], now, @timing)
       }
   }
 
@@ -363,6 +408,8 @@ pub fn Allocator.tick(edit self, now: Tick, edit out: Outbox) {
 }
 
 fn recover_offers(edit books: Books, now: Tick, edit out: Outbox) {
+  claim has_same_machines(books, old books)
+
   for machine in 0..books.ledgers.size {
     invariant books.ledgers.size == old books.ledgers.size
     invariant every at, ledger in books.ledgers {
@@ -397,6 +444,7 @@ fn make_offers(
   claim savings_in(waits) == savings_in(old waits)
   claim if are_savers_starved(old waits, timing) { are_savers_starved(waits, timing) }
 
+  claim has_same_machines(books, old books)
   claim are_sent_in_order(books, old books, out.messages)
   claim every message in out.messages {
     (old out.messages).has(message)
@@ -436,10 +484,7 @@ fn make_offers(
       }
     }
 
-    invariant every at, ledger in books.ledgers {
-      ledger.capacity == (old books.ledgers)[at].capacity
-        and ledger.rebuilt == (old books.ledgers)[at].rebuilt
-    }
+    invariant has_same_machines(books, old books)
 
     invariant every team, wait in waits {
       wait.saving == (old waits)[team].saving and wait.passed_over >= (old waits)[team].passed_over

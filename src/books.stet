@@ -90,6 +90,12 @@ pub fn Books.from_reports(epoch: Int, reports: [Report?], team_count: Size, now:
   }
 
   for machine, heard in reports {
+    invariant books.ledgers.size == reports.size and books.last_offer == OfferId { epoch }
+    invariant every account in books.accounts { account.last_offer == 0 }
+    invariant every at, ledger in books.ledgers {
+      ledger.is_rebuilt_from(if at < machine { reports[at] } else { none }, now)
+    }
+
     if heard is some(report) { books.join(machine, report, now) }
   }
 
@@ -99,6 +105,11 @@ pub fn Books.from_reports(epoch: Int, reports: [Report?], team_count: Size, now:
 // Enters a missing machine, with all that it's running.
 pub fn Books.join(edit self, machine: MachineId, report: Report, now: Tick) {
   require machine < @ledgers.size and @ledgers[machine].is_missing
+
+  claim @last_offer == old @last_offer
+  claim every at, ledger in @ledgers {
+    if at == machine { ledger.is_rebuilt_from(report, now) } else { ledger == (old @ledgers)[at] }
+  }
 
   for done, launch in report.running {
     invariant @accounts.size == old @accounts.size
@@ -120,6 +131,8 @@ pub fn Books.join(edit self, machine: MachineId, report: Report, now: Tick) {
 
 // The machines that haven't entered the books, in listed order.
 pub fn Books.missing(self) -> List<MachineId> {
+  claim every machine, ledger in @ledgers { result.has(machine) == ledger.is_missing }
+
   var missing = List<MachineId>()
   for machine, ledger in @ledgers {
     if ledger.is_missing { missing.push(machine) }

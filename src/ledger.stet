@@ -114,14 +114,19 @@ pub spec fn Ledger.records_expiry(self, before: Ledger, now: Tick) -> Bool {
 }
 
 // Whether the ledger has just what the machine reported, or is missing if it hasn't.
-pub spec fn Ledger.is_rebuilt_from(self, heard: Report?, now: Tick) -> Bool {
-  @offer is none and @passed.is_empty() and @on_notice.is_empty() and match heard {
+pub spec fn Ledger.matches(self, heard: Report?, now: Tick) -> Bool {
+  match heard {
     none => @is_missing
     some(report) => not @is_missing
       and @capacity == report.capacity
       and @launches == report.running
       and @rebuilt == now
   }
+}
+
+// The same, and nothing has happened to it since.
+pub spec fn Ledger.is_rebuilt_from(self, heard: Report?, now: Tick) -> Bool {
+  @matches(heard, now) and @offer is none and @passed.is_empty() and @on_notice.is_empty()
 }
 
 // Keeps a machine's place in the list until it reports.

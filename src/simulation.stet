@@ -31,8 +31,8 @@ pub fn Simulation.new(take scenario: Scenario) -> Simulation {
 
 // Runs one tick, and returns what happened in it, in order.
 pub fn Simulation.step(edit self) -> List<Event> {
-  claim before Allocator.new(epoch, _, _, timing, _) {
-    epoch > old @saved_epoch and timing == old @scenario.timing
+  claim before Allocator.new(epoch, _, _, timing, now) {
+    epoch > old @saved_epoch and timing == old @scenario.timing and now == old @now
   }
 
   // An answer or a report is judged by the tick in which it arrives.

@@ -60,6 +60,17 @@ fn Team.waiting(self, now: Tick) -> Int {
 }
 
 pub fn Team.receive_statement(edit self, statement: Statement) {
+  // Tasks that were launched on a missing machine, or set aside for it, stay that way.
+  claim every machine, tasks in old @launched.by_machine.value {
+    if statement.missing.has(machine) and not statement.launched.by_machine.value.has(machine) {
+      @launched.by_machine.value.get(machine) == tasks
+    }
+  }
+
+  claim every promise in old @promises {
+    if statement.missing.has(promise.machine) { @promises.has(promise) }
+  }
+
   // An older one may count fewer launches, and the promises that stood for them are gone.
   if statement.sent < @last_statement { return }
   @last_statement = statement.sent

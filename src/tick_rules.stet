@@ -4,7 +4,7 @@ import ./contact { Contact }
 import ./fairness { TeamId }
 import ./forecast { is_room_due }
 import ./ledger { Ledger }
-import ./protocol { Message, Need, Offer, Tick, Timing }
+import ./protocol { MachineId, Message, Need, Offer, Report, Tick, Timing }
 import ./savings { Saving }
 
 // Whether the books have just this offer open to this team, and show that it was the eligible team
@@ -31,13 +31,17 @@ pub spec fn is_fair(
 pub spec fn are_sent_in_order(books: Books, before: Books, messages: [Message]) -> Bool {
   books.ledgers.size == before.ledgers.size and every machine, ledger in books.ledgers {
     if ledger.offer is some(open) and before.ledgers[machine].offer != open {
-      open.id > before.last_offer
-        and messages.has(:offer(open.team, Offer { id: open.id, machine, size: open.size }))
-        and every earlier in 0..machine {
-          if books.ledgers[earlier].offer is some(other) { other.id < open.id }
-        }
+      open.id > before.last_offer and is_sent_in_order(books, machine, messages)
     }
   }
+}
+
+spec fn is_sent_in_order(books: Books, machine: MachineId, messages: [Message]) -> Bool {
+  some(open) = books.ledgers[machine].offer else return true
+  messages.has(:offer(open.team, Offer { id: open.id, machine, size: open.size }))
+    and every earlier in 0..machine {
+      if books.ledgers[earlier].offer is some(other) { other.id < open.id }
+    }
 }
 
 // An offer that's new since a tick's expiries is just one that's new since its start.
@@ -56,6 +60,19 @@ pub proof fn expiries_keep_the_order(
   }
 
   claim are_sent_in_order(books, before, messages)
+}
+
+// Whether the books have just what was reported, and the offers that have been sent from them, in
+// the machines' order.
+pub spec fn is_first_tick(
+  books: Books,
+  reports: [Report?],
+  messages: [Message],
+  now: Tick,
+) -> Bool {
+  books.ledgers.size == reports.size and every machine, ledger in books.ledgers {
+    ledger.matches(reports[machine], now) and is_sent_in_order(books, machine, messages)
+  }
 }
 
 // What a tick may do to one machine's ledger. It leaves an offer alone until its time is up. Then
@@ -104,6 +121,16 @@ spec fn has_no_old_offer(ledger: Ledger, now: Tick, timing: Timing) -> Bool {
     open.made == now and open.timeout == timing.offer_timeout
   } else {
     true
+  }
+}
+
+// Neither half changes which machines are in the books, or since when.
+pub spec fn has_same_machines(books: Books, before: Books) -> Bool {
+  books.ledgers.size == before.ledgers.size and every machine, ledger in books.ledgers {
+    earlier = before.ledgers[machine]
+    ledger.capacity == earlier.capacity
+      and ledger.rebuilt == earlier.rebuilt
+      and ledger.is_missing == earlier.is_missing
   }
 }
 
