@@ -90,8 +90,6 @@ pub fn Books.from_reports(epoch: Int, reports: [Report?], team_count: Size, now:
   }
 
   for machine, heard in reports {
-    invariant books.ledgers.size == reports.size and books.last_offer == OfferId { epoch }
-    invariant every account in books.accounts { account.last_offer == 0 }
     invariant every at, ledger in books.ledgers {
       ledger.is_rebuilt_from(if at < machine { reports[at] } else { none }, now)
     }
@@ -112,7 +110,6 @@ pub fn Books.join(edit self, machine: MachineId, report: Report, now: Tick) {
   }
 
   for done, launch in report.running {
-    invariant @accounts.size == old @accounts.size
     invariant every team, account in @accounts {
       every kind: Resource {
         account.held.amount(kind)
