@@ -36,7 +36,7 @@ are in parentheses.
 | `machines` | A list of `name`, `cpus` and `memory` |
 | `teams` | A list of `name`, the `cpus`, `memory` and `duration` of one task, and the number of `tasks`. A team may also have `arrives` (0), `per_offer` (1: the most tasks it launches from one offer), `answer_delay` (0), `ignores_every` (never: with 3, it ignores every third offer) and `avoids` (none: the machines that it declines) |
 | `ticks`, `seed` | The run's length (100), and the network's seed (1) |
-| `timing` | `offer_timeout` (8), `cooldown` (20: how long a team sits out on a machine after declining an offer of it, or after an expiry that it isn't let off), `heartbeat` (5: how often nodes repeat themselves) and `patience` (none: how many times a team is passed over before a machine is saved for it) |
+| `timing` | `offer_timeout` (8), `cooldown` (20: how long a team sits out on a machine after declining an offer of it, or after an expiry that it isn't let off), `heartbeat` (5: how often nodes repeat themselves), `patience` (none: how many times a team is passed over before a machine is saved for it) and `report_timeout` (none: how long after its start the allocator waits for every machine's report) |
 | `network` | `loss_percent` (0), `duplicate_percent` (0), `min_delay` (1) and `max_delay` (1) |
 | `crashes` | A list of `at` and `ticks`, for when the allocator is down. With 0 ticks it restarts at once |
 | `cuts` | A list of `node`, `at` and `ticks`. Messages sent to or from that machine or team in that time are lost |
@@ -49,8 +49,9 @@ are in parentheses.
   finished, and sends it until the machine confirms it.
 - **A machine** (src/machine.stet) reports all that it's running. Once it has heard of an epoch it
   refuses launches from earlier ones, so a restarted allocator can trust that report.
-- **A team** (src/team.stet) sets tasks aside when it accepts. The allocator's regular statement tells
-  it how many were launched and which offers are open, and the rest go back to waiting.
+- **A team** (src/team.stet, with placements) sets tasks aside when it accepts. The allocator's regular
+  statement tells it how many were launched on each machine in the books and which offers are open, and
+  the rest of those that it set aside for these machines go back to waiting.
 
 None of them uses a clock or a network. src/simulation.stet gives them the time and their messages.
 
@@ -65,6 +66,21 @@ A machine that hasn't been heard from for more than three heartbeats is silent, 
 until it reports again. Tasks already accepted onto a silent machine still wait for it. A cooldown runs
 on during a silence, which is a limit of rule 6 in NOTES.md: teams that ignore offers can keep a
 machine for as long as it keeps going silent.
+
+## Missing machines
+
+After each start, the allocator makes no offers until every machine has reported, so one dead machine
+stops the cluster. With `report_timeout`, it waits only that long, and then rebuilds its books from the
+reports that it has, as soon as it has any. The other machines are missing. They aren't offered or saved,
+and don't count in the shares that decide offers. Each is still called at every heartbeat, and joins the
+books when it reports:
+
+    15  the books are rebuilt without m2: nothing is running
+    34  m2 joins the books: web uses 1 cpu and 1 GB
+
+Those lines are from test/golden/missing-but-busy.json. Machines that are still missing at the end are
+named after the books. A team doesn't run tasks elsewhere that it had accepted onto a missing machine,
+since they may have started there. If the machine never comes back, those tasks wait for good.
 
 ## Saving room for large tasks
 
@@ -93,9 +109,9 @@ those beside 6,000 launches take about 7 ms a tick.
 Proved:
 - **Fair offers.** Each offer that's put on the network goes to an eligible team, and no eligible
   team has a lower dominant share. Shares are compared exactly, and count all that the books have as
-  used or on offer on every machine, including offers made earlier in the same tick. That the books
-  match what's really running is only tested. For a team that's tied with a saver, see "Who is held
-  back".
+  used or on offer on every machine that's in them, including offers made earlier in the same tick. The
+  totals are those machines' capacity. That the books match what's really running is only tested. For
+  a team that's tied with a saver, see "Who is held back".
 - **Who is eligible.** The allocator goes by the latest request that it has had from each team. A
   team sits out on a machine only after its own offer there was declined or expired, and for just
   the time that NOTES.md gives. A team asks for room just when, by its own count, it has a task
@@ -114,6 +130,13 @@ Proved:
   machine, in this epoch, was declined or expired too. Any other expiry restarts nobody's cooldown.
 - **Silent machines.** No offer of a machine is sent once more than three heartbeats' worth of ticks
   have passed since a report of this epoch last arrived from it.
+- **Missing machines.** A machine is never offered or saved before a report of this epoch has arrived
+  from it, and adds nothing to the shares in the books. Once `report_timeout` has passed, each of the
+  allocator's ticks has every machine that has reported in the books, and offers them as the next point
+  says, starting in the tick of the rebuilding (rules 12 and 13 of NOTES.md). A missing machine's first
+  report enters its capacity and all that it's running. A team keeps the tasks that it set aside for a
+  machine that a statement calls missing, and its count of launches there if the statement gives none.
+  That statements say this rightly, and that missing machines are called for, is only tested.
 - **Which offers are made.** Once it has books, each of the allocator's ticks withdraws the offers
   whose time is up, and no others. It then leaves no machine without an offer if it has spare
   capacity and an eligible team and isn't silent, and offers them in their order. Where that team is
@@ -131,10 +154,11 @@ Proved:
 - **Launches.** A team never decides on the same offer twice. A timely acceptance that fits its offer
   is entered in the books as a launch, and a machine never starts the same launch twice. Each report
   that a machine sends has its capacity and all that it's running. The books are rebuilt as soon as
-  every machine has reported in the new epoch, and not before, and a later report frees just the
-  launches that it shows as finished. That these steps together keep rules 4 and 5 of NOTES.md,
-  whatever the network does, is only tested. So is the first half of rule 6, that teams that decline
-  or ignore offers can't keep a machine for good.
+  every machine has reported in the new epoch, or in the first tick when `report_timeout` has passed and
+  some have, and not before. Once a machine is in them, its reports free just the launches that they
+  show as finished. That these steps together keep rules 4 and 5 of NOTES.md, whatever the network
+  does, is only tested. So is the first half of rule 6, that teams that decline or ignore offers can't
+  keep a machine for good.
 
 Checked at run time, where a failure would stop the run: a launch fits in what its machine really has
 free, a report that the books are rebuilt from fits in its machine, a saved machine would still have
@@ -148,12 +172,16 @@ Only tested:
   machines and 5 teams, tasks that need only cpus or only memory, messages that take up to 10 ticks
   and answers that are held back for up to 30. One script runs 1,000 machines and 100 teams, and
   checks how they end. Another puts a time limit on runs with 8,000 tasks on one machine, 80,000
-  machines, 80,000 teams or 100,000 cuts, and on runs of about those sizes that save room.
+  machines, 80,000 teams or 100,000 cuts, and on runs of about those sizes that save room or have
+  missing machines.
 - On those clusters, a plain model (src/model.tests) hears the same messages as the allocator, and
-  works out for itself who is eligible, who is let off, which machines are silent or saved and which
-  offers have to be sent. Each offer's explanation, the lines about savings, the numbers in the three
-  tables and the machines that a run ends up waiting for are compared with it and with the machines'
-  starts and finishes.
+  works out for itself who is eligible, who is let off, which machines are missing, silent or saved and
+  which offers have to be sent. Each offer's explanation, the lines about rebuilding, joining and
+  savings, the numbers in the three tables and the machines that a run ends up waiting for are compared
+  with it and with the machines' starts and finishes.
+- On generated clusters with `report_timeout` (src/dead_machine.tests), a machine that's dead from the
+  start holds up no task, and one that dies later holds up only those that were accepted onto it. Every
+  task runs once, even if a busy machine is missing after restarts and then joins.
 - On generated clusters with `patience` and no faults (src/savings.tests), a team whose tasks each need
   a whole machine starts them all, beside teams whose small tasks never run out.
 - The rest of the log, the layout, reading scenarios, the network and the exit codes are tested by
