@@ -106,44 +106,49 @@ those beside 6,000 launches take about 7 ms a tick.
 
 ## What's proved, and what's tested
 
+The proofs are about what each node does with a message or a tick. That the simulation runs every node in
+every tick, and delivers each message to the right node under the right sender's name, is only tested. So
+is that the books match what's really running. Rule numbers below are those of NOTES.md.
+
 Proved:
 - **Fair offers.** Each offer that's put on the network goes to an eligible team, and no eligible
-  team has a lower dominant share. Shares are compared exactly, and count all that the books have as
-  used or on offer on every machine that's in them, including offers made earlier in the same tick. The
-  totals are those machines' capacity. That the books match what's really running is only tested. For
-  a team that's tied with a saver, see "Who is held back".
+  team has a lower dominant share. Shares are compared exactly. They count all that's used or on offer
+  in the books, including offers made earlier in the same tick, out of the capacity of the machines in
+  the books.
+- **Ties.** Of eligible teams with equal shares, the one that has waited longest for an offer is chosen,
+  and after that the first on the way round the list from the epoch's start. If the team at that start
+  holds nothing in the books, it gets the first offer of the epoch that it's eligible for.
+- **Which offers are made.** Once it has books, each of the allocator's ticks withdraws the offers
+  whose time is up, and no others. It then offers, in listed order, each machine in the books that has
+  spare capacity, an eligible team and no open offer, and isn't silent.
 - **Who is eligible.** The allocator goes by the latest request that it has had from each team. A
   team sits out on a machine only after its own offer there was declined or expired, and for just
   the time that NOTES.md gives. A team asks for room just when, by its own count, it has a task
-  that's neither launched nor set aside. That its count is right is only tested.
-- **Who is held back.** Each choice of a team holds back just those that are behind a saver of that
-  machine in line, and whose tasks could be due to end after that saver's room is due (rules 9 and 10 of
-  NOTES.md). For the offers that a whole tick sends, that's proved where the two teams' shares differ,
-  and only tested where they tie. Without `patience`, nothing is ever saved.
-- **When room is due.** After each tick, every saving has the exact tick when its team's room is due by
-  the books. Its team is asking for room and isn't sitting out there, and its machine isn't silent.
-- **Starving and saving.** Counting an offer adds one for just the teams that it passed over. The two
-  steps start, move and end just the savings that NOTES.md gives, and a restart forgets them all. That
-  each tick takes those steps and counts each offer once is only tested, and so is rule 11, that smaller
-  tasks can't keep a team out for good.
+  that's neither launched nor set aside. That its count is right is only tested, and so is the reason
+  that an explanation gives for a team that isn't eligible.
 - **One lost offer or answer.** An expiry makes a team sit out just when its previous offer of that
   machine, in this epoch, was declined or expired too. Any other expiry restarts nobody's cooldown.
+- **Saving room.** Given how often a team has been passed over, its saving starts, moves and ends just as
+  NOTES.md says. A restart forgets all savings, and without `patience` there are none. That those counts
+  are right, and that each tick acts on them, is only tested. So is rule 11, that smaller tasks can't
+  keep a team out for good.
+- **When room is due.** After each tick, every saving has the exact tick when its team's room is due by
+  the books. Its team is asking for room and isn't sitting out there, and its machine isn't silent.
+- **Who is held back.** A machine that's saved for a team is kept from just those teams that are behind
+  it in line, and whose tasks could be due to end after its room is due (rules 9 and 10). The line has
+  the lowest share first, and breaks ties as above.
 - **Silent machines.** No offer of a machine is sent once more than three heartbeats' worth of ticks
   have passed since a report of this epoch last arrived from it.
-- **Missing machines.** A machine is never offered or saved before a report of this epoch has arrived
-  from it, and adds nothing to the shares in the books. Once `report_timeout` has passed, each of the
-  allocator's ticks has every machine that has reported in the books, and offers them as the next point
-  says, starting in the tick of the rebuilding (rules 12 and 13 of NOTES.md). A missing machine's first
-  report enters its capacity and all that it's running. A team keeps the tasks that it set aside for a
-  machine that a statement calls missing, and its count of launches there if the statement gives none.
-  That statements say this rightly, and that missing machines are called for, is only tested.
-- **Which offers are made.** Once it has books, each of the allocator's ticks withdraws the offers
-  whose time is up, and no others. It then leaves no machine without an offer if it has spare
-  capacity and an eligible team and isn't silent, and offers them in their order. Where that team is
-  only eligible because it's ahead of a saver, this is proved of each choice, and tested of the tick.
-- **Ties.** The choice among equal shares follows the record of each team's last offer, which each new
-  offer updates, and then goes round the list from the epoch's start. If the team at that start holds
-  nothing in the books, it gets the first offer of the epoch that it's eligible for.
+- **Rebuilding.** Each report that a machine sends has its capacity and all that it's running. The books
+  are rebuilt as soon as every machine has reported in the new epoch, or in the first tick when
+  `report_timeout` has passed and some have, and not before. From that tick on, every machine that has
+  reported is in the books, and is offered as above (rule 12).
+- **Missing machines.** Until a report of this epoch arrives from a machine, it's never offered (rule 13)
+  or saved, and adds nothing to the shares in the books. That report enters its capacity and all that
+  it's running. That missing machines are called for their reports is only tested.
+- **Tasks on missing machines.** When a statement says that a machine is missing, and gives no count for
+  it, the team keeps the tasks that it had launched or set aside there. That statements are right, and
+  that the team's other tasks aren't held up, is only tested.
 - **Capacity.** In the books, each machine's free, offered and used resources add up to its capacity,
   and none is negative. On the machine itself, so do what's free and what's running.
 - **Withdrawn offers.** An answer to an offer that isn't open to that team, or whose time is up,
@@ -152,13 +157,15 @@ Proved:
   answer from an earlier one launches nothing. The allocator only orders a machine to launch what
   the books have on that machine.
 - **Launches.** A team never decides on the same offer twice. A timely acceptance that fits its offer
-  is entered in the books as a launch, and a machine never starts the same launch twice. Each report
-  that a machine sends has its capacity and all that it's running. The books are rebuilt as soon as
-  every machine has reported in the new epoch, or in the first tick when `report_timeout` has passed and
-  some have, and not before. Once a machine is in them, its reports free just the launches that they
-  show as finished. That these steps together keep rules 4 and 5 of NOTES.md, whatever the network
-  does, is only tested. So is the first half of rule 6, that teams that decline or ignore offers can't
-  keep a machine for good.
+  is entered in the books as a launch, and a machine never starts the same launch twice. Once a machine
+  is in the books, its reports free just the launches that they show as finished. That a launch really
+  starts is only tested. So is that, whatever the network does, room in use is never offered (rule 4),
+  each task runs once (rule 5), and teams that decline or ignore offers can't keep a machine (rule 6).
+
+Two things above are proved of each choice of a team, but only tested of the offers that a whole tick
+sends. One is the order of teams with equal shares, including whether one's saving holds the other back.
+The other is that a saved machine does get offered when a team is eligible only by being ahead in line of
+the team that it's saved for.
 
 Checked at run time, where a failure would stop the run: a launch fits in what its machine really has
 free, a report that the books are rebuilt from fits in its machine, a saved machine would still have
