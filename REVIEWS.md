@@ -64,3 +64,60 @@ as only tested:
 - One missing machine holds the tasks that were set aside for all the others, and a join miscounts the tasks
   that its machine has started.
 - A machine skips launches that it's ordered to start.
+
+## 2027-01-08, at 59b862d
+
+**No bug found.** This review looked where the one above didn't. These were tried on the built program:
+
+- 20,000 random clusters with even delays, cuts and restarts, against a separate simulator of the rules in NOTES.md,
+  written after reading the code. Every line matched, spacing aside. That covers the reason in each row of an
+  explanation, when teams are starved, ties with savers, and all three tables. A saving held a team back in 4,353.
+- 4,000 clusters on lossy networks, each run again in ways that should agree: with `--quiet`, fewer `--ticks` or
+  `--seed`, with faults reordered and doubled, with cpus and memory swapped and scaled up, and with a huge
+  `patience` and `report_timeout` in place of none.
+- 12,000 runs of rules 6 and 11 beside teams that are dead, late, or ignore or decline everything. The team under
+  test always finished its tasks.
+- Repeated, misspelled and null fields, fractions, a byte order mark, other encodings, wide and invisible names,
+  the edges of each option, and the network's rates of loss and repeats.
+- Size, with `--quiet`: 1,000 machines by 500 mixed teams for 1,000 ticks takes 3 s, or 14 s with `patience`. With
+  100 teams that soon run out of work, 20,000 ticks take 16 s. Memory grows with machines times teams: 10,000 by
+  2,000 takes 810 MB.
+
+### For the owner to decide
+
+Each of these follows NOTES.md, but could hurt a team. The worst is first.
+
+1. **Should other teams' declines restart a team's cooldown without limit?** Here `big` is cut off for 15 ticks, and
+   sits out on m2 from tick 18. A one-task team then arrives every 10 ticks. Each is offered both machines, takes
+   m1 and declines m2. So `big` holds nothing and is never offered m2 again in 1,000 ticks, while nothing ever runs
+   there. `patience` doesn't help. Without the small teams, it starts at tick 41. README.md's table says that
+   `cooldown` (20) is "how long a team sits out", and doesn't mention this.
+
+       python3 -c 'import json; print(json.dumps({"ticks": 1000,
+         "machines": [{"name": "m1", "cpus": 2, "memory": 2}, {"name": "m2", "cpus": 8, "memory": 8}],
+         "teams": [{"name": "big", "cpus": 8, "memory": 1, "tasks": 1, "duration": 5}] + [
+           {"name": f"j{i}", "cpus": 1, "memory": 1, "tasks": 1, "duration": 5, "arrives": 20 + 10 * i}
+           for i in range(100)],
+         "cuts": [{"node": "big", "at": 1, "ticks": 15}]}))' | tmp/main -
+
+2. **Should a restart put off when a running task is due to end?** Here the room for `big` is due at tick 1004. After
+   the restart at 990 the log says 1992, though `long` still ends at 1005. So tasks of 900 ticks are let in ahead,
+   and `big` starts at tick 1912, against 1009 without the restart.
+
+       {"ticks": 3000, "timing": {"patience": 1}, "machines": [{"name": "m1", "cpus": 4, "memory": 4}],
+        "teams": [{"name": "long", "cpus": 1, "memory": 1, "tasks": 1, "duration": 1000},
+                  {"name": "big", "cpus": 4, "memory": 1, "tasks": 1, "duration": 5, "arrives": 10},
+                  {"name": "web", "cpus": 1, "memory": 1, "tasks": 9999, "duration": 5, "arrives": 10},
+                  {"name": "batch", "cpus": 1, "memory": 1, "tasks": 9, "duration": 900, "arrives": 1000}],
+        "crashes": [{"at": 990, "ticks": 0}]}
+
+3. **Should an epoch that lasts no longer than a heartbeat still send statements?** It sends none, so while restarts
+   come that often, the tasks of a lost acceptance stay set aside. Here `a` starts none of its 4 tasks, though there
+   are books and an idle machine for 48 ticks in every 50. With a restart every 51 ticks, they start at tick 56.
+   README.md warns of frequent restarts, but for other reasons.
+
+       python3 -c 'import json; print(json.dumps({"ticks": 1000, "timing": {"heartbeat": 50},
+         "machines": [{"name": "m1", "cpus": 4, "memory": 4}],
+         "teams": [{"name": "a", "cpus": 1, "memory": 1, "tasks": 4, "duration": 5, "per_offer": 4}],
+         "cuts": [{"node": "a", "at": 3, "ticks": 1}],
+         "crashes": [{"at": at, "ticks": 0} for at in range(50, 1000, 50)]}))' | tmp/main -
