@@ -150,6 +150,11 @@ test "a report_timeout of 0 is refused" with scenarios {
   })
 }
 
+test "a lost acceptance's tasks start, though the allocator restarts once a heartbeat"
+    with scenarios {
+  check_golden("lost-acceptance", "--quiet --every 500")
+}
+
 type Length = Int where 20 <= it <= 120
 type Interval = Int where 1 <= it <= 7
 
