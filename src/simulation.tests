@@ -93,6 +93,42 @@ test "wherever a working team is listed, it starts a task within one epoch for e
   expect started(Scenario { machines: [machine_of(4, 4)], teams, crashes, ticks })[before.size] > 0
 }
 
+type Few = Int where 1 <= it <= 3
+type Early = Int where 0 <= it <= 12
+type Heartbeat = Int where 1 <= it <= 60
+
+// It takes 7 ticks to rebuild the books, have a request after a statement, and have an answer.
+type SettlingTime = Int where 7 <= it <= 60
+
+test "whichever of a team's messages are lost, its tasks start once though restarts never stop" (
+  team_count: Few,
+  losses: List<(Few, Early, Few)>,
+  uptime: SettlingTime,
+  heartbeat: Heartbeat,
+  has_dead_machine: Bool,
+) {
+  workload = Workload { task: Resources { cpus: 1, memory: 1 }, tasks: 4, duration: 5 }
+  team = TeamPlan { name: "team", workload, habits: Habits { per_offer: 4 } }
+  var scenario = Scenario {
+    machines: [machine_of(12, 12)],
+    teams: List.filled(team_count, team),
+    ticks: 20 * uptime,
+    timing: Timing { heartbeat },
+    cuts: losses.map(((pick, at, ticks)) => {
+      Cut { node: :team(pick % team_count), span: Span { at, ticks } }
+    }),
+    crashes: List.filled_by(20, i => Span { at: (i + 1) * uptime, ticks: 0 }),
+  }
+
+  if has_dead_machine {
+    scenario.machines.push(machine_of(1, 1))
+    scenario.cuts.push(Cut { node: :machine(1), span: Span { at: 0, ticks: scenario.ticks } })
+    scenario.timing.report_timeout = 2
+  }
+
+  expect started(scenario) == List.filled(team_count, 4)
+}
+
 test "nothing is offered while one machine has been silent since the start" {
   cut = Cut { node: :machine(1), span: Span { at: 0, ticks: 100 } }
   scenario = Scenario { ..classic(), machines: [machine_of(9, 18), machine_of(1, 1)], cuts: [cut] }
