@@ -77,6 +77,9 @@
   also forgets the counts and savings below, and doesn't log that.
 - Tasks that are set aside for an acceptance don't count as waiting, even if it's delayed or lost,
   until a statement shows that they weren't launched.
+- Once there are books, each team is sent its statement at each heartbeat. In every epoch but the first,
+  it's also sent one in the tick when the books are rebuilt, unless that's a heartbeat. Statements go in
+  listed order, after that tick's offers.
 - The table of shares counts what's really running. An offer's explanation has the allocator's view,
   which also counts open offers, and launches that it doesn't yet know have finished.
 - The log leaves out lost reports, requests and statements, since each heartbeat repeats them.

@@ -49,9 +49,10 @@ are in parentheses.
   finished, and sends it until the machine confirms it.
 - **A machine** (src/machine.stet) reports all that it's running. Once it has heard of an epoch it
   refuses launches from earlier ones, so a restarted allocator can trust that report.
-- **A team** (src/team.stet, with placements) sets tasks aside when it accepts. The allocator's regular
+- **A team** (src/team.stet, with placements) sets tasks aside when it accepts. The allocator's
   statement tells it how many were launched on each machine in the books and which offers are open, and
-  the rest of those that it set aside for these machines go back to waiting.
+  the rest of those that it set aside for these machines go back to waiting. A statement is sent at each
+  heartbeat, and as soon as the books are rebuilt after a restart.
 
 None of them uses a clock or a network. src/simulation.stet gives them the time and their messages.
 

@@ -402,7 +402,12 @@ pub fn Allocator.tick(edit self, now: Tick, edit out: Outbox) {
         message is :offer(_, _) or (old out.messages).has(message)
       }
 
-      if is_heartbeat { send_heartbeat(books, now, edit out) }
+      if is_heartbeat {
+        send_heartbeat(books, now, edit out)
+      } else if @epoch > 1 and now == books.rebuilt {
+        // Teams may have tasks set aside, and this epoch may not last until its next heartbeat.
+        send_statements(books, now, edit out)
+      }
     }
   }
 }
@@ -527,6 +532,10 @@ fn send_heartbeat(books: Books, now: Tick, edit out: Outbox) {
     }
   }
 
+  send_statements(books, now, edit out)
+}
+
+fn send_statements(books: Books, now: Tick, edit out: Outbox) {
   missing = Frozen.of(Set.of(books.missing()))
   for team in 0..books.accounts.size {
     out.send(:statement(team, statement(books, team, missing, now)))

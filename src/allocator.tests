@@ -160,3 +160,26 @@ test "a missing machine is called in its place among the orders, until it report
   expect allocator.sent_at(30) is [:orders(0, _), :orders(1, _), :statement(0, told)]
     and told.missing.keys() == [0]
 }
+
+test "after a restart, the tick of the rebuilding ends with one statement for each team" {
+  now = Tick(each(2, 5))  // Tick 5 is a heartbeat.
+  var allocator = Allocator(2, 1, 2, timing, 0)
+  allocator.hear(0, idle, now)
+  expect allocator.sent_at(now) is [:offer(1, _), :statement(0, _), :statement(1, told)]
+    and told.open.has(first)
+  expect allocator.sent_at(now + 1).is_empty()
+}
+
+test "a rebuilding by the timeout sends statements too, but no calls, and a join sends neither" {
+  var allocator = Allocator(2, 2, 1, Timing { ..timing, report_timeout: 3 }, 0)
+  allocator.hear(0, idle, 2)
+  expect allocator.sent_at(3) is [:offer(0, _), :statement(0, _)]
+  allocator.hear(1, idle, 4)
+  expect allocator.sent_at(4) is [:offer(0, _)]
+}
+
+test "the first epoch's rebuilding sends no statements" {
+  var allocator = Allocator(1, 1, 2, timing, 0)
+  allocator.hear(0, Report { ..idle, epoch: 1 }, 2)
+  expect allocator.sent_at(2) is [:offer(0, _)]
+}

@@ -22,6 +22,7 @@ pub data Decision {
 }
 
 pub type Books {
+  pub readonly rebuilt: Tick,
   pub readonly total: Resources,
   pub readonly ledgers: List<Ledger>,
   pub readonly accounts: List<Account>,
@@ -38,7 +39,9 @@ pub type Books {
       open.id.epoch == @last_offer.epoch and open.id <= @last_offer
     }
   }
-  claim every method { @last_offer.epoch == old @last_offer.epoch }
+  claim every method {
+    @last_offer.epoch == old @last_offer.epoch and @rebuilt == old @rebuilt
+  }
   // Nobody has waited longer than a team that has had no offer.
   claim @last_offer.number >= 0 and every account in @accounts { account.last_offer >= 0 }
   // Only a new offer changes who has waited longest for one.
@@ -74,6 +77,7 @@ pub spec fn Books.has_closed(self, machine: Int, id: OfferId) -> Bool {
 // Takes each machine's report, in order. A machine that has none is missing.
 pub fn Books.from_reports(epoch: Int, reports: [Report?], team_count: Size, now: Tick) -> Books {
   claim result.ledgers.size == reports.size and result.last_offer.epoch == epoch
+  claim result.rebuilt == now
   claim every account in result.accounts { account.last_offer == 0 }
   claim every machine, report in reports { result.ledgers[machine].is_rebuilt_from(report, now) }
   claim every machine in 0..reports.size {
@@ -83,6 +87,7 @@ pub fn Books.from_reports(epoch: Int, reports: [Report?], team_count: Size, now:
   }
 
   var books = Books {
+    rebuilt: now,
     total: Resources {},
     ledgers: List.filled(reports.size, Ledger.missing()),
     accounts: List.filled(team_count, Account {}),

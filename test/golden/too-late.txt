@@ -17,12 +17,13 @@
 20  the allocator starts epoch 2 with empty books, and asks the machines
 21  sleepy accepts offer 1.3, which is from before the restart, so this launches nothing
 22  the books are rebuilt: web uses 2 cpus and 1 GB
-27  offer 2.1 goes to sleepy: 2 cpus and 7 GB on m1
+24  offer 2.1 goes to sleepy: 2 cpus and 7 GB on m1
       sleepy   0.0%  0/4 cpus  chosen: lowest eligible share
       web     50.0%  2/4 cpus  not eligible: says it has no waiting tasks
+32  offer 2.1 is withdrawn, with no answer from sleepy in time, but sleepy is let off
+33  sleepy accepts offer 2.1, which is no longer open, so this launches nothing
 33  m1 finishes 1 task for web, from offer 1.2
 34  the books free 2 cpus and 1 GB on m1, from offer 1.2
-35  offer 2.1 is withdrawn, with no answer from sleepy in time, but sleepy is let off
 
 Dominant shares of running tasks
 tick  sleepy             web
@@ -48,7 +49,7 @@ tick  sleepy             web
 
 Tasks and offers
 team    tasks  started  finished  offers  accepted  declined  expired  refused
-sleepy      1        0         0       3         0         0        2        2
+sleepy      1        0         0       3         0         0        2        3
 web         1        1         1       1         1         0        0        0
 
 The books at the end, in cpus/GB
