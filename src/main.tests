@@ -155,6 +155,10 @@ test "a lost acceptance's tasks start, though the allocator restarts once a hear
   check_golden("lost-acceptance", "--quiet --every 500")
 }
 
+test "a restart doesn't let long tasks in ahead of a saver" with scenarios {
+  check_golden("due-after-restart", "--quiet --every 1010")
+}
+
 type Length = Int where 20 <= it <= 120
 type Interval = Int where 1 <= it <= 7
 
