@@ -22,6 +22,7 @@ pub type Auditor {
   scenario: Scenario,
   started: List<Int>,  // tasks, for each team
   finished: List<Int>,
+  last_due: List<Int>,  // when all that any epoch accepted is due to have ended, for each machine
   open: Map<OfferId, Seen> = Map(),
   accepted: Map<OfferId, Seen> = Map(),  // in time, and not yet started
   ends: Map<OfferId, Int> = Map(),       // when each running launch has to finish
@@ -40,7 +41,12 @@ pub type Auditor {
 
 pub fn Auditor.new(scenario: Scenario) -> Auditor {
   zeros = List.filled(scenario.teams.size, 0)
-  Auditor { scenario, started: zeros, finished: zeros }
+  Auditor {
+    scenario,
+    started: zeros,
+    finished: zeros,
+    last_due: List.filled(scenario.machines.size, 0),
+  }
 }
 
 fn Auditor.observe(edit self, event: Event, now: Int, simulation: Simulation) {
@@ -63,12 +69,17 @@ fn Auditor.observe(edit self, event: Event, now: Int, simulation: Simulation) {
       }
     }
     :refused(_, offer, _) => expect @refused.add(offer.id)
-    :answered(_, answer, outcome) => {
+    :answered(machine, answer, outcome) => {
       if answer.batch is not none { expect not @refused.has(answer.offer) }
       is_in_time =
         @open.get(answer.offer) is some(seen) and now < seen.made + @scenario.timing.offer_timeout
       expect (outcome is :withdrawn) == not is_in_time
-      if outcome is :launched(_) { @accepted[answer.offer] = @close(answer.offer) }
+      if outcome is :launched(_) {
+        @accepted[answer.offer] = @close(answer.offer)
+        due = now + @scenario.teams[answer.team].workload.duration
+        @last_due[machine] = max(@last_due[machine], due)
+      }
+
       if outcome is :declined { @declines.add(@close(answer.offer).place()) }
       expect outcome is not :too_large
     }
@@ -251,12 +262,14 @@ fn Auditor.check_silences(self, now: Int) {
 
 fn savings_of(simulation: Simulation) -> List<Saving> { simulation.allocator?.savings() else [] }
 
-// Saved room is only ever put off by a launch there, of a team that didn't have a higher share.
+// Saved room is due by the time that its machine should be empty, whatever restarts there have
+// been. It's only ever put off by a launch there, of a team that didn't have a higher share.
 fn Auditor.check_savings(self, earlier: [Saving], savings: [Saving], events: [Event], now: Int) {
   expect savings.map(
     each => "m{each.machine} is saved for t{each.team}, with room due at tick {each.due}."
   ) == (@model?.savings(now) else [])
   for saving in savings {
+    expect saving.due <= max(@last_due[saving.machine], now)
     before = earlier.first_where(each => each.team == saving.team) else continue
     if saving.due <= max(before.due, now) { continue }
     expect events.any(event => {

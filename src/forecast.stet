@@ -12,7 +12,7 @@ pub spec fn has_room_at(ledger: Ledger, team: Int, task: Resources, tick: Int) -
 
 spec fn room_at(ledger: Ledger, team: Int, tick: Int, resource: Resource) -> Int {
   ledger.capacity.amount(resource) - ledger.launches.sum(launch => {
-    due = max(launch.accepted, ledger.rebuilt) + launch.batch.duration
+    due = launch.accepted + launch.batch.duration
     if launch.team == team or tick < due { launch.batch.size.amount(resource) } else { 0 }
   })
 }

@@ -1,5 +1,5 @@
-import ./audit
-import ./network { Conditions }
+import ./audit { Auditor }
+import ./network { Conditions, Span }
 import ./protocol { Positive }
 import ./scenario { MachinePlan, Scenario, TeamPlan }
 import ./simulation { Simulation }
@@ -82,6 +82,15 @@ test "with patience and no faults, smaller tasks can't keep a team out" (
   patience: Few,
 ) {
   expect large_tasks_started(crowd.scenario(patience)) == 3
+}
+
+test "every rule holds when the allocator restarts while smaller tasks are running" (
+  crowd: Crowd,
+  at: Length,
+) {
+  scenario = Scenario { ..crowd.scenario(1), crashes: [Span { at, ticks: 0 }] }
+  var simulation = Simulation(scenario), auditor = Auditor(scenario)
+  while simulation.now < 120 { _ = auditor.step(edit simulation) }
 }
 
 test "without patience, they can" {
