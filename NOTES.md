@@ -43,6 +43,8 @@
 - After a start, there are no books and no offers until every machine has reported, or `report_timeout`
   ends the wait. A run that ends in that state names the machines that haven't, in the order that
   they're listed.
+- A launch is due to end its duration after the tick when its acceptance entered the books. Rebuilding or
+  joining never changes that.
 - A machine is silent once more than three heartbeats' worth of ticks have passed since a report of
   this epoch last reached the allocator from it. Its open offer, its launches and its part in the
   shares stay as they are. It can be offered again in the tick when its next report arrives.
@@ -111,10 +113,9 @@
 - For each offer, all teams stand in line: lowest share first, and then as ties go. A team is passed
   over when an offer goes to a team behind it, and its own row says "its task doesn't fit". It's
   starved once its count of these reaches `patience`.
-- A launch is due to end its duration after it entered the books, by acceptance, by rebuilding or when
-  its machine joined. A team's room on a machine is due at the first tick, from this one on, when its
-  task would fit if other teams' launches ended when due and its own never did. Open offers don't
-  count. These ticks are exact, however long the durations.
+- A team's room on a machine is due at the first tick, from this one on, when its task would fit if
+  other teams' launches ended when due and its own never did. Open offers don't count. These ticks are
+  exact, however long the durations.
 - A team's requests give its duration and the machines that it avoids, for these rules alone. So it's
   still offered a machine that it avoids.
 - In each tick with books, after the silences and before the offers, each team in listed order takes

@@ -162,9 +162,9 @@ pub fn Allocator.receive_report(
     books.ledgers.size == reports.size and every at, ledger in books.ledgers {
       not ledger.is_missing
         and if at == machine {
-          ledger.is_rebuilt_from(report, now)
+          ledger.is_rebuilt_from(report)
         } else {
-          ledger.is_rebuilt_from(reports[at], now)
+          ledger.is_rebuilt_from(reports[at])
         }
     }
   }
@@ -177,7 +177,7 @@ pub fn Allocator.receive_report(
       and every at, ledger in books.ledgers {
         earlier = before.ledgers[at]
         if at == machine and earlier.is_missing {
-          ledger.is_rebuilt_from(report, now)
+          ledger.is_rebuilt_from(report)
         } else if at == machine {
           ledger.launches == earlier.launches.filter(launch => not report.has_finished(launch.id))
             and ledger.offer == earlier.offer
@@ -203,7 +203,7 @@ pub fn Allocator.receive_report(
       @phase = :serving(rebuild(@epoch, reports, @requests.size, now, edit out))
     }
     :serving(books) => if books.ledgers[machine].is_missing {
-      books.join(machine, report, now)
+      books.join(machine, report)
       out.record(:joined(machine, report.running))
     } else {
       for launch in books.settle(machine, report) { out.record(:freed(machine, launch)) }
@@ -213,7 +213,7 @@ pub fn Allocator.receive_report(
 
 fn rebuild(epoch: Int, reports: [Report?], team_count: Size, now: Tick, edit out: Outbox) -> Books {
   claim result.ledgers.size == reports.size
-  claim every machine, ledger in result.ledgers { ledger.is_rebuilt_from(reports[machine], now) }
+  claim every machine, ledger in result.ledgers { ledger.is_rebuilt_from(reports[machine]) }
 
   books = Books.from_reports(epoch, reports, team_count, now)
   out.record(:rebuilt(books.accounts, books.missing()))
@@ -283,7 +283,7 @@ pub fn Allocator.tick(edit self, now: Tick, edit out: Outbox) {
     if @timing.report_timeout is some(timeout)
         and now >= @up_since + timeout
         and (any heard in reports { heard is not none }) {
-      @phase is :serving(books) and is_first_tick(books, reports, out.messages, now)
+      @phase is :serving(books) and is_first_tick(books, reports, out.messages)
     } else {
       identical(self, old self)
     }

@@ -79,7 +79,7 @@ pub fn Books.from_reports(epoch: Int, reports: [Report?], team_count: Size, now:
   claim result.ledgers.size == reports.size and result.last_offer.epoch == epoch
   claim result.rebuilt == now
   claim every account in result.accounts { account.last_offer == 0 }
-  claim every machine, report in reports { result.ledgers[machine].is_rebuilt_from(report, now) }
+  claim every machine, report in reports { result.ledgers[machine].is_rebuilt_from(report) }
   claim every machine in 0..reports.size {
     every id: OfferId {
       if id.epoch < epoch { result.has_closed(machine, id) }
@@ -96,22 +96,22 @@ pub fn Books.from_reports(epoch: Int, reports: [Report?], team_count: Size, now:
 
   for machine, heard in reports {
     invariant every at, ledger in books.ledgers {
-      ledger.is_rebuilt_from(if at < machine { reports[at] } else { none }, now)
+      ledger.is_rebuilt_from(if at < machine { reports[at] } else { none })
     }
 
-    if heard is some(report) { books.join(machine, report, now) }
+    if heard is some(report) { books.join(machine, report) }
   }
 
   books
 }
 
 // Enters a missing machine, with all that it's running.
-pub fn Books.join(edit self, machine: MachineId, report: Report, now: Tick) {
+pub fn Books.join(edit self, machine: MachineId, report: Report) {
   require machine < @ledgers.size and @ledgers[machine].is_missing
 
   claim @last_offer == old @last_offer
   claim every at, ledger in @ledgers {
-    if at == machine { ledger.is_rebuilt_from(report, now) } else { ledger == (old @ledgers)[at] }
+    if at == machine { ledger.is_rebuilt_from(report) } else { ledger == (old @ledgers)[at] }
   }
 
   for done, launch in report.running {
@@ -127,7 +127,7 @@ pub fn Books.join(edit self, machine: MachineId, report: Report, now: Tick) {
   }
 
   for team, tasks in report.started { @accounts[team].launched.add(machine, tasks) }
-  @ledgers[machine] = Ledger.from_report(report, now)
+  @ledgers[machine] = Ledger.from_report(report)
   @total = @total.plus(report.capacity)
 }
 

@@ -36,10 +36,10 @@ test "a missing machine isn't offered or counted until it joins the books" {
   expect books.offer_to(0) is none
   expect books.answer(0, acceptance(1, 0), 1) == :withdrawn
 
-  books.join(0, busy(), 30)
+  books.join(0, busy())
   expect books.missing() == [2] and books.total == capacity.times(2)
   expect books.accounts == rebuilt().accounts
-  expect books.ledgers[0].due_to_end(busy().running[0]) == 39
+  expect books.ledgers[0].launches[0].due_to_end() == 9
   expect books.offer_to(0) == 1
 }
 

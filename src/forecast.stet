@@ -84,7 +84,7 @@ pub fn Forecast.new(ledger: Ledger) -> Forecast {
   claim identical(result.ledger, ledger)
 
   var endings = ledger.launches.map(launch => Ending {
-    due: ledger.due_to_end(launch),
+    due: launch.due_to_end(),
     team: launch.team,
     size: launch.batch.size,
   })

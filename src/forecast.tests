@@ -9,7 +9,7 @@ fn batch_of(cpus: Amount, memory: Amount, duration: Positive) -> Batch {
 
 // Takes the team, the tick and the batch of each acceptance.
 fn after(acceptances: [(TeamId, Tick, Batch)]) -> Ledger {
-  var ledger = Ledger.from_report(Report { epoch: 1, capacity }, 0)
+  var ledger = Ledger.from_report(Report { epoch: 1, capacity })
   for number, (team, now, batch) in acceptances {
     id = OfferId { epoch: 1, number: number + 1 }
     _ = ledger.open_offer(id, team, now, Timing {})
@@ -51,10 +51,10 @@ test "an open offer doesn't count" {
   expect due(ledger, 6, 7, 3) == 52
 }
 
-test "a launch from before a restart counts its duration from the rebuilding, however long it is" {
+test "a launch from before a restart counts its duration from its acceptance, however long it is" {
   most = Int.max_value()
   id = OfferId { epoch: 1, number: 1 }
   launch = Launch { id, team: 1, batch: batch_of(1, 1, most), accepted: 4 }
   report = Report { epoch: 2, capacity, running: [launch], last_launch: id }
-  expect due(Ledger.from_report(report, 30), 8, 8, 31) == i128(most) + 30
+  expect due(Ledger.from_report(report), 8, 8, 31) == i128(most) + 4
 }

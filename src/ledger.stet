@@ -1,8 +1,6 @@
 // The allocator's account of one machine: what's free, what's on offer and what's in use.
 import ./fairness { TeamId }
-import ./protocol {
-  Answer, Batch, Launch, LongTick, OfferId, Report, Tick, Timing, total_size, used_by,
-}
+import ./protocol { Answer, Batch, Launch, OfferId, Report, Tick, Timing, total_size, used_by }
 import ./resources { Resource, Resources }
 
 pub data OpenOffer { id: OfferId, team: TeamId, size: Resources, made: Tick, timeout: Int }
@@ -18,8 +16,7 @@ pub type Outcome = launched(Batch) | declined | withdrawn | too_large
 // A machine has one offer out at a time, so that its spare capacity isn't split into scraps.
 pub type Ledger {
   pub readonly capacity: Resources,
-  pub readonly rebuilt: Tick,             // When the machine entered the books.
-  pub readonly is_missing: Bool = false,  // Whether it has yet to enter them.
+  pub readonly is_missing: Bool = false,  // Whether the machine has yet to enter the books.
   pub readonly free: Resources,
   pub readonly offer: OpenOffer? = none,
   // A launch is in use from when it's accepted until the machine reports that it has finished.
@@ -35,7 +32,7 @@ pub type Ledger {
   // Free, offered and used add up to the capacity.
   claim @accounts_for(:cpus) and @accounts_for(:memory)
   claim every method {
-    @capacity == old @capacity and @rebuilt == old @rebuilt and @is_missing == old @is_missing
+    @capacity == old @capacity and @is_missing == old @is_missing
   }
   // A missing machine adds nothing to any share or total, and has nothing to offer.
   claim if @is_missing {
@@ -114,45 +111,35 @@ pub spec fn Ledger.records_expiry(self, before: Ledger, now: Tick) -> Bool {
 }
 
 // Whether the ledger has just what the machine reported, or is missing if it hasn't.
-pub spec fn Ledger.matches(self, heard: Report?, now: Tick) -> Bool {
+pub spec fn Ledger.matches(self, heard: Report?) -> Bool {
   match heard {
     none => @is_missing
-    some(report) => not @is_missing
-      and @capacity == report.capacity
-      and @launches == report.running
-      and @rebuilt == now
+    some(report) => not @is_missing and @capacity == report.capacity and @launches == report.running
   }
 }
 
 // The same, and nothing has happened to it since.
-pub spec fn Ledger.is_rebuilt_from(self, heard: Report?, now: Tick) -> Bool {
-  @matches(heard, now) and @offer is none and @passed.is_empty() and @on_notice.is_empty()
+pub spec fn Ledger.is_rebuilt_from(self, heard: Report?) -> Bool {
+  @matches(heard) and @offer is none and @passed.is_empty() and @on_notice.is_empty()
 }
 
 // Keeps a machine's place in the list until it reports.
 pub fn Ledger.missing() -> Ledger {
-  Ledger { capacity: Resources {}, rebuilt: 0, is_missing: true, free: Resources {} }
+  Ledger { capacity: Resources {}, is_missing: true, free: Resources {} }
 }
 
-pub fn Ledger.from_report(report: Report, now: Tick) -> Ledger {
+pub fn Ledger.from_report(report: Report) -> Ledger {
   claim result.capacity == report.capacity and result.launches == report.running
-  claim result.rebuilt == now and not result.is_missing
+  claim not result.is_missing
   claim result.offer is none and result.passed.is_empty() and result.on_notice.is_empty()
 
   free = report.capacity.minus(total_size(report.running))
   Ledger {
     capacity: report.capacity,
-    rebuilt: now,
     free,
     launches: report.running,
     confirmed: report.last_launch,
   }
-}
-
-// A launch's duration counts from when it entered the books. One that was accepted before a restart
-// entered them when its machine did.
-pub fn Ledger.due_to_end(self, launch: Launch) -> LongTick {
-  i128(max(launch.accepted, @rebuilt)) + launch.batch.duration
 }
 
 // Each pass restarts the cooldown for every team that's sitting out. With a clock for each, two

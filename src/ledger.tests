@@ -6,7 +6,7 @@ const launch = Launch { id: first, team: 0, batch, accepted: 11 }
 
 // An idle machine, all of which is on offer to team 0 from tick 10 until tick 15.
 fn on_offer() -> Ledger {
-  var ledger = Ledger.from_report(Report { epoch: 1, capacity: whole }, 0)
+  var ledger = Ledger.from_report(Report { epoch: 1, capacity: whole })
   _ = ledger.open_offer(first, 0, 10, Timing { offer_timeout: 5 })
   ledger
 }

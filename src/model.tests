@@ -27,7 +27,9 @@ pub data Expected {
   total: Resources,  // of the machines in the books
 }
 
-data Use { machine: Size, launch: Launch, entered: Int }
+data Use { machine: Size, launch: Launch }
+
+fn Use.due(self) -> Int { @launch.accepted + @launch.batch.duration }
 
 // It lasts from one start of the allocator until the next crash.
 pub type Model {
@@ -76,7 +78,7 @@ pub fn Model.hear(edit self, message: Message, now: Int) {
       @open.retain(each => each.id != offer.id)
       @accepted.add(offer.id)
       launch = Launch { id: offer.id, team: offer.team, batch, accepted: now }
-      @uses.push(Use { machine: offer.machine, launch, entered: now })
+      @uses.push(Use { machine: offer.machine, launch })
       @just_launched.add((offer.machine, offer.team))
     }
     :orders(_, _) | :offer(_, _) | :statement(_, _) => {}
@@ -91,7 +93,7 @@ fn Model.hear_report(edit self, machine: Size, report: Report, now: Int) {
   } else {
     @reports[machine] = report
     @uses.retain(use => use.machine != machine)
-    for launch in report.running { @uses.push(Use { machine, launch, entered: now }) }
+    for launch in report.running { @uses.push(Use { machine, launch }) }
     if @has_books {
       there = @uses.filter(use => use.machine == machine)
       @entries.push((now, "m{machine} joins the books: {@running(there)}"))
@@ -103,7 +105,6 @@ fn Model.hear_report(edit self, machine: Size, report: Report, now: Int) {
 
 fn Model.rebuild(edit self, now: Int) {
   @has_books = true
-  for edit use in @uses { use.entered = now }
   var text = "the books are rebuilt"
   for at, machine in @unheard() {
     text.add(if at == 0 { " without m{machine}" } else { ", m{machine}" })
@@ -226,10 +227,9 @@ fn Model.save(edit self, team: Size, now: Int) {
 fn Model.room_due(self, team: Size, machine: Size, now: Int) -> Int? {
   uses = @uses.filter(use => use.machine == machine)
   capacity = @scenario.machines[machine].capacity
-  ticks = [now] + uses.map(use => use.entered + use.launch.batch.duration)
+  ticks = [now] + uses.map(use => use.due())
   ticks.sorted().first_where(tick => {
-    left =
-      uses.filter(use => use.launch.team == team or use.entered + use.launch.batch.duration > tick)
+    left = uses.filter(use => use.launch.team == team or use.due() > tick)
     needed = sum_of(left.map(use => use.launch.batch.size) + [@scenario.teams[team].workload.task])
     tick >= now and needed.cpus <= capacity.cpus and needed.memory <= capacity.memory
   })

@@ -54,6 +54,9 @@ pub data Batch { tasks: Positive, size: Resources, duration: Positive }
 // A batch that has been accepted onto a machine. It has the id of the offer that it came from.
 pub data Launch { id: OfferId, team: TeamId, batch: Batch, accepted: Tick }
 
+// A machine's reports repeat when each launch was accepted, so a restart doesn't change this.
+pub fn Launch.due_to_end(self) -> LongTick { i128(@accepted) + @batch.duration }
+
 pub spec fn used_by(launches: [Launch], resource: Resource) -> Int {
   launches.sum(launch => launch.batch.size.amount(resource))
 }

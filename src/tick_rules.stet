@@ -64,14 +64,9 @@ pub proof fn expiries_keep_the_order(
 
 // Whether the books have just what was reported, and the offers that have been sent from them, in
 // the machines' order.
-pub spec fn is_first_tick(
-  books: Books,
-  reports: [Report?],
-  messages: [Message],
-  now: Tick,
-) -> Bool {
+pub spec fn is_first_tick(books: Books, reports: [Report?], messages: [Message]) -> Bool {
   books.ledgers.size == reports.size and every machine, ledger in books.ledgers {
-    ledger.matches(reports[machine], now) and is_sent_in_order(books, machine, messages)
+    ledger.matches(reports[machine]) and is_sent_in_order(books, machine, messages)
   }
 }
 
@@ -124,13 +119,11 @@ spec fn has_no_old_offer(ledger: Ledger, now: Tick, timing: Timing) -> Bool {
   }
 }
 
-// Neither half changes which machines are in the books, or since when.
+// Neither half changes which machines are in the books.
 pub spec fn has_same_machines(books: Books, before: Books) -> Bool {
   books.ledgers.size == before.ledgers.size and every machine, ledger in books.ledgers {
     earlier = before.ledgers[machine]
-    ledger.capacity == earlier.capacity
-      and ledger.rebuilt == earlier.rebuilt
-      and ledger.is_missing == earlier.is_missing
+    ledger.capacity == earlier.capacity and ledger.is_missing == earlier.is_missing
   }
 }
 
