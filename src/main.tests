@@ -159,6 +159,14 @@ test "a restart doesn't let long tasks in ahead of a saver" with scenarios {
   check_golden("due-after-restart", "--quiet --every 1010")
 }
 
+test "a machine isn't emptied again and again for a dead team" with scenarios {
+  check_golden("dead-saver", "--quiet --every 2500")
+}
+
+test "a saving ends when its team goes silent, and can start again later" with scenarios {
+  check_golden("silent-saver", "--every 20")
+}
+
 type Length = Int where 20 <= it <= 120
 type Interval = Int where 1 <= it <= 7
 
