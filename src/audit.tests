@@ -32,6 +32,7 @@ pub type Auditor {
   expiries: Map<(Int, Int), Int> = Map(),  // likewise
   recipients: Set<Int> = Set(),            // the teams that have had an offer in this epoch
   reported: Map<(Int, Int), Int> = Map(),  // when a report last arrived, by machine and epoch
+  asked: Map<Int, Int> = Map(),            // when a request last arrived, by team
   silent: Set<Int> = Set(),                // the machines that the log has as silent
   pub readonly model: Model? = none,       // none while the allocator is down
   starts: Int = 0,
@@ -238,6 +239,7 @@ pub fn Auditor.step(edit self, edit simulation: Simulation) -> List<Event> {
   expected = @predict(arrivals, now)
   for message in arrivals {
     if message is :report(machine, report) { @reported[(machine, report.epoch)] = now }
+    if message is :request(team, _) { @asked[team] = now }
   }
 
   earlier = savings_of(simulation)
@@ -269,6 +271,9 @@ fn Auditor.check_savings(self, earlier: [Saving], savings: [Saving], events: [Ev
     each => "m{each.machine} is saved for t{each.team}, with room due at tick {each.due}."
   ) == (@model?.savings(now) else [])
   for saving in savings {
+    // Nobody is held back for a team that may be dead.
+    expect now <= @asked[saving.team] + 3 * @scenario.timing.heartbeat
+
     expect saving.due <= max(@last_due[saving.machine], now)
     before = earlier.first_where(each => each.team == saving.team) else continue
     if saving.due <= max(before.due, now) { continue }
@@ -436,6 +441,12 @@ pub fn audit(scenario: Scenario) {
     is_idle = booked(simulation) is some(machines) and machines.all(launches => launches.is_empty())
     if auditor.finished == due and is_idle { quiet_ticks += 1 }
   }
+}
+
+// For a scenario whose tasks don't all finish.
+pub fn audit_until(end: Int, scenario: Scenario) {
+  var simulation = Simulation(scenario), auditor = Auditor(scenario)
+  while simulation.now < end { _ = auditor.step(edit simulation) }
 }
 
 test "every rule holds at every tick, and every task runs once" (world: World, seed: Int) {

@@ -1,5 +1,5 @@
-import ./audit { Auditor }
-import ./network { Conditions, Span }
+import ./audit { audit_until }
+import ./network { Conditions, Cut, Span }
 import ./protocol { Positive }
 import ./scenario { MachinePlan, Scenario, TeamPlan }
 import ./simulation { Simulation }
@@ -88,9 +88,23 @@ test "every rule holds when the allocator restarts while smaller tasks are runni
   crowd: Crowd,
   at: Length,
 ) {
-  scenario = Scenario { ..crowd.scenario(1), crashes: [Span { at, ticks: 0 }] }
-  var simulation = Simulation(scenario), auditor = Auditor(scenario)
-  while simulation.now < 120 { _ = auditor.step(edit simulation) }
+  audit_until(120, Scenario { ..crowd.scenario(1), crashes: [Span { at, ticks: 0 }] })
+}
+
+test "every rule holds when the teams with large tasks are cut off" (
+  crowd: Crowd,
+  patience: Few,
+  at: Length,
+  ticks: Length,
+) {
+  var scenario = crowd.scenario(patience)
+  for id, team in scenario.teams {
+    if team.name != "rival" {
+      scenario.cuts.push(Cut { node: :team(id), span: Span { at, ticks } })
+    }
+  }
+
+  audit_until(140, scenario)
 }
 
 test "without patience, they can" {
