@@ -118,12 +118,15 @@
   exact, however long the durations.
 - A team's requests give its duration and the machines that it avoids, for these rules alone. So it's
   still offered a machine that it avoids.
+- A team is silent once more than three heartbeats' worth of ticks have passed since any request, even a
+  repeated or overtaken one, last reached the allocator from it. That isn't logged, and it stays eligible
+  for offers.
 - In each tick with books, after the silences and before the offers, each team in listed order takes
   both of these steps:
-  1. Its count returns to 0, and any saving ends, if its latest request doesn't ask for room, or its
-     saved machine is silent, or it's sitting out there, or an acceptance of its there has just entered
-     the books. However short a silence is, it counts. Being let off, or launching elsewhere, ends
-     nothing.
+  1. Its count returns to 0, and any saving ends, if its latest request doesn't ask for room, or it's
+     silent, or its saved machine is silent, or it's sitting out there, or an acceptance of its there has
+     just entered the books. However short a silence is, it counts. Being let off, or launching
+     elsewhere, ends nothing.
   2. If it's starved, it saves the machine where its room is due soonest, and the first listed of
      equals. That leaves out machines that are missing or silent, have an open offer or would never
      have room, and those that it avoids or is sitting out on. A team has one saved machine at most,

@@ -100,10 +100,13 @@ machine if their tasks would be due to end by then, and teams ahead of it aren't
 Those lines are from test/golden/saved-room.json. Running tasks are never stopped, and saved room counts
 as free. The savings that stand at the end are listed after the books. NOTES.md has the exact rules.
 
-A restart forgets a saving and even a short silence ends it, so a large task can still be kept out if
-those come often. So can one whose team keeps being offered a machine that it avoids. These are limits of
-rule 11 in NOTES.md. Each tick may look through all the launches once for each starved team: 1,000 of
-those beside 6,000 launches take about 7 ms a tick.
+A saving ends when its team hasn't been heard from for more than three heartbeats, so that no machine is
+emptied for a dead team. The team is still eligible for offers.
+
+A restart forgets a saving and even a short silence of its machine or its team ends it, so a large task
+can still be kept out if those come often. So can one whose team keeps being offered a machine that it
+avoids. These are limits of rule 11 in NOTES.md. Each tick may look through all the launches once for each
+starved team: 1,000 of those beside 6,000 launches take about 7 ms a tick.
 
 ## What's proved, and what's tested
 

@@ -24,6 +24,7 @@ pub type Allocator {
   pub readonly timing: Timing,
   up_since: Tick,
   requests: List<Request>,  // The latest from each team.
+  last_heard: List<Tick?>,  // When any request last arrived from each team.
   waits: List<Wait>,        // One for each team.
   contacts: List<Contact>,  // One for each machine.
   pub readonly phase: Phase,
@@ -105,6 +106,7 @@ pub fn Allocator.new(
     timing,
     up_since: now,
     requests: List.filled(team_count, Request {}),
+    last_heard: List<Tick?>.filled(team_count, none),
     waits: List.filled(team_count, Wait {}),
     contacts: List.filled(machine_count, Contact {}),
     phase: :rebuilding(List<Report?>.filled(machine_count, none)),
@@ -114,7 +116,7 @@ pub fn Allocator.new(
 
 pub fn Allocator.savings(self) -> List<Saving> { savings_in(@waits) }
 
-pub fn Allocator.receive_request(edit self, team: TeamId, request: Request) {
+pub fn Allocator.receive_request(edit self, team: TeamId, request: Request, now: Tick) {
   // A team's need is the one in the latest request that it sent, in whatever order they arrive.
   claim @requests
     == if request.sent < (old @requests)[team].sent {
@@ -123,8 +125,12 @@ pub fn Allocator.receive_request(edit self, team: TeamId, request: Request) {
       (old @requests).with_item_at(team, request)
     }
 
+  // Even one that's repeated or overtaken ends the team's silence.
+  claim @last_heard == (old @last_heard).with_item_at(team, now)
+
   claim identical(@phase, old @phase) and @contacts == old @contacts and @waits == old @waits
 
+  @last_heard[team] = now
   if request.sent >= @requests[team].sent { @requests[team] = request }
 }
 
@@ -370,7 +376,7 @@ pub fn Allocator.tick(edit self, now: Tick, edit out: Outbox) {
       spec recovered = books
       log_silences(edit @contacts, now, @timing, edit out)
       cluster = Cluster { ledgers: books.ledgers, contacts: @contacts, now, timing: @timing }
-      review(edit @waits, @requests, cluster, edit out)
+      review(edit @waits, @requests, @last_heard, cluster, edit out)
       spec saved = savings_in(@waits)
       prove every saving in saved { stands(saving, books, needs, @contacts, now, @timing) }
       make_offers(

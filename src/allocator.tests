@@ -80,8 +80,8 @@ test "a late acceptance launches nothing, and the team's statement shows that" {
 test "a request that was overtaken by a newer one is ignored" {
   var allocator = Allocator(2, 1, 1, timing, 0)
   allocator.hear(0, idle)
-  allocator.receive_request(0, Request { sent: 2, need: :nothing_waiting })
-  allocator.receive_request(0, Request { sent: 1, need: :at_least(capacity, 50) })
+  allocator.receive_request(0, Request { sent: 2, need: :nothing_waiting }, 3)
+  allocator.receive_request(0, Request { sent: 1, need: :at_least(capacity, 50) }, 4)
   expect allocator.sent_at(4).is_empty()
 }
 
@@ -182,4 +182,30 @@ test "the first epoch's rebuilding sends no statements" {
   var allocator = Allocator(1, 1, 2, timing, 0)
   allocator.hear(0, Report { ..idle, epoch: 1 }, 2)
   expect allocator.sent_at(2) is [:offer(0, _)]
+}
+
+test "a saving ends after three heartbeats with no request, and an old one counts as heard" {
+  small = Launch {
+    id: OfferId { epoch: 1, number: 1 },
+    team: 0,
+    batch: Batch { ..batch, size: Resources { cpus: 1 } },
+    accepted: 0,
+  }
+
+  request = Request { sent: 1, need: :at_least(capacity, 5) }
+  saving = Saving { team: 1, machine: 0, due: 50 }
+  var allocator = Allocator(2, 1, 2, Timing { ..timing, patience: 1 }, 0)
+  allocator.hear(0, Report { ..idle, running: [small] }, 2)
+  allocator.receive_request(1, request, 2)
+  expect allocator.events_at(2) is [:offered(_)]
+
+  allocator.receive_request(1, Request { ..request, sent: Tick(each(0, 1)) }, 10)
+  expect allocator.events_at(10).has(:saved(saving, none))
+  allocator.hear(0, Report { ..idle, running: [small] }, 15)
+  expect allocator.events_at(25).is_empty()
+  expect allocator.events_at(26) is [:no_longer_saved(ended), :offered(_)] and ended == saving
+
+  // The silent team is still offered the machine once its task fits.
+  allocator.hear(0, Report { ..idle, last_launch: small.id }, 51)
+  expect allocator.events_at(51) is [:expired(_, _), :offered(next)] and next.offer.team == 1
 }

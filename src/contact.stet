@@ -1,4 +1,4 @@
-// When the allocator last heard from a machine, and whether that's too long ago to offer it.
+// When the allocator last heard from a node, and whether that's too long ago to count on it.
 import ./protocol { Tick, Timing }
 
 const heartbeats_until_silent = 3
@@ -9,8 +9,12 @@ pub data Contact {
 }
 
 pub fn Contact.is_silent(self, now: Tick, timing: Timing) -> Bool {
-  claim result == (@last_report is some(tick) and now > tick + 3 * timing.heartbeat)
+  is_silent_since(@last_report, now, timing)
+}
+
+pub fn is_silent_since(last_heard: Tick?, now: Tick, timing: Timing) -> Bool {
+  claim result == (last_heard is some(tick) and now > tick + 3 * timing.heartbeat)
   claim never panics
 
-  @last_report is some(tick) and now - tick > i128(timing.heartbeat) * heartbeats_until_silent
+  last_heard is some(tick) and now - tick > i128(timing.heartbeat) * heartbeats_until_silent
 }

@@ -40,6 +40,7 @@ pub type Model {
   reports: Map<Size, Report> = Map(),
   silent_from: Map<Size, Int> = Map(),  // by machine, unless it reports again
   requests: Map<Size, Request> = Map(),
+  asked: Map<Size, Int> = Map(),  // when any request last arrived, by team
   uses: List<Use> = [],
   open: List<Expected> = [],
   offers: List<Expected> = [],  // All that it has made.
@@ -64,6 +65,7 @@ pub fn Model.unheard(self) -> List<Size> {
 pub fn Model.hear(edit self, message: Message, now: Int) {
   match message {
     :request(team, request) => {
+      @asked[team] = now
       is_overtaken = @requests.get(team) is some(latest) and latest.sent > request.sent
       if not is_overtaken { @requests[team] = request }
     }
@@ -188,11 +190,12 @@ pub fn Model.tick(edit self, now: Int) -> List<Expected> {
 
 fn Model.end_saving(edit self, team: Size, now: Int) {
   asks_for_room = @requests.get(team)?.need is some(:at_least(_, _))
+  is_heard = @asked.get(team) is some(tick) and now - tick <= 3 * @scenario.timing.heartbeat
   is_done_there = @saved.get(team) is some(machine)
     and (@is_silent(machine, now)
       or @sits_out(team, machine, now)
       or @just_launched.has((machine, team)))
-  if asks_for_room and not is_done_there { return }
+  if asks_for_room and is_heard and not is_done_there { return }
   _ = @passed_over.swap_remove(team)
   machine = @saved.swap_remove(team) else return
   @news.push("m{machine} is no longer saved for t{team}")

@@ -1,6 +1,6 @@
 // Which teams are starved, and which machine is saved for each of them.
 import ./books { Decision }
-import ./contact { Contact }
+import ./contact { Contact, is_silent_since }
 import ./fairness { TeamId, is_ahead, place, places_are_in_line }
 import ./forecast { Forecast, has_room_at, is_room_due }
 import ./ledger { Ledger }
@@ -55,13 +55,19 @@ pub fn count_passed_over(edit waits: [Wait], decision: Decision) {
 }
 
 // Ends, starts and moves savings, for one team after another.
-pub fn review(edit waits: [Wait], requests: [Request], cluster: Cluster, edit out: Outbox) {
-  require requests.size == waits.size
+pub fn review(
+  edit waits: [Wait],
+  requests: [Request],
+  last_heard: [Tick?],
+  cluster: Cluster,
+  edit out: Outbox,
+) {
+  require requests.size == waits.size and last_heard.size == waits.size
   proved require are_savers_starved(waits, cluster.timing)
 
   claim are_savers_starved(waits, cluster.timing)
   claim every team, wait in waits {
-    cluster.follows(wait, (old waits)[team], team, requests[team])
+    cluster.follows(wait, (old waits)[team], team, requests[team], last_heard[team])
   }
 
   claim identical(out.messages, old out.messages)
@@ -72,11 +78,17 @@ pub fn review(edit waits: [Wait], requests: [Request], cluster: Cluster, edit ou
   for team, edit wait in waits {
     invariant every at, each in waits {
       before = (old waits)[at]
-      if at < team { cluster.follows(each, before, at, requests[at]) } else { each == before }
+      if at < team {
+        cluster.follows(each, before, at, requests[at], last_heard[at])
+      } else {
+        each == before
+      }
     }
 
     request = requests[team]
-    if request.need is :at_least(task, _) and not cluster.ends_saving(wait) {
+    if request.need is :at_least(task, _)
+        and not is_silent_since(last_heard[team], cluster.now, cluster.timing)
+        and not cluster.ends_saving(wait) {
       if wait.is_starved(cluster.timing) {
         wait.saving =
           cluster.next_saving(wait.saving, team, task, request.avoids, forecasts, edit out)
@@ -89,8 +101,16 @@ pub fn review(edit waits: [Wait], requests: [Request], cluster: Cluster, edit ou
 }
 
 // What a tick has to do to one team's wait.
-spec fn Cluster.follows(self, wait: Wait, before: Wait, team: TeamId, request: Request) -> Bool {
+spec fn Cluster.follows(
+  self,
+  wait: Wait,
+  before: Wait,
+  team: TeamId,
+  request: Request,
+  last_heard: Tick?,
+) -> Bool {
   if request.need is :at_least(task, _)
+      and not is_silent_since(last_heard, @now, @timing)
       and not (before.saving is some(saving) and @has_ended(saving)) {
     if before.is_starved(@timing) {
       wait.passed_over == before.passed_over

@@ -93,7 +93,7 @@ fn Simulation.deliver(edit self, message: Message, edit out: Outbox) {
     }
     :request(team, request) => {
       edit allocator = @allocator else return out.record(:lost(message))
-      allocator.receive_request(team, request)
+      allocator.receive_request(team, request, @now)
     }
     :answer(machine, answer) => {
       edit allocator = @allocator else return out.record(:lost(message))
