@@ -167,6 +167,14 @@ test "a saving ends when its team goes silent, and can start again later" with s
   check_golden("silent-saver", "--every 20")
 }
 
+test "other teams' declines don't make a cooldown last for good" with scenarios {
+  check_golden("stream-of-decliners", "--quiet --every 50")
+}
+
+test "a cooldown is lengthened by the ticks that a declined offer was open" with scenarios {
+  check_golden("lengthened-cooldown", "--every 20")
+}
+
 type Length = Int where 20 <= it <= 120
 type Interval = Int where 1 <= it <= 7
 
