@@ -27,14 +27,16 @@ pub type Auditor {
   accepted: Map<OfferId, Seen> = Map(),  // in time, and not yet started
   ends: Map<OfferId, Int> = Map(),       // when each running launch has to finish
   ids: Set<OfferId> = Set(),
-  refused: Set<OfferId> = Set(),           // by their teams
-  declines: Set<(Int, Int)> = Set(),       // by team and machine, in this epoch
+  refused: Set<OfferId> = Set(),  // by their teams
+  declines: Set<(Int, Int)> = Set(),  // by team and machine, in this epoch
   expiries: Map<(Int, Int), Int> = Map(),  // likewise
-  recipients: Set<Int> = Set(),            // the teams that have had an offer in this epoch
+  wasted: Map<Int, Int> = Map(),  // by machine, the ticks of offers that made a team sit out
+  sat_out: Map<(Int, Int), Int> = Map(),  // since when, by team and machine, not counting those
+  recipients: Set<Int> = Set(),  // the teams that have had an offer in this epoch
   reported: Map<(Int, Int), Int> = Map(),  // when a report last arrived, by machine and epoch
-  asked: Map<Int, Int> = Map(),            // when a request last arrived, by team
-  silent: Set<Int> = Set(),                // the machines that the log has as silent
-  pub readonly model: Model? = none,       // none while the allocator is down
+  asked: Map<Int, Int> = Map(),  // when a request last arrived, by team
+  silent: Set<Int> = Set(),  // the machines that the log has as silent
+  pub readonly model: Model? = none,  // none while the allocator is down
   starts: Int = 0,
   pub readonly offers: Map<OfferId, Expected> = Map(),  // all that the model has made
   in_flight: Set<OfferId> = Set(),  // those that have neither arrived nor been lost
@@ -81,12 +83,17 @@ fn Auditor.observe(edit self, event: Event, now: Int, simulation: Simulation) {
         @last_due[machine] = max(@last_due[machine], due)
       }
 
-      if outcome is :declined { @declines.add(@close(answer.offer).place()) }
+      if outcome is :declined {
+        @sit_out(answer.offer, now)
+        @declines.add(@close(answer.offer).place())
+      }
+
       expect outcome is not :too_large
     }
     :expired(_, Expiry { offer, is_let_off }) => {
       expect @model is some(allocator) and is_let_off == allocator.lets_off(@offers[offer.id])
       expect now == @open[offer.id].made + @scenario.timing.offer_timeout
+      if not is_let_off { @sit_out(offer.id, now) }
       @expiries.increment(@close(offer.id).place())
     }
     :went_silent(machine) => expect @silent.add(machine)
@@ -95,6 +102,7 @@ fn Auditor.observe(edit self, event: Event, now: Int, simulation: Simulation) {
       @open.clear()
       @declines.clear()
       @expiries.clear()
+      @sat_out.clear()
       @recipients.clear()
       @silent.clear()
     }
@@ -129,6 +137,21 @@ fn Auditor.close(edit self, id: OfferId) -> Seen { @open.swap_remove(id) else pa
 // Whether the team has passed up more of the machine's offers than one lost message would explain.
 fn Auditor.is_to_blame(self, team: Int, machine: Int) -> Bool {
   @declines.has((team, machine)) or (@expiries.get((team, machine)) else 0) > 1
+}
+
+// A clock that stops while the machine is on offer to a team that will sit out for it.
+fn Auditor.useful_ticks(self, machine: Int, now: Int) -> Int { now - (@wasted.get(machine) else 0) }
+
+fn Auditor.sit_out(edit self, id: OfferId, now: Int) {
+  seen = @open[id]
+  @wasted.get_or_insert(seen.machine, 0) += now - seen.made
+  @sat_out[seen.place()] = @useful_ticks(seen.machine, now)
+}
+
+// By that clock, a team sits out for just its cooldown, whatever the others do.
+fn Auditor.is_cooling_down(self, team: Int, machine: Int, now: Int) -> Bool {
+  since = @sat_out.get((team, machine)) else return false
+  @useful_ticks(machine, now) - since < @scenario.timing.cooldown
 }
 
 // What the allocator counts as used on each machine, unless it's down or rebuilding.
@@ -173,6 +196,11 @@ fn Auditor.check_choice(self, decision: Decision, simulation: Simulation) {
       some(:saved_for(saver)) =>
         expect saver != team and not is_less(@share(team, simulation), @share(saver, simulation))
       some(:no_work) => {}  // The model checks this one against the requests.
+    }
+
+    if standing.exclusion is not some(:no_work | :too_small) {
+      expect (standing.exclusion is some(:sitting_out))
+        == @is_cooling_down(team, decision.machine, offer.made)
     }
   }
 

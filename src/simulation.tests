@@ -129,6 +129,28 @@ test "whichever of a team's messages are lost, its tasks start once though resta
   expect started(scenario) == List.filled(team_count, 4)
 }
 
+type Length = Int where 1 <= it <= 40
+
+test "whenever they come, idlers can't keep a machine from a team that has had to sit out" (
+  idlers: List<(Idler, Length)>,
+  cooldown: Length,
+  cut: Length,
+) {
+  var teams: List<TeamPlan> = [team_of(1, 1, Int.max_value())], arrives = 0
+  for (idler, gap) in idlers {
+    arrives += gap
+    var team = idler.team()
+    team.workload.arrives = arrives
+    teams.push(team)
+  }
+
+  // It's cut off after one task. Its second waits for its cooldown, and two offers to each team.
+  timing = Timing { cooldown }
+  ticks = cut + cooldown + 2 * timing.offer_timeout * teams.size + 20
+  cuts: List<Cut> = [Cut { node: :team(0), span: Span { at: 5, ticks: cut } }]
+  expect started(Scenario { machines: [machine_of(2, 2)], teams, ticks, timing, cuts })[0] == 2
+}
+
 test "nothing is offered while one machine has been silent since the start" {
   cut = Cut { node: :machine(1), span: Span { at: 0, ticks: 100 } }
   scenario = Scenario { ..classic(), machines: [machine_of(9, 18), machine_of(1, 1)], cuts: [cut] }
