@@ -32,6 +32,8 @@
 12. Once `report_timeout` has passed, a dead machine never keeps the machines that have reported from
     being offered.
 13. A machine is never offered before it has reported in this epoch.
+14. My team sits out for just its cooldown, plus the ticks for which others held offers of that machine
+    that made them sit out.
 
 ## Other rules that a user would notice
 
@@ -65,12 +67,11 @@
   a later one of the same machine. Neither is logged, or counts toward `ignores_every`.
 - The allocator can't tell a lost offer or answer from an ignored offer. When an offer expires, its
   team is let off if it accepted its previous offer of that machine in time, or has had no earlier
-  offer of that machine in this epoch. It doesn't sit out, and nobody's cooldown restarts. The offer
-  still counts as expired.
-- Every other expiry, and every decline, makes the team sit out on that machine. It also restarts the
-  cooldown for all who are sitting out there, even if it ran out while that offer was open. Once the
-  machine has been offered after the cooldown, they don't sit out again until they pass again
-  themselves.
+  offer of that machine in this epoch. It doesn't sit out, and the offer still counts as expired.
+- Every other expiry, and every decline, makes the team sit out on that machine, for a cooldown of its
+  own. Each team that was sitting out there when that offer was made has its cooldown lengthened by the
+  ticks for which the offer was open, even if it ran out meanwhile. An acceptance, or an expiry that's
+  let off, adds nothing.
 - A cooldown runs on while its machine is silent.
 - A team may be let off again and again, so one that ignores every second offer never sits out.
 - A team that hasn't been heard from since the allocator started is eligible for any offer, unless a

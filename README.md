@@ -36,10 +36,16 @@ are in parentheses.
 | `machines` | A list of `name`, `cpus` and `memory` |
 | `teams` | A list of `name`, the `cpus`, `memory` and `duration` of one task, and the number of `tasks`. A team may also have `arrives` (0), `per_offer` (1: the most tasks it launches from one offer), `answer_delay` (0), `ignores_every` (never: with 3, it ignores every third offer) and `avoids` (none: the machines that it declines) |
 | `ticks`, `seed` | The run's length (100), and the network's seed (1) |
-| `timing` | `offer_timeout` (8), `cooldown` (20: how long a team sits out on a machine after declining an offer of it, or after an expiry that it isn't let off), `heartbeat` (5: how often nodes repeat themselves), `patience` (none: how many times a team is passed over before a machine is saved for it) and `report_timeout` (none: how long after its start the allocator waits for every machine's report) |
+| `timing` | `offer_timeout` (8), `cooldown` (20: how long a team sits out on a machine after declining an offer of it, or after an expiry that it isn't let off. Other teams can lengthen it, as below), `heartbeat` (5: how often nodes repeat themselves), `patience` (none: how many times a team is passed over before a machine is saved for it) and `report_timeout` (none: how long after its start the allocator waits for every machine's report) |
 | `network` | `loss_percent` (0), `duplicate_percent` (0), `min_delay` (1) and `max_delay` (1) |
 | `crashes` | A list of `at` and `ticks`, for when the allocator is down. With 0 ticks it restarts at once |
 | `cuts` | A list of `node`, `at` and `ticks`. Messages sent to or from that machine or team in that time are lost |
+
+Each team has its own `cooldown` on each machine, which nobody else restarts. But when a decline or an
+expiry makes a team sit out, each team that was sitting out there when that offer was made has its cooldown
+lengthened by the ticks for which the offer was open, even if it ran out meanwhile. An offer made at tick 21
+and recovered at 23 adds 2. An acceptance, or an expiry that's let off, adds nothing. This stops teams that
+ignore offers from taking turns with a machine.
 
 ## How the nodes work
 
@@ -131,7 +137,7 @@ Proved:
   that's neither launched nor set aside. That its count is right is only tested, and so is the reason
   that an explanation gives for a team that isn't eligible.
 - **One lost offer or answer.** An expiry makes a team sit out just when its previous offer of that
-  machine, in this epoch, was declined or expired too. Any other expiry restarts nobody's cooldown.
+  machine, in this epoch, was declined or expired too. Any other expiry lengthens nobody's cooldown.
 - **Saving room.** Given how often a team has been passed over, its saving starts, moves and ends just as
   NOTES.md says. A restart forgets all savings, and without `patience` there are none. That those counts
   are right, and that each tick acts on them, is only tested. So is rule 11, that smaller tasks can't

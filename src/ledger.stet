@@ -23,9 +23,9 @@ pub type Ledger {
   pub readonly launches: List<Launch> = [],
   // The latest launch that the machine is known to have started.
   pub readonly confirmed: OfferId = OfferId {},
-  // The teams that have lately been made to sit out, and when the last of them was.
-  pub readonly passed: List<TeamId> = [],
-  pub readonly last_pass: Tick = 0,
+  // The teams that have lately been made to sit out, each with the tick that its cooldown counts
+  // from. While there's an offer, they're just those that were sitting out when it was made.
+  pub readonly passed: Map<TeamId, Tick> = Map(),
   // The teams whose previous offer was declined or expired. They aren't let off the next expiry.
   pub readonly on_notice: Set<TeamId> = Set(),
 }
@@ -40,7 +40,7 @@ pub type Ledger {
   }
   // A team is never made to sit out for what another team did, or for an offer that it took up.
   claim every method {
-    every team in @passed {
+    every team, _ in @passed {
       (old @passed).has(team)
         or (old @offer is some(open)
           and open.team == team
@@ -85,18 +85,25 @@ pub spec fn Ledger.is_overdue(self, now: Tick) -> Bool {
   @offer is some(open) and now >= open.made + open.timeout
 }
 
-pub spec fn Ledger.sits_out(self, team: Int, now: Tick, timing: Timing) -> Bool {
-  now < @last_pass + timing.cooldown and any passer in @passed { passer == team }
+pub spec fn Ledger.sits_out(self, team: TeamId, now: Tick, timing: Timing) -> Bool {
+  @passed.get(team) is some(start) and now < start + timing.cooldown
 }
 
-// Whether the team that had the offer has joined those sitting out, and their cooldown starts now.
+// Whether the team that had the offer starts its cooldown now, and each of the others' is
+// lengthened by the ticks for which the offer was open.
 pub spec fn Ledger.adds_pass(self, before: Ledger, now: Tick) -> Bool {
-  before.offer is some(open) and @passed == before.passed + [open.team] and @last_pass == now
+  before.offer is some(open) and every team: TeamId {
+    if team == open.team {
+      @passed.get(team) == now
+    } else if before.passed.get(team) is some(earlier) {
+      @passed.get(team) is some(start) and start == earlier + (now - open.made)
+    } else {
+      not @passed.has(team)
+    }
+  }
 }
 
-pub spec fn Ledger.has_same_passes(self, before: Ledger) -> Bool {
-  @passed == before.passed and @last_pass == before.last_pass
-}
+pub spec fn Ledger.has_same_passes(self, before: Ledger) -> Bool { @passed == before.passed }
 
 // Whether the offer has been withdrawn as expired. Its team sits out only if it was on notice.
 pub spec fn Ledger.records_expiry(self, before: Ledger, now: Tick) -> Bool {
@@ -142,10 +149,8 @@ pub fn Ledger.from_report(report: Report) -> Ledger {
   }
 }
 
-// Each pass restarts the cooldown for every team that's sitting out. With a clock for each, two
-// silent teams could take turns holding the machine, and nobody else would be offered it.
 pub fn Ledger.is_sitting_out(self, team: TeamId, now: Tick, timing: Timing) -> Bool {
-  now - @last_pass < timing.cooldown and @passed.has(team)
+  @passed.get(team) is some(start) and now - start < timing.cooldown
 }
 
 // Offers all that's free.
@@ -164,12 +169,11 @@ pub fn Ledger.open_offer(
   // A team whose cooldown is over is forgotten, so it won't sit out again if this offer is passed
   // up.
   claim every other: TeamId {
-    @passed.has(other) == (old self).sits_out(other, now, timing)
+    @passed.get(other)
+      == if (old self).sits_out(other, now, timing) { (old @passed).get(other) } else { none }
   }
 
-  claim @last_pass == old @last_pass
-
-  if now - @last_pass >= timing.cooldown { @passed.clear() }
+  @passed.retain((_, start) => now - start < timing.cooldown)
   open = OpenOffer { id, team, size: @free, made: now, timeout: timing.offer_timeout }
   @offer = open
   @free = Resources {}
@@ -201,8 +205,11 @@ fn Ledger.recover(edit self, open: OpenOffer, now: Tick, is_let_off: Bool) {
   @offer = none
   @on_notice.add(open.team)
   if is_let_off { return }
-  @passed.push(open.team)
-  @last_pass = now
+
+  // If cooldowns ran on during such offers, two teams that ignore them could take turns holding the
+  // machine, and nobody else would be offered it.
+  for _, edit start in @passed { start += now - open.made }
+  @passed[open.team] = now
 }
 
 pub fn Ledger.answer(edit self, answer: Answer, now: Tick) -> Outcome {

@@ -63,3 +63,21 @@ test "a launch is freed only once the machine has started it and finished it" {
   expect ledger.settle(during).is_empty() and ledger.settle(after).is_empty()
   expect ledger.free == whole
 }
+
+test "only an offer that makes its team sit out lengthens a cooldown, even one that has run out" {
+  timing = Timing { offer_timeout: 5, cooldown: 9 }
+  var ledger = on_offer()
+  expect ledger.answer(Answer { ..acceptance, batch: none }, 11) == :declined
+
+  // Team 0 sits out until tick 20. Team 1 accepts, is let off, and then declines after 4 ticks.
+  ids = [2, 3, 4].map(number => OfferId { epoch: 1, number })
+  _ = ledger.open_offer(ids[0], 1, 11, timing)
+  expect ledger.answer(Answer { offer: ids[0], team: 1, batch }, 13) == :launched(batch)
+  _ = ledger.open_offer(ids[1], 1, 13, timing)
+  expect ledger.expire(18)?.is_let_off == true
+  _ = ledger.open_offer(ids[2], 1, 18, timing)
+  expect ledger.is_sitting_out(0, 19, timing) and not ledger.is_sitting_out(0, 20, timing)
+  expect ledger.answer(Answer { offer: ids[2], team: 1, batch: none }, 22) == :declined
+  expect ledger.is_sitting_out(0, 23, timing) and not ledger.is_sitting_out(0, 24, timing)
+  expect ledger.is_sitting_out(1, 30, timing) and not ledger.is_sitting_out(1, 31, timing)
+}

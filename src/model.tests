@@ -147,10 +147,12 @@ fn Model.expire(edit self, offer: Expected, now: Int) {
 fn Model.pass(edit self, offer: Expected, now: Int) {
   @open.retain(each => each.id != offer.id)
   for team in 0..@scenario.teams.size {
-    if team == offer.team or @sits_out_until.has((offer.machine, team)) {
-      @sits_out_until[(offer.machine, team)] = now + @scenario.timing.cooldown
+    if @sits_out(team, offer.machine, offer.made) {
+      @sits_out_until[(offer.machine, team)] += now - offer.made
     }
   }
+
+  @sits_out_until[(offer.machine, offer.team)] = now + @scenario.timing.cooldown
 }
 
 // Returns the offers that have to be made in this tick, in order.
@@ -173,7 +175,6 @@ pub fn Model.tick(edit self, now: Int) -> List<Expected> {
   var offers = List<Expected>()
   for machine in 0..@scenario.machines.size {
     offer = @next_offer(machine, now) else continue
-    @sits_out_until.retain(((place, _), until) => place != machine or now < until)
     for team, candidate in offer.teams {
       if candidate.reason == :excluded(:too_small) and @beats(team, offer.team) is not none {
         @passed_over.increment(team)

@@ -71,7 +71,7 @@ pub spec fn is_first_tick(books: Books, reports: [Report?], messages: [Message])
 }
 
 // What a tick may do to one machine's ledger. It leaves an offer alone until its time is up. Then
-// its team, if it was on notice, joins those sitting out, and their cooldown starts again.
+// its team, if it was on notice, sits out, and the others' cooldowns are lengthened.
 pub spec fn follows(ledger: Ledger, before: Ledger, now: Tick, timing: Timing) -> Bool {
   if before.offer is some(open) {
     if before.is_overdue(now) {
@@ -80,7 +80,7 @@ pub spec fn follows(ledger: Ledger, before: Ledger, now: Tick, timing: Timing) -
         and every team: TeamId {
           ledger.sits_out(team, now, timing)
             == if before.on_notice.has(open.team) {
-              team == open.team or before.passed.has(team)
+              team == open.team or before.sits_out(team, open.made, timing)
             } else {
               before.sits_out(team, now, timing)
             }
