@@ -175,6 +175,14 @@ test "a cooldown is lengthened by the ticks that a declined offer was open" with
   check_golden("lengthened-cooldown", "--every 20")
 }
 
+test "finished tasks on a dead machine don't count against their team" with scenarios {
+  check_golden("dead-machine-share", "--quiet --every 500")
+}
+
+test "a launch on a silent machine counts until the tick when it's due to end" with scenarios {
+  check_golden("overdue-launch", "--every 20")
+}
+
 type Length = Int where 20 <= it <= 120
 type Interval = Int where 1 <= it <= 7
 
