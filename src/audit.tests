@@ -58,7 +58,7 @@ fn Auditor.observe(edit self, event: Event, now: Int, simulation: Simulation) {
       @check_choice(decision, simulation)
       offer = decision.offer
       expect @has_reported(decision.machine)
-      expect now <= @reported[(decision.machine, offer.id.epoch)] + 3 * @scenario.timing.heartbeat
+      expect @is_heard(decision.machine, now)
       expect @ids.add(offer.id)
       @recipients.add(offer.team)
       teams = List<Int>.filled_by(@scenario.teams.size, team => team)
@@ -163,9 +163,13 @@ fn booked(simulation: Simulation) -> List<List<Launch>>? {
 // A team's dominant share, as a numerator and a denominator.
 fn Auditor.share(self, team: Int, simulation: Simulation) -> (Int, Int) {
   var sizes = @open.values().filter(seen => seen.team == team).map(seen => seen.size)
-  for launches in booked(simulation) else panic("an offer was made with no books") {
+  now = simulation.now - 1  // The tick has been run.
+  for machine, launches in booked(simulation) else panic("an offer was made with no books") {
     for launch in launches {
-      if launch.team == team { sizes.push(launch.batch.size) }
+      should_be_running = now < launch.accepted + @scenario.teams[launch.team].workload.duration
+      if launch.team == team and (should_be_running or @is_heard(machine, now)) {
+        sizes.push(launch.batch.size)
+      }
     }
   }
 
@@ -181,6 +185,10 @@ fn Auditor.share(self, team: Int, simulation: Simulation) -> (Int, Int) {
 
 // In this epoch.
 fn Auditor.has_reported(self, machine: Int) -> Bool { @reported.has((machine, @starts)) }
+
+fn Auditor.is_heard(self, machine: Int, now: Int) -> Bool {
+  now <= @reported[(machine, @starts)] + 3 * @scenario.timing.heartbeat
+}
 
 fn is_less(a: (Int, Int), b: (Int, Int)) -> Bool { a.0 * b.1 < b.0 * a.1 }
 

@@ -2,10 +2,11 @@
 // no machine is offered before it has reported, and no task is started twice.
 import ./audit { Auditor, World, can_answer_in_time }
 import ./network { Cut, Span }
-import ./protocol { OfferId, Positive, Tick }
+import ./protocol { OfferId, Positive, Tick, Timing }
 import ./resources { Resources }
-import ./scenario { MachinePlan, Scenario }
+import ./scenario { MachinePlan, Scenario, TeamPlan }
 import ./simulation { Simulation }
+import ./team { Habits, Workload }
 
 type Wait = Int where 1 <= it <= 30
 type Early = Int where 0 <= it <= 60
@@ -81,4 +82,44 @@ test "a machine that dies for good holds up only the tasks that were accepted on
       }
     }
   }
+}
+
+test "every rule holds when a busy machine is silent for long, and then comes back" (
+  world: World,
+  seed: Int,
+  at: Early,
+  timeout: Wait,
+) {
+  set_time_limit(120s)
+  audit.audit(with_cut_machine(world.crowded_scenario(seed), Span { at, ticks: 80 }, timeout))
+}
+
+type Few = Int where 1 <= it <= 8
+
+test "equal teams take turns with the machine that's left, whatever they had on a dead one" (
+  at: Early,
+  duration: Wait,
+  per_offer: Few,
+  heartbeat: Few,
+) {
+  task = Resources { cpus: 1, memory: 1 }
+  workload = Workload { task, tasks: 9999, duration }
+  team = TeamPlan { name: "team", workload, habits: Habits { per_offer } }
+  healthy = Scenario {
+    machines: [MachinePlan { name: "left", capacity: task }],
+    teams: [team, team],
+    timing: Timing { heartbeat },
+  }
+
+  scenario = with_cut_machine(healthy, Span { at, ticks: forever }, 4)
+  var simulation = Simulation(scenario), auditor = Auditor(scenario), started = [0, 0]
+
+  // By tick 130, all that was accepted onto the dead machine is due to have ended.
+  for now in 0..300 {
+    for event in auditor.step(edit simulation) {
+      if event is :started(_, launch) and now >= 130 { started[launch.team] += 1 }
+    }
+  }
+
+  expect started[0] > 0 and (started[0] - started[1]).abs() <= 1
 }
