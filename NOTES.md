@@ -34,6 +34,8 @@
 13. A machine is never offered before it has reported in this epoch.
 14. My team sits out for just its cooldown, plus the ticks for which others held offers of that machine
     that made them sit out.
+15. A launch on a silent machine never counts in my team's share once it's due to have ended, yet its room
+    is never offered until the machine reports it finished.
 
 ## Other rules that a user would notice
 
@@ -48,8 +50,11 @@
 - A launch is due to end its duration after the tick when its acceptance entered the books. Rebuilding or
   joining never changes that.
 - A machine is silent once more than three heartbeats' worth of ticks have passed since a report of
-  this epoch last reached the allocator from it. Its open offer, its launches and its part in the
-  shares stay as they are. It can be offered again in the tick when its next report arrives.
+  this epoch last reached the allocator from it. Its open offer and its launches stay in the books. It
+  can be offered again in the tick when its next report arrives.
+- While a machine is silent, a launch on it counts in no share that decides or explains an offer, from the
+  tick when it's due to end. Its tasks aren't run again. The machine's capacity, open offer and other
+  launches still count. Once the machine is heard from, all that's left in its books counts again.
 - Once there are books, each silence is logged once, in the machines' order, after that tick's expiries
   and before its offers. Its end is logged before anything that the report frees. A silence that ends
   before it could be logged gets neither line.
@@ -84,7 +89,7 @@
   it's also sent one in the tick when the books are rebuilt, unless that's a heartbeat. Statements go in
   listed order, after that tick's offers.
 - The table of shares counts what's really running. An offer's explanation has the allocator's view,
-  which also counts open offers, and launches that it doesn't yet know have finished.
+  which also counts open offers, and launches that it doesn't yet know have finished, except under rule 15.
 - The log leaves out lost reports, requests and statements, since each heartbeat repeats them.
 - The "refused" column counts acceptances that reached the allocator and were turned away, including
   the network's repeats.

@@ -70,9 +70,11 @@ Very frequent restarts can still slow or stall a team, since each one withdraws 
 forgets who was sitting out.
 
 A machine that hasn't been heard from for more than three heartbeats is silent, and gets no new offer
-until it reports again. Tasks already accepted onto a silent machine still wait for it. A cooldown runs
-on during a silence, which is a limit of rule 6 in NOTES.md: teams that ignore offers can keep a
-machine for as long as it keeps going silent.
+until it reports again. Tasks already accepted onto a silent machine still wait for it, and keep their
+room. But once they're due to have ended, which is their duration after their acceptance, they don't count
+in their team's share until the machine is heard from. A cooldown runs on during a silence, which is a
+limit of rule 6 in NOTES.md: teams that ignore offers can keep a machine for as long as it keeps going
+silent.
 
 ## Missing machines
 

@@ -373,6 +373,7 @@ pub fn Allocator.tick(edit self, now: Tick, edit out: Outbox) {
     :serving(books) => {
       // Expired offers go first, so that they don't count against a team in this tick's choices.
       recover_offers(edit books, now, edit out)
+      note_silences(edit books, @contacts, now, @timing)
       spec recovered = books
       log_silences(edit @contacts, now, @timing, edit out)
       cluster = Cluster { ledgers: books.ledgers, contacts: @contacts, now, timing: @timing }
@@ -429,6 +430,14 @@ fn recover_offers(edit books: Books, now: Tick, edit out: Outbox) {
     }
 
     if books.expire(machine, now) is some(expiry) { out.record(:expired(machine, expiry)) }
+  }
+}
+
+fn note_silences(edit books: Books, contacts: [Contact], now: Tick, timing: Timing) {
+  require contacts.size == books.ledgers.size
+
+  for machine, contact in contacts {
+    books.note_silence(machine, if contact.is_silent(now, timing) { now } else { none })
   }
 }
 

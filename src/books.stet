@@ -1,14 +1,14 @@
 // The allocator's books for the whole cluster, and the offers that it makes from them.
 import ./fairness { Exclusion, Standing, TeamId, has_no_larger_share, is_within }
 import ./holds { ends_by, hold_back }
-import ./ledger { Expiry, Ledger, OpenOffer, Outcome, used_by_team }
+import ./ledger { Expiry, Ledger, OpenOffer, Outcome, counted_for, counts_in_share }
 import ./placements { Placements }
 import ./protocol { Answer, Launch, MachineId, Need, OfferId, Report, Tick, Timing }
 import ./resources { Resource, Resources }
 import ./savings { Saving }
 
 pub data Account {
-  held: Resources = Resources {},  // What the team is using, and what it has been offered.
+  held: Resources = Resources {},  // What counts in the team's share: launches and open offers.
   launched: Placements = Placements(),
   last_offer: Int = 0,
 }
@@ -119,7 +119,7 @@ pub fn Books.join(edit self, machine: MachineId, report: Report) {
       every kind: Resource {
         account.held.amount(kind)
           == (old @accounts)[team].held.amount(kind)
-            + used_by_team(report.running[..done], team, kind)
+            + counted_for(report.running[..done], none, team, kind)
       }
     }
 
@@ -250,10 +250,10 @@ spec fn Books.had_no_larger_share(self, team: Int, rival: Int, id: OfferId) -> B
   }
 }
 
-// What a team is using on all the machines, and what it has on offer from before this offer.
+// What counts in a team's share on all the machines, leaving out this offer and later ones.
 spec fn held_before(ledgers: [Ledger], id: OfferId, team: Int, resource: Resource) -> Int {
   ledgers.sum(ledger => if ledger.offer is some(open) and open.id >= id {
-    used_by_team(ledger.launches, team, resource)
+    counted_for(ledger.launches, ledger.silent_at, team, resource)
   } else {
     ledger.held_by(team, resource)
   })
@@ -550,18 +550,37 @@ pub fn Books.answer(edit self, machine: MachineId, answer: Answer, now: Tick) ->
 pub fn Books.settle(edit self, machine: MachineId, report: Report) -> List<Launch> {
   require machine < @ledgers.size
 
+  silent_at = @ledgers[machine].silent_at
   finished = @ledgers[machine].settle(report)
   for done, launch in finished {
     invariant @accounts.size == old @accounts.size
     invariant every team, account in @accounts {
       every kind: Resource {
         account.held.amount(kind)
-          == (old @accounts)[team].held.amount(kind) - used_by_team(finished[..done], team, kind)
+          == (old @accounts)[team].held.amount(kind)
+            - counted_for(finished[..done], silent_at, team, kind)
       }
     }
 
-    @accounts[launch.team].release(launch.batch.size)
+    if counts_in_share(launch, silent_at) { @accounts[launch.team].release(launch.batch.size) }
   }
 
   finished
+}
+
+// Brings the shares up to date for one machine. Takes this tick if it's silent, and none if not.
+pub fn Books.note_silence(edit self, machine: MachineId, silent_at: Tick?) {
+  require machine < @ledgers.size
+
+  earlier = @ledgers[machine].silent_at
+  if earlier == silent_at { return }
+  for launch in @ledgers[machine].launches {
+    match (counts_in_share(launch, earlier), counts_in_share(launch, silent_at)) {
+      (true, false) => @accounts[launch.team].release(launch.batch.size)
+      (false, true) => @accounts[launch.team].hold(launch.batch.size)
+      else => {}
+    }
+  }
+
+  @ledgers[machine].note_silence(silent_at)
 }

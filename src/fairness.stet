@@ -9,7 +9,7 @@ pub type Exclusion = no_work | too_small | sitting_out | saved_for(TeamId)
 
 // All that the choice takes into account about one team.
 pub data Standing {
-  held: Resources,                // What it's using, and what it has been offered.
+  held: Resources,                // What counts in its share: launches and open offers.
   last_offer: Int = 0,            // The number of its latest offer, or 0 if it has had none.
   is_before_start: Bool = false,  // Whether this epoch starts further down the list.
   exclusion: Exclusion? = none,

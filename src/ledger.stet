@@ -21,6 +21,8 @@ pub type Ledger {
   pub readonly offer: OpenOffer? = none,
   // A launch is in use from when it's accepted until the machine reports that it has finished.
   pub readonly launches: List<Launch> = [],
+  // The latest tick, if that found the machine silent.
+  pub readonly silent_at: Tick? = none,
   // The latest launch that the machine is known to have started.
   pub readonly confirmed: OfferId = OfferId {},
   // The teams that have lately been made to sit out, each with the tick that its cooldown counts
@@ -66,14 +68,29 @@ pub spec fn Ledger.accounts_for(self, resource: Resource) -> Bool {
   @free.amount(resource) + offered + used_by(@launches, resource) == @capacity.amount(resource)
 }
 
-// What a team is using on this machine, and what it has been offered there.
+// What counts in a team's share on this machine, of its launches and what it has been offered.
 pub spec fn Ledger.held_by(self, team: Int, resource: Resource) -> Int {
   offered = if @offer is some(open) and open.team == team { open.size.amount(resource) } else { 0 }
-  offered + used_by_team(@launches, team, resource)
+  offered + counted_for(@launches, @silent_at, team, resource)
 }
 
-pub spec fn used_by_team(launches: [Launch], team: Int, resource: Resource) -> Int {
-  launches.sum(launch => if launch.team == team { launch.batch.size.amount(resource) } else { 0 })
+pub spec fn counted_for(
+  launches: [Launch],
+  silent_at: Tick?,
+  team: Int,
+  resource: Resource,
+) -> Int {
+  launches.sum(launch => {
+    is_left_out = silent_at is some(now) and now >= launch.accepted + launch.batch.duration
+    if launch.team == team and not is_left_out { launch.batch.size.amount(resource) } else { 0 }
+  })
+}
+
+// A silent machine may never report that a launch has finished. The launch still has its room, but
+// isn't held against its team once it's due to have ended.
+pub fn counts_in_share(launch: Launch, silent_at: Tick?) -> Bool {
+  now = silent_at else return true
+  now < launch.due_to_end()
 }
 
 // Whether this team can still take up this offer.
@@ -105,6 +122,11 @@ pub spec fn Ledger.adds_pass(self, before: Ledger, now: Tick) -> Bool {
 
 pub spec fn Ledger.has_same_passes(self, before: Ledger) -> Bool { @passed == before.passed }
 
+// Whether nothing has changed, except which launches count in the shares.
+pub spec fn Ledger.has_same_entries(self, before: Ledger) -> Bool {
+  self == Ledger { ..before, silent_at: @silent_at }
+}
+
 // Whether the offer has been withdrawn as expired. Its team sits out only if it was on notice.
 pub spec fn Ledger.records_expiry(self, before: Ledger, now: Tick) -> Bool {
   before.offer is some(open)
@@ -127,7 +149,11 @@ pub spec fn Ledger.matches(self, heard: Report?) -> Bool {
 
 // The same, and nothing has happened to it since.
 pub spec fn Ledger.is_rebuilt_from(self, heard: Report?) -> Bool {
-  @matches(heard) and @offer is none and @passed.is_empty() and @on_notice.is_empty()
+  @matches(heard)
+    and @silent_at is none
+    and @offer is none
+    and @passed.is_empty()
+    and @on_notice.is_empty()
 }
 
 // Keeps a machine's place in the list until it reports.
@@ -137,7 +163,7 @@ pub fn Ledger.missing() -> Ledger {
 
 pub fn Ledger.from_report(report: Report) -> Ledger {
   claim result.capacity == report.capacity and result.launches == report.running
-  claim not result.is_missing
+  claim not result.is_missing and result.silent_at is none
   claim result.offer is none and result.passed.is_empty() and result.on_notice.is_empty()
 
   free = report.capacity.minus(total_size(report.running))
@@ -152,6 +178,8 @@ pub fn Ledger.from_report(report: Report) -> Ledger {
 pub fn Ledger.is_sitting_out(self, team: TeamId, now: Tick, timing: Timing) -> Bool {
   @passed.get(team) is some(start) and now - start < timing.cooldown
 }
+
+pub fn Ledger.note_silence(edit self, silent_at: Tick?) { @silent_at = silent_at }
 
 // Offers all that's free.
 pub fn Ledger.open_offer(
@@ -255,7 +283,8 @@ pub fn Ledger.settle(edit self, report: Report) -> List<Launch> {
   claim @offer == old @offer and @has_same_passes(old self)
   claim every team: TeamId {
     every kind: Resource {
-      @held_by(team, kind) == (old self).held_by(team, kind) - used_by_team(result, team, kind)
+      @held_by(team, kind)
+        == (old self).held_by(team, kind) - counted_for(result, @silent_at, team, kind)
     }
   }
 
@@ -264,8 +293,8 @@ pub fn Ledger.settle(edit self, report: Report) -> List<Launch> {
   @launches.retain(launch => not is_over(launch.id, report.last_launch, running))
   prove every team: TeamId {
     every kind: Resource {
-      used_by_team(@launches, team, kind) + used_by_team(finished, team, kind)
-        == used_by_team(old @launches, team, kind)
+      counted_for(@launches, @silent_at, team, kind) + counted_for(finished, @silent_at, team, kind)
+        == counted_for(old @launches, @silent_at, team, kind)
     }
   }
 

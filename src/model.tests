@@ -176,7 +176,7 @@ pub fn Model.tick(edit self, now: Int) -> List<Expected> {
   for machine in 0..@scenario.machines.size {
     offer = @next_offer(machine, now) else continue
     for team, candidate in offer.teams {
-      if candidate.reason == :excluded(:too_small) and @beats(team, offer.team) is not none {
+      if candidate.reason == :excluded(:too_small) and @beats(team, offer.team, now) is not none {
         @passed_over.increment(team)
       }
     }
@@ -265,15 +265,19 @@ fn Model.next_offer(self, machine: Size, now: Int) -> Expected? {
 
   teams = List<Size>.filled_by(@scenario.teams.size, team => team)
   eligible = teams.filter(team => @exclusion(team, machine, now) is none)
-  chosen = try eligible.first_where(team => eligible.all(rival => @beats(rival, team) is none))
+  chosen = try eligible.first_where(team => eligible.all(rival => @beats(rival, team, now) is none))
   candidates = teams.map(team => {
     reason: Reason = if @exclusion(team, machine, now) is some(exclusion) {
       :excluded(exclusion)
     } else {
-      @beats(chosen, team) else :chosen
+      @beats(chosen, team, now) else :chosen
     }
 
-    Candidate { held: @held(team), open_offers: @open.count(offer => offer.team == team), reason }
+    Candidate {
+      held: @held(team, now),
+      open_offers: @open.count(offer => offer.team == team),
+      reason,
+    }
   })
 
   id = OfferId { epoch: @epoch, number: @offers.size + 1 }
@@ -293,15 +297,17 @@ fn Model.exclusion(self, team: Size, machine: Size, now: Int) -> Exclusion? {
     ends_in_time = need is :at_least(_, _)
       and now + @scenario.timing.offer_timeout + @scenario.teams[team].workload.duration
         <= @saved_room_due(saver, now)
-    @saved[saver] == machine and @beats(saver, team) is not none and not ends_in_time
+    @saved[saver] == machine and @beats(saver, team, now) is not none and not ends_in_time
   })
 
-  :saved_for(try holders.first_where(saver => holders.all(other => @beats(other, saver) is none)))
+  :saved_for(
+    try holders.first_where(saver => holders.all(other => @beats(other, saver, now) is none))
+  )
 }
 
 // Why the loser comes after the winner, if it does.
-fn Model.beats(self, winner: Size, loser: Size) -> Reason? {
-  (a, b) = (share(@held(winner), @total()), share(@held(loser), @total()))
+fn Model.beats(self, winner: Size, loser: Size, now: Int) -> Reason? {
+  (a, b) = (share(@held(winner, now), @total()), share(@held(loser, now), @total()))
   if a.0 * b.1 != b.0 * a.1 {
     return if a.0 * b.1 < b.0 * a.1 { :higher_share } else { none }
   }
@@ -336,9 +342,10 @@ pub fn Model.spare(self, machine: Size) -> Resources {
   Resources { cpus: capacity.cpus - taken.cpus, memory: capacity.memory - taken.memory }
 }
 
-fn Model.held(self, team: Size) -> Resources {
+fn Model.held(self, team: Size, now: Int) -> Resources {
+  counted = @uses.filter(use => not (@is_silent(use.machine, now) and now >= use.due()))
   sum_of(
-    @uses.filter(use => use.launch.team == team).map(use => use.launch.batch.size)
+    counted.filter(use => use.launch.team == team).map(use => use.launch.batch.size)
       + @open.filter(offer => offer.team == team).map(offer => offer.size)
   )
 }

@@ -86,7 +86,7 @@ pub spec fn follows(ledger: Ledger, before: Ledger, now: Tick, timing: Timing) -
             }
         }
     } else {
-      ledger == before
+      ledger.has_same_entries(before)
     }
   } else {
     is_served(ledger, before, now, timing)
@@ -95,7 +95,11 @@ pub spec fn follows(ledger: Ledger, before: Ledger, now: Tick, timing: Timing) -
 
 // The first half of a tick, which withdraws offers.
 pub spec fn is_recovered(ledger: Ledger, before: Ledger, now: Tick) -> Bool {
-  if before.is_overdue(now) { ledger.records_expiry(before, now) } else { ledger == before }
+  if before.is_overdue(now) {
+    ledger.records_expiry(before, now)
+  } else {
+    ledger.has_same_entries(before)
+  }
 }
 
 // The second half, which makes them.
@@ -107,7 +111,7 @@ pub spec fn is_served(ledger: Ledger, before: Ledger, now: Tick, timing: Timing)
         ledger.sits_out(team, now, timing) == before.sits_out(team, now, timing)
       }
   } else {
-    ledger == before
+    ledger.has_same_entries(before)
   }
 }
 
