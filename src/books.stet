@@ -572,13 +572,14 @@ pub fn Books.settle(edit self, machine: MachineId, report: Report) -> List<Launc
 pub fn Books.note_silence(edit self, machine: MachineId, silent_at: Tick?) {
   require machine < @ledgers.size
 
-  earlier = @ledgers[machine].silent_at
-  if earlier == silent_at { return }
-  for launch in @ledgers[machine].launches {
-    match (counts_in_share(launch, earlier), counts_in_share(launch, silent_at)) {
-      (true, false) => @accounts[launch.team].release(launch.batch.size)
-      (false, true) => @accounts[launch.team].hold(launch.batch.size)
-      else => {}
+  ledger = @ledgers[machine]
+  if ledger.may_count_differently(silent_at) {
+    for launch in ledger.launches {
+      match (counts_in_share(launch, ledger.silent_at), counts_in_share(launch, silent_at)) {
+        (true, false) => @accounts[launch.team].release(launch.batch.size)
+        (false, true) => @accounts[launch.team].hold(launch.batch.size)
+        else => {}
+      }
     }
   }
 

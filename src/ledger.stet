@@ -1,6 +1,8 @@
 // The allocator's account of one machine: what's free, what's on offer and what's in use.
 import ./fairness { TeamId }
-import ./protocol { Answer, Batch, Launch, OfferId, Report, Tick, Timing, total_size, used_by }
+import ./protocol {
+  Answer, Batch, Launch, LongTick, OfferId, Report, Tick, Timing, total_size, used_by,
+}
 import ./resources { Resource, Resources }
 
 pub data OpenOffer { id: OfferId, team: TeamId, size: Resources, made: Tick, timeout: Int }
@@ -21,6 +23,7 @@ pub type Ledger {
   pub readonly offer: OpenOffer? = none,
   // A launch is in use from when it's accepted until the machine reports that it has finished.
   pub readonly launches: List<Launch> = [],
+  last_due: LongTick = 0,  // They're all due to have ended by then.
   // The latest tick, if that found the machine silent.
   pub readonly silent_at: Tick? = none,
   // The latest launch that the machine is known to have started.
@@ -36,6 +39,7 @@ pub type Ledger {
   claim every method {
     @capacity == old @capacity and @is_missing == old @is_missing
   }
+  claim every launch in @launches { launch.due_to_end() <= @last_due }
   // A missing machine adds nothing to any share or total, and has nothing to offer.
   claim if @is_missing {
     @capacity.is_empty() and @launches.is_empty() and @offer is none
@@ -171,12 +175,23 @@ pub fn Ledger.from_report(report: Report) -> Ledger {
     capacity: report.capacity,
     free,
     launches: report.running,
+    last_due: report.running.map(launch => launch.due_to_end()).max() else 0,
     confirmed: report.last_launch,
   }
 }
 
 pub fn Ledger.is_sitting_out(self, team: TeamId, now: Tick, timing: Timing) -> Bool {
   @passed.get(team) is some(start) and now - start < timing.cooldown
+}
+
+// This saves looking through a dead machine's launches in every tick for the rest of the run.
+pub fn Ledger.may_count_differently(self, silent_at: Tick?) -> Bool {
+  claim result or every launch in @launches {
+    counts_in_share(launch, silent_at) == counts_in_share(launch, @silent_at)
+  }
+
+  if @silent_at is some(earlier) and silent_at is some(now) { return min(earlier, now) < @last_due }
+  silent_at != @silent_at
 }
 
 pub fn Ledger.note_silence(edit self, silent_at: Tick?) { @silent_at = silent_at }
@@ -268,7 +283,9 @@ pub fn Ledger.answer(edit self, answer: Answer, now: Tick) -> Outcome {
   }
 
   if not batch.size.fits_in(open.size) { return :too_large }
-  @launches.push(Launch { id: open.id, team: open.team, batch, accepted: now })
+  launch = Launch { id: open.id, team: open.team, batch, accepted: now }
+  @launches.push(launch)
+  @last_due = max(@last_due, launch.due_to_end())
   @free = @free.plus(open.size.minus(batch.size))
   @offer = none
   _ = @on_notice.swap_remove(open.team)

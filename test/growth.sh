@@ -85,6 +85,23 @@ miss() {
   fi
 }
 
+# Takes one machine's cpus and the run's length. It dies once it's full, and has to stay full in the
+# books, though its tasks are soon due to have ended.
+die() {
+  cat > scenario.json <<END
+{"ticks": $2, "timing": {"heartbeat": 1000}, "machines": [{"name": "m", "cpus": $1, "memory": $1}],
+ "teams": [{"name": "t", "cpus": 1, "memory": 1, "tasks": $1, "duration": $((4 * $1))}],
+ "cuts": [{"node": "m", "at": $((3 * $1)), "ticks": $2}]}
+END
+
+  code=0
+  "$PROGRAM" --quiet scenario.json > out || code=$?
+  if [ "$code" != 0 ] || ! grep -qE "^m +0/0 +0/0 +$1/$1 " out; then
+    echo "die $*: exit code $code, and the output ends with: $(tail -1 out)"
+    status=1
+  fi
+}
+
 #    machines cpus teams cuts   ticks
 fill 1        8000 1     0      16010
 fill 80000    4    1     0      20
@@ -99,5 +116,8 @@ save 2        40   40000 50
 #    machines teams ticks
 miss 80000    1     50
 miss 4        40000 50
+
+#   cpus ticks
+die 8000 4000000
 
 exit "$status"
