@@ -181,6 +181,7 @@ pub fn Ledger.from_report(report: Report) -> Ledger {
 }
 
 pub fn Ledger.is_sitting_out(self, team: TeamId, now: Tick, timing: Timing) -> Bool {
+  if @passed.is_empty() { return false }  // The usual case, which this keeps from hashing.
   @passed.get(team) is some(start) and now - start < timing.cooldown
 }
 
