@@ -1,7 +1,7 @@
 // The rules that the allocator follows. Nothing but its epoch survives a crash, so each start
 // begins by asking the machines what they're running.
 import ./books { Books, is_due_an_offer }
-import ./contact { Contact }
+import ./contact { Contact, is_silent_since }
 import ./fairness { TeamId }
 import ./outbox { Outbox }
 import ./protocol {
@@ -11,8 +11,9 @@ import ./savings {
   Cluster, Saving, Wait, are_savers_starved, count_passed_over, review, savings_in,
 }
 import ./tick_rules {
-  are_sent_in_order, expiries_keep_the_order, follows, has_same_machines, has_same_reports, is_fair,
-  is_first_tick, is_recovered, is_served, stands,
+  are_sent_in_order, expiries_keep_the_order, follows, has_same_machines, has_same_reports,
+  has_statement, is_fair, is_first_tick, is_recovered, is_served, is_silence_noted,
+  silences_keep_the_expiries, stands,
 }
 
 pub type Phase =
@@ -52,6 +53,11 @@ pub type Allocator {
     }
   }
   claim @waits.size == @requests.size and are_savers_starved(@waits, @timing)
+  claim if @phase is :serving(books) { books.accounts.size == @requests.size }
+  // A team that asks for room has been heard from, so it can go silent.
+  claim @last_heard.size == @requests.size and every team, request in @requests {
+    request.need is :unknown or @last_heard[team] is not none
+  }
   // A machine is never saved before it has reported.
   claim every wait in @waits {
     if wait.saving is some(saving) {
@@ -142,6 +148,7 @@ pub fn Allocator.receive_report(
   edit out: Outbox,
 ) {
   claim @requests == old @requests
+    and @last_heard == old @last_heard
     and @waits == old @waits
     and identical(out.messages, old out.messages)
 
@@ -165,14 +172,16 @@ pub fn Allocator.receive_report(
 
   // They then have each machine's capacity, and count all that it reported as running.
   claim if old @phase is :rebuilding(reports) and @phase is :serving(books) {
-    books.ledgers.size == reports.size and every at, ledger in books.ledgers {
-      not ledger.is_missing
-        and if at == machine {
-          ledger.is_rebuilt_from(report)
-        } else {
-          ledger.is_rebuilt_from(reports[at])
-        }
-    }
+    books.rebuilt == now
+      and books.ledgers.size == reports.size
+      and every at, ledger in books.ledgers {
+        not ledger.is_missing
+          and if at == machine {
+            ledger.is_rebuilt_from(report)
+          } else {
+            ledger.is_rebuilt_from(reports[at])
+          }
+      }
   }
 
   // From then on, a report enters its machine if that's missing. Otherwise it frees just what its
@@ -218,7 +227,8 @@ pub fn Allocator.receive_report(
 }
 
 fn rebuild(epoch: Int, reports: [Report?], team_count: Size, now: Tick, edit out: Outbox) -> Books {
-  claim result.ledgers.size == reports.size
+  claim result.ledgers.size == reports.size and result.accounts.size == team_count
+  claim result.rebuilt == now
   claim every machine, ledger in result.ledgers { ledger.is_rebuilt_from(reports[machine]) }
 
   books = Books.from_reports(epoch, reports, team_count, now)
@@ -240,7 +250,10 @@ pub fn Allocator.receive_answer(
   now: Tick,
   edit out: Outbox,
 ) {
-  claim @requests == old @requests and @contacts == old @contacts and @waits == old @waits
+  claim @requests == old @requests
+    and @last_heard == old @last_heard
+    and @contacts == old @contacts
+    and @waits == old @waits
 
   // Unless the offer is open, no machine is told anything, and the books stay as they were.
   claim if not (old @phase is :serving(books)
@@ -280,7 +293,7 @@ pub fn Allocator.receive_answer(
 }
 
 pub fn Allocator.tick(edit self, now: Tick, edit out: Outbox) {
-  claim @requests == old @requests
+  claim @requests == old @requests and @last_heard == old @last_heard
   claim has_same_reports(@contacts, old @contacts)
 
   // The wait for reports ends just when its time is up and some have come. The books then have
@@ -289,7 +302,9 @@ pub fn Allocator.tick(edit self, now: Tick, edit out: Outbox) {
     if @timing.report_timeout is some(timeout)
         and now >= @up_since + timeout
         and (any heard in reports { heard is not none }) {
-      @phase is :serving(books) and is_first_tick(books, reports, out.messages)
+      @phase is :serving(books)
+        and books.rebuilt == now
+        and is_first_tick(books, reports, out.messages)
     } else {
       identical(self, old self)
     }
@@ -304,12 +319,32 @@ pub fn Allocator.tick(edit self, now: Tick, edit out: Outbox) {
     }
   }
 
+  // Those shares leave out just the launches on silent machines that are due to have ended.
+  claim if @phase is :serving(books) {
+    every machine, ledger in books.ledgers {
+      is_silence_noted(ledger, @contacts[machine], now, @timing)
+    }
+  }
+
   // The savings that those offers went by have the true tick when their room is due.
   claim if @phase is :serving(books) {
     every saving in @savings() { stands(saving, books, needs, @contacts, now, @timing) }
   }
 
   claim if @timing.patience is none { @savings().is_empty() }
+
+  // No machine is saved for a team that has gone silent.
+  claim every team, wait in @waits {
+    if @phase is :serving(_) and wait.saving is not none {
+      not is_silent_since(@last_heard[team], now, @timing)
+    }
+  }
+
+  // However soon the next restart comes, an epoch that follows one and has books tells every team
+  // where it stands.
+  claim if @phase is :serving(books) and @epoch > 1 and books.rebuilt == now {
+    every team in 0..@requests.size { has_statement(out.messages, team, now) }
+  }
 
   // A silent machine is never newly offered, and nor is one that hasn't reported in this epoch.
   claim every message in out.messages {
@@ -371,10 +406,22 @@ pub fn Allocator.tick(edit self, now: Tick, edit out: Outbox) {
       }
     }
     :serving(books) => {
+      note_silences(edit books, @contacts, now, @timing)
+      spec noted = books
+
       // Expired offers go first, so that they don't count against a team in this tick's choices.
       recover_offers(edit books, now, edit out)
-      note_silences(edit books, @contacts, now, @timing)
       spec recovered = books
+      prove if old @phase is :serving(before) {
+        every machine, ledger in recovered.ledgers {
+          is_recovered(ledger, before.ledgers[machine], now)
+        }
+      } by {
+        if old @phase is :serving(before) {
+          silences_keep_the_expiries(recovered, noted, before, now)
+        }
+      }
+
       log_silences(edit @contacts, now, @timing, edit out)
       cluster = Cluster { ledgers: books.ledgers, contacts: @contacts, now, timing: @timing }
       review(edit @waits, @requests, @last_heard, cluster, edit out)
@@ -405,6 +452,7 @@ pub fn Allocator.tick(edit self, now: Tick, edit out: Outbox) {
         }
       }
 
+      prove if old @phase is :rebuilding(reports) { is_first_tick(books, reports, out.messages) }
       prove every message in out.messages {
         message is :offer(_, _) or (old out.messages).has(message)
       }
@@ -421,12 +469,20 @@ pub fn Allocator.tick(edit self, now: Tick, edit out: Outbox) {
 
 fn recover_offers(edit books: Books, now: Tick, edit out: Outbox) {
   claim has_same_machines(books, old books)
+  claim every machine, ledger in books.ledgers {
+    before = (old books.ledgers)[machine]
+    is_recovered(ledger, before, now) and ledger.silent_at == before.silent_at
+  }
 
   for machine in 0..books.ledgers.size {
     invariant books.ledgers.size == old books.ledgers.size
     invariant every at, ledger in books.ledgers {
       before = (old books.ledgers)[at]
-      if at < machine { is_recovered(ledger, before, now) } else { ledger == before }
+      if at < machine {
+        is_recovered(ledger, before, now) and ledger.silent_at == before.silent_at
+      } else {
+        ledger == before
+      }
     }
 
     if books.expire(machine, now) is some(expiry) { out.record(:expired(machine, expiry)) }
@@ -436,7 +492,18 @@ fn recover_offers(edit books: Books, now: Tick, edit out: Outbox) {
 fn note_silences(edit books: Books, contacts: [Contact], now: Tick, timing: Timing) {
   require contacts.size == books.ledgers.size
 
+  claim has_same_machines(books, old books) and books.last_offer == old books.last_offer
+  claim every machine, ledger in books.ledgers {
+    ledger.has_same_entries((old books.ledgers)[machine])
+      and is_silence_noted(ledger, contacts[machine], now, timing)
+  }
+
   for machine, contact in contacts {
+    invariant every at, ledger in books.ledgers {
+      ledger.has_same_entries((old books.ledgers)[at])
+        and (at >= machine or is_silence_noted(ledger, contacts[at], now, timing))
+    }
+
     books.note_silence(machine, if contact.is_silent(now, timing) { now } else { none })
   }
 }
@@ -528,6 +595,7 @@ fn make_offers(
 }
 
 fn send_heartbeat(books: Books, now: Tick, edit out: Outbox) {
+  claim every team in 0..books.accounts.size { has_statement(out.messages, team, now) }
   claim every message in out.messages {
     if message is :offer(_, _) { (old out.messages).has(message) }
   }
@@ -551,6 +619,12 @@ fn send_heartbeat(books: Books, now: Tick, edit out: Outbox) {
 }
 
 fn send_statements(books: Books, now: Tick, edit out: Outbox) {
+  claim every team in 0..books.accounts.size { has_statement(out.messages, team, now) }
+  claim every message in old out.messages { out.messages.has(message) }
+  claim every message in out.messages {
+    message is :statement(_, _) or (old out.messages).has(message)
+  }
+
   missing = Frozen.of(Set.of(books.missing()))
   for team in 0..books.accounts.size {
     out.send(:statement(team, statement(books, team, missing, now)))

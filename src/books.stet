@@ -77,7 +77,7 @@ pub spec fn Books.has_closed(self, machine: Int, id: OfferId) -> Bool {
 // Takes each machine's report, in order. A machine that has none is missing.
 pub fn Books.from_reports(epoch: Int, reports: [Report?], team_count: Size, now: Tick) -> Books {
   claim result.ledgers.size == reports.size and result.last_offer.epoch == epoch
-  claim result.rebuilt == now
+  claim result.accounts.size == team_count and result.rebuilt == now
   claim every account in result.accounts { account.last_offer == 0 }
   claim every machine, report in reports { result.ledgers[machine].is_rebuilt_from(report) }
   claim every machine in 0..reports.size {
@@ -506,6 +506,7 @@ pub fn Books.expire(edit self, machine: MachineId, now: Tick) -> Expiry? {
 
 pub fn Books.answer(edit self, machine: MachineId, answer: Answer, now: Tick) -> Outcome {
   require machine < @ledgers.size
+  require if @ledgers[machine].silent_at is some(tick) { tick <= now }
 
   // Accepting a withdrawn offer launches nothing, and changes nothing.
   claim (result is :withdrawn)
@@ -572,9 +573,28 @@ pub fn Books.settle(edit self, machine: MachineId, report: Report) -> List<Launc
 pub fn Books.note_silence(edit self, machine: MachineId, silent_at: Tick?) {
   require machine < @ledgers.size
 
+  claim @last_offer == old @last_offer
+  claim every at, each in @ledgers {
+    before = (old @ledgers)[at]
+    if at == machine {
+      each.silent_at == silent_at and each.has_same_entries(before)
+    } else {
+      each == before
+    }
+  }
+
   ledger = @ledgers[machine]
   if ledger.may_count_differently(silent_at) {
-    for launch in ledger.launches {
+    for done, launch in ledger.launches {
+      invariant every team, account in @accounts {
+        every kind: Resource {
+          account.held.amount(kind)
+            == (old @accounts)[team].held.amount(kind)
+              - counted_for(ledger.launches[..done], ledger.silent_at, team, kind)
+              + counted_for(ledger.launches[..done], silent_at, team, kind)
+        }
+      }
+
       match (counts_in_share(launch, ledger.silent_at), counts_in_share(launch, silent_at)) {
         (true, false) => @accounts[launch.team].release(launch.batch.size)
         (false, true) => @accounts[launch.team].hold(launch.batch.size)

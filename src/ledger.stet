@@ -195,7 +195,11 @@ pub fn Ledger.may_count_differently(self, silent_at: Tick?) -> Bool {
   silent_at != @silent_at
 }
 
-pub fn Ledger.note_silence(edit self, silent_at: Tick?) { @silent_at = silent_at }
+pub fn Ledger.note_silence(edit self, silent_at: Tick?) {
+  claim @silent_at == silent_at and @has_same_entries(old self)
+
+  @silent_at = silent_at
+}
 
 // Offers all that's free.
 pub fn Ledger.open_offer(

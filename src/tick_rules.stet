@@ -137,6 +137,17 @@ pub spec fn has_same_reports(contacts: [Contact], before: [Contact]) -> Bool {
     and every machine, contact in contacts { contact.last_report == before[machine].last_report }
 }
 
+// Whether the shares leave out the machine's launches just if it's silent and they're due by now.
+pub spec fn is_silence_noted(ledger: Ledger, contact: Contact, now: Tick, timing: Timing) -> Bool {
+  if contact.is_silent(now, timing) { ledger.silent_at == now } else { ledger.silent_at is none }
+}
+
+pub spec fn has_statement(messages: [Message], team: Int, now: Tick) -> Bool {
+  any message in messages {
+    message is :statement(to, statement) and to == team and statement.sent == now
+  }
+}
+
 // Whether the saving's tick is just when its team's room is due, and the team could be offered it.
 pub spec fn stands(
   saving: Saving,
@@ -153,4 +164,16 @@ pub spec fn stands(
     and not ledger.sits_out(saving.team, now, timing)
     and contacts.get(saving.machine) is some(contact)
     and not contact.is_silent(now, timing)
+}
+
+pub proof fn silences_keep_the_expiries(recovered: Books, noted: Books, before: Books, now: Tick) {
+  require recovered.ledgers.size == noted.ledgers.size and noted.ledgers.size == before.ledgers.size
+  require every machine, ledger in noted.ledgers {
+    ledger.has_same_entries(before.ledgers[machine])
+      and is_recovered(recovered.ledgers[machine], ledger, now)
+  }
+
+  claim every machine, ledger in recovered.ledgers {
+    is_recovered(ledger, before.ledgers[machine], now)
+  }
 }
