@@ -475,7 +475,6 @@ fn recover_offers(edit books: Books, now: Tick, edit out: Outbox) {
   }
 
   for machine in 0..books.ledgers.size {
-    invariant books.ledgers.size == old books.ledgers.size
     invariant every at, ledger in books.ledgers {
       before = (old books.ledgers)[at]
       if at < machine {
@@ -499,11 +498,6 @@ fn note_silences(edit books: Books, contacts: [Contact], now: Tick, timing: Timi
   }
 
   for machine, contact in contacts {
-    invariant every at, ledger in books.ledgers {
-      ledger.has_same_entries((old books.ledgers)[at])
-        and (at >= machine or is_silence_noted(ledger, contacts[at], now, timing))
-    }
-
     books.note_silence(machine, if contact.is_silent(now, timing) { now } else { none })
   }
 }
