@@ -35,9 +35,10 @@ pub fn Simulation.step(edit self) -> List<Event> {
     epoch > old @saved_epoch and timing == old @scenario.timing and now == old @now
   }
 
-  // An answer or a report is judged by the tick in which it arrives.
+  // An answer, a report or a request is judged by the tick in which it arrives.
   claim before Allocator.receive_answer(_, _, _, now, _) { now == old @now }
   claim before Allocator.receive_report(_, _, _, now, _) { now == old @now }
+  claim before Allocator.receive_request(_, _, _, now) { now == old @now }
   claim @now == old @now + 1
 
   // The only offers on the network are those of the allocator's tick, which are proved to be fair.
