@@ -2,10 +2,7 @@
 
 ## Open questions about the spec
 
-- **Should a team ever give up on the tasks that it has on a missing machine?** It doesn't. After a
-  restart, nobody can tell whether that machine started them, so running them elsewhere could break
-  rule 5. If the machine is dead for good, a task that it never started waits for good, even while
-  other machines are idle. The team's other tasks aren't held up.
+None.
 
 ## Rules that must always hold
 
@@ -15,7 +12,9 @@
 3. Accepting a withdrawn offer launches nothing, whether it expired, was answered already or was
    made before a restart.
 4. What my tasks are using is never offered to anyone, even after lost messages or a restart.
-5. Each of my tasks runs once: none is started twice, and none is forgotten.
+5. Each of my tasks runs once: none is started twice, and none is forgotten. This has a limit. My team
+   never gives up on its tasks on a missing machine, even if their acceptance was refused. So if that
+   machine is dead for good, they wait for good.
 6. Teams that decline or ignore offers can't keep a machine for good while the allocator stays up,
    unless that machine keeps going silent. Across restarts, if my team holds nothing, it gets the
    first offer that it's eligible for in each epoch that starts at it.
@@ -110,7 +109,8 @@
 - A missing machine joins the books when its first report of this epoch arrives, and can be offered in
   that tick. The line gives what's running on it alone.
 - Tasks that a team had launched on a missing machine, or set aside for it, stay that way until it
-  joins (rule 5). Those for the other machines are settled by each statement.
+  joins, even if their acceptance was refused (rule 5). Those for the other machines are settled by each
+  statement.
 - A missing machine has no row in the table of books. A line after that table, and before any savings,
   names those that are still missing, even with `--quiet`.
 

@@ -89,7 +89,8 @@ books when it reports:
 
 Those lines are from test/golden/missing-but-busy.json. Machines that are still missing at the end are
 named after the books. A team doesn't run tasks elsewhere that it had accepted onto a missing machine,
-since they may have started there. If the machine never comes back, those tasks wait for good.
+even if that acceptance was refused, since it can't tell that they haven't started there. If the machine
+never comes back, those tasks wait for good, which is a limit of rule 5 in NOTES.md.
 
 ## Saving room for large tasks
 

@@ -158,6 +158,22 @@ test "nothing is offered while one machine has been silent since the start" {
   expect started(Scenario { ..scenario, ticks: 150 }) == [3, 2]
 }
 
+test "a team waits for a missing machine, even if its acceptance there was refused" {
+  var team = team_of(1, 1)
+  team.workload.tasks = 1
+  scenario = Scenario {
+    machines: [machine_of(4, 4), machine_of(4, 4)],
+    teams: [team],
+    ticks: 200,
+    timing: Timing { report_timeout: 4 },
+    cuts: [Cut { node: :machine(0), span: Span { at: 2, ticks: 200 } }],
+    crashes: [Span { at: 3, ticks: 0 }],
+  }
+
+  expect started(scenario) == [0]
+  expect started(Scenario { ..scenario, ticks: 250 }) == [1]
+}
+
 test "each lost message is recorded once, whether a cut lost it or the allocator was down" {
   scenario = Scenario {
     machines: [machine_of(1, 1)],
