@@ -127,7 +127,8 @@ Proved:
 - **Fair offers.** Each offer that's put on the network goes to an eligible team, and no eligible
   team has a lower dominant share. Shares are compared exactly. They count all that's used or on offer
   in the books, including offers made earlier in the same tick, out of the capacity of the machines in
-  the books.
+  the books. They leave out just the launches on silent machines that are due to have ended. Those stay
+  used in the books until their machine reports them finished (rule 15).
 - **Ties.** Of eligible teams with equal shares, the one that has waited longest for an offer is chosen,
   and after that the first on the way round the list from the epoch's start. If the team at that start
   holds nothing in the books, it gets the first offer of the epoch that it's eligible for.
@@ -136,7 +137,8 @@ Proved:
   spare capacity, an eligible team and no open offer, and isn't silent.
 - **Who is eligible.** The allocator goes by the latest request that it has had from each team. A
   team sits out on a machine only after its own offer there was declined or expired, and for just
-  the time that NOTES.md gives. A team asks for room just when, by its own count, it has a task
+  its cooldown, plus the ticks for which others held offers there that were made while it sat out and
+  made them sit out too (rule 14). A team asks for room just when, by its own count, it has a task
   that's neither launched nor set aside. That its count is right is only tested, and so is the reason
   that an explanation gives for a team that isn't eligible.
 - **One lost offer or answer.** An expiry makes a team sit out just when its previous offer of that
@@ -146,7 +148,9 @@ Proved:
   are right, and that each tick acts on them, is only tested. So is rule 11, that smaller tasks can't
   keep a team out for good.
 - **When room is due.** After each tick, every saving has the exact tick when its team's room is due by
-  the books. Its team is asking for room and isn't sitting out there, and its machine isn't silent.
+  the books, where each launch is due to end its duration after its acceptance, even from before a
+  restart. Its team is asking for room and isn't sitting out there. Neither its team nor its machine has
+  gone unheard for more than three heartbeats.
 - **Who is held back.** A machine that's saved for a team is kept from just those teams that are behind
   it in line, and whose tasks could be due to end after its room is due (rules 9 and 10). The line has
   the lowest share first, and breaks ties as above.
@@ -156,6 +160,8 @@ Proved:
   are rebuilt as soon as every machine has reported in the new epoch, or in the first tick when
   `report_timeout` has passed and some have, and not before. From that tick on, every machine that has
   reported is in the books, and is offered as above (rule 12).
+- **Statements after a restart.** In every epoch but the first, each team is sent a statement in the tick
+  when the books are rebuilt. Their order, and that it's sent only one, are only tested.
 - **Missing machines.** Until a report of this epoch arrives from a machine, it's never offered (rule 13)
   or saved, and adds nothing to the shares in the books. That report enters its capacity and all that
   it's running. That missing machines are called for their reports is only tested.
@@ -182,7 +188,8 @@ the team that it's saved for.
 
 Checked at run time, where a failure would stop the run: a launch fits in what its machine really has
 free, a report that the books are rebuilt from fits in its machine, a saved machine would still have
-room some day, and no number overflows.
+room some day, an answer never arrives before a tick that has already found its machine silent, and no
+number overflows.
 
 Only tested:
 - An auditor (src/audit.tests) follows every tick of generated clusters with lost, repeated and late
@@ -193,7 +200,7 @@ Only tested:
   and answers that are held back for up to 30. One script runs 1,000 machines and 100 teams, and
   checks how they end. Another puts a time limit on runs with 8,000 tasks on one machine, 80,000
   machines, 80,000 teams or 100,000 cuts, and on runs of about those sizes that save room or have
-  missing machines.
+  missing or dead machines.
 - On those clusters, a plain model (src/model.tests) hears the same messages as the allocator, and
   works out for itself who is eligible, who is let off, which machines are missing, silent or saved and
   which offers have to be sent. Each offer's explanation, the lines about rebuilding, joining and
@@ -201,7 +208,11 @@ Only tested:
   with it and with the machines' starts and finishes.
 - On generated clusters with `report_timeout` (src/dead_machine.tests), a machine that's dead from the
   start holds up no task, and one that dies later holds up only those that were accepted onto it. Every
-  task runs once, even if a busy machine is missing after restarts and then joins.
+  task runs once, even if a busy machine is missing after restarts and then joins. Two equal teams take
+  turns with the machine that's left, whatever they had on a dead one.
+- On small generated clusters (src/simulation.tests), a team that has had to sit out gets its machine back
+  from teams that keep arriving to decline or ignore it. The tasks of lost acceptances start though the
+  allocator never stops restarting, if messages take a tick and each epoch lasts at least 7.
 - On generated clusters with `patience` and no faults (src/savings.tests), a team whose tasks each need
   a whole machine starts them all, beside teams whose small tasks never run out.
 - The rest of the log, the layout, reading scenarios, the network and the exit codes are tested by
