@@ -131,11 +131,8 @@ test "whichever of a team's messages are lost, its tasks start once though resta
 
 type Length = Int where 1 <= it <= 40
 
-test "whenever they come, idlers can't keep a machine from a team that has had to sit out" (
-  idlers: List<(Idler, Length)>,
-  cooldown: Length,
-  cut: Length,
-) {
+// A team is cut off after one task, and has to start its second. Takes the gap before each idler.
+fn check_second_task(idlers: [(Idler, Length)], cooldown: Length, cut: Length) {
   var teams: List<TeamPlan> = [team_of(1, 1, Int.max_value())], arrives = 0
   for (idler, gap) in idlers {
     arrives += gap
@@ -144,11 +141,48 @@ test "whenever they come, idlers can't keep a machine from a team that has had t
     teams.push(team)
   }
 
-  // It's cut off after one task. Its second waits for its cooldown, and two offers to each team.
+  // Cooldowns only run during the team's own, and during each idler's one expiry that's let off. An
+  // idler may hold the machine once, and again for each cooldown that fits in that time.
   timing = Timing { cooldown }
-  ticks = cut + cooldown + 2 * timing.offer_timeout * teams.size + 20
+  decliners = idlers.count(((idler, _)) => idler is :declining)
+  expiries = timing.offer_timeout * (idlers.size - decliners)
+  running = cooldown + expiries
+  ticks = cut + running + (1 + running / cooldown) * (2 * decliners + expiries) + 20
   cuts: List<Cut> = [Cut { node: :team(0), span: Span { at: 5, ticks: cut } }]
-  expect started(Scenario { machines: [machine_of(2, 2)], teams, ticks, timing, cuts })[0] == 2
+  var simulation = Simulation(Scenario { machines: [machine_of(2, 2)], teams, timing, cuts })
+  var starts = 0, idle_ticks = 0
+  while starts < 2 {
+    expect simulation.now < ticks
+    starts += simulation.step().count(event => event is :started(_, launch) and launch.team == 0)
+
+    // Once its lost offers have expired, the room that it wants lies idle for one cooldown at most.
+    if simulation.now > 5 + cut + timing.offer_timeout and has_free_room(simulation) {
+      idle_ticks += 1
+    }
+
+    expect idle_ticks <= cooldown
+  }
+}
+
+fn has_free_room(simulation: Simulation) -> Bool {
+  simulation.allocator is some(allocator)
+    and allocator.phase is :serving(books)
+    and not books.ledgers[0].free.is_empty()
+}
+
+type Arrivals = List<(Idler, Length)> where it.size <= 12
+
+test "whenever they come, idlers can't keep a machine from a team that has had to sit out" (
+  idlers: Arrivals,
+  cooldown: Length,
+  cut: Length,
+) {
+  check_second_task(idlers, cooldown, cut)
+  check_second_task(idlers.map(((_, gap)) => (Idler.declining, gap)), cooldown, cut)
+}
+
+test "nor can they by coming back while a newcomer is let off" {
+  check_second_task([(:late, 4), (:late, 1), (:late, 4), (:late, 40), (:late, 11)], 1, 1)
 }
 
 test "nothing is offered while one machine has been silent since the start" {
