@@ -44,6 +44,19 @@ spec fn is_sent_in_order(books: Books, machine: MachineId, messages: [Message]) 
     }
 }
 
+// Noting the silences first doesn't change what a tick's expiries do.
+pub proof fn silences_keep_the_expiries(recovered: Books, noted: Books, before: Books, now: Tick) {
+  require recovered.ledgers.size == noted.ledgers.size and noted.ledgers.size == before.ledgers.size
+  require every machine, ledger in noted.ledgers {
+    ledger.has_same_entries(before.ledgers[machine])
+      and is_recovered(recovered.ledgers[machine], ledger, now)
+  }
+
+  claim every machine, ledger in recovered.ledgers {
+    is_recovered(ledger, before.ledgers[machine], now)
+  }
+}
+
 // An offer that's new since a tick's expiries is just one that's new since its start.
 pub proof fn expiries_keep_the_order(
   books: Books,
@@ -164,16 +177,4 @@ pub spec fn stands(
     and not ledger.sits_out(saving.team, now, timing)
     and contacts.get(saving.machine) is some(contact)
     and not contact.is_silent(now, timing)
-}
-
-pub proof fn silences_keep_the_expiries(recovered: Books, noted: Books, before: Books, now: Tick) {
-  require recovered.ledgers.size == noted.ledgers.size and noted.ledgers.size == before.ledgers.size
-  require every machine, ledger in noted.ledgers {
-    ledger.has_same_entries(before.ledgers[machine])
-      and is_recovered(recovered.ledgers[machine], ledger, now)
-  }
-
-  claim every machine, ledger in recovered.ledgers {
-    is_recovered(ledger, before.ledgers[machine], now)
-  }
 }
