@@ -109,8 +109,8 @@ machine if their tasks would be due to end by then, and teams ahead of it aren't
 Those lines are from test/golden/saved-room.json. Running tasks are never stopped, and saved room counts
 as free. The savings that stand at the end are listed after the books. NOTES.md has the exact rules.
 
-A saving ends when its team hasn't been heard from for more than three heartbeats, so that no machine is
-emptied for a dead team. The team is still eligible for offers.
+A saving ends when its team hasn't been heard from for more than three heartbeats, so that a machine
+isn't emptied again and again for a dead team. The team is still eligible for offers.
 
 A restart forgets a saving and even a short silence of its machine or its team ends it, so a large task
 can still be kept out if those come often. So can one whose team keeps being offered a machine that it
@@ -188,8 +188,7 @@ the team that it's saved for.
 
 Checked at run time, where a failure would stop the run: a launch fits in what its machine really has
 free, a report that the books are rebuilt from fits in its machine, a saved machine would still have
-room some day, an answer never arrives before a tick that has already found its machine silent, and no
-number overflows.
+room some day, time hasn't run backward when a silent machine's offer is answered, and no number overflows.
 
 Only tested:
 - An auditor (src/audit.tests) follows every tick of generated clusters with lost, repeated and late
