@@ -11,30 +11,25 @@ None.
 2. On every machine, free, offered and used resources add up to its capacity, and none is negative.
 3. Accepting a withdrawn offer launches nothing, whether it expired, was answered already or was
    made before a restart.
-4. What my tasks are using is never offered to anyone, even after lost messages or a restart.
-5. Each of my tasks runs once: none is started twice, and none is forgotten. This has a limit. My team
-   never gives up on its tasks on a missing machine, even if their acceptance was refused. So if that
-   machine is dead for good, they wait for good.
+4. What my tasks are using is never offered to anyone, even after lost messages or a restart. A launch
+   on a silent machine keeps its room until the machine reports it finished.
+5. Each of my tasks runs once: none is started twice, and none is forgotten. It may wait for good,
+   though, for a missing machine that never comes back.
 6. Teams that decline or ignore offers can't keep a machine for good while the allocator stays up,
    unless that machine keeps going silent. Across restarts, if my team holds nothing, it gets the
    first offer that it's eligible for in each epoch that starts at it.
 7. A single lost offer or answer never makes my team sit out, if it has accepted all its other offers
-   of that machine in time.
-8. A silent machine is never newly offered.
-9. A saving never holds my team back for a team that's behind mine in line.
-10. While a machine is saved for my team, it's never offered to a team behind mine whose task could be
-    due to end after my room is due.
-11. With `patience` and no faults, smaller tasks can't keep my team out for good, if it holds nothing,
-    accepts its offers in time and has a task that fits some machine. This has two limits. It leaves out
-    a team that's offered a machine that it avoids, since that offer counts in its share until it
-    declines. And uneven delays count as a fault, since even a short silence ends a saving.
-12. Once `report_timeout` has passed, a dead machine never keeps the machines that have reported from
+   of that machine in time. When it does sit out, that's for just its cooldown, plus the ticks for
+   which others held offers of that machine that made them sit out.
+8. A machine is never newly offered while it's silent, or before it has reported in this epoch.
+9. While a machine is saved for my team, it's never offered to a team behind mine in line whose task
+   could be due to end after my room is due. My saving never holds back a team that's ahead of mine.
+10. With `patience`, even delays and no faults, smaller tasks can't keep my team out for good, if it
+    holds nothing, accepts its offers in time, has a task that fits some machine and isn't offered a
+    machine that it avoids.
+11. Once `report_timeout` has passed, a dead machine never keeps the machines that have reported from
     being offered.
-13. A machine is never offered before it has reported in this epoch.
-14. My team sits out for just its cooldown, plus the ticks for which others held offers of that machine
-    that made them sit out.
-15. A launch on a silent machine never counts in my team's share once it's due to have ended, yet its room
-    is never offered until the machine reports it finished.
+12. A launch on a silent machine never counts in my team's share once it's due to have ended.
 
 ## Other rules that a user would notice
 
@@ -88,7 +83,7 @@ None.
   it's also sent one in the tick when the books are rebuilt, unless that's a heartbeat. Statements go in
   listed order, after that tick's offers.
 - The table of shares counts what's really running. An offer's explanation has the allocator's view,
-  which also counts open offers, and launches that it doesn't yet know have finished, except under rule 15.
+  which also counts open offers, and launches that it doesn't yet know have finished, except under rule 12.
 - The log leaves out lost reports, requests and statements, since each heartbeat repeats them.
 - The "refused" column counts acceptances that reached the allocator and were turned away, including
   the network's repeats.

@@ -114,7 +114,7 @@ isn't emptied again and again for a dead team. The team is still eligible for of
 
 A restart forgets a saving and even a short silence of its machine or its team ends it, so a large task
 can still be kept out if those come often. So can one whose team keeps being offered a machine that it
-avoids. These are limits of rule 11 in NOTES.md. Each tick may look through all the launches once for each
+avoids. These are limits of rule 10 in NOTES.md. Each tick may look through all the launches once for each
 starved team: 1,000 of those beside 6,000 launches take about 7 ms a tick.
 
 ## What's proved, and what's tested
@@ -128,7 +128,7 @@ Proved:
   team has a lower dominant share. Shares are compared exactly. They count all that's used or on offer
   in the books, including offers made earlier in the same tick, out of the capacity of the machines in
   the books. They leave out just the launches on silent machines that are due to have ended. Those stay
-  used in the books until their machine reports them finished (rule 15).
+  used in the books until their machine reports them finished (rules 4 and 12).
 - **Ties.** Of eligible teams with equal shares, the one that has waited longest for an offer is chosen,
   and after that the first on the way round the list from the epoch's start. If the team at that start
   holds nothing in the books, it gets the first offer of the epoch that it's eligible for.
@@ -138,31 +138,31 @@ Proved:
 - **Who is eligible.** The allocator goes by the latest request that it has had from each team. A
   team sits out on a machine only after its own offer there was declined or expired, and for just
   its cooldown, plus the ticks for which others held offers there that were made while it sat out and
-  made them sit out too (rule 14). A team asks for room just when, by its own count, it has a task
+  made them sit out too (rule 7). A team asks for room just when, by its own count, it has a task
   that's neither launched nor set aside. That its count is right is only tested, and so is the reason
   that an explanation gives for a team that isn't eligible.
 - **One lost offer or answer.** An expiry makes a team sit out just when its previous offer of that
   machine, in this epoch, was declined or expired too. Any other expiry lengthens nobody's cooldown.
 - **Saving room.** Given how often a team has been passed over, its saving starts, moves and ends just as
   NOTES.md says. A restart forgets all savings, and without `patience` there are none. That those counts
-  are right, and that each tick acts on them, is only tested. So is rule 11, that smaller tasks can't
+  are right, and that each tick acts on them, is only tested. So is rule 10, that smaller tasks can't
   keep a team out for good.
 - **When room is due.** After each tick, every saving has the exact tick when its team's room is due by
   the books, where each launch is due to end its duration after its acceptance, even from before a
   restart. Its team is asking for room and isn't sitting out there. Neither its team nor its machine has
   gone unheard for more than three heartbeats.
 - **Who is held back.** A machine that's saved for a team is kept from just those teams that are behind
-  it in line, and whose tasks could be due to end after its room is due (rules 9 and 10). The line has
+  it in line, and whose tasks could be due to end after its room is due (rule 9). The line has
   the lowest share first, and breaks ties as above.
 - **Silent machines.** No offer of a machine is sent once more than three heartbeats' worth of ticks
   have passed since a report of this epoch last arrived from it.
 - **Rebuilding.** Each report that a machine sends has its capacity and all that it's running. The books
   are rebuilt as soon as every machine has reported in the new epoch, or in the first tick when
   `report_timeout` has passed and some have, and not before. From that tick on, every machine that has
-  reported is in the books, and is offered as above (rule 12).
+  reported is in the books, and is offered as above (rule 11).
 - **Statements after a restart.** In every epoch but the first, each team is sent a statement in the tick
   when the books are rebuilt. Their order, and that it's sent only one, are only tested.
-- **Missing machines.** Until a report of this epoch arrives from a machine, it's never offered (rule 13)
+- **Missing machines.** Until a report of this epoch arrives from a machine, it's never offered (rule 8)
   or saved, and adds nothing to the shares in the books. That report enters its capacity and all that
   it's running. That missing machines are called for their reports is only tested.
 - **Tasks on missing machines.** When a statement says that a machine is missing, and gives no count for
