@@ -90,19 +90,6 @@ test "a saving moves to sooner room, from a tick too large for an Int" with scen
   check_golden("saving-moves", "--every 20")
 }
 
-test "a patience of 0 is refused" with scenarios {
-  scenario = [
-    `{"timing": {"patience": 0}, "machines": [{"name": "m1", "cpus": 4, "memory": 8}],`,
-    `"teams": [{"name": "web", "cpus": 1, "memory": 1, "tasks": 1, "duration": 5}]}`,
-  ].join("")
-  with_examples(() => {
-    expect run_command("-", input: scenario) == CommandResult {
-      exit_code: 1,
-      stderr: "fair-offers: \"timing.patience\": must be at least 1\n",
-    }
-  })
-}
-
 test "after report_timeout, offers and their shares go by the machines that have reported"
     with scenarios {
   check_golden("missing-machines", "--every 20")
@@ -137,19 +124,6 @@ test "after a restart, a lost launch is made again, and one on a missing machine
   check_golden("missing-but-busy", "--every 20")
 }
 
-test "a report_timeout of 0 is refused" with scenarios {
-  scenario = [
-    `{"timing": {"report_timeout": 0}, "machines": [{"name": "m1", "cpus": 2, "memory": 4}],`,
-    `"teams": [{"name": "web", "cpus": 1, "memory": 1, "tasks": 1, "duration": 5}]}`,
-  ].join("")
-  with_examples(() => {
-    expect run_command("-", input: scenario) == CommandResult {
-      exit_code: 1,
-      stderr: "fair-offers: \"timing.report_timeout\": must be at least 1\n",
-    }
-  })
-}
-
 test "a lost acceptance's tasks start, though the allocator restarts once a heartbeat"
     with scenarios {
   check_golden("lost-acceptance", "--quiet --every 500")
@@ -181,6 +155,33 @@ test "finished tasks on a dead machine don't count against their team" with scen
 
 test "a launch on a silent machine counts until the tick when it's due to end" with scenarios {
   check_golden("overdue-launch", "--every 20")
+}
+
+test "a lossy run is read from a file, with its seed and its length from the options"
+    with scenarios {
+  with_examples(() => {
+    scenarios.write_file("cluster.json", golden("lossy-network.json"))
+    expect run_command("cluster.json --seed 8 --ticks 40 --every 20")
+      == CommandResult { stdout: golden("lossy-network.txt") }
+  })
+}
+
+test "an acceptance that arrives at its deadline is too late, and one a tick sooner isn't"
+    with scenarios {
+  check_golden("at-the-deadline", "--every 20")
+}
+
+test "answers from before a restart launch nothing, and make nobody sit out" with scenarios {
+  check_golden("answers-after-restart", "--every 20")
+}
+
+test "a team that hasn't been heard from is offered a machine that's too small for it"
+    with scenarios {
+  check_golden("unheard-team", "--every 20")
+}
+
+test "a run that ends with the allocator down has shares, but no books" with scenarios {
+  check_golden("ends-while-down", "-q")
 }
 
 type Length = Int where 20 <= it <= 120
@@ -265,12 +266,47 @@ test "numbers as large as can be read don't overflow" with scenarios {
   })
 }
 
-test "a bad scenario exits with 1, and a bad command line or a missing file with 2" with scenarios {
+fn small_scenario(team: Str = "web", timing: Str = "") -> Text {
+  """
+    \{"timing": \{{timing}}, "machines": [\{"name": "m1", "cpus": 2, "memory": 2}],
+     "teams": [\{"name": "{team}", "cpus": 1, "memory": 1, "tasks": 1, "duration": 5}]}
+    """
+}
+
+fn check_refused(scenario: Str, message: Str) {
   with_examples(() => {
-    expect run_command("-", input: `{"machines": [], "teams": []}`)
-      == CommandResult { exit_code: 1, stderr: "fair-offers: there has to be a machine\n" }
-    expect run_command("x")
-      == CommandResult { exit_code: 2, stderr: "fair-offers: \"x\": no such file or folder\n" }
+    expect run_command("-", input: scenario)
+      == CommandResult { exit_code: 1, stderr: "fair-offers: {message}\n" }
+  })
+}
+
+test "a scenario with no machine is refused" with scenarios {
+  check_refused(`{"machines": [], "teams": []}`, "there has to be a machine")
+}
+
+test "a team with a machine's name is refused" with scenarios {
+  check_refused(small_scenario(team: "m1"), "the name m1 is used twice")
+}
+
+test "a patience or a report_timeout of 0 is refused" with scenarios {
+  field = each("patience", "report_timeout")
+  check_refused(small_scenario(timing: "\"{field}\": 0"), "\"timing.{field}\": must be at least 1")
+}
+
+test "--every 0 is refused" with scenarios {
+  with_examples(() => {
+    result = run_command("- --every 0", input: small_scenario())
+    expect result.exit_code == 2 and result.stdout == "" and result.stderr.contains("--every")
+  })
+}
+
+test "a bad command line or a missing file exits with 2" with scenarios {
+  with_examples(() => {
+    expect run_command("nowhere.json") == CommandResult {
+      exit_code: 2,
+      stderr: "fair-offers: \"nowhere.json\": no such file or folder\n",
+    }
+
     expect run_command("classic --ticks 0").exit_code == 2
     expect run_command("").exit_code == 2
     expect run_command("--help").stdout.contains("usage")
