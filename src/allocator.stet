@@ -11,7 +11,7 @@ import ./savings {
   Cluster, Saving, Wait, are_savers_starved, count_passed_over, review, savings_in,
 }
 import ./tick_rules {
-  are_sent_in_order, expiries_keep_the_order, follows, has_same_machines, has_same_reports,
+  are_sent_in_order, expiries_keep_the_order, is_after_tick, has_same_machines, has_same_reports,
   has_statement, is_fair, is_first_tick, is_recovered, is_served, is_silence_noted,
   silences_keep_the_expiries, stands,
 }
@@ -196,7 +196,7 @@ pub fn Allocator.receive_report(
         } else if at == machine {
           ledger.launches == earlier.launches.filter(launch => not report.has_finished(launch.id))
             and ledger.offer == earlier.offer
-            and ledger.has_same_passes(earlier)
+            and ledger.has_same_cooldowns(earlier)
         } else {
           ledger == earlier
         }
@@ -271,7 +271,7 @@ pub fn Allocator.receive_answer(
       and before.ledgers[machine].is_open(answer.offer, answer.team, now) {
     earlier = before.ledgers[machine]
     @phase is :serving(books) and match answer.batch {
-      none => books.ledgers[machine].adds_pass(earlier, now)
+      none => books.ledgers[machine].starts_cooldown(earlier, now)
       some(batch) => if earlier.offer is some(open) and batch.size.fits_in(open.size) {
         books.ledgers[machine].launches
           == earlier.launches + [Launch { id: open.id, team: open.team, batch, accepted: now }]
@@ -377,7 +377,7 @@ pub fn Allocator.tick(edit self, now: Tick, edit out: Outbox) {
     @phase is :serving(books)
       and are_sent_in_order(books, before, out.messages)
       and every machine, ledger in books.ledgers {
-        follows(ledger, before.ledgers[machine], now, @timing)
+        is_after_tick(ledger, before.ledgers[machine], now, @timing)
       }
   }
 
@@ -385,7 +385,7 @@ pub fn Allocator.tick(edit self, now: Tick, edit out: Outbox) {
   claim if old @phase is :serving(before) and @phase is :serving(books) {
     every machine, earlier in before.ledgers {
       every team: TeamId {
-        if not earlier.on_notice.has(team) and not earlier.passed.has(team) {
+        if not earlier.on_notice.has(team) and not earlier.cooldown_starts.has(team) {
           not books.ledgers[machine].sits_out(team, now, @timing)
         }
       }
@@ -448,7 +448,7 @@ pub fn Allocator.tick(edit self, now: Tick, edit out: Outbox) {
 
       prove if old @phase is :serving(before) {
         every machine, ledger in books.ledgers {
-          follows(ledger, before.ledgers[machine], now, @timing)
+          is_after_tick(ledger, before.ledgers[machine], now, @timing)
         }
       }
 

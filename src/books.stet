@@ -528,9 +528,9 @@ pub fn Books.answer(edit self, machine: MachineId, answer: Answer, now: Tick) ->
 
   // A team sits out for a decline that's in time, and for no other answer.
   claim if before.is_open(answer.offer, answer.team, now) and answer.batch is none {
-    result is :declined and @ledgers[machine].adds_pass(before, now)
+    result is :declined and @ledgers[machine].starts_cooldown(before, now)
   } else {
-    @ledgers[machine].has_same_passes(before)
+    @ledgers[machine].has_same_cooldowns(before)
   }
 
   offer = @ledgers[machine].offer else return :withdrawn

@@ -16,7 +16,7 @@ test "shares that a float couldn't tell apart are compared exactly" {
   expect choose([by_memory, by_cpus], total) == 0
 }
 
-test "a team that isn't eligible is passed over, however little it has" {
+test "a team that isn't eligible is never chosen, however little it has" {
   excluded = Standing {
     ..holding(0, 0),
     exclusion: each(Exclusion.no_work, :too_small, :sitting_out, :saved_for(1)),

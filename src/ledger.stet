@@ -30,7 +30,7 @@ pub type Ledger {
   pub readonly confirmed: OfferId = OfferId {},
   // The teams that have lately been made to sit out, each with the tick that its cooldown counts
   // from. While there's an offer, they're just those that were sitting out when it was made.
-  pub readonly passed: Map<TeamId, Tick> = Map(),
+  pub readonly cooldown_starts: Map<TeamId, Tick> = Map(),
   // The teams whose previous offer was declined or expired. They aren't let off the next expiry.
   pub readonly on_notice: Set<TeamId> = Set(),
 }
@@ -46,8 +46,8 @@ pub type Ledger {
   }
   // A team is never made to sit out for what another team did, or for an offer that it took up.
   claim every method {
-    every team, _ in @passed {
-      (old @passed).has(team)
+    every team, _ in @cooldown_starts {
+      (old @cooldown_starts).has(team)
         or (old @offer is some(open)
           and open.team == team
           and @offer is none
@@ -107,24 +107,26 @@ pub spec fn Ledger.is_overdue(self, now: Tick) -> Bool {
 }
 
 pub spec fn Ledger.sits_out(self, team: TeamId, now: Tick, timing: Timing) -> Bool {
-  @passed.get(team) is some(start) and now < start + timing.cooldown
+  @cooldown_starts.get(team) is some(start) and now < start + timing.cooldown
 }
 
 // Whether the team that had the offer starts its cooldown now, and each of the others' is
 // lengthened by the ticks for which the offer was open.
-pub spec fn Ledger.adds_pass(self, before: Ledger, now: Tick) -> Bool {
+pub spec fn Ledger.starts_cooldown(self, before: Ledger, now: Tick) -> Bool {
   before.offer is some(open) and every team: TeamId {
     if team == open.team {
-      @passed.get(team) == now
-    } else if before.passed.get(team) is some(earlier) {
-      @passed.get(team) is some(start) and start == earlier + (now - open.made)
+      @cooldown_starts.get(team) == now
+    } else if before.cooldown_starts.get(team) is some(earlier) {
+      @cooldown_starts.get(team) is some(start) and start == earlier + (now - open.made)
     } else {
-      not @passed.has(team)
+      not @cooldown_starts.has(team)
     }
   }
 }
 
-pub spec fn Ledger.has_same_passes(self, before: Ledger) -> Bool { @passed == before.passed }
+pub spec fn Ledger.has_same_cooldowns(self, before: Ledger) -> Bool {
+  @cooldown_starts == before.cooldown_starts
+}
 
 // Whether nothing has changed, except which launches count in the shares.
 pub spec fn Ledger.has_same_entries(self, before: Ledger) -> Bool {
@@ -137,9 +139,9 @@ pub spec fn Ledger.records_expiry(self, before: Ledger, now: Tick) -> Bool {
     and @offer is none
     and @launches == before.launches
     and if before.on_notice.has(open.team) {
-      @adds_pass(before, now)
+      @starts_cooldown(before, now)
     } else {
-      @has_same_passes(before)
+      @has_same_cooldowns(before)
     }
 }
 
@@ -156,7 +158,7 @@ pub spec fn Ledger.is_rebuilt_from(self, heard: Report?) -> Bool {
   @matches(heard)
     and @silent_at is none
     and @offer is none
-    and @passed.is_empty()
+    and @cooldown_starts.is_empty()
     and @on_notice.is_empty()
 }
 
@@ -168,7 +170,7 @@ pub fn Ledger.missing() -> Ledger {
 pub fn Ledger.from_report(report: Report) -> Ledger {
   claim result.capacity == report.capacity and result.launches == report.running
   claim not result.is_missing and result.silent_at is none
-  claim result.offer is none and result.passed.is_empty() and result.on_notice.is_empty()
+  claim result.offer is none and result.cooldown_starts.is_empty() and result.on_notice.is_empty()
 
   free = report.capacity.minus(total_size(report.running))
   Ledger {
@@ -181,8 +183,8 @@ pub fn Ledger.from_report(report: Report) -> Ledger {
 }
 
 pub fn Ledger.is_sitting_out(self, team: TeamId, now: Tick, timing: Timing) -> Bool {
-  if @passed.is_empty() { return false }  // The usual case, which this keeps from hashing.
-  @passed.get(team) is some(start) and now - start < timing.cooldown
+  if @cooldown_starts.is_empty() { return false }  // The usual case, which this keeps from hashing.
+  @cooldown_starts.get(team) is some(start) and now - start < timing.cooldown
 }
 
 // This saves looking through a dead machine's launches in every tick for the rest of the run.
@@ -217,11 +219,15 @@ pub fn Ledger.open_offer(
   // A team whose cooldown is over is forgotten, so it won't sit out again if this offer is passed
   // up.
   claim every other: TeamId {
-    @passed.get(other)
-      == if (old self).sits_out(other, now, timing) { (old @passed).get(other) } else { none }
+    @cooldown_starts.get(other)
+      == if (old self).sits_out(other, now, timing) {
+        (old @cooldown_starts).get(other)
+      } else {
+        none
+      }
   }
 
-  @passed.retain((_, start) => now - start < timing.cooldown)
+  @cooldown_starts.retain((_, start) => now - start < timing.cooldown)
   open = OpenOffer { id, team, size: @free, made: now, timeout: timing.offer_timeout }
   @offer = open
   @free = Resources {}
@@ -256,8 +262,8 @@ fn Ledger.recover(edit self, open: OpenOffer, now: Tick, is_let_off: Bool) {
 
   // If cooldowns ran on during such offers, two teams that ignore them could take turns holding the
   // machine, and nobody else would be offered it.
-  for _, edit start in @passed { start += now - open.made }
-  @passed[open.team] = now
+  for _, edit start in @cooldown_starts { start += now - open.made }
+  @cooldown_starts[open.team] = now
 }
 
 pub fn Ledger.answer(edit self, answer: Answer, now: Tick) -> Outcome {
@@ -275,7 +281,11 @@ pub fn Ledger.answer(edit self, answer: Answer, now: Tick) -> Outcome {
       and not batch.size.fits_in(open.size)
   }
 
-  claim if result is :declined { @adds_pass(old self, now) } else { @has_same_passes(old self) }
+  claim if result is :declined {
+    @starts_cooldown(old self, now)
+  } else {
+    @has_same_cooldowns(old self)
+  }
 
   open = @offer else return :withdrawn
   if open.id != answer.offer or open.team != answer.team or open.has_expired(now) {
@@ -302,7 +312,7 @@ pub fn Ledger.answer(edit self, answer: Answer, now: Tick) -> Outcome {
 pub fn Ledger.settle(edit self, report: Report) -> List<Launch> {
   claim result == (old @launches).filter(launch => report.has_finished(launch.id))
   claim @launches == (old @launches).filter(launch => not report.has_finished(launch.id))
-  claim @offer == old @offer and @has_same_passes(old self)
+  claim @offer == old @offer and @has_same_cooldowns(old self)
   claim every team: TeamId {
     every kind: Resource {
       @held_by(team, kind)

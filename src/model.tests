@@ -76,7 +76,7 @@ pub fn Model.hear(edit self, message: Message, now: Int) {
     :answer(_, answer) => {
       offer = copy @open.first_where(each => each.id == answer.offer) else return
       if @is_overdue(offer, now) { return }
-      batch = answer.batch else return @pass(offer, now)
+      batch = answer.batch else return @start_cooldown(offer, now)
       @open.retain(each => each.id != offer.id)
       @accepted.add(offer.id)
       launch = Launch { id: offer.id, team: offer.team, batch, accepted: now }
@@ -141,10 +141,14 @@ pub fn Model.lets_off(self, offer: Expected) -> Bool {
 }
 
 fn Model.expire(edit self, offer: Expected, now: Int) {
-  if @lets_off(offer) { @open.retain(each => each.id != offer.id) } else { @pass(offer, now) }
+  if @lets_off(offer) {
+    @open.retain(each => each.id != offer.id)
+  } else {
+    @start_cooldown(offer, now)
+  }
 }
 
-fn Model.pass(edit self, offer: Expected, now: Int) {
+fn Model.start_cooldown(edit self, offer: Expected, now: Int) {
   @open.retain(each => each.id != offer.id)
   for team in 0..@scenario.teams.size {
     if @sits_out(team, offer.machine, offer.made) {

@@ -67,7 +67,7 @@ pub fn review(
 
   claim are_savers_starved(waits, cluster.timing)
   claim every team, wait in waits {
-    cluster.follows(wait, (old waits)[team], team, requests[team], last_heard[team])
+    cluster.is_reviewed(wait, (old waits)[team], team, requests[team], last_heard[team])
   }
 
   claim identical(out.messages, old out.messages)
@@ -79,7 +79,7 @@ pub fn review(
     invariant every at, each in waits {
       before = (old waits)[at]
       if at < team {
-        cluster.follows(each, before, at, requests[at], last_heard[at])
+        cluster.is_reviewed(each, before, at, requests[at], last_heard[at])
       } else {
         each == before
       }
@@ -101,7 +101,7 @@ pub fn review(
 }
 
 // What a tick has to do to one team's wait.
-spec fn Cluster.follows(
+spec fn Cluster.is_reviewed(
   self,
   wait: Wait,
   before: Wait,

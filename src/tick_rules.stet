@@ -85,7 +85,7 @@ pub spec fn is_first_tick(books: Books, reports: [Report?], messages: [Message])
 
 // What a tick may do to one machine's ledger. It leaves an offer alone until its time is up. Then
 // its team, if it was on notice, sits out, and the others' cooldowns are lengthened.
-pub spec fn follows(ledger: Ledger, before: Ledger, now: Tick, timing: Timing) -> Bool {
+pub spec fn is_after_tick(ledger: Ledger, before: Ledger, now: Tick, timing: Timing) -> Bool {
   if before.offer is some(open) {
     if before.is_overdue(now) {
       has_no_old_offer(ledger, now, timing)
