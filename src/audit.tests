@@ -27,7 +27,7 @@ pub type Auditor {
   accepted: Map<OfferId, Seen> = Map(),  // in time, and not yet started
   ends: Map<OfferId, Int> = Map(),       // when each running launch has to finish
   ids: Set<OfferId> = Set(),
-  refused: Set<OfferId> = Set(),  // by their teams
+  passed_up: Set<OfferId> = Set(),  // by their teams
   declines: Set<(Int, Int)> = Set(),  // by team and machine, in this epoch
   expiries: Map<(Int, Int), Int> = Map(),  // likewise
   wasted: Map<Int, Int> = Map(),  // by machine, the ticks of offers that made a team sit out
@@ -71,9 +71,9 @@ fn Auditor.observe(edit self, event: Event, now: Int, simulation: Simulation) {
         ahead: teams.filter(team => is_less(@share(team, simulation), share)),
       }
     }
-    :refused(_, offer, _) => expect @refused.add(offer.id)
+    :passed_up(_, offer, _) => expect @passed_up.add(offer.id)
     :answered(machine, answer, outcome) => {
-      if answer.batch is not none { expect not @refused.has(answer.offer) }
+      if answer.batch is not none { expect not @passed_up.has(answer.offer) }
       is_in_time =
         @open.get(answer.offer) is some(seen) and now < seen.made + @scenario.timing.offer_timeout
       expect (outcome is :withdrawn) == not is_in_time
@@ -346,7 +346,7 @@ type Chance = Int where 0 <= it <= 40
 
 type Lag = Int where 3 <= it <= 30
 
-type Temper = prompt | greedy | slow | careless | choosy | silent | lagging(Lag)
+type Temper = prompt | greedy | slow | careless | choosy | ignoring | lagging(Lag)
 
 data SmallTeam {
   cpus: Little,
@@ -443,7 +443,7 @@ fn SmallTeam.plan(self) -> TeamPlan {
     :slow => Habits { answer_delay: 2 }
     :careless => Habits { ignores_every: 2 }
     :choosy => Habits { avoids: [1, 2] }
-    :silent => Habits { ignores_every: 1 }
+    :ignoring => Habits { ignores_every: 1 }
     :lagging(ticks) => Habits { answer_delay: ticks }
   }
 

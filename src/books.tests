@@ -96,7 +96,7 @@ test "a team is let off its first expiry on each machine, and not the next" {
   }
 }
 
-test "silent teams can't take turns with a machine, though the cooldown is shorter than an offer" {
+test "teams that ignore offers can't take turns with a machine, even with a short cooldown" {
   var books = Books.from_reports(2, [idle], 3, 0), offered = List<TeamId>()
   _ = books.make_offer(0, [:unknown, :nothing_waiting, :nothing_waiting], [], 0, timing)
   _ = books.answer(0, acceptance(1, 0), 0)

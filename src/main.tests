@@ -46,7 +46,8 @@ test "a team is let off an expiry, unless it passed up its previous offer too" w
   check_golden(each("let-off", "expiry-after-decline"), "--every 20")
 }
 
-test "a restart every 10 ticks doesn't give a silent team every offer" with scenarios {
+test "a restart every 10 ticks doesn't give every offer to a team that ignores them"
+    with scenarios {
   check_golden("frequent-restarts", "--quiet --every 20")
 }
 

@@ -3,7 +3,7 @@ import unicode
 import ./books { Account, Decision }
 import ./fairness { Exclusion, TeamId }
 import ./ledger { Expiry, Outcome }
-import ./outbox { Event, Refusal }
+import ./outbox { Event, PassUpReason }
 import ./protocol { Answer, Launch, MachineId, Message, OfferId, Tick }
 import ./resources { Resources }
 import ./scenario { Scenario }
@@ -74,7 +74,7 @@ fn Narrator.headline(self, event: Event) -> Text? {
       "{@machines[saving.machine]} is no longer saved for {@teams[saving.team]}"
     :started(machine, launch) => "{@machines[machine]} starts {@launched(launch)}"
     :finished(machine, launch) => "{@machines[machine]} finishes {@launched(launch)}"
-    :refused(team, offer, refusal) => "{@teams[team]} {refusing(refusal, name(offer.id))}"
+    :passed_up(team, offer, reason) => "{@teams[team]} {passing_up(reason, name(offer.id))}"
     :lost(message) => "lost: {try @important(message)}"
   }
 }
@@ -134,7 +134,7 @@ fn Narrator.expired(self, expiry: Expiry) -> Text {
   "{name(expiry.offer.id)} is withdrawn, with no answer from {team} in time{ending}"
 }
 
-table refusing(refusal: Refusal, offer: Str) -> Text {
+table passing_up(reason: PassUpReason, offer: Str) -> Text {
   :ignoring        | _ => "ignores {offer}"
   :no_work         | _ => "turns down {offer}, as it has no waiting tasks"
   :avoided_machine | _ => "turns down {offer}, as it avoids that machine"

@@ -71,7 +71,7 @@ test "the log tells when a saving starts, moves and ends" {
 }
 
 test "the log tells why a team passes up an offer" {
-  expect Refusal.all.map(refusal => line(:refused(1, offer, refusal))) == [
+  expect PassUpReason.all.map(reason => line(:passed_up(1, offer, reason))) == [
     "web ignores offer 2.7",
     "web turns down offer 2.7, as it has no waiting tasks",
     "web turns down offer 2.7, as it avoids that machine",

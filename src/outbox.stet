@@ -7,7 +7,7 @@ import ./protocol { Answer, Launch, MachineId, Message, Offer }
 import ./savings { Saving }
 
 // Why a team doesn't take up an offer.
-pub type Refusal = ignoring | no_work | avoided_machine | too_small
+pub type PassUpReason = ignoring | no_work | avoided_machine | too_small
 
 pub type Event =
   // At the allocator:
@@ -25,7 +25,7 @@ pub type Event =
   | started(MachineId, Launch)
   | finished(MachineId, Launch)
   // At a team:
-  | refused(TeamId, Offer, Refusal)
+  | passed_up(TeamId, Offer, PassUpReason)
   // Done to the nodes by the simulation:
   | booted(epoch: Int)
   | crashed

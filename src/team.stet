@@ -1,6 +1,6 @@
 // The rules that a team's scheduler follows. It knows nothing of other teams, or of shares.
 import ./fairness { TeamId }
-import ./outbox { Outbox, Refusal }
+import ./outbox { Outbox, PassUpReason }
 import ./placements { Placements }
 import ./protocol {
   Answer, Batch, MachineId, Need, Offer, OfferId, Positive, Request, Statement, Tick,
@@ -99,9 +99,9 @@ pub fn Team.receive_offer(edit self, offer: Offer, now: Tick, edit out: Outbox) 
   if @is_past(offer) { return }
   @latest_offers[offer.machine] = offer.id
   @offers_seen += 1
-  batch: Batch? = @batch_for(offer, now) catch refusal {
-    out.record(:refused(@id, offer, refusal))
-    if refusal is :ignoring { return }
+  batch: Batch? = @batch_for(offer, now) catch reason {
+    out.record(:passed_up(@id, offer, reason))
+    if reason is :ignoring { return }
     none
   }
 
@@ -120,12 +120,15 @@ fn Team.batch_for(self, offer: Offer, now: Tick) -> Batch {
     result.size.fits_in(offer.size) and result.tasks <= @waiting(now)
   }
 
-  if @habits.ignores_every is some(period) and @offers_seen % period == 0 { fail Refusal.ignoring }
+  if @habits.ignores_every is some(period) and @offers_seen % period == 0 {
+    fail PassUpReason.ignoring
+  }
+
   waiting = @waiting(now)
-  if waiting <= 0 { fail Refusal.no_work }
-  if @habits.avoids.has(offer.machine) { fail Refusal.avoided_machine }
+  if waiting <= 0 { fail PassUpReason.no_work }
+  if @habits.avoids.has(offer.machine) { fail PassUpReason.avoided_machine }
   tasks = @workload.task.count_in(offer.size, min(waiting, @habits.per_offer))
-  if tasks == 0 { fail Refusal.too_small }
+  if tasks == 0 { fail PassUpReason.too_small }
   Batch { tasks, size: @workload.task.times(tasks), duration: @workload.duration }
 }
 
