@@ -105,13 +105,31 @@ pub fn choose(standings: [Standing], total: Resources) -> TeamId? {
     }
   }
 
-  chosen = try standings.find_min_by(
-    standing => (
-      standing.exclusion is not none,
-      standing.held.scaled_share(total),
-      standing.last_offer,
-      standing.is_before_start,
-    )
-  )
-  if standings[chosen].exclusion is none { chosen } else { none }
+  var front: Place? = none
+  for team, standing in standings {
+    invariant is_front(front, standings, team, total)
+
+    if standing.exclusion is not none { continue }
+    candidate = place(standings, team, total)
+    if front is some(ahead) and ahead < candidate { continue }
+    front = candidate
+  }
+
+  front?.team
+}
+
+// Whether that's the least place of the eligible teams among the first `count`.
+spec fn is_front(front: Place?, standings: [Standing], count: Int, total: Resources) -> Bool {
+  (if front is some(first) {
+    first.team < count
+      and standings[first.team].exclusion is none
+      and first == place(standings, first.team, total)
+  } else {
+    true
+  })
+    and every team in 0..count {
+      if standings[team].exclusion is none {
+        front is some(first) and first <= place(standings, team, total)
+      }
+    }
 }
