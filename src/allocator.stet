@@ -232,7 +232,7 @@ fn rebuild(epoch: Int, reports: [Report?], team_count: Size, now: Tick, edit out
   claim every machine, ledger in result.ledgers { ledger.is_rebuilt_from(reports[machine]) }
 
   books = Books.from_reports(epoch, reports, team_count, now)
-  out.record(:rebuilt(books.accounts, books.missing()))
+  out.record(:rebuilt(books.ledgers.flat_map(ledger => ledger.launches), books.missing()))
   books
 }
 

@@ -1,12 +1,13 @@
 // Turns events into the lines of the log, and explains each offer.
 import unicode
-import ./books { Account, Decision }
+import ./books { Decision }
 import ./fairness { Exclusion, TeamId }
 import ./ledger { Expiry, Outcome }
 import ./outbox { Event, PassUpReason }
 import ./protocol { Answer, Launch, MachineId, Message, OfferId, Tick }
 import ./resources { Resources }
 import ./scenario { Scenario }
+import ./usage { Usage }
 import ./wording { amounts, fraction, percent, saved_room, tasks }
 
 pub type Narrator {
@@ -54,8 +55,8 @@ fn Narrator.headline(self, event: Event) -> Text? {
   match event {
     :booted(epoch) => "the allocator starts epoch {epoch} with empty books, and asks the machines"
     :crashed => "the allocator crashes, which withdraws all open offers"
-    :rebuilt(accounts, missing) => @rebuilt(accounts, missing)
-    :joined(machine, running) => @joined(machine, running)
+    :rebuilt(running, missing) => @rebuilt(running, missing)
+    :joined(machine, running) => "{@machines[machine]} joins the books: {@holdings(running)}"
     :offered(Decision { machine, offer, .. }) =>
       "{name(offer.id)} goes to {@teams[offer.team]}: {amounts(offer.size)} on {@machines[machine]}"
     :answered(_, answer, outcome) => @answered(answer, outcome)
@@ -85,25 +86,18 @@ fn Narrator.launched(self, launch: Launch) -> Text {
   "{tasks(launch.batch.tasks)} for {@teams[launch.team]}, from {name(launch.id)}"
 }
 
-fn Narrator.rebuilt(self, accounts: [Account], missing: [MachineId]) -> Text {
+fn Narrator.rebuilt(self, running: [Launch], missing: [MachineId]) -> Text {
   names = missing.map(machine => @machines[machine])
   without = if names.is_empty() { "" } else { " without {names.join(", ")}" }
-  "the books are rebuilt{without}: {@holdings(accounts.map(account => account.held))}"
+  "the books are rebuilt{without}: {@holdings(running)}"
 }
 
-fn Narrator.joined(self, machine: MachineId, running: [Launch]) -> Text {
-  var used = List.filled(@teams.size, Resources {})
-  for launch in running {
-    used[launch.team] = used[launch.team].plus(launch.batch.size)
-  }
+fn Narrator.holdings(self, running: [Launch]) -> Text {
+  var used = Usage(@teams.size)
+  for launch in running { used.add(launch) }
 
-  "{@machines[machine]} joins the books: {@holdings(used)}"
-}
-
-// Takes what each team is using.
-fn Narrator.holdings(self, used: [Resources]) -> Text {
   var parts = List<Text>()
-  for team, size in used {
+  for team, size in used.by_team {
     if not size.is_empty() { parts.push("{@teams[team]} uses {amounts(size)}") }
   }
 

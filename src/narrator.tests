@@ -31,8 +31,8 @@ test "the log tells of launches and of the books" {
   expect line(:freed(2, launch)) == "the books free 2 cpus and 6 GB on deep, from offer 2.7"
   expect line(:went_silent(2)) == "deep has gone silent, so it isn't offered"
   expect line(:heard_again(2)) == "deep is heard from again"
-  accounts = [Account { held: size }, Account {}, Account { held: Resources { memory: 1 } }]
-  expect line(:rebuilt(accounts, []))
+  small = Launch { ..launch, team: 2, batch: Batch { ..batch, size: Resources { memory: 1 } } }
+  expect line(:rebuilt([small, Launch { ..launch, team: 0 }], []))
     == "the books are rebuilt: cache uses 2 cpus and 6 GB; etl uses 0 cpus and 1 GB"
 }
 

@@ -1,6 +1,6 @@
 // A node's rules use no clock and no network. They're given the time, and put what they send and
 // what they did in an outbox.
-import ./books { Account, Decision }
+import ./books { Decision }
 import ./fairness { TeamId }
 import ./ledger { Expiry, Outcome }
 import ./protocol { Answer, Launch, MachineId, Message, Offer }
@@ -11,7 +11,7 @@ pub type PassUpReason = ignoring | no_work | avoided_machine | too_small
 
 pub type Event =
   // At the allocator:
-  | rebuilt(List<Account>, missing: List<MachineId>)
+  | rebuilt(running: List<Launch>, missing: List<MachineId>)
   | joined(MachineId, running: List<Launch>)
   | offered(Decision)
   | answered(MachineId, Answer, Outcome)

@@ -5,6 +5,7 @@ import ./protocol { Positive }
 import ./resources { Resources }
 import ./scenario { Scenario }
 import ./simulation { Simulation }
+import ./usage { Usage }
 import ./wording { percent, rounded_share }
 
 const bar_width = 10
@@ -25,7 +26,7 @@ pub fn Timeline.observe(edit self, simulation: Simulation) {
   if tick % @interval != 0 and simulation.now != simulation.scenario.ticks { return }
 
   var row: List<Text> = ["{tick}"]
-  for used in usage(simulation) {
+  for used in running_usage(simulation).by_team {
     row.push("{percent(used, @total).pad_start(6)} {bar(used, @total)}")
   }
 
@@ -37,12 +38,10 @@ pub fn Timeline.observe(edit self, simulation: Simulation) {
   @rows.push(row)
 }
 
-fn usage(simulation: Simulation) -> List<Resources> {
-  var used = List.filled(simulation.scenario.teams.size, Resources {})
+fn running_usage(simulation: Simulation) -> Usage {
+  var used = Usage(simulation.scenario.teams.size)
   for machine in simulation.machines {
-    for job in machine.running {
-      used[job.launch.team] = used[job.launch.team].plus(job.launch.batch.size)
-    }
+    for job in machine.running { used.add(job.launch) }
   }
 
   used
