@@ -7,6 +7,7 @@ import ./outbox { Outbox }
 import ./protocol {
   Answer, Launch, MachineId, Message, Need, Offer, Orders, Report, Request, Statement, Tick, Timing,
 }
+import ./roll_call { RollCall }
 import ./savings {
   Cluster, Saving, Wait, are_savers_starved, count_passed_over, review, savings_in,
 }
@@ -16,9 +17,7 @@ import ./tick_rules {
   silences_keep_the_expiries, stands,
 }
 
-pub type Phase =
-  | rebuilding(reports: List<Report?>)  // one for each machine, once it has been heard from
-  | serving(Books)
+pub type Phase = rebuilding(RollCall) | serving(Books)
 
 pub type Allocator {
   pub readonly epoch: Int,
@@ -29,26 +28,22 @@ pub type Allocator {
   waits: List<Wait>,        // One for each team.
   contacts: List<Contact>,  // One for each machine.
   pub readonly phase: Phase,
-  missing_reports: Int,
 }
-  claim if @phase is :rebuilding(reports) {
-    @missing_reports == reports.count(heard => heard is none)
-  }
   // Its offers have its epoch, and its books only come from machines that have heard of that.
   claim match @phase {
-    :rebuilding(reports) => every heard in reports {
+    :rebuilding(roll) => every heard in roll.reports {
       if heard is some(report) { report.epoch == @epoch }
     }
     :serving(books) => books.last_offer.epoch == @epoch
   }
   claim @contacts.size == match @phase {
-    :rebuilding(reports) => reports.size
+    :rebuilding(roll) => roll.reports.size
     :serving(books) => books.ledgers.size
   }
   // A machine is waited for, or missing, just until a report of this epoch arrives from it.
   claim every machine, contact in @contacts {
     (contact.last_report is none) == match @phase {
-      :rebuilding(reports) => reports[machine] is none
+      :rebuilding(roll) => roll.reports[machine] is none
       :serving(books) => books.ledgers[machine].is_missing
     }
   }
@@ -96,9 +91,9 @@ pub fn Allocator.new(
   now: Tick,
 ) -> Allocator {
   claim result.epoch == epoch and result.timing == timing and result.up_since == now
-  claim result.phase is :rebuilding(reports)
-    and reports.size == machine_count
-    and every report in reports { report is none }
+  claim result.phase is :rebuilding(roll)
+    and roll.reports.size == machine_count
+    and every report in roll.reports { report is none }
 
   // A team that hasn't been heard from may be able to use anything.
   claim result.requests.size == team_count
@@ -115,8 +110,7 @@ pub fn Allocator.new(
     last_heard: List<Tick?>.filled(team_count, none),
     waits: List.filled(team_count, Wait {}),
     contacts: List.filled(machine_count, Contact {}),
-    phase: :rebuilding(List<Report?>.filled(machine_count, none)),
-    missing_reports: machine_count,
+    phase: :rebuilding(RollCall(machine_count)),
   }
 }
 
@@ -162,24 +156,24 @@ pub fn Allocator.receive_report(
   // The last report that's awaited brings the books, and no other does. A report stands for its own
   // machine alone.
   claim if old @phase is :rebuilding(before) and report.epoch == @epoch {
-    is_complete = every at, heard in before { at == machine or heard is not none }
+    is_complete = every at, heard in before.reports { at == machine or heard is not none }
     match @phase {
-      :rebuilding(reports) =>
-        not is_complete and identical(reports, before.with_item_at(machine, report))
+      :rebuilding(roll) =>
+        not is_complete and identical(roll.reports, before.reports.with_item_at(machine, report))
       :serving(_) => is_complete
     }
   }
 
   // They then have each machine's capacity, and count all that it reported as running.
-  claim if old @phase is :rebuilding(reports) and @phase is :serving(books) {
+  claim if old @phase is :rebuilding(roll) and @phase is :serving(books) {
     books.rebuilt == now
-      and books.ledgers.size == reports.size
+      and books.ledgers.size == roll.reports.size
       and every at, ledger in books.ledgers {
         not ledger.is_missing
           and if at == machine {
             ledger.is_rebuilt_from(report)
           } else {
-            ledger.is_rebuilt_from(reports[at])
+            ledger.is_rebuilt_from(roll.reports[at])
           }
       }
   }
@@ -211,11 +205,10 @@ pub fn Allocator.receive_report(
   @contacts[machine] = Contact { last_report: now }
 
   match edit @phase {
-    :rebuilding(reports) => {
-      if reports[machine] is none { @missing_reports -= 1 }
-      reports[machine] = report
-      if @missing_reports > 0 { return }
-      @phase = :serving(rebuild(@epoch, reports, @requests.size, now, edit out))
+    :rebuilding(roll) => {
+      roll.add(machine, report)
+      if not roll.is_complete() { return }
+      @phase = :serving(rebuild(@epoch, roll.reports, @requests.size, now, edit out))
     }
     :serving(books) => if books.ledgers[machine].is_missing {
       books.join(machine, report)
@@ -238,9 +231,7 @@ fn rebuild(epoch: Int, reports: [Report?], team_count: Size, now: Tick, edit out
 
 // Whether it's time to make do with the reports that have come.
 fn Allocator.has_waited_enough(self, now: Tick) -> Bool {
-  @timing.report_timeout is some(timeout)
-    and now - @up_since >= timeout
-    and @missing_reports < @contacts.size
+  @timing.report_timeout is some(timeout) and now - @up_since >= timeout
 }
 
 pub fn Allocator.receive_answer(
@@ -298,13 +289,13 @@ pub fn Allocator.tick(edit self, now: Tick, edit out: Outbox) {
 
   // The wait for reports ends just when its time is up and some have come. The books then have
   // just the machines that sent those, and all that they're running.
-  claim if old @phase is :rebuilding(reports) {
+  claim if old @phase is :rebuilding(roll) {
     if @timing.report_timeout is some(timeout)
         and now >= @up_since + timeout
-        and (any heard in reports { heard is not none }) {
+        and (any heard in roll.reports { heard is not none }) {
       @phase is :serving(books)
         and books.rebuilt == now
-        and is_first_tick(books, reports, out.messages)
+        and is_first_tick(books, roll.reports, out.messages)
     } else {
       identical(self, old self)
     }
@@ -394,14 +385,14 @@ pub fn Allocator.tick(edit self, now: Tick, edit out: Outbox) {
 
   claim @orders_only_booked_launches(out.messages, old out.messages)
 
-  if @phase is :rebuilding(reports) and @has_waited_enough(now) {
-    @phase = :serving(rebuild(@epoch, reports, @requests.size, now, edit out))
+  if @phase is :rebuilding(roll) and roll.has_any_report() and @has_waited_enough(now) {
+    @phase = :serving(rebuild(@epoch, roll.reports, @requests.size, now, edit out))
   }
 
   is_heartbeat = (now - @up_since) % @timing.heartbeat == 0
   match edit @phase {
-    :rebuilding(reports) => if is_heartbeat {
-      for machine, report in reports {
+    :rebuilding(roll) => if is_heartbeat {
+      for machine, report in roll.reports {
         if report is none { out.send(:orders(machine, Orders { epoch: @epoch })) }
       }
     }
@@ -452,7 +443,7 @@ pub fn Allocator.tick(edit self, now: Tick, edit out: Outbox) {
         }
       }
 
-      prove if old @phase is :rebuilding(reports) { is_first_tick(books, reports, out.messages) }
+      prove if old @phase is :rebuilding(roll) { is_first_tick(books, roll.reports, out.messages) }
       prove every message in out.messages {
         message is :offer(_, _) or (old out.messages).has(message)
       }

@@ -75,7 +75,7 @@ fn final_books(simulation: Simulation) -> Text {
     simulation.allocator else return "The allocator is down, so there are no books.\n"
   machines = simulation.scenario.machines
   match allocator.phase {
-    :rebuilding(reports) => still_rebuilding(reports, machines)
+    :rebuilding(roll) => still_rebuilding(roll.reports, machines)
     :serving(books) => books_table(books, machines)
       + still_missing(books, machines)
       + savings_list(allocator.savings(), simulation.scenario)
