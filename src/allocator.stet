@@ -12,9 +12,8 @@ import ./savings {
   Cluster, Saving, Wait, are_savers_starved, count_passed_over, review, savings_in,
 }
 import ./tick_rules {
-  are_sent_in_order, expiries_keep_the_order, is_after_tick, has_same_machines, has_same_reports,
-  has_statement, is_fair, is_first_tick, is_recovered, is_served, is_silence_noted,
-  silences_keep_the_expiries, stands,
+  are_sent_in_order, expiries_keep_the_order, is_after_tick, has_same_machines, has_statement,
+  is_fair, is_first_tick, is_recovered, is_served, is_silence_tracked, stands,
 }
 
 pub type Phase = rebuilding(RollCall) | serving(Books)
@@ -42,7 +41,7 @@ pub type Allocator {
   }
   // A machine is waited for, or missing, just until a report of this epoch arrives from it.
   claim every machine, contact in @contacts {
-    (contact.last_report is none) == match @phase {
+    (contact.last_heard is none) == match @phase {
       :rebuilding(roll) => roll.reports[machine] is none
       :serving(books) => books.ledgers[machine].is_missing
     }
@@ -56,7 +55,7 @@ pub type Allocator {
   // A machine is never saved before it has reported.
   claim every wait in @waits {
     if wait.saving is some(saving) {
-      @contacts.get(saving.machine) is some(contact) and contact.last_report is not none
+      @contacts.get(saving.machine) is some(contact) and contact.last_heard is not none
     }
   }
   claim every method {
@@ -150,7 +149,7 @@ pub fn Allocator.receive_report(
 
   // Any report of this epoch ends its own machine's silence, with or without books.
   claim if report.epoch == @epoch {
-    @contacts == (old @contacts).with_item_at(machine, Contact { last_report: now })
+    @contacts == (old @contacts).with_item_at(machine, Contact { last_heard: now })
   }
 
   // The last report that's awaited brings the books, and no other does. A report stands for its own
@@ -201,8 +200,7 @@ pub fn Allocator.receive_report(
   // launch more than it has reported.
   if report.epoch != @epoch { return }
 
-  if @contacts[machine].is_silence_logged { out.record(:heard_again(machine)) }
-  @contacts[machine] = Contact { last_report: now }
+  @contacts[machine] = Contact { last_heard: now }
 
   match edit @phase {
     :rebuilding(roll) => {
@@ -214,9 +212,16 @@ pub fn Allocator.receive_report(
       books.join(machine, report)
       out.record(:joined(machine, report.running))
     } else {
+      end_silence(edit books, machine, edit out)
       for launch in books.settle(machine, report) { out.record(:freed(machine, launch)) }
     }
   }
+}
+
+fn end_silence(edit books: Books, machine: MachineId, edit out: Outbox) {
+  if books.ledgers[machine].silent_as_of is none { return }
+  books.recount_shares(machine, none)
+  out.record(:heard_again(machine))
 }
 
 fn rebuild(epoch: Int, reports: [Report?], team_count: Size, now: Tick, edit out: Outbox) -> Books {
@@ -285,7 +290,7 @@ pub fn Allocator.receive_answer(
 
 pub fn Allocator.tick(edit self, now: Tick, edit out: Outbox) {
   claim @requests == old @requests and @last_heard == old @last_heard
-  claim has_same_reports(@contacts, old @contacts)
+  claim @contacts == old @contacts
 
   // The wait for reports ends just when its time is up and some have come. The books then have
   // just the machines that sent those, and all that they're running.
@@ -313,7 +318,7 @@ pub fn Allocator.tick(edit self, now: Tick, edit out: Outbox) {
   // Those shares leave out just the launches on silent machines that are due to have ended.
   claim if @phase is :serving(books) {
     every machine, ledger in books.ledgers {
-      is_silence_noted(ledger, @contacts[machine], now, @timing)
+      is_silence_tracked(ledger, @contacts[machine], now, @timing)
     }
   }
 
@@ -341,7 +346,7 @@ pub fn Allocator.tick(edit self, now: Tick, edit out: Outbox) {
   claim every message in out.messages {
     if message is :offer(_, offer) and not (old out.messages).has(message) {
       contact = (old @contacts)[offer.machine]
-      contact.last_report is not none and not contact.is_silent(now, @timing)
+      contact.last_heard is not none and not contact.is_silent(now, @timing)
     }
   }
 
@@ -350,7 +355,7 @@ pub fn Allocator.tick(edit self, now: Tick, edit out: Outbox) {
   claim every machine, contact in @contacts {
     if @timing.report_timeout is some(timeout)
         and now >= @up_since + timeout
-        and contact.last_report is not none {
+        and contact.last_heard is not none {
       @phase is :serving(books) and not books.ledgers[machine].is_missing
     }
   }
@@ -397,23 +402,16 @@ pub fn Allocator.tick(edit self, now: Tick, edit out: Outbox) {
       }
     }
     :serving(books) => {
-      note_silences(edit books, @contacts, now, @timing)
-      spec noted = books
-
       // Expired offers go first, so that they don't count against a team in this tick's choices.
       recover_offers(edit books, now, edit out)
+      track_silences(edit books, @contacts, now, @timing, edit out)
       spec recovered = books
       prove if old @phase is :serving(before) {
         every machine, ledger in recovered.ledgers {
           is_recovered(ledger, before.ledgers[machine], now)
         }
-      } by {
-        if old @phase is :serving(before) {
-          silences_keep_the_expiries(recovered, noted, before, now)
-        }
       }
 
-      log_silences(edit @contacts, now, @timing, edit out)
       cluster = Cluster { ledgers: books.ledgers, contacts: @contacts, now, timing: @timing }
       review(edit @waits, @requests, @last_heard, cluster, edit out)
       spec saved = savings_in(@waits)
@@ -462,14 +460,14 @@ fn recover_offers(edit books: Books, now: Tick, edit out: Outbox) {
   claim has_same_machines(books, old books)
   claim every machine, ledger in books.ledgers {
     before = (old books.ledgers)[machine]
-    is_recovered(ledger, before, now) and ledger.silent_at == before.silent_at
+    is_recovered(ledger, before, now) and ledger.silent_as_of == before.silent_as_of
   }
 
   for machine in 0..books.ledgers.size {
     invariant every at, ledger in books.ledgers {
       before = (old books.ledgers)[at]
       if at < machine {
-        is_recovered(ledger, before, now) and ledger.silent_at == before.silent_at
+        is_recovered(ledger, before, now) and ledger.silent_as_of == before.silent_as_of
       } else {
         ledger == before
       }
@@ -479,26 +477,27 @@ fn recover_offers(edit books: Books, now: Tick, edit out: Outbox) {
   }
 }
 
-fn note_silences(edit books: Books, contacts: [Contact], now: Tick, timing: Timing) {
+// Logs each new silence, and takes what's due to have ended on silent machines out of the shares.
+fn track_silences(
+  edit books: Books,
+  contacts: [Contact],
+  now: Tick,
+  timing: Timing,
+  edit out: Outbox,
+) {
   require contacts.size == books.ledgers.size
 
   claim has_same_machines(books, old books) and books.last_offer == old books.last_offer
   claim every machine, ledger in books.ledgers {
     ledger.has_same_entries((old books.ledgers)[machine])
-      and is_silence_noted(ledger, contacts[machine], now, timing)
+      and is_silence_tracked(ledger, contacts[machine], now, timing)
   }
 
   for machine, contact in contacts {
-    books.note_silence(machine, if contact.is_silent(now, timing) { now } else { none })
-  }
-}
-
-fn log_silences(edit contacts: [Contact], now: Tick, timing: Timing, edit out: Outbox) {
-  for machine, edit contact in contacts {
-    if contact.is_silent(now, timing) and not contact.is_silence_logged {
-      out.record(:went_silent(machine))
-      contact.is_silence_logged = true
-    }
+    was_silent = books.ledgers[machine].silent_as_of is not none
+    is_silent = contact.is_silent(now, timing)
+    if is_silent and not was_silent { out.record(:went_silent(machine)) }
+    books.recount_shares(machine, if is_silent { now } else { none })
   }
 }
 

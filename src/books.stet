@@ -253,7 +253,7 @@ spec fn Books.had_no_larger_share(self, team: Int, rival: Int, id: OfferId) -> B
 // What counts in a team's share on all the machines, leaving out this offer and later ones.
 spec fn held_before(ledgers: [Ledger], id: OfferId, team: Int, resource: Resource) -> Int {
   ledgers.sum(ledger => if ledger.offer is some(open) and open.id >= id {
-    counted_for(ledger.launches, ledger.silent_at, team, resource)
+    counted_for(ledger.launches, ledger.silent_as_of, team, resource)
   } else {
     ledger.held_by(team, resource)
   })
@@ -506,7 +506,7 @@ pub fn Books.expire(edit self, machine: MachineId, now: Tick) -> Expiry? {
 
 pub fn Books.answer(edit self, machine: MachineId, answer: Answer, now: Tick) -> Outcome {
   require machine < @ledgers.size
-  require if @ledgers[machine].silent_at is some(tick) { tick <= now }
+  require if @ledgers[machine].silent_as_of is some(tick) { tick <= now }
 
   // Accepting a withdrawn offer launches nothing, and changes nothing.
   claim (result is :withdrawn)
@@ -551,7 +551,7 @@ pub fn Books.answer(edit self, machine: MachineId, answer: Answer, now: Tick) ->
 pub fn Books.settle(edit self, machine: MachineId, report: Report) -> List<Launch> {
   require machine < @ledgers.size
 
-  silent_at = @ledgers[machine].silent_at
+  silent_as_of = @ledgers[machine].silent_as_of
   finished = @ledgers[machine].settle(report)
   for done, launch in finished {
     invariant @accounts.size == old @accounts.size
@@ -559,43 +559,43 @@ pub fn Books.settle(edit self, machine: MachineId, report: Report) -> List<Launc
       every kind: Resource {
         account.held.amount(kind)
           == (old @accounts)[team].held.amount(kind)
-            - counted_for(finished[..done], silent_at, team, kind)
+            - counted_for(finished[..done], silent_as_of, team, kind)
       }
     }
 
-    if counts_in_share(launch, silent_at) { @accounts[launch.team].release(launch.batch.size) }
+    if counts_in_share(launch, silent_as_of) { @accounts[launch.team].release(launch.batch.size) }
   }
 
   finished
 }
 
 // Brings the shares up to date for one machine. Takes this tick if it's silent, and none if not.
-pub fn Books.note_silence(edit self, machine: MachineId, silent_at: Tick?) {
+pub fn Books.recount_shares(edit self, machine: MachineId, silent_as_of: Tick?) {
   require machine < @ledgers.size
 
   claim @last_offer == old @last_offer
   claim every at, each in @ledgers {
     before = (old @ledgers)[at]
     if at == machine {
-      each.silent_at == silent_at and each.has_same_entries(before)
+      each.silent_as_of == silent_as_of and each.has_same_entries(before)
     } else {
       each == before
     }
   }
 
   ledger = @ledgers[machine]
-  if ledger.may_count_differently(silent_at) {
+  if ledger.may_count_differently(silent_as_of) {
     for done, launch in ledger.launches {
       invariant every team, account in @accounts {
         every kind: Resource {
           account.held.amount(kind)
             == (old @accounts)[team].held.amount(kind)
-              - counted_for(ledger.launches[..done], ledger.silent_at, team, kind)
-              + counted_for(ledger.launches[..done], silent_at, team, kind)
+              - counted_for(ledger.launches[..done], ledger.silent_as_of, team, kind)
+              + counted_for(ledger.launches[..done], silent_as_of, team, kind)
         }
       }
 
-      match (counts_in_share(launch, ledger.silent_at), counts_in_share(launch, silent_at)) {
+      match (counts_in_share(launch, ledger.silent_as_of), counts_in_share(launch, silent_as_of)) {
         (true, false) => @accounts[launch.team].release(launch.batch.size)
         (false, true) => @accounts[launch.team].hold(launch.batch.size)
         else => {}
@@ -603,5 +603,5 @@ pub fn Books.note_silence(edit self, machine: MachineId, silent_at: Tick?) {
     }
   }
 
-  @ledgers[machine].note_silence(silent_at)
+  @ledgers[machine].set_silent_as_of(silent_as_of)
 }

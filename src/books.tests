@@ -134,16 +134,16 @@ test "a row names the first saver in line whose room the team could delay" {
 
 test "a launch that's due to have ended keeps its room, but doesn't count during a silence" {
   var books = rebuilt()
-  books.note_silence(0, 8)
+  books.recount_shares(0, 8)
   expect books.accounts[0].held == batch.size
   for now in 9..=10 {
-    books.note_silence(0, now)
+    books.recount_shares(0, now)
     expect books.accounts[0].held.is_empty() and books.ledgers[0].free == rebuilt().ledgers[0].free
   }
 
   // Once the machine is heard from, the launch counts again unless it has finished.
   has_finished = each(false, true)
   _ = books.settle(0, if has_finished { Report { ..busy(), running: [] } } else { busy() })
-  books.note_silence(0, none)
+  books.recount_shares(0, none)
   expect books.accounts[0].held == if has_finished { Resources {} } else { batch.size }
 }

@@ -3,13 +3,10 @@ import ./protocol { Tick, Timing }
 
 const heartbeats_until_silent = 3
 
-pub data Contact {
-  last_report: Tick? = none,  // When a report of this epoch last arrived, if any has.
-  is_silence_logged: Bool = false,
-}
+pub data Contact { last_heard: Tick? = none }
 
 pub fn Contact.is_silent(self, now: Tick, timing: Timing) -> Bool {
-  is_silent_since(@last_report, now, timing)
+  is_silent_since(@last_heard, now, timing)
 }
 
 pub fn is_silent_since(last_heard: Tick?, now: Tick, timing: Timing) -> Bool {

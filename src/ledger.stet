@@ -24,8 +24,8 @@ pub type Ledger {
   // A launch is in use from when it's accepted until the machine reports that it has finished.
   pub readonly launches: List<Launch> = [],
   last_due: LongTick = 0,  // They're all due to have ended by then.
-  // The latest tick, if that found the machine silent.
-  pub readonly silent_at: Tick? = none,
+  // The latest tick, if that found the machine silent and it hasn't been heard from since.
+  pub readonly silent_as_of: Tick? = none,
   // The latest launch that the machine is known to have started.
   pub readonly confirmed: OfferId = OfferId {},
   // The teams that have lately been made to sit out, each with the tick that its cooldown counts
@@ -75,25 +75,25 @@ pub spec fn Ledger.accounts_for(self, resource: Resource) -> Bool {
 // What counts in a team's share on this machine, of its launches and what it has been offered.
 pub spec fn Ledger.held_by(self, team: Int, resource: Resource) -> Int {
   offered = if @offer is some(open) and open.team == team { open.size.amount(resource) } else { 0 }
-  offered + counted_for(@launches, @silent_at, team, resource)
+  offered + counted_for(@launches, @silent_as_of, team, resource)
 }
 
 pub spec fn counted_for(
   launches: [Launch],
-  silent_at: Tick?,
+  silent_as_of: Tick?,
   team: Int,
   resource: Resource,
 ) -> Int {
   launches.sum(launch => {
-    is_left_out = silent_at is some(now) and now >= launch.accepted + launch.batch.duration
+    is_left_out = silent_as_of is some(now) and now >= launch.accepted + launch.batch.duration
     if launch.team == team and not is_left_out { launch.batch.size.amount(resource) } else { 0 }
   })
 }
 
 // A silent machine may never report that a launch has finished. The launch still has its room, but
 // isn't held against its team once it's due to have ended.
-pub fn counts_in_share(launch: Launch, silent_at: Tick?) -> Bool {
-  now = silent_at else return true
+pub fn counts_in_share(launch: Launch, silent_as_of: Tick?) -> Bool {
+  now = silent_as_of else return true
   now < launch.due_to_end()
 }
 
@@ -130,7 +130,7 @@ pub spec fn Ledger.has_same_cooldowns(self, before: Ledger) -> Bool {
 
 // Whether nothing has changed, except which launches count in the shares.
 pub spec fn Ledger.has_same_entries(self, before: Ledger) -> Bool {
-  self == Ledger { ..before, silent_at: @silent_at }
+  self == Ledger { ..before, silent_as_of: @silent_as_of }
 }
 
 // Whether the offer has been withdrawn as expired. Its team sits out only if it was on notice.
@@ -156,7 +156,7 @@ pub spec fn Ledger.matches(self, heard: Report?) -> Bool {
 // The same, and nothing has happened to it since.
 pub spec fn Ledger.is_rebuilt_from(self, heard: Report?) -> Bool {
   @matches(heard)
-    and @silent_at is none
+    and @silent_as_of is none
     and @offer is none
     and @cooldown_starts.is_empty()
     and @on_notice.is_empty()
@@ -169,7 +169,7 @@ pub fn Ledger.missing() -> Ledger {
 
 pub fn Ledger.from_report(report: Report) -> Ledger {
   claim result.capacity == report.capacity and result.launches == report.running
-  claim not result.is_missing and result.silent_at is none
+  claim not result.is_missing and result.silent_as_of is none
   claim result.offer is none and result.cooldown_starts.is_empty() and result.on_notice.is_empty()
 
   free = report.capacity.minus(total_size(report.running))
@@ -188,19 +188,22 @@ pub fn Ledger.is_sitting_out(self, team: TeamId, now: Tick, timing: Timing) -> B
 }
 
 // This saves looking through a dead machine's launches in every tick for the rest of the run.
-pub fn Ledger.may_count_differently(self, silent_at: Tick?) -> Bool {
+pub fn Ledger.may_count_differently(self, silent_as_of: Tick?) -> Bool {
   claim result or every launch in @launches {
-    counts_in_share(launch, silent_at) == counts_in_share(launch, @silent_at)
+    counts_in_share(launch, silent_as_of) == counts_in_share(launch, @silent_as_of)
   }
 
-  if @silent_at is some(earlier) and silent_at is some(now) { return min(earlier, now) < @last_due }
-  silent_at != @silent_at
+  if @silent_as_of is some(earlier) and silent_as_of is some(now) {
+    return min(earlier, now) < @last_due
+  }
+
+  silent_as_of != @silent_as_of
 }
 
-pub fn Ledger.note_silence(edit self, silent_at: Tick?) {
-  claim @silent_at == silent_at and @has_same_entries(old self)
+pub fn Ledger.set_silent_as_of(edit self, silent_as_of: Tick?) {
+  claim @silent_as_of == silent_as_of and @has_same_entries(old self)
 
-  @silent_at = silent_at
+  @silent_as_of = silent_as_of
 }
 
 // Offers all that's free.
@@ -316,7 +319,7 @@ pub fn Ledger.settle(edit self, report: Report) -> List<Launch> {
   claim every team: TeamId {
     every kind: Resource {
       @held_by(team, kind)
-        == (old self).held_by(team, kind) - counted_for(result, @silent_at, team, kind)
+        == (old self).held_by(team, kind) - counted_for(result, @silent_as_of, team, kind)
     }
   }
 
@@ -325,8 +328,9 @@ pub fn Ledger.settle(edit self, report: Report) -> List<Launch> {
   @launches.retain(launch => not is_over(launch.id, report.last_launch, running))
   prove every team: TeamId {
     every kind: Resource {
-      counted_for(@launches, @silent_at, team, kind) + counted_for(finished, @silent_at, team, kind)
-        == counted_for(old @launches, @silent_at, team, kind)
+      counted_for(@launches, @silent_as_of, team, kind)
+          + counted_for(finished, @silent_as_of, team, kind)
+        == counted_for(old @launches, @silent_as_of, team, kind)
     }
   }
 

@@ -44,19 +44,6 @@ spec fn is_sent_in_order(books: Books, machine: MachineId, messages: [Message]) 
     }
 }
 
-// Noting the silences first doesn't change what a tick's expiries do.
-pub proof fn silences_keep_the_expiries(recovered: Books, noted: Books, before: Books, now: Tick) {
-  require recovered.ledgers.size == noted.ledgers.size and noted.ledgers.size == before.ledgers.size
-  require every machine, ledger in noted.ledgers {
-    ledger.has_same_entries(before.ledgers[machine])
-      and is_recovered(recovered.ledgers[machine], ledger, now)
-  }
-
-  claim every machine, ledger in recovered.ledgers {
-    is_recovered(ledger, before.ledgers[machine], now)
-  }
-}
-
 // An offer that's new since a tick's expiries is just one that's new since its start.
 pub proof fn expiries_keep_the_order(
   books: Books,
@@ -144,15 +131,18 @@ pub spec fn has_same_machines(books: Books, before: Books) -> Bool {
   }
 }
 
-// A tick never changes when a machine was last heard from.
-pub spec fn has_same_reports(contacts: [Contact], before: [Contact]) -> Bool {
-  contacts.size == before.size
-    and every machine, contact in contacts { contact.last_report == before[machine].last_report }
-}
-
 // Whether the shares leave out the machine's launches just if it's silent and they're due by now.
-pub spec fn is_silence_noted(ledger: Ledger, contact: Contact, now: Tick, timing: Timing) -> Bool {
-  if contact.is_silent(now, timing) { ledger.silent_at == now } else { ledger.silent_at is none }
+pub spec fn is_silence_tracked(
+  ledger: Ledger,
+  contact: Contact,
+  now: Tick,
+  timing: Timing,
+) -> Bool {
+  if contact.is_silent(now, timing) {
+    ledger.silent_as_of == now
+  } else {
+    ledger.silent_as_of is none
+  }
 }
 
 pub spec fn has_statement(messages: [Message], team: Int, now: Tick) -> Bool {
