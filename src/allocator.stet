@@ -1,7 +1,8 @@
 // The rules that the allocator follows. Nothing but its epoch survives a crash, so each start
 // begins by asking the machines what they're running.
+import ./applicant { Applicant, differ_only_in_waits }
 import ./books { Books, is_due_an_offer }
-import ./contact { Contact, is_silent_since }
+import ./contact { Contact }
 import ./fairness { TeamId }
 import ./outbox { Outbox }
 import ./protocol {
@@ -9,7 +10,7 @@ import ./protocol {
 }
 import ./roll_call { RollCall }
 import ./savings {
-  Cluster, Saving, Wait, are_savers_starved, count_passed_over, review, savings_in,
+  Cluster, Saving, Wait, are_savers_starved, count_passed_over, review_savings, savings_in,
 }
 import ./tick_rules {
   are_sent_in_order, expiries_keep_the_order, is_after_tick, has_same_machines, has_statement,
@@ -22,10 +23,8 @@ pub type Allocator {
   pub readonly epoch: Int,
   pub readonly timing: Timing,
   up_since: Tick,
-  requests: List<Request>,  // The latest from each team.
-  last_heard: List<Tick?>,  // When any request last arrived from each team.
-  waits: List<Wait>,        // One for each team.
-  contacts: List<Contact>,  // One for each machine.
+  applicants: List<Applicant>,  // One for each team.
+  contacts: List<Contact>,      // When a report of this epoch last arrived from each machine.
   pub readonly phase: Phase,
 }
   // Its offers have its epoch, and its books only come from machines that have heard of that.
@@ -46,15 +45,15 @@ pub type Allocator {
       :serving(books) => books.ledgers[machine].is_missing
     }
   }
-  claim @waits.size == @requests.size and are_savers_starved(@waits, @timing)
-  claim if @phase is :serving(books) { books.accounts.size == @requests.size }
+  claim are_savers_starved(@applicants, @timing)
+  claim if @phase is :serving(books) { books.accounts.size == @applicants.size }
   // A team that asks for room has been heard from, so it can go silent.
-  claim @last_heard.size == @requests.size and every team, request in @requests {
-    request.need is :unknown or @last_heard[team] is not none
+  claim every each in @applicants {
+    each.request.need is :unknown or each.contact.last_heard is not none
   }
   // A machine is never saved before it has reported.
-  claim every wait in @waits {
-    if wait.saving is some(saving) {
+  claim every each in @applicants {
+    if each.wait.saving is some(saving) {
       @contacts.get(saving.machine) is some(contact) and contact.last_heard is not none
     }
   }
@@ -95,42 +94,42 @@ pub fn Allocator.new(
     and every report in roll.reports { report is none }
 
   // A team that hasn't been heard from may be able to use anything.
-  claim result.requests.size == team_count
-  claim every request in result.requests { request.need is :unknown and request.sent == 0 }
+  claim result.applicants.size == team_count
+  claim every each in result.applicants { each.request.need is :unknown and each.request.sent == 0 }
 
   // A restart forgets counts and savings.
-  claim every wait in result.waits { wait == Wait {} }
+  claim every each in result.applicants { each.wait == Wait {} }
 
   Allocator {
     epoch,
     timing,
     up_since: now,
-    requests: List.filled(team_count, Request {}),
-    last_heard: List<Tick?>.filled(team_count, none),
-    waits: List.filled(team_count, Wait {}),
+    applicants: List.filled(team_count, Applicant {}),
     contacts: List.filled(machine_count, Contact {}),
     phase: :rebuilding(RollCall(machine_count)),
   }
 }
 
-pub fn Allocator.savings(self) -> List<Saving> { savings_in(@waits) }
+pub fn Allocator.savings(self) -> List<Saving> { savings_in(@applicants) }
 
 pub fn Allocator.receive_request(edit self, team: TeamId, request: Request, now: Tick) {
+  require team < @applicants.size
+
+  spec before = (old @applicants)[team]
+
   // A team's need is the one in the latest request that it sent, in whatever order they arrive.
-  claim @requests
-    == if request.sent < (old @requests)[team].sent {
-      old @requests
-    } else {
-      (old @requests).with_item_at(team, request)
-    }
-
   // Even one that's repeated or overtaken ends the team's silence.
-  claim @last_heard == (old @last_heard).with_item_at(team, now)
+  claim @applicants == (old @applicants).with_item_at(team, Applicant {
+    request: if request.sent < before.request.sent { before.request } else { request },
+    contact: Contact { last_heard: now },
+    wait: before.wait,
+  })
 
-  claim identical(@phase, old @phase) and @contacts == old @contacts and @waits == old @waits
+  claim identical(@phase, old @phase) and @contacts == old @contacts
 
-  @last_heard[team] = now
-  if request.sent >= @requests[team].sent { @requests[team] = request }
+  edit sender = @applicants[team]
+  sender.contact = Contact { last_heard: now }
+  if request.sent >= sender.request.sent { sender.request = request }
 }
 
 pub fn Allocator.receive_report(
@@ -140,10 +139,7 @@ pub fn Allocator.receive_report(
   now: Tick,
   edit out: Outbox,
 ) {
-  claim @requests == old @requests
-    and @last_heard == old @last_heard
-    and @waits == old @waits
-    and identical(out.messages, old out.messages)
+  claim @applicants == old @applicants and identical(out.messages, old out.messages)
 
   claim if report.epoch != @epoch { identical(self, old self) }
 
@@ -206,7 +202,7 @@ pub fn Allocator.receive_report(
     :rebuilding(roll) => {
       roll.add(machine, report)
       if not roll.is_complete() { return }
-      @phase = :serving(rebuild(@epoch, roll.reports, @requests.size, now, edit out))
+      @phase = :serving(rebuild(@epoch, roll.reports, @applicants.size, now, edit out))
     }
     :serving(books) => if books.ledgers[machine].is_missing {
       books.join(machine, report)
@@ -246,10 +242,7 @@ pub fn Allocator.receive_answer(
   now: Tick,
   edit out: Outbox,
 ) {
-  claim @requests == old @requests
-    and @last_heard == old @last_heard
-    and @contacts == old @contacts
-    and @waits == old @waits
+  claim @applicants == old @applicants and @contacts == old @contacts
 
   // Unless the offer is open, no machine is told anything, and the books stay as they were.
   claim if not (old @phase is :serving(books)
@@ -289,8 +282,7 @@ pub fn Allocator.receive_answer(
 }
 
 pub fn Allocator.tick(edit self, now: Tick, edit out: Outbox) {
-  claim @requests == old @requests and @last_heard == old @last_heard
-  claim @contacts == old @contacts
+  claim differ_only_in_waits(@applicants, old @applicants) and @contacts == old @contacts
 
   // The wait for reports ends just when its time is up and some have come. The books then have
   // just the machines that sent those, and all that they're running.
@@ -306,7 +298,7 @@ pub fn Allocator.tick(edit self, now: Tick, edit out: Outbox) {
     }
   }
 
-  spec needs = (old @requests).map(request => request.need)
+  spec needs = (old @applicants).map(each => each.request.need)
 
   // Each offer that's sent goes to the eligible team with the lowest dominant share.
   claim every message in out.messages {
@@ -330,16 +322,16 @@ pub fn Allocator.tick(edit self, now: Tick, edit out: Outbox) {
   claim if @timing.patience is none { @savings().is_empty() }
 
   // No machine is saved for a team that has gone silent.
-  claim every team, wait in @waits {
-    if @phase is :serving(_) and wait.saving is not none {
-      not is_silent_since(@last_heard[team], now, @timing)
+  claim every each in @applicants {
+    if @phase is :serving(_) and each.wait.saving is not none {
+      not each.contact.is_silent(now, @timing)
     }
   }
 
   // However soon the next restart comes, an epoch that follows one and has books tells every team
   // where it stands.
   claim if @phase is :serving(books) and @epoch > 1 and books.rebuilt == now {
-    every team in 0..@requests.size { has_statement(out.messages, team, now) }
+    every team in 0..@applicants.size { has_statement(out.messages, team, now) }
   }
 
   // A silent machine is never newly offered, and nor is one that hasn't reported in this epoch.
@@ -391,7 +383,7 @@ pub fn Allocator.tick(edit self, now: Tick, edit out: Outbox) {
   claim @orders_only_booked_launches(out.messages, old out.messages)
 
   if @phase is :rebuilding(roll) and roll.has_any_report() and @has_waited_enough(now) {
-    @phase = :serving(rebuild(@epoch, roll.reports, @requests.size, now, edit out))
+    @phase = :serving(rebuild(@epoch, roll.reports, @applicants.size, now, edit out))
   }
 
   is_heartbeat = (now - @up_since) % @timing.heartbeat == 0
@@ -413,19 +405,19 @@ pub fn Allocator.tick(edit self, now: Tick, edit out: Outbox) {
       }
 
       cluster = Cluster { ledgers: books.ledgers, contacts: @contacts, now, timing: @timing }
-      review(edit @waits, @requests, @last_heard, cluster, edit out)
-      spec saved = savings_in(@waits)
+      saved = review_savings(edit @applicants, cluster, edit out)
       prove every saving in saved { stands(saving, books, needs, @contacts, now, @timing) }
       make_offers(
         edit books,
-        edit @waits,
-        @requests.map(request => request.need),
+        edit @applicants,
+        @applicants.map(each => each.request.need),
+        saved,
         @contacts,
         now,
         @timing,
         edit out,
       )
-      prove savings_in(@waits) == saved
+      prove savings_in(@applicants) == saved
       prove every saving in saved { stands(saving, books, needs, @contacts, now, @timing) }
       prove if old @phase is :serving(before) {
         are_sent_in_order(books, before, out.messages)
@@ -503,8 +495,9 @@ fn track_silences(
 
 fn make_offers(
   edit books: Books,
-  edit waits: [Wait],
+  edit applicants: [Applicant],
   needs: [Need],
+  savings: [Saving],
   contacts: [Contact],
   now: Tick,
   timing: Timing,
@@ -512,15 +505,16 @@ fn make_offers(
 ) {
   require contacts.size == books.ledgers.size
 
-  claim savings_in(waits) == savings_in(old waits)
-  claim if are_savers_starved(old waits, timing) { are_savers_starved(waits, timing) }
+  claim differ_only_in_waits(applicants, old applicants)
+  claim savings_in(applicants) == savings_in(old applicants)
+  claim if are_savers_starved(old applicants, timing) { are_savers_starved(applicants, timing) }
 
   claim has_same_machines(books, old books)
   claim are_sent_in_order(books, old books, out.messages)
   claim every message in out.messages {
     (old out.messages).has(message)
       or (message is :offer(team, offer)
-        and is_fair(team, offer, books, needs, savings_in(waits), now, timing)
+        and is_fair(team, offer, books, needs, savings, now, timing)
         and not contacts[offer.machine].is_silent(now, timing))
   }
 
@@ -529,7 +523,7 @@ fn make_offers(
     if contacts[machine].is_silent(now, timing) {
       ledger == before
     } else {
-      not is_due_an_offer(ledger, machine, needs, savings_in(waits), now, timing)
+      not is_due_an_offer(ledger, machine, needs, savings, now, timing)
         and is_served(ledger, before, now, timing)
     }
   }
@@ -541,7 +535,6 @@ fn make_offers(
     }
   }
 
-  savings = savings_in(waits)
   for machine in 0..books.ledgers.size {
     invariant books.ledgers.size == old books.ledgers.size
     invariant books.last_offer >= old books.last_offer
@@ -557,8 +550,10 @@ fn make_offers(
 
     invariant has_same_machines(books, old books)
 
-    invariant every team, wait in waits {
-      wait.saving == (old waits)[team].saving and wait.passed_over >= (old waits)[team].passed_over
+    invariant differ_only_in_waits(applicants, old applicants)
+    invariant every team, each in applicants {
+      before = (old applicants)[team].wait
+      each.wait.saving == before.saving and each.wait.passed_over >= before.passed_over
     }
 
     invariant are_sent_in_order(books, old books, out.messages)
@@ -573,7 +568,7 @@ fn make_offers(
     decision = books.make_offer(machine, needs, savings, now, timing) else continue
     offer = decision.offer
     out.send(:offer(offer.team, Offer { id: offer.id, machine, size: offer.size }))
-    if timing.patience is not none { count_passed_over(edit waits, decision) }
+    if timing.patience is not none { count_passed_over(edit applicants, decision) }
     out.record(:offered(decision))
   }
 }

@@ -6,12 +6,8 @@ const heartbeats_until_silent = 3
 pub data Contact { last_heard: Tick? = none }
 
 pub fn Contact.is_silent(self, now: Tick, timing: Timing) -> Bool {
-  is_silent_since(@last_heard, now, timing)
-}
-
-pub fn is_silent_since(last_heard: Tick?, now: Tick, timing: Timing) -> Bool {
-  claim result == (last_heard is some(tick) and now > tick + 3 * timing.heartbeat)
+  claim result == (@last_heard is some(tick) and now > tick + 3 * timing.heartbeat)
   claim never panics
 
-  last_heard is some(tick) and now - tick > i128(timing.heartbeat) * heartbeats_until_silent
+  @last_heard is some(tick) and now - tick > i128(timing.heartbeat) * heartbeats_until_silent
 }

@@ -1,11 +1,12 @@
 // Which teams are starved, and which machine is saved for each of them.
+import ./applicant { Applicant, differ_only_in_waits }
 import ./books { Decision }
-import ./contact { Contact, is_silent_since }
+import ./contact { Contact }
 import ./fairness { TeamId, is_ahead, place, places_are_in_line }
 import ./forecast { Forecast, has_room_at, is_room_due }
 import ./ledger { Ledger }
 import ./outbox { Outbox }
-import ./protocol { LongTick, MachineId, Need, Request, Tick, Timing }
+import ./protocol { LongTick, MachineId, Tick, Timing }
 import ./resources { Resources }
 
 // `due` is when the team's room is due, as of the latest tick.
@@ -23,25 +24,29 @@ pub fn Wait.is_starved(self, timing: Timing) -> Bool {
 }
 
 // The savings that stand, in the teams' order.
-pub fn savings_in(waits: [Wait]) -> List<Saving> { waits.filter_map(wait => wait.saving) }
+pub fn savings_in(applicants: [Applicant]) -> List<Saving> {
+  applicants.filter_map(each => each.wait.saving)
+}
 
 // Room is only saved for a starved team, so none is without patience.
-pub spec fn are_savers_starved(waits: [Wait], timing: Timing) -> Bool {
-  every team, wait in waits {
-    if wait.saving is some(saving) { saving.team == team and wait.is_starved(timing) }
+pub spec fn are_savers_starved(applicants: [Applicant], timing: Timing) -> Bool {
+  every team, each in applicants {
+    if each.wait.saving is some(saving) { saving.team == team and each.wait.is_starved(timing) }
   }
 }
 
 // Counts an offer against the patience of each team that it passed over.
-pub fn count_passed_over(edit waits: [Wait], decision: Decision) {
-  require waits.size == decision.standings.size
+pub fn count_passed_over(edit applicants: [Applicant], decision: Decision) {
+  require applicants.size == decision.standings.size
   require decision.total.cpus > 0 and decision.total.memory > 0
 
-  claim every team, wait in waits {
+  claim differ_only_in_waits(applicants, old applicants)
+  claim every team, each in applicants {
+    before = (old applicants)[team].wait
     is_passed_over = decision.standings[team].exclusion is some(:too_small)
       and is_ahead(decision.standings, team, decision.offer.team, decision.total)
-    wait.saving == (old waits)[team].saving
-      and wait.passed_over == (old waits)[team].passed_over + if is_passed_over { 1 } else { 0 }
+    each.wait.saving == before.saving
+      and each.wait.passed_over == before.passed_over + if is_passed_over { 1 } else { 0 }
   }
 
   proof places_are_in_line(decision.standings, decision.total)
@@ -49,74 +54,68 @@ pub fn count_passed_over(edit waits: [Wait], decision: Decision) {
   for team, standing in decision.standings {
     if standing.exclusion is some(:too_small)
         and place(decision.standings, team, decision.total) < chosen {
-      waits[team].passed_over += 1
+      applicants[team].wait.passed_over += 1
     }
   }
 }
 
-// Ends, starts and moves savings, for one team after another.
-pub fn review(
-  edit waits: [Wait],
-  requests: [Request],
-  last_heard: [Tick?],
+// Ends, starts and moves savings, for one team after another. Returns those that then stand.
+pub fn review_savings(
+  edit applicants: [Applicant],
   cluster: Cluster,
   edit out: Outbox,
-) {
-  require requests.size == waits.size and last_heard.size == waits.size
-  proved require are_savers_starved(waits, cluster.timing)
+) -> List<Saving> {
+  proved require are_savers_starved(applicants, cluster.timing)
 
-  claim are_savers_starved(waits, cluster.timing)
-  claim every team, wait in waits {
-    cluster.is_reviewed(wait, (old waits)[team], team, requests[team], last_heard[team])
+  claim differ_only_in_waits(applicants, old applicants)
+  claim are_savers_starved(applicants, cluster.timing) and result == savings_in(applicants)
+  claim every team, each in applicants {
+    cluster.is_reviewed(each.wait, (old applicants)[team], team)
   }
 
   claim identical(out.messages, old out.messages)
 
-  is_anyone_starved = waits.any(wait => wait.is_starved(cluster.timing))
-  forecasts = if is_anyone_starved { cluster.ledgers.map(ledger => Forecast(ledger)) } else { [] }
+  if cluster.timing.patience is none { return [] }
 
-  for team, edit wait in waits {
-    invariant every at, each in waits {
-      before = (old waits)[at]
-      if at < team {
-        cluster.is_reviewed(each, before, at, requests[at], last_heard[at])
-      } else {
-        each == before
-      }
+  // Forecasts take sorting, so they're only made once a team turns out to be starved.
+  var savings = List<Saving>(), forecasts = List<Forecast>()
+  for team, edit applicant in applicants {
+    invariant differ_only_in_waits(applicants, old applicants)
+    invariant every at, each in applicants {
+      before = (old applicants)[at]
+      if at < team { cluster.is_reviewed(each.wait, before, at) } else { each == before }
     }
 
-    request = requests[team]
+    request = applicant.request
+    edit wait = applicant.wait
     if request.need is :at_least(task, _)
-        and not is_silent_since(last_heard[team], cluster.now, cluster.timing)
+        and not applicant.contact.is_silent(cluster.now, cluster.timing)
         and not cluster.ends_saving(wait) {
       if wait.is_starved(cluster.timing) {
+        if forecasts.is_empty() { forecasts = cluster.ledgers.map(ledger => Forecast(ledger)) }
         wait.saving =
           cluster.next_saving(wait.saving, team, task, request.avoids, forecasts, edit out)
+        if wait.saving is some(saving) { savings.push(saving) }
       }
     } else {
       if wait.saving is some(saving) { out.record(:no_longer_saved(saving)) }
       wait = Wait {}
     }
   }
+
+  savings
 }
 
 // What a tick has to do to one team's wait.
-spec fn Cluster.is_reviewed(
-  self,
-  wait: Wait,
-  before: Wait,
-  team: TeamId,
-  request: Request,
-  last_heard: Tick?,
-) -> Bool {
-  if request.need is :at_least(task, _)
-      and not is_silent_since(last_heard, @now, @timing)
-      and not (before.saving is some(saving) and @has_ended(saving)) {
-    if before.is_starved(@timing) {
-      wait.passed_over == before.passed_over
-        and @is_next(wait.saving, before.saving, team, task, request.avoids)
+spec fn Cluster.is_reviewed(self, wait: Wait, before: Applicant, team: TeamId) -> Bool {
+  if before.request.need is :at_least(task, _)
+      and not before.contact.is_silent(@now, @timing)
+      and not (before.wait.saving is some(saving) and @has_ended(saving)) {
+    if before.wait.is_starved(@timing) {
+      wait.passed_over == before.wait.passed_over
+        and @is_next(wait.saving, before.wait.saving, team, task, before.request.avoids)
     } else {
-      wait == before
+      wait == before.wait
     }
   } else {
     wait == Wait {}
