@@ -9,6 +9,7 @@ import ./protocol {
   Answer, Launch, MachineId, Message, Need, Offer, Orders, Report, Request, Statement, Tick, Timing,
 }
 import ./roll_call { RollCall }
+import ./round { Round }
 import ./savings {
   Cluster, Saving, Wait, are_savers_starved, count_passed_over, review_savings, savings_in,
 }
@@ -281,6 +282,15 @@ pub fn Allocator.receive_answer(
   }
 }
 
+spec fn Allocator.round_at(self, now: Tick) -> Round {
+  Round {
+    needs: @applicants.map(each => each.request.need),
+    savings: @savings(),
+    now,
+    timing: @timing,
+  }
+}
+
 pub fn Allocator.tick(edit self, now: Tick, edit out: Outbox) {
   claim differ_only_in_waits(@applicants, old @applicants) and @contacts == old @contacts
 
@@ -298,12 +308,10 @@ pub fn Allocator.tick(edit self, now: Tick, edit out: Outbox) {
     }
   }
 
-  spec needs = (old @applicants).map(each => each.request.need)
-
   // Each offer that's sent goes to the eligible team with the lowest dominant share.
   claim every message in out.messages {
     if message is :offer(team, offer) and not (old out.messages).has(message) {
-      @phase is :serving(books) and is_fair(team, offer, books, needs, @savings(), now, @timing)
+      @phase is :serving(books) and is_fair(team, offer, books, @round_at(now))
     }
   }
 
@@ -316,7 +324,7 @@ pub fn Allocator.tick(edit self, now: Tick, edit out: Outbox) {
 
   // The savings that those offers went by have the true tick when their room is due.
   claim if @phase is :serving(books) {
-    every saving in @savings() { stands(saving, books, needs, @contacts, now, @timing) }
+    every saving in @savings() { stands(saving, books, @contacts, @round_at(now)) }
   }
 
   claim if @timing.patience is none { @savings().is_empty() }
@@ -356,7 +364,7 @@ pub fn Allocator.tick(edit self, now: Tick, edit out: Outbox) {
   claim if @phase is :serving(books) {
     every machine, ledger in books.ledgers {
       @contacts[machine].is_silent(now, @timing)
-        or not is_due_an_offer(ledger, machine, needs, @savings(), now, @timing)
+        or not is_due_an_offer(ledger, machine, @round_at(now))
     }
   }
 
@@ -405,20 +413,13 @@ pub fn Allocator.tick(edit self, now: Tick, edit out: Outbox) {
       }
 
       cluster = Cluster { ledgers: books.ledgers, contacts: @contacts, now, timing: @timing }
-      saved = review_savings(edit @applicants, cluster, edit out)
-      prove every saving in saved { stands(saving, books, needs, @contacts, now, @timing) }
-      make_offers(
-        edit books,
-        edit @applicants,
-        @applicants.map(each => each.request.need),
-        saved,
-        @contacts,
-        now,
-        @timing,
-        edit out,
-      )
-      prove savings_in(@applicants) == saved
-      prove every saving in saved { stands(saving, books, needs, @contacts, now, @timing) }
+      savings = review_savings(edit @applicants, cluster, edit out)
+      needs = @applicants.map(each => each.request.need)
+      round = Round { needs, savings, now, timing: @timing }
+      prove every saving in round.savings { stands(saving, books, @contacts, round) }
+      make_offers(edit books, edit @applicants, @contacts, round, edit out)
+      prove savings_in(@applicants) == round.savings
+      prove every saving in round.savings { stands(saving, books, @contacts, round) }
       prove if old @phase is :serving(before) {
         are_sent_in_order(books, before, out.messages)
       } by {
@@ -496,43 +497,40 @@ fn track_silences(
 fn make_offers(
   edit books: Books,
   edit applicants: [Applicant],
-  needs: [Need],
-  savings: [Saving],
   contacts: [Contact],
-  now: Tick,
-  timing: Timing,
+  round: Round,
   edit out: Outbox,
 ) {
   require contacts.size == books.ledgers.size
 
   claim differ_only_in_waits(applicants, old applicants)
   claim savings_in(applicants) == savings_in(old applicants)
-  claim if are_savers_starved(old applicants, timing) { are_savers_starved(applicants, timing) }
+  claim if are_savers_starved(old applicants, round.timing) {
+    are_savers_starved(applicants, round.timing)
+  }
 
   claim has_same_machines(books, old books)
   claim are_sent_in_order(books, old books, out.messages)
   claim every message in out.messages {
     (old out.messages).has(message)
       or (message is :offer(team, offer)
-        and is_fair(team, offer, books, needs, savings, now, timing)
-        and not contacts[offer.machine].is_silent(now, timing))
+        and is_fair(team, offer, books, round)
+        and not contacts[offer.machine].is_silent(round.now, round.timing))
   }
 
   claim every machine, ledger in books.ledgers {
     before = (old books.ledgers)[machine]
-    if contacts[machine].is_silent(now, timing) {
+    if contacts[machine].is_silent(round.now, round.timing) {
       ledger == before
     } else {
-      not is_due_an_offer(ledger, machine, needs, savings, now, timing)
-        and is_served(ledger, before, now, timing)
+      not is_due_an_offer(ledger, machine, round)
+        and is_served(ledger, before, round.now, round.timing)
     }
   }
 
   // Offers don't change when anyone's room is due.
   claim every saving: Saving {
-    if stands(saving, old books, needs, contacts, now, timing) {
-      stands(saving, books, needs, contacts, now, timing)
-    }
+    if stands(saving, old books, contacts, round) { stands(saving, books, contacts, round) }
   }
 
   for machine in 0..books.ledgers.size {
@@ -540,9 +538,9 @@ fn make_offers(
     invariant books.last_offer >= old books.last_offer
     invariant every at, ledger in books.ledgers {
       before = (old books.ledgers)[at]
-      if at < machine and not contacts[at].is_silent(now, timing) {
-        not is_due_an_offer(ledger, at, needs, savings, now, timing)
-          and is_served(ledger, before, now, timing)
+      if at < machine and not contacts[at].is_silent(round.now, round.timing) {
+        not is_due_an_offer(ledger, at, round)
+          and is_served(ledger, before, round.now, round.timing)
       } else {
         ledger == before
       }
@@ -559,16 +557,16 @@ fn make_offers(
     invariant are_sent_in_order(books, old books, out.messages)
     invariant every message in out.messages {
       if message is :offer(team, offer) and not (old out.messages).has(message) {
-        is_fair(team, offer, books, needs, savings, now, timing)
-          and not contacts[offer.machine].is_silent(now, timing)
+        is_fair(team, offer, books, round)
+          and not contacts[offer.machine].is_silent(round.now, round.timing)
       }
     }
 
-    if contacts[machine].is_silent(now, timing) { continue }
-    decision = books.make_offer(machine, needs, savings, now, timing) else continue
+    if contacts[machine].is_silent(round.now, round.timing) { continue }
+    decision = books.make_offer(machine, round) else continue
     offer = decision.offer
     out.send(:offer(offer.team, Offer { id: offer.id, machine, size: offer.size }))
-    if timing.patience is not none { count_passed_over(edit applicants, decision) }
+    if round.timing.patience is not none { count_passed_over(edit applicants, decision) }
     out.record(:offered(decision))
   }
 }

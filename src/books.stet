@@ -3,8 +3,9 @@ import ./fairness { Exclusion, Standing, TeamId, has_no_larger_share, is_within 
 import ./holds { ends_by, hold_back }
 import ./ledger { Expiry, Ledger, OpenOffer, Outcome, counted_for, counts_in_share }
 import ./placements { Placements }
-import ./protocol { Answer, Launch, MachineId, Need, OfferId, Report, Tick, Timing }
+import ./protocol { Answer, Launch, MachineId, Need, OfferId, Report, Tick }
 import ./resources { Resource, Resources }
+import ./round { Round }
 import ./savings { Saving }
 
 pub data Account {
@@ -159,23 +160,15 @@ spec fn Books.is_ahead(self, team: Int, rival: Int) -> Bool {
 }
 
 // Whether the saving is of this machine, and the team's task could be due to end after its room is.
-spec fn could_delay(saving: Saving, machine: Int, need: Need, now: Tick, timing: Timing) -> Bool {
-  saving.machine == machine and not ends_by(saving.due, need, now, timing)
+spec fn could_delay(saving: Saving, machine: Int, need: Need, round: Round) -> Bool {
+  saving.machine == machine and not ends_by(saving.due, need, round)
 }
 
-spec fn Books.is_eligible(
-  self,
-  machine: Int,
-  team: TeamId,
-  need: Need,
-  savings: [Saving],
-  now: Tick,
-  timing: Timing,
-) -> Bool {
+spec fn Books.is_eligible(self, machine: Int, team: TeamId, need: Need, round: Round) -> Bool {
   can_use(need, @ledgers[machine].free)
-    and not @ledgers[machine].sits_out(team, now, timing)
-    and every saving in savings {
-      not (@is_ahead(saving.team, team) and could_delay(saving, machine, need, now, timing))
+    and not @ledgers[machine].sits_out(team, round.now, round.timing)
+    and every saving in round.savings {
+      not (@is_ahead(saving.team, team) and could_delay(saving, machine, need, round))
     }
 }
 
@@ -189,19 +182,12 @@ spec fn can_use(need: Need, spare: Resources) -> Bool {
 
 // Whether the machine has no offer out, though it has spare capacity and a team is eligible for it
 // wherever that team stands in line.
-pub spec fn is_due_an_offer(
-  ledger: Ledger,
-  machine: Int,
-  needs: [Need],
-  savings: [Saving],
-  now: Tick,
-  timing: Timing,
-) -> Bool {
-  ledger.offer is none and not ledger.free.is_empty() and any team, need in needs {
+pub spec fn is_due_an_offer(ledger: Ledger, machine: Int, round: Round) -> Bool {
+  ledger.offer is none and not ledger.free.is_empty() and any team, need in round.needs {
     can_use(need, ledger.free)
-      and not ledger.sits_out(team, now, timing)
-      and every saving in savings {
-        saving.team == team or not could_delay(saving, machine, need, now, timing)
+      and not ledger.sits_out(team, round.now, round.timing)
+      and every saving in round.savings {
+        saving.team == team or not could_delay(saving, machine, need, round)
       }
   }
 }
@@ -210,30 +196,23 @@ pub spec fn is_due_an_offer(
 // a saver with a lower dominant share. A rival that could use it, and had a lower share, was held
 // back by a saver whose share was no higher than the rival's. This leaves out later offers, so it
 // can be asked once a tick's offers are all made.
-pub spec fn Books.has_fair_offer(
-  self,
-  machine: Int,
-  needs: [Need],
-  savings: [Saving],
-  now: Tick,
-  timing: Timing,
-) -> Bool {
+pub spec fn Books.has_fair_offer(self, machine: Int, round: Round) -> Bool {
   opaque
   ledger = @ledgers[machine]
   ledger.offer is some(open)
-    and open.team < needs.size
-    and can_use(needs[open.team], open.size)
-    and not ledger.sits_out(open.team, now, timing)
-    and (every saving in savings {
-      if could_delay(saving, machine, needs[open.team], now, timing) {
+    and open.team < round.needs.size
+    and can_use(round.needs[open.team], open.size)
+    and not ledger.sits_out(open.team, round.now, round.timing)
+    and (every saving in round.savings {
+      if could_delay(saving, machine, round.needs[open.team], round) {
         @had_no_larger_share(open.team, saving.team, open.id)
       }
     })
-    and every rival, need in needs {
-      if can_use(need, open.size) and not ledger.sits_out(rival, now, timing) {
-        @had_no_larger_share(open.team, rival, open.id) or any saving in savings {
+    and every rival, need in round.needs {
+      if can_use(need, open.size) and not ledger.sits_out(rival, round.now, round.timing) {
+        @had_no_larger_share(open.team, rival, open.id) or any saving in round.savings {
           saving.team != rival
-            and could_delay(saving, machine, need, now, timing)
+            and could_delay(saving, machine, need, round)
             and @had_no_larger_share(saving.team, rival, open.id)
         }
       }
@@ -267,79 +246,65 @@ spec fn Books.steps_from_start(self, team: Int) -> Int {
   if steps < 0 { steps + @accounts.size } else { steps }
 }
 
-fn exclusion(ledger: Ledger, team: TeamId, need: Need, now: Tick, timing: Timing) -> Exclusion? {
+fn exclusion(ledger: Ledger, team: TeamId, need: Need, round: Round) -> Exclusion? {
   if need is :nothing_waiting { return :no_work }
   if need is :at_least(task, _) and not task.fits_in(ledger.free) { return :too_small }
-  if ledger.is_sitting_out(team, now, timing) { return :sitting_out }
+  if ledger.is_sitting_out(team, round.now, round.timing) { return :sitting_out }
   none
 }
 
 // All that the choice for an offer of this machine goes by.
-fn Books.standings(
-  self,
-  machine: MachineId,
-  needs: [Need],
-  savings: [Saving],
-  now: Tick,
-  timing: Timing,
-) -> List<Standing> {
-  require machine < @ledgers.size and needs.size == @accounts.size
+fn Books.standings(self, machine: MachineId, round: Round) -> List<Standing> {
+  require machine < @ledgers.size and round.needs.size == @accounts.size
 
-  claim result.size == needs.size and every team, standing in result {
+  claim result.size == round.needs.size and every team, standing in result {
     standing.held == @accounts[team].held
       and standing.last_offer == @accounts[team].last_offer
       and standing.is_before_start == (team < @starting_team())
   }
 
   claim every team, standing in result {
-    (standing.exclusion is none) == @is_eligible(machine, team, needs[team], savings, now, timing)
+    (standing.exclusion is none) == @is_eligible(machine, team, round.needs[team], round)
   }
 
-  claim every saving in savings {
-    if saving.machine == machine { saving.team < needs.size }
+  claim every saving in round.savings {
+    if saving.machine == machine { saving.team < round.needs.size }
   }
 
   // A restart forgets whose turn it was. If ties always began at one team, it could win them all.
-  start = (@last_offer.epoch - 1).floor_mod(needs.size)
-  var standings = List.filled_by(needs.size, team => Standing {
+  start = (@last_offer.epoch - 1).floor_mod(round.needs.size)
+  var standings = List.filled_by(round.needs.size, team => Standing {
     held: @accounts[team].held,
     last_offer: @accounts[team].last_offer,
     is_before_start: team < start,
-    exclusion: exclusion(@ledgers[machine], team, needs[team], now, timing),
+    exclusion: exclusion(@ledgers[machine], team, round.needs[team], round),
   })
 
-  prove every team in 0..needs.size {
-    every rival in 0..needs.size {
+  prove every team in 0..round.needs.size {
+    every rival in 0..round.needs.size {
       fairness.is_ahead(standings, team, rival, @total) == @is_ahead(team, rival)
     }
   }
 
-  saved_here = savings.filter(saving => saving.machine == machine)
-  hold_back(edit standings, saved_here, needs, @total, now, timing)
+  saved_here = round.savings.filter(saving => saving.machine == machine)
+  hold_back(edit standings, saved_here, @total, round)
   standings
 }
 
 // Offers a machine's spare capacity, if it has any and a team is eligible. Takes each team's need,
 // and the savings that stand on any machine.
-pub fn Books.make_offer(
-  edit self,
-  machine: MachineId,
-  needs: [Need],
-  savings: [Saving],
-  now: Tick,
-  timing: Timing,
-) -> Decision? {
-  require machine < @ledgers.size and needs.size == @accounts.size
+pub fn Books.make_offer(edit self, machine: MachineId, round: Round) -> Decision? {
+  require machine < @ledgers.size and round.needs.size == @accounts.size
 
   spec before = (old @ledgers)[machine]
 
   // Spare capacity is never held back from an eligible team.
   claim (result is not none)
-    == (before.offer is none and not before.free.is_empty() and any team, need in needs {
-      (old self).is_eligible(machine, team, need, savings, now, timing)
-    })
+    == (before.offer is none
+      and not before.free.is_empty()
+      and any team, need in round.needs { (old self).is_eligible(machine, team, need, round) })
 
-  claim if is_due_an_offer(before, machine, needs, savings, now, timing) { result is not none }
+  claim if is_due_an_offer(before, machine, round) { result is not none }
   claim if result is none { self == old self }
   claim if result is some(decision) {
     @ledgers[machine].offer == decision.offer
@@ -347,17 +312,15 @@ pub fn Books.make_offer(
       and (old self).is_eligible(
         machine,
         decision.offer.team,
-        needs[decision.offer.team],
-        savings,
-        now,
-        timing,
+        round.needs[decision.offer.team],
+        round,
       )
   }
 
   // No eligible team has a lower dominant share than the one that gets the offer.
   claim if result is some(decision) {
-    every rival, need in needs {
-      if (old self).is_eligible(machine, rival, need, savings, now, timing) {
+    every rival, need in round.needs {
+      if (old self).is_eligible(machine, rival, need, round) {
         has_no_larger_share(
           (old @accounts)[decision.offer.team].held,
           (old @accounts)[rival].held,
@@ -372,7 +335,7 @@ pub fn Books.make_offer(
   claim if result is some(decision) {
     chosen = (old @accounts)[decision.offer.team]
     every rival, account in old @accounts {
-      if (old self).is_eligible(machine, rival, needs[rival], savings, now, timing)
+      if (old self).is_eligible(machine, rival, round.needs[rival], round)
           and has_no_larger_share(account.held, chosen.held, @total) {
         chosen.last_offer < account.last_offer
           or (chosen.last_offer == account.last_offer
@@ -383,9 +346,9 @@ pub fn Books.make_offer(
 
   // No saver's room can be put off by an offer to a team that's behind it in line.
   claim if result is some(decision) {
-    every saving in savings {
+    every saving in round.savings {
       if saving.machine == machine and (old self).is_ahead(saving.team, decision.offer.team) {
-        needs[decision.offer.team] is :at_least(_, duration)
+        round.needs[decision.offer.team] is :at_least(_, duration)
           and decision.offer.made + decision.offer.timeout + duration <= saving.due
       }
     }
@@ -397,7 +360,7 @@ pub fn Books.make_offer(
     account = (old @accounts)[first]
     if account.held.is_empty()
         and account.last_offer == 0
-        and (old self).is_eligible(machine, first, needs[first], savings, now, timing) {
+        and (old self).is_eligible(machine, first, round.needs[first], round) {
       decision.offer.team == first
     }
   }
@@ -415,20 +378,18 @@ pub fn Books.make_offer(
   }
 
   // The books still show that once other machines have been offered.
-  claim if result is not none { @has_fair_offer(machine, needs, savings, now, timing) }
+  claim if result is not none { @has_fair_offer(machine, round) }
   claim every other in 0..@ledgers.size {
-    if (old self).has_fair_offer(other, needs, savings, now, timing) {
-      @has_fair_offer(other, needs, savings, now, timing)
-    }
+    if (old self).has_fair_offer(other, round) { @has_fair_offer(other, round) }
   }
 
   if @ledgers[machine].offer is not none or @ledgers[machine].free.is_empty() { return none }
 
-  standings = @standings(machine, needs, savings, now, timing)
+  standings = @standings(machine, round)
   team = try fairness.choose(standings, @total)
 
   @last_offer.number += 1
-  offer = @ledgers[machine].open_offer(@last_offer, team, now, timing)
+  offer = @ledgers[machine].open_offer(@last_offer, team, round.now, round.timing)
   @accounts[team].hold(offer.size)
   @accounts[team].last_offer = offer.id.number
 
@@ -451,8 +412,8 @@ pub fn Books.make_offer(
   }
 
   // So each share compares as it did, for this offer and for the earlier ones.
-  prove every one in 0..needs.size {
-    every rival in 0..needs.size {
+  prove every one in 0..round.needs.size {
+    every rival in 0..round.needs.size {
       @had_no_larger_share(one, rival, offer.id)
         == has_no_larger_share((old @accounts)[one].held, (old @accounts)[rival].held, @total)
     }
@@ -468,16 +429,16 @@ pub fn Books.make_offer(
     }
   }
 
-  prove every saving in savings {
-    every rival in 0..needs.size {
+  prove every saving in round.savings {
+    every rival in 0..round.needs.size {
       if (old self).is_ahead(saving.team, rival) {
         saving.team != rival and @had_no_larger_share(saving.team, rival, offer.id)
       }
     }
   }
 
-  prove every rival, need in needs {
-    if (old self).is_eligible(machine, rival, need, savings, now, timing) {
+  prove every rival, need in round.needs {
+    if (old self).is_eligible(machine, rival, need, round) {
       @had_no_larger_share(team, rival, offer.id)
     }
   }

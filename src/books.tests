@@ -1,4 +1,4 @@
-import ./protocol { Batch }
+import ./protocol { Batch, Timing }
 
 const capacity = Resources { cpus: 4, memory: 8 }
 const idle = Report { epoch: 2, capacity }
@@ -6,8 +6,10 @@ const batch = Batch { tasks: 1, size: Resources { cpus: 1, memory: 1 }, duration
 const timing = Timing { offer_timeout: 5, cooldown: 3 }
 const anything: List<Need> = [:unknown, :unknown]
 
+fn round_at(now: Tick, needs: [Need]) -> Round { Round { needs, savings: [], now, timing } }
+
 fn Books.offer_to(edit self, machine: MachineId, needs: [Need] = anything) -> TeamId? {
-  @make_offer(machine, needs, [], 0, timing)?.offer.team
+  @make_offer(machine, round_at(0, needs))?.offer.team
 }
 
 fn acceptance(number: Int, team: TeamId) -> Answer {
@@ -82,9 +84,9 @@ test "a team that declines a machine sits out there for the cooldown, and nowher
   needs: List<Need> = [:nothing_waiting, :unknown]
   expect books.offer_to(1, needs) == 1
   expect books.answer(1, Answer { ..acceptance(1, 1), batch: none }, 2) == :declined
-  expect books.make_offer(2, needs, [], 2, timing) is not none
-  expect books.make_offer(1, needs, [], 4, timing) is none
-  expect books.make_offer(1, needs, [], 5, timing) is not none
+  expect books.make_offer(2, round_at(2, needs)) is not none
+  expect books.make_offer(1, round_at(4, needs)) is none
+  expect books.make_offer(1, round_at(5, needs)) is not none
 }
 
 test "a team is let off its first expiry on each machine, and not the next" {
@@ -98,13 +100,13 @@ test "a team is let off its first expiry on each machine, and not the next" {
 
 test "teams that ignore offers can't take turns with a machine, even with a short cooldown" {
   var books = Books.from_reports(2, [idle], 3, 0), offered = List<TeamId>()
-  _ = books.make_offer(0, [:unknown, :nothing_waiting, :nothing_waiting], [], 0, timing)
+  _ = books.make_offer(0, round_at(0, [:unknown, :nothing_waiting, :nothing_waiting]))
   _ = books.answer(0, acceptance(1, 0), 0)
 
   // Team 0 now has the highest share, and teams 1 and 2 never answer. Each is let off once.
   for now in 0..=20 {
     _ = books.expire(0, now)
-    if books.make_offer(0, [:unknown, :unknown, :unknown], [], now, timing) is some(decision) {
+    if books.make_offer(0, round_at(now, [:unknown, :unknown, :unknown])) is some(decision) {
       offered.push(decision.offer.team)
     }
   }
@@ -115,7 +117,8 @@ test "teams that ignore offers can't take turns with a machine, even with a shor
 // Who is excluded from an offer of an idle machine at tick 0, when the line is in the teams' order.
 fn exclusions(needs: [Need], savings: [Saving]) -> List<Exclusion?> {
   var books = Books.from_reports(1, [idle, idle], needs.size, 0)
-  decision = books.make_offer(0, needs, savings, 0, timing) else panic("no offer was made")
+  decision =
+    books.make_offer(0, Round { needs, savings, now: 0, timing }) else panic("no offer was made")
   decision.standings.map(standing => standing.exclusion)
 }
 

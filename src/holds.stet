@@ -1,22 +1,23 @@
 // Which teams a machine's savings hold back from an offer of it.
 import ./fairness { Place, Standing, is_ahead, place, places_are_in_line }
-import ./protocol { LongTick, Need, Tick, Timing }
+import ./protocol { LongTick, Need }
 import ./resources { Resources }
+import ./round { Round }
 import ./savings { Saving }
 
 data Hold { place: Place, due: LongTick }
 
 // Whether a task that came of an offer made now is sure to be due to end by that tick.
-pub spec fn ends_by(due: LongTick, need: Need, now: Tick, timing: Timing) -> Bool {
-  need is :at_least(_, duration) and now + timing.offer_timeout + duration <= due
+pub spec fn ends_by(due: LongTick, need: Need, round: Round) -> Bool {
+  need is :at_least(_, duration) and round.now + round.timing.offer_timeout + duration <= due
 }
 
-fn could_end_after(due: LongTick, need: Need, now: Tick, timing: Timing) -> Bool {
-  claim result == not ends_by(due, need, now, timing)
+fn could_end_after(due: LongTick, need: Need, round: Round) -> Bool {
+  claim result == not ends_by(due, need, round)
   claim never panics
 
   :at_least(_, duration) = need else return true
-  i128(now) + timing.offer_timeout + duration > due
+  i128(round.now) + round.timing.offer_timeout + duration > due
 }
 
 // Whether the team has been excluded for the first saver in line that holds it back, if one does
@@ -28,20 +29,17 @@ spec fn is_judged(
   savings: [Saving],
   need: Need,
   total: Resources,
-  now: Tick,
-  timing: Timing,
+  round: Round,
 ) -> Bool {
   if before[team].exclusion is none and any saving in savings {
-    is_ahead(before, saving.team, team, total) and not ends_by(saving.due, need, now, timing)
+    is_ahead(before, saving.team, team, total) and not ends_by(saving.due, need, round)
   } {
     any first in savings {
       standing == Standing { ..before[team], exclusion: :saved_for(first.team) }
         and is_ahead(before, first.team, team, total)
-        and not ends_by(first.due, need, now, timing)
+        and not ends_by(first.due, need, round)
         and every other in savings {
-          if is_ahead(before, other.team, first.team, total) {
-            ends_by(other.due, need, now, timing)
-          }
+          if is_ahead(before, other.team, first.team, total) { ends_by(other.due, need, round) }
         }
     }
   } else {
@@ -51,19 +49,12 @@ spec fn is_judged(
 
 // Takes the savings of one machine. Each team that's still eligible is excluded for the first saver
 // in line that's ahead of it, and whose room it could delay.
-pub fn hold_back(
-  edit standings: [Standing],
-  savings: [Saving],
-  needs: [Need],
-  total: Resources,
-  now: Tick,
-  timing: Timing,
-) {
-  require needs.size == standings.size and total.cpus > 0 and total.memory > 0
+pub fn hold_back(edit standings: [Standing], savings: [Saving], total: Resources, round: Round) {
+  require round.needs.size == standings.size and total.cpus > 0 and total.memory > 0
   require every saving in savings { saving.team < standings.size }
 
   claim every team, standing in standings {
-    is_judged(standing, team, old standings, savings, needs[team], total, now, timing)
+    is_judged(standing, team, old standings, savings, round.needs[team], total, round)
   }
 
   if savings.is_empty() { return }
@@ -76,7 +67,7 @@ pub fn hold_back(
   for team in 0..standings.size {
     invariant every at, standing in standings {
       if at < team {
-        is_judged(standing, at, old standings, savings, needs[at], total, now, timing)
+        is_judged(standing, at, old standings, savings, round.needs[at], total, round)
       } else {
         standing == (old standings)[at]
       }
@@ -84,7 +75,7 @@ pub fn hold_back(
 
     if standings[team].exclusion is not none { continue }
     first =
-      holds.first_where(hold => could_end_after(hold.due, needs[team], now, timing)) else continue
+      holds.first_where(hold => could_end_after(hold.due, round.needs[team], round)) else continue
     if first.place < place(standings, team, total) {
       standings[team].exclusion = :saved_for(first.place.team)
     }

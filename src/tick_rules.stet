@@ -4,26 +4,19 @@ import ./contact { Contact }
 import ./fairness { TeamId }
 import ./forecast { is_room_due }
 import ./ledger { Ledger }
-import ./protocol { MachineId, Message, Need, Offer, Report, Tick, Timing }
+import ./protocol { MachineId, Message, Offer, Report, Tick, Timing }
+import ./round { Round }
 import ./savings { Saving }
 
 // Whether the books have just this offer open to this team, and show that it was the eligible team
 // with the lowest dominant share.
-pub spec fn is_fair(
-  team: TeamId,
-  offer: Offer,
-  books: Books,
-  needs: [Need],
-  savings: [Saving],
-  now: Tick,
-  timing: Timing,
-) -> Bool {
+pub spec fn is_fair(team: TeamId, offer: Offer, books: Books, round: Round) -> Bool {
   offer.machine < books.ledgers.size
     and books.ledgers[offer.machine].offer is some(open)
     and open.id == offer.id
     and open.team == team
     and open.size == offer.size
-    and books.has_fair_offer(offer.machine, needs, savings, now, timing)
+    and books.has_fair_offer(offer.machine, round)
 }
 
 // Whether each offer that's new in the books has been sent, and they come after all the older
@@ -152,19 +145,12 @@ pub spec fn has_statement(messages: [Message], team: Int, now: Tick) -> Bool {
 }
 
 // Whether the saving's tick is just when its team's room is due, and the team could be offered it.
-pub spec fn stands(
-  saving: Saving,
-  books: Books,
-  needs: [Need],
-  contacts: [Contact],
-  now: Tick,
-  timing: Timing,
-) -> Bool {
+pub spec fn stands(saving: Saving, books: Books, contacts: [Contact], round: Round) -> Bool {
   opaque
   books.ledgers.get(saving.machine) is some(ledger)
-    and needs.get(saving.team) is some(:at_least(task, _))
-    and is_room_due(ledger, saving.team, task, now, saving.due)
-    and not ledger.sits_out(saving.team, now, timing)
+    and round.needs.get(saving.team) is some(:at_least(task, _))
+    and is_room_due(ledger, saving.team, task, round.now, saving.due)
+    and not ledger.sits_out(saving.team, round.now, round.timing)
     and contacts.get(saving.machine) is some(contact)
-    and not contact.is_silent(now, timing)
+    and not contact.is_silent(round.now, round.timing)
 }
