@@ -17,6 +17,7 @@ import ./tick_rules {
   are_sent_in_order, expiries_keep_the_order, is_after_tick, has_same_machines, has_statement,
   is_fair, is_first_tick, is_recovered, is_served, is_silence_tracked, stands,
 }
+import ./usage { Holding }
 
 pub type Phase = rebuilding(RollCall) | serving(Books)
 
@@ -207,7 +208,7 @@ pub fn Allocator.receive_report(
     }
     :serving(books) => if books.ledgers[machine].is_missing {
       books.join(machine, report)
-      out.record(:joined(machine, report.running))
+      out.record(:joined(machine, report.running.map(launch => Holding.of(launch))))
     } else {
       end_silence(edit books, machine, edit out)
       for launch in books.settle(machine, report) { out.record(:freed(machine, launch)) }
@@ -227,7 +228,7 @@ fn rebuild(epoch: Int, reports: [Report?], team_count: Size, now: Tick, edit out
   claim every machine, ledger in result.ledgers { ledger.is_rebuilt_from(reports[machine]) }
 
   books = Books.from_reports(epoch, reports, team_count, now)
-  out.record(:rebuilt(books.ledgers.flat_map(ledger => ledger.launches), books.missing()))
+  out.record(:rebuilt(books.holdings(), books.missing()))
   books
 }
 

@@ -7,6 +7,7 @@ import ./protocol { Answer, Launch, MachineId, Need, OfferId, Report, Tick }
 import ./resources { Resource, Resources }
 import ./round { Round }
 import ./savings { Saving }
+import ./usage { Holding }
 
 pub data Account {
   held: Resources = Resources {},  // What counts in the team's share: launches and open offers.
@@ -142,6 +143,10 @@ pub fn Books.missing(self) -> List<MachineId> {
   }
 
   missing
+}
+
+pub fn Books.holdings(self) -> List<Holding> {
+  List.filled_by(@accounts.size, team => Holding { team, size: @accounts[team].held })
 }
 
 fn Account.hold(edit self, size: Resources) { @held = @held.plus(size) }

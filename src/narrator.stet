@@ -7,7 +7,7 @@ import ./outbox { Event, PassUpReason }
 import ./protocol { Answer, Launch, MachineId, Message, OfferId, Tick }
 import ./resources { Resources }
 import ./scenario { Scenario }
-import ./usage { Usage }
+import ./usage { Holding, Usage }
 import ./wording { amounts, fraction, percent, saved_room, tasks }
 
 pub type Narrator {
@@ -86,15 +86,15 @@ fn Narrator.launched(self, launch: Launch) -> Text {
   "{tasks(launch.batch.tasks)} for {@teams[launch.team]}, from {name(launch.id)}"
 }
 
-fn Narrator.rebuilt(self, running: [Launch], missing: [MachineId]) -> Text {
+fn Narrator.rebuilt(self, running: [Holding], missing: [MachineId]) -> Text {
   names = missing.map(machine => @machines[machine])
   without = if names.is_empty() { "" } else { " without {names.join(", ")}" }
   "the books are rebuilt{without}: {@holdings(running)}"
 }
 
-fn Narrator.holdings(self, running: [Launch]) -> Text {
+fn Narrator.holdings(self, running: [Holding]) -> Text {
   var used = Usage(@teams.size)
-  for launch in running { used.add(launch) }
+  for holding in running { used.add(holding) }
 
   var parts = List<Text>()
   for team, size in used.by_team {

@@ -31,16 +31,17 @@ test "the log tells of launches and of the books" {
   expect line(:freed(2, launch)) == "the books free 2 cpus and 6 GB on deep, from offer 2.7"
   expect line(:went_silent(2)) == "deep has gone silent, so it isn't offered"
   expect line(:heard_again(2)) == "deep is heard from again"
-  small = Launch { ..launch, team: 2, batch: Batch { ..batch, size: Resources { memory: 1 } } }
-  expect line(:rebuilt([small, Launch { ..launch, team: 0 }], []))
-    == "the books are rebuilt: cache uses 2 cpus and 6 GB; etl uses 0 cpus and 1 GB"
+  small = Holding { team: 2, size: Resources { memory: 1 } }
+  expect line(
+    :rebuilt([Holding { team: 0, size }, Holding { team: 1, size: Resources {} }, small], [])
+  ) == "the books are rebuilt: cache uses 2 cpus and 6 GB; etl uses 0 cpus and 1 GB"
 }
 
 test "the log tells which machines are missing, and what's running on one that joins" {
   expect line(:rebuilt([], [0, 2]))
     == "the books are rebuilt without wide, deep: nothing is running"
   expect line(:joined(2, [])) == "deep joins the books: nothing is running"
-  expect line(:joined(2, [launch, Launch { ..launch, team: 0 }, launch]))
+  expect line(:joined(2, [Holding.of(launch), Holding { team: 0, size }, Holding.of(launch)]))
     == "deep joins the books: cache uses 2 cpus and 6 GB; web uses 4 cpus and 12 GB"
 }
 

@@ -5,14 +5,15 @@ import ./fairness { TeamId }
 import ./ledger { Expiry, Outcome }
 import ./protocol { Answer, Launch, MachineId, Message, Offer }
 import ./savings { Saving }
+import ./usage { Holding }
 
 // Why a team doesn't take up an offer.
 pub type PassUpReason = ignoring | no_work | avoided_machine | too_small
 
 pub type Event =
   // At the allocator:
-  | rebuilt(running: List<Launch>, missing: List<MachineId>)
-  | joined(MachineId, running: List<Launch>)
+  | rebuilt(running: List<Holding>, missing: List<MachineId>)
+  | joined(MachineId, running: List<Holding>)
   | offered(Decision)
   | answered(MachineId, Answer, Outcome)
   | expired(MachineId, Expiry)

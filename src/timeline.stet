@@ -5,7 +5,7 @@ import ./protocol { Positive }
 import ./resources { Resources }
 import ./scenario { Scenario }
 import ./simulation { Simulation }
-import ./usage { Usage }
+import ./usage { Holding, Usage }
 import ./wording { percent, rounded_share }
 
 const bar_width = 10
@@ -41,7 +41,7 @@ pub fn Timeline.observe(edit self, simulation: Simulation) {
 fn running_usage(simulation: Simulation) -> Usage {
   var used = Usage(simulation.scenario.teams.size)
   for machine in simulation.machines {
-    for job in machine.running { used.add(job.launch) }
+    for job in machine.running { used.add(Holding.of(job.launch)) }
   }
 
   used
