@@ -75,11 +75,11 @@ pub fn review_savings(
 
   claim identical(out.messages, old out.messages)
 
-  if cluster.timing.patience is none { return [] }
-
   // Forecasts take sorting, so they're only made once a team turns out to be starved.
   var savings = List<Saving>(), forecasts = List<Forecast>()
   for team, edit applicant in applicants {
+    invariant forecasts.is_empty() or cluster.is_forecast_by(forecasts)
+    invariant savings == savings_in(applicants[..team])
     invariant differ_only_in_waits(applicants, old applicants)
     invariant every at, each in applicants {
       before = (old applicants)[at]
