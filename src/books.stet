@@ -9,6 +9,8 @@ import ./round { Round }
 import ./savings { Saving }
 import ./usage { Holding }
 
+part offer_rules
+
 pub data Account {
   held: Resources = Resources {},  // What counts in the team's share: launches and open offers.
   launched: Placements = Placements(),
@@ -152,105 +154,6 @@ pub fn Books.holdings(self) -> List<Holding> {
 fn Account.hold(edit self, size: Resources) { @held = @held.plus(size) }
 fn Account.release(edit self, size: Resources) { @held = @held.minus(size) }
 
-// Whether the team is ahead of its rival in line: by a lower share, then by having waited longer
-// for an offer, and then by coming first on the way round the list from this epoch's start.
-spec fn Books.is_ahead(self, team: Int, rival: Int) -> Bool {
-  mine = @accounts.get(team) else return false
-  theirs = @accounts.get(rival) else return false
-  not has_no_larger_share(theirs.held, mine.held, @total)
-    or (has_no_larger_share(mine.held, theirs.held, @total)
-      and (mine.last_offer < theirs.last_offer
-        or (mine.last_offer == theirs.last_offer
-          and @steps_from_start(team) < @steps_from_start(rival))))
-}
-
-// Whether the saving is of this machine, and the team's task could be due to end after its room is.
-spec fn could_delay(saving: Saving, machine: Int, need: Need, round: Round) -> Bool {
-  saving.machine == machine and not ends_by(saving.due, need, round)
-}
-
-spec fn Books.is_eligible(self, machine: Int, team: TeamId, need: Need, round: Round) -> Bool {
-  can_use(need, @ledgers[machine].free)
-    and not @ledgers[machine].sits_out(team, round.now, round.timing)
-    and every saving in round.savings {
-      not (@is_ahead(saving.team, team) and could_delay(saving, machine, need, round))
-    }
-}
-
-spec fn can_use(need: Need, spare: Resources) -> Bool {
-  match need {
-    :unknown => true
-    :nothing_waiting => false
-    :at_least(task, _) => task.cpus <= spare.cpus and task.memory <= spare.memory
-  }
-}
-
-// Whether the machine has no offer out, though it has spare capacity and a team is eligible for it
-// wherever that team stands in line.
-pub spec fn is_due_an_offer(ledger: Ledger, machine: Int, round: Round) -> Bool {
-  ledger.offer is none and not ledger.free.is_empty() and any team, need in round.needs {
-    can_use(need, ledger.free)
-      and not ledger.sits_out(team, round.now, round.timing)
-      and every saving in round.savings {
-        saving.team == team or not could_delay(saving, machine, need, round)
-      }
-  }
-}
-
-// Whether the machine's open offer went to a team that could use it, and couldn't delay the room of
-// a saver with a lower dominant share. A rival that could use it, and had a lower share, was held
-// back by a saver whose share was no higher than the rival's. This leaves out later offers, so it
-// can be asked once a tick's offers are all made.
-pub spec fn Books.has_fair_offer(self, machine: Int, round: Round) -> Bool {
-  opaque
-  ledger = @ledgers[machine]
-  ledger.offer is some(open)
-    and open.team < round.needs.size
-    and can_use(round.needs[open.team], open.size)
-    and not ledger.sits_out(open.team, round.now, round.timing)
-    and (every saving in round.savings {
-      if could_delay(saving, machine, round.needs[open.team], round) {
-        @had_no_larger_share(open.team, saving.team, open.id)
-      }
-    })
-    and every rival, need in round.needs {
-      if can_use(need, open.size) and not ledger.sits_out(rival, round.now, round.timing) {
-        @had_no_larger_share(open.team, rival, open.id) or any saving in round.savings {
-          saving.team != rival
-            and could_delay(saving, machine, need, round)
-            and @had_no_larger_share(saving.team, rival, open.id)
-        }
-      }
-    }
-}
-
-spec fn Books.had_no_larger_share(self, team: Int, rival: Int, id: OfferId) -> Bool {
-  opaque
-  every mine: Resource {
-    part = held_before(@ledgers, id, team, mine)
-    whole = @total.amount(mine)
-    is_within(part, whole, held_before(@ledgers, id, rival, :cpus), @total.cpus)
-      or is_within(part, whole, held_before(@ledgers, id, rival, :memory), @total.memory)
-  }
-}
-
-// What counts in a team's share on all the machines, leaving out this offer and later ones.
-spec fn held_before(ledgers: [Ledger], id: OfferId, team: Int, resource: Resource) -> Int {
-  ledgers.sum(ledger => if ledger.offer is some(open) and open.id >= id {
-    counted_for(ledger.launches, ledger.silent_as_of, team, resource)
-  } else {
-    ledger.held_by(team, resource)
-  })
-}
-
-// Epoch 1 starts at the first team, epoch 2 at the second, and so on, wrapping round.
-spec fn Books.starting_team(self) -> Int { (@last_offer.epoch - 1).floor_mod(@accounts.size) }
-
-spec fn Books.steps_from_start(self, team: Int) -> Int {
-  steps = team - @starting_team()
-  if steps < 0 { steps + @accounts.size } else { steps }
-}
-
 fn exclusion(ledger: Ledger, team: TeamId, need: Need, round: Round) -> Exclusion? {
   if need is :nothing_waiting { return :no_work }
   if need is :at_least(task, _) and not task.fits_in(ledger.free) { return :too_small }
@@ -296,159 +199,47 @@ fn Books.standings(self, machine: MachineId, round: Round) -> List<Standing> {
   standings
 }
 
-// Offers a machine's spare capacity, if it has any and a team is eligible. Takes each team's need,
-// and the savings that stand on any machine.
+// Offers a machine's spare capacity, if it has any and a team is eligible.
 pub fn Books.make_offer(edit self, machine: MachineId, round: Round) -> Decision? {
   require machine < @ledgers.size and round.needs.size == @accounts.size
 
-  spec before = (old @ledgers)[machine]
-
   // Spare capacity is never held back from an eligible team.
-  claim (result is not none)
-    == (before.offer is none
-      and not before.free.is_empty()
-      and any team, need in round.needs { (old self).is_eligible(machine, team, need, round) })
+  claim (result is not none) == (old self).can_offer(machine, round)
+  claim if is_due_an_offer((old @ledgers)[machine], machine, round) { result is not none }
+  claim if result is none { identical(self, old self) }
 
-  claim if is_due_an_offer(before, machine, round) { result is not none }
-  claim if result is none { self == old self }
-  claim if result is some(decision) {
-    @ledgers[machine].offer == decision.offer
-      and decision.offer.size == before.free
-      and (old self).is_eligible(
-        machine,
-        decision.offer.team,
-        round.needs[decision.offer.team],
-        round,
-      )
+  claim if result is some(Decision { offer, .. }) {
+    (old self).is_lowest_eligible(offer.team, machine, round)
+      and (old self).wins_its_ties(offer.team, machine, round)
+      and (old self).respects_epoch_start(offer.team, machine, round)
+      and (old self).respects_savings(offer, machine, round)
+      and @records_offer(old self, machine, offer)
   }
 
-  // No eligible team has a lower dominant share than the one that gets the offer.
-  claim if result is some(decision) {
-    every rival, need in round.needs {
-      if (old self).is_eligible(machine, rival, need, round) {
-        has_no_larger_share(
-          (old @accounts)[decision.offer.team].held,
-          (old @accounts)[rival].held,
-          @total,
-        )
-      }
-    }
-  }
-
-  // Nor has an eligible team with the same share waited longer. If it has waited as long, it's
-  // further round the list from this epoch's start.
-  claim if result is some(decision) {
-    chosen = (old @accounts)[decision.offer.team]
-    every rival, account in old @accounts {
-      if (old self).is_eligible(machine, rival, round.needs[rival], round)
-          and has_no_larger_share(account.held, chosen.held, @total) {
-        chosen.last_offer < account.last_offer
-          or (chosen.last_offer == account.last_offer
-            and @steps_from_start(decision.offer.team) <= @steps_from_start(rival))
-      }
-    }
-  }
-
-  // No saver's room can be put off by an offer to a team that's behind it in line.
-  claim if result is some(decision) {
-    every saving in round.savings {
-      if saving.machine == machine and (old self).is_ahead(saving.team, decision.offer.team) {
-        round.needs[decision.offer.team] is :at_least(_, duration)
-          and decision.offer.made + decision.offer.timeout + duration <= saving.due
-      }
-    }
-  }
-
-  // If the team that this epoch starts at holds nothing, it gets the first offer that it can.
-  claim if result is some(decision) {
-    first = @starting_team()
-    account = (old @accounts)[first]
-    if account.held.is_empty()
-        and account.last_offer == 0
-        and (old self).is_eligible(machine, first, round.needs[first], round) {
-      decision.offer.team == first
-    }
-  }
-
-  // The team goes to the back of the line for ties, and the others keep their places.
-  claim if result is some(decision) {
-    @last_offer.number == old @last_offer.number + 1 and every team, account in @accounts {
-      account.last_offer
-        == if team == decision.offer.team {
-          @last_offer.number
-        } else {
-          (old @accounts)[team].last_offer
-        }
-    }
-  }
-
-  // The books still show that once other machines have been offered.
+  // The books still show that an offer was fair once other machines have been offered.
   claim if result is not none { @has_fair_offer(machine, round) }
-  claim every other in 0..@ledgers.size {
-    if (old self).has_fair_offer(other, round) { @has_fair_offer(other, round) }
-  }
+  claim @keeps_fair_offers(old self, round)
 
   if @ledgers[machine].offer is not none or @ledgers[machine].free.is_empty() { return none }
 
   standings = @standings(machine, round)
   team = try fairness.choose(standings, @total)
+  offer = @open_offer(machine, team, round)
+  proof new_offer_is_fair(self, old self, machine, offer, round)
+  proof earlier_offers_stay_fair(self, old self, machine, round)
+  Decision { machine, offer, standings, total: @total }
+}
+
+fn Books.open_offer(edit self, machine: MachineId, team: TeamId, round: Round) -> OpenOffer {
+  require machine < @ledgers.size
+
+  claim @records_offer(old self, machine, result) and @has_same_history(old self)
 
   @last_offer.number += 1
   offer = @ledgers[machine].open_offer(@last_offer, team, round.now, round.timing)
   @accounts[team].hold(offer.size)
   @accounts[team].last_offer = offer.id.number
-
-  // Leaving this offer out gives the accounts that it was decided from.
-  prove every rival, account in old @accounts {
-    every kind: Resource {
-      held_before(@ledgers, offer.id, rival, kind) == account.held.amount(kind)
-    }
-  }
-
-  // It's later than every other offer, so it's left out for those too.
-  prove every id: OfferId {
-    every rival: TeamId {
-      every kind: Resource {
-        if id <= offer.id {
-          held_before(@ledgers, id, rival, kind) == held_before(old @ledgers, id, rival, kind)
-        }
-      }
-    }
-  }
-
-  // So each share compares as it did, for this offer and for the earlier ones.
-  prove every one in 0..round.needs.size {
-    every rival in 0..round.needs.size {
-      @had_no_larger_share(one, rival, offer.id)
-        == has_no_larger_share((old @accounts)[one].held, (old @accounts)[rival].held, @total)
-    }
-  }
-
-  prove every id: OfferId {
-    every one: TeamId {
-      every rival: TeamId {
-        if id <= offer.id {
-          @had_no_larger_share(one, rival, id) == (old self).had_no_larger_share(one, rival, id)
-        }
-      }
-    }
-  }
-
-  prove every saving in round.savings {
-    every rival in 0..round.needs.size {
-      if (old self).is_ahead(saving.team, rival) {
-        saving.team != rival and @had_no_larger_share(saving.team, rival, offer.id)
-      }
-    }
-  }
-
-  prove every rival, need in round.needs {
-    if (old self).is_eligible(machine, rival, need, round) {
-      @had_no_larger_share(team, rival, offer.id)
-    }
-  }
-
-  Decision { machine, offer, standings, total: @total }
+  offer
 }
 
 // Withdraws a machine's offer, if its time is up.
