@@ -19,6 +19,8 @@ import ./tick_rules {
 }
 import ./usage { Holding }
 
+part reminders
+
 pub type Phase = rebuilding(RollCall) | serving(Books)
 
 pub type Allocator {
@@ -337,11 +339,7 @@ pub fn Allocator.tick(edit self, now: Tick, edit out: Outbox) {
     }
   }
 
-  // However soon the next restart comes, an epoch that follows one and has books tells every team
-  // where it stands.
-  claim if @phase is :serving(books) and @epoch > 1 and books.rebuilt == now {
-    every team in 0..@applicants.size { has_statement(out.messages, team, now) }
-  }
+  claim @owes_no_statement(out.messages, now)
 
   // A silent machine is never newly offered, and nor is one that hasn't reported in this epoch.
   claim every message in out.messages {
@@ -395,59 +393,44 @@ pub fn Allocator.tick(edit self, now: Tick, edit out: Outbox) {
     @phase = :serving(rebuild(@epoch, roll.reports, @applicants.size, now, edit out))
   }
 
-  is_heartbeat = (now - @up_since) % @timing.heartbeat == 0
-  match edit @phase {
-    :rebuilding(roll) => if is_heartbeat {
-      for machine, report in roll.reports {
-        if report is none { out.send(:orders(machine, Orders { epoch: @epoch })) }
+  if edit @phase is :serving(books) {
+    // Expired offers go first, so that they don't count against a team in this tick's choices.
+    recover_offers(edit books, now, edit out)
+    track_silences(edit books, @contacts, now, @timing, edit out)
+    spec recovered = books
+    prove if old @phase is :serving(before) {
+      every machine, ledger in recovered.ledgers {
+        is_recovered(ledger, before.ledgers[machine], now)
       }
     }
-    :serving(books) => {
-      // Expired offers go first, so that they don't count against a team in this tick's choices.
-      recover_offers(edit books, now, edit out)
-      track_silences(edit books, @contacts, now, @timing, edit out)
-      spec recovered = books
-      prove if old @phase is :serving(before) {
-        every machine, ledger in recovered.ledgers {
-          is_recovered(ledger, before.ledgers[machine], now)
-        }
-      }
 
-      cluster = Cluster { ledgers: books.ledgers, contacts: @contacts, now, timing: @timing }
-      savings = review_savings(edit @applicants, cluster, edit out)
-      needs = @applicants.map(each => each.request.need)
-      round = Round { needs, savings, now, timing: @timing }
-      prove every saving in round.savings { stands(saving, books, @contacts, round) }
-      make_offers(edit books, edit @applicants, @contacts, round, edit out)
-      prove savings_in(@applicants) == round.savings
-      prove every saving in round.savings { stands(saving, books, @contacts, round) }
-      prove if old @phase is :serving(before) {
-        are_sent_in_order(books, before, out.messages)
-      } by {
-        if old @phase is :serving(before) {
-          expiries_keep_the_order(books, recovered, before, out.messages, now)
-        }
+    cluster = Cluster { ledgers: books.ledgers, contacts: @contacts, now, timing: @timing }
+    savings = review_savings(edit @applicants, cluster, edit out)
+    needs = @applicants.map(each => each.request.need)
+    round = Round { needs, savings, now, timing: @timing }
+    prove every saving in round.savings { stands(saving, books, @contacts, round) }
+    make_offers(edit books, edit @applicants, @contacts, round, edit out)
+    prove savings_in(@applicants) == round.savings
+    prove every saving in round.savings { stands(saving, books, @contacts, round) }
+    prove if old @phase is :serving(before) { are_sent_in_order(books, before, out.messages) } by {
+      if old @phase is :serving(before) {
+        expiries_keep_the_order(books, recovered, before, out.messages, now)
       }
+    }
 
-      prove if old @phase is :serving(before) {
-        every machine, ledger in books.ledgers {
-          is_after_tick(ledger, before.ledgers[machine], now, @timing)
-        }
+    prove if old @phase is :serving(before) {
+      every machine, ledger in books.ledgers {
+        is_after_tick(ledger, before.ledgers[machine], now, @timing)
       }
+    }
 
-      prove if old @phase is :rebuilding(roll) { is_first_tick(books, roll.reports, out.messages) }
-      prove every message in out.messages {
-        message is :offer(_, _) or (old out.messages).has(message)
-      }
-
-      if is_heartbeat {
-        send_heartbeat(books, now, edit out)
-      } else if @epoch > 1 and now == books.rebuilt {
-        // Teams may have tasks set aside, and this epoch may not last until its next heartbeat.
-        send_statements(books, now, edit out)
-      }
+    prove if old @phase is :rebuilding(roll) { is_first_tick(books, roll.reports, out.messages) }
+    prove every message in out.messages {
+      message is :offer(_, _) or (old out.messages).has(message)
     }
   }
+
+  @send_reminders(now, edit out)
 }
 
 fn recover_offers(edit books: Books, now: Tick, edit out: Outbox) {
@@ -569,62 +552,5 @@ fn make_offers(
     out.send(:offer(offer.team, Offer { id: offer.id, machine, size: offer.size }))
     if round.timing.patience is not none { count_passed_over(edit applicants, decision) }
     out.record(:offered(decision))
-  }
-}
-
-fn send_heartbeat(books: Books, now: Tick, edit out: Outbox) {
-  claim every team in 0..books.accounts.size { has_statement(out.messages, team, now) }
-  claim every message in out.messages {
-    if message is :offer(_, _) { (old out.messages).has(message) }
-  }
-
-  claim every message in old out.messages { out.messages.has(message) }
-  claim every message in out.messages {
-    if message is :orders(machine, orders) and not (old out.messages).has(message) {
-      every launch in orders.launches { is_booked(books, machine, launch) }
-    }
-  }
-
-  for machine, ledger in books.ledgers {
-    if ledger.is_missing {
-      out.send(:orders(machine, Orders { epoch: books.last_offer.epoch }))
-    } else {
-      send_launches(books, machine, edit out)
-    }
-  }
-
-  send_statements(books, now, edit out)
-}
-
-fn send_statements(books: Books, now: Tick, edit out: Outbox) {
-  claim every team in 0..books.accounts.size { has_statement(out.messages, team, now) }
-  claim every message in old out.messages { out.messages.has(message) }
-  claim every message in out.messages {
-    message is :statement(_, _) or (old out.messages).has(message)
-  }
-
-  missing = Frozen.of(Set.of(books.missing()))
-  for team in 0..books.accounts.size {
-    out.send(:statement(team, statement(books, team, missing, now)))
-  }
-}
-
-fn send_launches(books: Books, machine: MachineId, edit out: Outbox) {
-  launches = books.ledgers[machine].unconfirmed()
-  if launches.is_empty() { return }
-  out.send(:orders(machine, Orders { epoch: books.last_offer.epoch, launches }))
-}
-
-fn statement(books: Books, team: TeamId, missing: Frozen<Set<MachineId>>, now: Tick) -> Statement {
-  open = books.ledgers.filter_map(ledger => {
-    if ledger.offer is some(offer) and offer.team == team { offer.id } else { none }
-  })
-
-  Statement {
-    sent: now,
-    launched: books.accounts[team].launched,
-    last_offer: books.last_offer,
-    open: Set.of(open),
-    missing,
   }
 }
