@@ -1,12 +1,5 @@
 // What one tick of the allocator has to do, in the words that its claims use. None of this runs.
-import ./books { Books }
-import ./contact { Contact }
-import ./fairness { TeamId }
-import ./forecast { is_room_due }
-import ./ledger { Ledger }
-import ./protocol { MachineId, Message, Offer, Report, Tick, Timing }
-import ./round { Round }
-import ./savings { Saving }
+part of allocator
 
 // Whether the books have just this offer open to this team, and show that it was the eligible team
 // with the lowest dominant share.
