@@ -63,25 +63,6 @@ pub type Allocator {
     @epoch == old @epoch and @timing == old @timing and @up_since == old @up_since
   }
 
-// Whether each launch that's newly sent to a machine is one that the books have on that machine.
-spec fn Allocator.orders_only_booked_launches(
-  self,
-  messages: [Message],
-  before: [Message],
-) -> Bool {
-  every message in messages {
-    if message is :orders(machine, orders) and not before.has(message) {
-      every launch in orders.launches {
-        @phase is :serving(books) and is_booked(books, machine, launch)
-      }
-    }
-  }
-}
-
-spec fn is_booked(books: Books, machine: Int, launch: Launch) -> Bool {
-  0 <= machine < books.ledgers.size and books.ledgers[machine].launches.has(launch)
-}
-
 // The epoch has to be greater than at any earlier start.
 pub fn Allocator.new(
   epoch: Int,
@@ -283,108 +264,20 @@ pub fn Allocator.receive_answer(
   }
 }
 
-spec fn Allocator.round_at(self, now: Tick) -> Round {
-  Round {
-    needs: @applicants.map(each => each.request.need),
-    savings: @savings(),
-    now,
-    timing: @timing,
-  }
-}
-
+// The terms of these claims are in tick_rules.stet.
 pub fn Allocator.tick(edit self, now: Tick, edit out: Outbox) {
   claim differ_only_in_waits(@applicants, old @applicants) and @contacts == old @contacts
-
-  // The wait for reports ends just when its time is up and some have come. The books then have
-  // just the machines that sent those, and all that they're running.
-  claim if old @phase is :rebuilding(roll) {
-    if @timing.report_timeout is some(timeout)
-        and now >= @up_since + timeout
-        and (any heard in roll.reports { heard is not none }) {
-      @phase is :serving(books)
-        and books.rebuilt == now
-        and is_first_tick(books, roll.reports, out.messages)
-    } else {
-      identical(self, old self)
-    }
-  }
-
-  // Each offer that's sent goes to the eligible team with the lowest dominant share.
-  claim every message in out.messages {
-    if message is :offer(team, offer) and not (old out.messages).has(message) {
-      @phase is :serving(books) and is_fair(team, offer, books, @round_at(now))
-    }
-  }
-
-  // Those shares leave out just the launches on silent machines that are due to have ended.
-  claim if @phase is :serving(books) {
-    every machine, ledger in books.ledgers {
-      is_silence_tracked(ledger, @contacts[machine], now, @timing)
-    }
-  }
-
-  // The savings that those offers went by have the true tick when their room is due.
-  claim if @phase is :serving(books) {
-    every saving in @savings() { stands(saving, books, @contacts, @round_at(now)) }
-  }
-
+  claim @rebuilds_on_time(old self, out.messages, now) and @leaves_out_no_reporter(now)
+  claim @sends_only_fair_offers(out.messages, old out.messages, now)
+  claim @offers_only_heard_machines(out.messages, old out.messages, now)
+  claim @withholds_no_offer(now) and @has_tracked_silences(now)
+  claim @has_sound_savings(now) and @saves_for_no_silent_team(now)
   claim if @timing.patience is none { @savings().is_empty() }
-
-  // No machine is saved for a team that has gone silent.
-  claim every each in @applicants {
-    if @phase is :serving(_) and each.wait.saving is not none {
-      not each.contact.is_silent(now, @timing)
-    }
+  claim if old @phase is :serving(before) {
+    @has_renewed_offers(before, out.messages, now) and @forgives_one_loss(before, now)
   }
 
   claim @owes_no_statement(out.messages, now)
-
-  // A silent machine is never newly offered, and nor is one that hasn't reported in this epoch.
-  claim every message in out.messages {
-    if message is :offer(_, offer) and not (old out.messages).has(message) {
-      contact = (old @contacts)[offer.machine]
-      contact.last_heard is not none and not contact.is_silent(now, @timing)
-    }
-  }
-
-  // Once the timeout has passed, what other machines do never keeps one that has reported out of
-  // the books.
-  claim every machine, contact in @contacts {
-    if @timing.report_timeout is some(timeout)
-        and now >= @up_since + timeout
-        and contact.last_heard is not none {
-      @phase is :serving(books) and not books.ledgers[machine].is_missing
-    }
-  }
-
-  // Unless a machine is silent, its spare capacity is never held back from an eligible team.
-  claim if @phase is :serving(books) {
-    every machine, ledger in books.ledgers {
-      @contacts[machine].is_silent(now, @timing)
-        or not is_due_an_offer(ledger, machine, @round_at(now))
-    }
-  }
-
-  // The new offers are all sent, and none is left with a team whose time is up.
-  claim if old @phase is :serving(before) {
-    @phase is :serving(books)
-      and are_sent_in_order(books, before, out.messages)
-      and every machine, ledger in books.ledgers {
-        is_after_tick(ledger, before.ledgers[machine], now, @timing)
-      }
-  }
-
-  // One lost offer or answer never makes a team sit out, if it has accepted its other offers there.
-  claim if old @phase is :serving(before) and @phase is :serving(books) {
-    every machine, earlier in before.ledgers {
-      every team: TeamId {
-        if not earlier.on_notice.has(team) and not earlier.cooldown_starts.has(team) {
-          not books.ledgers[machine].sits_out(team, now, @timing)
-        }
-      }
-    }
-  }
-
   claim @orders_only_booked_launches(out.messages, old out.messages)
 
   if @phase is :rebuilding(roll) and roll.has_any_report() and @has_waited_enough(now) {
@@ -395,37 +288,10 @@ pub fn Allocator.tick(edit self, now: Tick, edit out: Outbox) {
     // Expired offers go first, so that they don't count against a team in this tick's choices.
     recover_offers(edit books, now, edit out)
     track_silences(edit books, @contacts, now, @timing, edit out)
+    round = prepare_round(edit @applicants, books, @contacts, now, @timing, edit out)
     spec recovered = books
-    prove if old @phase is :serving(before) {
-      every machine, ledger in recovered.ledgers {
-        is_recovered(ledger, before.ledgers[machine], now)
-      }
-    }
-
-    cluster = Cluster { ledgers: books.ledgers, contacts: @contacts, now, timing: @timing }
-    savings = review_savings(edit @applicants, cluster, edit out)
-    needs = @applicants.map(each => each.request.need)
-    round = Round { needs, savings, now, timing: @timing }
-    prove every saving in round.savings { stands(saving, books, @contacts, round) }
     make_offers(edit books, edit @applicants, @contacts, round, edit out)
-    prove savings_in(@applicants) == round.savings
-    prove every saving in round.savings { stands(saving, books, @contacts, round) }
-    prove if old @phase is :serving(before) { are_sent_in_order(books, before, out.messages) } by {
-      if old @phase is :serving(before) {
-        expiries_keep_the_order(books, recovered, before, out.messages, now)
-      }
-    }
-
-    prove if old @phase is :serving(before) {
-      every machine, ledger in books.ledgers {
-        is_after_tick(ledger, before.ledgers[machine], now, @timing)
-      }
-    }
-
-    prove if old @phase is :rebuilding(roll) { is_first_tick(books, roll.reports, out.messages) }
-    prove every message in out.messages {
-      message is :offer(_, _) or (old out.messages).has(message)
-    }
+    proof halves_make_a_tick(books, recovered, old @phase, out.messages, round)
   }
 
   @send_reminders(now, edit out)

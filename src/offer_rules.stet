@@ -161,7 +161,7 @@ spec fn Books.records_offer(self, before: Books, machine: Int, offer: OpenOffer)
     }
 }
 
-spec fn Books.keeps_fair_offers(self, before: Books, round: Round) -> Bool {
+pub spec fn Books.keeps_fair_offers(self, before: Books, round: Round) -> Bool {
   every machine in 0..@ledgers.size {
     if before.has_fair_offer(machine, round) { @has_fair_offer(machine, round) }
   }

@@ -23,16 +23,6 @@ fn Allocator.send_reminders(self, now: Tick, edit out: Outbox) {
   }
 }
 
-// However soon the next restart comes, an epoch that follows one and has books tells every team
-// where it stands.
-spec fn Allocator.owes_no_statement(self, messages: [Message], now: Tick) -> Bool {
-  every team in 0..@applicants.size {
-    if @phase is :serving(books) and @epoch > 1 and books.rebuilt == now {
-      has_statement(messages, team, now)
-    }
-  }
-}
-
 // Whether the earlier messages are all kept, and no new one is an offer.
 spec fn adds_no_offer(messages: [Message], before: [Message]) -> Bool {
   (every message in before { messages.has(message) }) and every message in messages {

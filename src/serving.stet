@@ -46,6 +46,27 @@ fn track_silences(
   }
 }
 
+// Brings the savings up to date, and returns what this tick's offers will go by.
+fn prepare_round(
+  edit applicants: [Applicant],
+  books: Books,
+  contacts: [Contact],
+  now: Tick,
+  timing: Timing,
+  edit out: Outbox,
+) -> Round {
+  require contacts.size == books.ledgers.size
+  proved require are_savers_starved(applicants, timing)
+
+  claim identical(result, round_of(applicants, now, timing))
+  claim every saving in result.savings { stands(saving, books, contacts, result) }
+  claim are_savers_heard(applicants, now, timing)
+
+  cluster = Cluster { ledgers: books.ledgers, contacts, now, timing }
+  savings = review_savings(edit applicants, cluster, edit out)
+  Round { needs: applicants.map(each => each.request.need), savings, now, timing }
+}
+
 fn make_offers(
   edit books: Books,
   edit applicants: [Applicant],
@@ -55,8 +76,12 @@ fn make_offers(
 ) {
   require contacts.size == books.ledgers.size
 
-  claim differ_only_in_waits(applicants, old applicants)
+  claim only_counts_grow(applicants, old applicants)
   claim savings_in(applicants) == savings_in(old applicants)
+  claim identical(
+    round_of(applicants, round.now, round.timing),
+    round_of(old applicants, round.now, round.timing),
+  )
   claim if are_savers_starved(old applicants, round.timing) {
     are_savers_starved(applicants, round.timing)
   }
@@ -64,10 +89,7 @@ fn make_offers(
   claim has_same_machines(books, old books)
   claim are_sent_in_order(books, old books, out.messages)
   claim every message in out.messages {
-    (old out.messages).has(message)
-      or (message is :offer(team, offer)
-        and is_fair(team, offer, books, round)
-        and not contacts[offer.machine].is_silent(round.now, round.timing))
+    (old out.messages).has(message) or is_sound_offer(message, books, contacts, round)
   }
 
   claim every machine, ledger in books.ledgers {
@@ -75,8 +97,7 @@ fn make_offers(
     if contacts[machine].is_silent(round.now, round.timing) {
       ledger == before
     } else {
-      not is_due_an_offer(ledger, machine, round)
-        and is_served(ledger, before, round.now, round.timing)
+      has_had_its_turn(ledger, before, machine, round)
     }
   }
 
@@ -91,8 +112,7 @@ fn make_offers(
     invariant every at, ledger in books.ledgers {
       before = (old books.ledgers)[at]
       if at < machine and not contacts[at].is_silent(round.now, round.timing) {
-        not is_due_an_offer(ledger, at, round)
-          and is_served(ledger, before, round.now, round.timing)
+        has_had_its_turn(ledger, before, at, round)
       } else {
         ledger == before
       }
@@ -100,25 +120,54 @@ fn make_offers(
 
     invariant has_same_machines(books, old books)
 
-    invariant differ_only_in_waits(applicants, old applicants)
-    invariant every team, each in applicants {
-      before = (old applicants)[team].wait
-      each.wait.saving == before.saving and each.wait.passed_over >= before.passed_over
-    }
-
+    invariant only_counts_grow(applicants, old applicants)
     invariant are_sent_in_order(books, old books, out.messages)
     invariant every message in out.messages {
-      if message is :offer(team, offer) and not (old out.messages).has(message) {
-        is_fair(team, offer, books, round)
-          and not contacts[offer.machine].is_silent(round.now, round.timing)
-      }
+      (old out.messages).has(message) or is_sound_offer(message, books, contacts, round)
     }
 
     if contacts[machine].is_silent(round.now, round.timing) { continue }
-    decision = books.make_offer(machine, round) else continue
-    offer = decision.offer
-    out.send(:offer(offer.team, Offer { id: offer.id, machine, size: offer.size }))
-    if round.timing.patience is not none { count_passed_over(edit applicants, decision) }
-    out.record(:offered(decision))
+    spec earlier = books
+    spec sent = out.messages
+    offer_machine(edit books, edit applicants, machine, round, edit out)
+    proof next_offer_keeps_the_order(books, earlier, old books, machine, out.messages, sent)
   }
+}
+
+fn offer_machine(
+  edit books: Books,
+  edit applicants: [Applicant],
+  machine: MachineId,
+  round: Round,
+  edit out: Outbox,
+) {
+  require machine < books.ledgers.size
+
+  claim only_counts_grow(applicants, old applicants)
+  claim has_same_machines(books, old books) and books.last_offer >= old books.last_offer
+  claim every at, ledger in books.ledgers {
+    before = (old books.ledgers)[at]
+    if at == machine {
+      has_had_its_turn(ledger, before, at, round)
+    } else {
+      identical(ledger, before)
+    }
+  }
+
+  claim sends_any_new_offer(books, old books, machine, out.messages, old out.messages)
+  claim every message in out.messages {
+    if not (old out.messages).has(message) {
+      message is :offer(team, offer)
+        and offer.machine == machine
+        and is_fair(team, offer, books, round)
+    }
+  }
+
+  claim books.keeps_fair_offers(old books, round)
+
+  decision = books.make_offer(machine, round) else return
+  offer = decision.offer
+  out.send(:offer(offer.team, Offer { id: offer.id, machine, size: offer.size }))
+  if round.timing.patience is not none { count_passed_over(edit applicants, decision) }
+  out.record(:offered(decision))
 }
