@@ -1,12 +1,13 @@
 // What a dead machine may cost the teams, with `report_timeout`. The auditor follows each run, so
 // no machine is offered before it has reported, and no task is started twice.
-import ./audit { Auditor, World, can_answer_in_time }
+import ./auditor { Auditor, audit, can_answer_in_time }
 import ./network { Cut, Span }
 import ./protocol { OfferId, Positive, Tick, Timing }
 import ./resources { Resources }
 import ./scenario { MachinePlan, Scenario, TeamPlan }
 import ./simulation { Simulation }
 import ./team { Habits, Workload }
+import ./worlds { World }
 
 type Wait = Int where 1 <= it <= 30
 type Early = Int where 0 <= it <= 60
@@ -27,9 +28,7 @@ test "a machine that's dead from the start holds up no task" (
   timeout: Wait,
 ) {
   set_time_limit(120s)
-  audit.audit(
-    with_cut_machine(world.crowded_scenario(seed), Span { at: 0, ticks: forever }, timeout)
-  )
+  audit(with_cut_machine(world.crowded_scenario(seed), Span { at: 0, ticks: forever }, timeout))
 }
 
 // The allocator restarts at least twice while the machine is cut off.
@@ -49,7 +48,7 @@ test "every task runs once, though a busy machine is missing after restarts" (
   timeout: Wait,
 ) {
   set_time_limit(120s)
-  audit.audit(with_restarts(world.scenario(seed), Span { at, ticks: 150 }, uptime, timeout))
+  audit(with_restarts(world.scenario(seed), Span { at, ticks: 150 }, uptime, timeout))
 }
 
 test "a machine that dies for good holds up only the tasks that were accepted onto it" (
@@ -91,7 +90,7 @@ test "every rule holds when a busy machine is silent for long, and then comes ba
   timeout: Wait,
 ) {
   set_time_limit(120s)
-  audit.audit(with_cut_machine(world.crowded_scenario(seed), Span { at, ticks: 80 }, timeout))
+  audit(with_cut_machine(world.crowded_scenario(seed), Span { at, ticks: 80 }, timeout))
 }
 
 type Few = Int where 1 <= it <= 8

@@ -1,6 +1,6 @@
 // Works out what a run has to print, from an audited run of the same scenario. Lines are compared
 // by their words, and the files in test/golden have the layout.
-import ./audit { Auditor }
+import ./auditor { Auditor }
 import ./model { Expected, Model, Reason, share, sum_of }
 import ./outbox { Event }
 import ./protocol { Launch }

@@ -1,6 +1,6 @@
 // These tests run the real main on a simulated machine.
 import server/scenarios { CommandResult, run_command, start_command }
-import ./audit { World }
+import ./worlds { World }
 import ./expected_output
 
 const classic: [u8] = embed "../examples/classic.json"

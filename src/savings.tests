@@ -1,4 +1,4 @@
-import ./audit { audit_until }
+import ./auditor { audit, audit_until }
 import ./network { Conditions, Cut, Span }
 import ./protocol { Positive }
 import ./scenario { MachinePlan, Scenario, TeamPlan }
@@ -135,7 +135,7 @@ test "large teams that ignore their offers can't keep a machine by saving it" {
     workload: Workload { task: Resources { cpus: 1, memory: 1 }, tasks: 20, duration: 50 },
   }
 
-  audit.audit(Scenario {
+  audit(Scenario {
     machines: [MachinePlan { name: "machine", capacity: idler.workload.task }],
     teams: [idler, idler, worker],
     timing: Timing { cooldown: Positive(each(1, 20)), patience: 1 },
