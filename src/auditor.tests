@@ -3,9 +3,9 @@
 // too, so that a plain model can say who is eligible and which offers have to be sent.
 import ./books { Decision }
 import ./ledger { Expiry }
-import ./model { Expected, Model }
+import ./model_audit { ModelAudit }
 import ./outbox { Event }
-import ./protocol { Launch, Message, Offer, OfferId }
+import ./protocol { Launch, OfferId }
 import ./resources { Resources }
 import ./savings { Saving }
 import ./scenario { Scenario, TeamPlan }
@@ -33,11 +33,7 @@ pub type Auditor {
   recipients: Set<Int> = Set(),  // the teams that have had an offer in this epoch
   reported: Map<(Int, Int), Int> = Map(),  // when a report last arrived, by machine and epoch
   asked: Map<Int, Int> = Map(),  // when a request last arrived, by team
-  silent: Set<Int> = Set(),  // the machines that the log has as silent
-  pub readonly model: Model? = none,  // none while the allocator is down
-  starts: Int = 0,
-  pub readonly offers: Map<OfferId, Expected> = Map(),  // all that the model has made
-  in_flight: Set<OfferId> = Set(),  // those that have neither arrived nor been lost
+  pub readonly comparison: ModelAudit,
 }
 
 pub fn Auditor.new(scenario: Scenario) -> Auditor {
@@ -47,6 +43,7 @@ pub fn Auditor.new(scenario: Scenario) -> Auditor {
     started: zeros,
     finished: zeros,
     last_due: List.filled(scenario.machines.size, 0),
+    comparison: ModelAudit(scenario),
   }
 }
 
@@ -89,20 +86,16 @@ fn Auditor.observe(edit self, event: Event, now: Int, simulation: Simulation) {
       expect outcome is not :too_large
     }
     :expired(_, Expiry { offer, is_let_off }) => {
-      expect @model is some(allocator) and is_let_off == allocator.lets_off(@offers[offer.id])
       expect now == @open[offer.id].made + @scenario.timing.offer_timeout
       if not is_let_off { @sit_out(offer.id, now) }
       @expiries.increment(@close(offer.id).place())
     }
-    :went_silent(machine) => expect @silent.add(machine)
-    :heard_again(machine) => expect @silent.swap_remove(machine)
     :crashed => {
       @open.clear()
       @declines.clear()
       @expiries.clear()
       @sat_out.clear()
       @recipients.clear()
-      @silent.clear()
     }
     :started(machine, launch) => {
       seen =
@@ -182,10 +175,10 @@ fn Auditor.share(self, team: Int, simulation: Simulation) -> (Int, Int) {
 }
 
 // In this epoch.
-fn Auditor.has_reported(self, machine: Int) -> Bool { @reported.has((machine, @starts)) }
+fn Auditor.has_reported(self, machine: Int) -> Bool { @reported.has((machine, @comparison.epoch)) }
 
 fn Auditor.is_heard(self, machine: Int, now: Int) -> Bool {
-  now <= @reported[(machine, @starts)] + 3 * @scenario.timing.heartbeat
+  now <= @reported[(machine, @comparison.epoch)] + 3 * @scenario.timing.heartbeat
 }
 
 fn is_less(a: (Int, Int), b: (Int, Int)) -> Bool { a.0 * b.1 < b.0 * a.1 }
@@ -217,83 +210,25 @@ fn Auditor.check_choice(self, decision: Decision, simulation: Simulation) {
   }
 }
 
-// Takes the model through a tick, and returns the offers that it makes.
-fn Auditor.predict(edit self, arrivals: [Message], now: Int) -> List<Expected> {
-  if @scenario.crashes.any(crash => crash.at == now) { @model = none }
-  is_down = @scenario.crashes.any(crash => crash.at <= now < crash.at + crash.ticks)
-  if @model is none and not is_down {
-    @starts += 1
-    @model = Model(@scenario, @starts, now)
-  }
-
-  edit allocator = @model else return []
-  for message in arrivals { allocator.hear(message, now) }
-  allocator.tick(now)
-}
-
-// The allocator decides on the model's offers and no others, in its order and for its reasons.
-fn check_decisions(events: [Event], expected: [Expected]) {
-  decisions = events.filter_map(event => if event is :offered(each) { each } else { none })
-  expect decisions.map(each => (each.machine, each.offer.id, each.offer.team, each.offer.size))
-    == expected.map(each => (each.machine, each.id, each.team, each.size))
-  for at, decision in decisions {
-    for team, candidate in expected[at].teams {
-      expect decision.standings[team].held == candidate.held
-      expect decision.standings[team].exclusion
-        == if candidate.reason is :excluded(exclusion) { exclusion } else { none }
-    }
-  }
-}
-
-// Each of the model's offers is sent to its team, and no other offer is.
-fn Auditor.check_sending(edit self, expected: [Expected], arrived_or_lost: [Message], now: Int) {
-  for offer in expected {
-    @offers[offer.id] = offer
-    @in_flight.add(offer.id)
-  }
-
-  for message in arrived_or_lost {
-    :offer(team, offer) = message else continue
-    made = @offers.get(offer.id) else panic("sent an offer that wasn't to be made")
-    expect team == made.team
-    expect offer == Offer { id: made.id, machine: made.machine, size: made.size }
-    _ = @in_flight.swap_remove(offer.id)
-  }
-
-  for id in @in_flight {
-    expect now < @offers[id].made + @scenario.conditions.max_delay
-  }
-}
-
 // Runs and checks one tick, and returns what happened in it.
 pub fn Auditor.step(edit self, edit simulation: Simulation) -> List<Event> {
   now = simulation.now
   var network = copy simulation.network
   arrivals = network.deliver(now)
-  expected = @predict(arrivals, now)
+  earlier = savings_of(simulation)
+  events = simulation.step()
+  savings = savings_of(simulation)
+
+  @comparison.check_tick(arrivals, events, savings, now)
   for message in arrivals {
     if message is :report(machine, report) { @reported[(machine, report.epoch)] = now }
     if message is :request(team, _) { @asked[team] = now }
   }
 
-  earlier = savings_of(simulation)
-  events = simulation.step()
   for event in events { @observe(event, now, simulation) }
   @check_books(simulation)
-  @check_silences(now)
-  @check_savings(earlier, savings_of(simulation), events, now)
-  check_decisions(events, expected)
-  lost = events.filter_map(event => if event is :lost(message) { message } else { none })
-  @check_sending(expected, arrivals + lost, now)
+  @check_savings(earlier, savings, events, now)
   events
-}
-
-// Once there are books, the log has told of just the silences that the model has.
-fn Auditor.check_silences(self, now: Int) {
-  some(allocator) = @model else return
-  for machine in 0..@scenario.machines.size {
-    expect @silent.has(machine) == (allocator.has_books and allocator.is_silent(machine, now))
-  }
 }
 
 fn savings_of(simulation: Simulation) -> List<Saving> { simulation.allocator?.savings() else [] }
@@ -301,9 +236,6 @@ fn savings_of(simulation: Simulation) -> List<Saving> { simulation.allocator?.sa
 // Saved room is due by the time that its machine should be empty, whatever restarts there have
 // been. It's only ever put off by a launch there, of a team that didn't have a higher share.
 fn Auditor.check_savings(self, earlier: [Saving], savings: [Saving], events: [Event], now: Int) {
-  expect savings.map(
-    each => "m{each.machine} is saved for t{each.team}, with room due at tick {each.due}."
-  ) == (@model?.savings(now) else [])
   for saving in savings {
     // Nobody is held back for a team that may be dead.
     expect now <= @asked[saving.team] + 3 * @scenario.timing.heartbeat

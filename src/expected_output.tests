@@ -19,7 +19,7 @@ pub fn check(output: Str, scenario: Scenario, interval: Int) {
       events.push(event)
     }
 
-    if auditor.model is some(allocator) {
+    if auditor.comparison.model is some(allocator) {
       news.append(allocator.news.map(text => "{now} {text}"))
       for (tick, text) in allocator.entries {
         if tick == now { entries.push("{now} {text}") }
@@ -27,22 +27,22 @@ pub fn check(output: Str, scenario: Scenario, interval: Int) {
     }
 
     if now % interval == 0 or now == scenario.ticks - 1 {
-      shares.push("{now} {shares_row(running, scenario)}{state(auditor.model)}")
+      shares.push("{now} {shares_row(running, scenario)}{state(auditor.comparison.model)}")
     }
   }
 
   [log, shares_table, teams_table, books_table] = sections(output) else panic("not four sections")
   expect log.filter(line => line.contains(" goes to ") or not line[0].is_digit())
-    == auditor.offers.values().flat_map(offer => explanation(offer))
+    == auditor.comparison.offers.values().flat_map(offer => explanation(offer))
   expect log.filter(line => line[0].is_digit() and line.contains(" saved for ")) == news
   expect log.filter(line => line.contains(" are rebuilt") or line.contains(" joins ")) == entries
   expect shares_table[2..].map(line => without_bars(line)) == shares
   expect teams_table[2..]
     == List.filled_by(scenario.teams.size, id => team_row(id, events, scenario))
-  if auditor.model is some(allocator) and allocator.has_books {
+  if auditor.comparison.model is some(allocator) and allocator.has_books {
     expect books_table[2..]
       == books_rows(allocator, scenario) + allocator.savings(scenario.ticks - 1)
-  } else if auditor.model is some(allocator) {
+  } else if auditor.comparison.model is some(allocator) {
     names = allocator.unheard().map(id => "m{id}").join(", ")
     expect books_table
       == ["The allocator is still rebuilding its books, and is waiting for {names}."]
