@@ -1,12 +1,12 @@
 // What a dead machine may cost the teams, with `report_timeout`. The auditor follows each run, so
 // no machine is offered before it has reported, and no task is started twice.
 import ./auditor { Auditor, audit, can_answer_in_time }
+import ./helpers { machine_of, tasks_started, team_of }
 import ./network { Cut, Span }
 import ./protocol { OfferId, Positive, Tick, Timing }
-import ./resources { Resources }
-import ./scenario { MachinePlan, Scenario, TeamPlan }
+import ./scenario { Scenario }
 import ./simulation { Simulation }
-import ./team { Habits, Workload }
+import ./team { Habits }
 import ./worlds { World }
 
 type Wait = Int where 1 <= it <= 30
@@ -17,7 +17,7 @@ const forever = Int.max_value()
 // Adds a machine, last in the list, which is cut off for that span.
 fn with_cut_machine(take scenario: Scenario, span: Span, timeout: Positive) -> Scenario {
   scenario.cuts.push(Cut { node: :machine(scenario.machines.size), span })
-  scenario.machines.push(MachinePlan { name: "cut", capacity: Resources { cpus: 8, memory: 8 } })
+  scenario.machines.push(machine_of(8, 8))
   scenario.timing.report_timeout = timeout
   scenario
 }
@@ -101,11 +101,9 @@ test "equal teams take turns with the machine that's left, whatever they had on 
   per_offer: Few,
   heartbeat: Few,
 ) {
-  task = Resources { cpus: 1, memory: 1 }
-  workload = Workload { task, tasks: 9999, duration }
-  team = TeamPlan { name: "team", workload, habits: Habits { per_offer } }
+  team = team_of(1, 1, duration, habits: Habits { per_offer })
   healthy = Scenario {
-    machines: [MachinePlan { name: "left", capacity: task }],
+    machines: [machine_of(1, 1)],
     teams: [team, team],
     timing: Timing { heartbeat },
   }
@@ -115,9 +113,9 @@ test "equal teams take turns with the machine that's left, whatever they had on 
 
   // By tick 130, all that was accepted onto the dead machine is due to have ended.
   for now in 0..300 {
-    for event in auditor.step(edit simulation) {
-      if event is :started(_, launch) and now >= 130 { started[launch.team] += 1 }
-    }
+    events = auditor.step(edit simulation)
+    if now < 130 { continue }
+    for id, edit count in started { count += tasks_started(events, id) }
   }
 
   expect started[0] > 0 and (started[0] - started[1]).abs() <= 1

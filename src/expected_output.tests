@@ -1,6 +1,7 @@
 // Works out what a run has to print, from an audited run of the same scenario. Lines are compared
 // by their words, and the files in test/golden have the layout.
 import ./auditor { Auditor }
+import ./helpers { tasks_started }
 import ./model { Expected, Model, Reason, share, sum_of }
 import ./outbox { Event }
 import ./protocol { Launch }
@@ -117,10 +118,7 @@ table words_for(reason: Reason) -> Text {
 }
 
 fn team_row(team: Int, events: [Event], scenario: Scenario) -> Text {
-  started = events.sum(event => {
-    if event is :started(_, launch) and launch.team == team { Int(launch.batch.tasks) } else { 0 }
-  })
-
+  started = tasks_started(events, team)
   finished = events.sum(event => {
     if event is :finished(_, launch) and launch.team == team { Int(launch.batch.tasks) } else { 0 }
   })

@@ -1,9 +1,10 @@
 import ./auditor { audit, audit_until }
+import ./helpers { machine_of, tasks_started, team_of }
 import ./network { Conditions, Cut, Span }
 import ./protocol { Positive }
-import ./scenario { MachinePlan, Scenario, TeamPlan }
+import ./scenario { Scenario, TeamPlan }
 import ./simulation { Simulation }
-import ./team { Habits, Workload }
+import ./team { Habits }
 
 type Few = Int where 1 <= it <= 4
 type Length = Int where 1 <= it <= 60
@@ -12,15 +13,12 @@ type Length = Int where 1 <= it <= 60
 data Rival { cpus: Few, memory: Few, duration: Length, per_offer: Few, ignores_every: Few? }
 
 fn Rival.plan(self) -> TeamPlan {
-  task = Resources { cpus: @cpus, memory: @memory }
-  TeamPlan {
-    name: "rival",
-    workload: Workload { task, tasks: 1_000_000, duration: @duration },
-    habits: Habits {
-      per_offer: @per_offer,
-      ignores_every: @ignores_every.map(period => Positive(period)),
-    },
+  habits = Habits {
+    per_offer: @per_offer,
+    ignores_every: @ignores_every.map(period => Positive(period)),
   }
+
+  team_of(@cpus, @memory, @duration, habits: habits, name: "rival")
 }
 
 data Crowd {
@@ -37,23 +35,16 @@ data Crowd {
 // With no faults. One team has three tasks that each need all of the last machine. Another has
 // endless tasks as large, and a third fills every gap.
 fn Crowd.scenario(self, patience: Positive?) -> Scenario {
-  whole = Resources { cpus: 12, memory: 12 }
-  sizes = @other_machines.map(((cpus, memory)) => Resources { cpus: 3 * cpus, memory: 3 * memory })
+  machines = @other_machines.map(((cpus, memory)) => machine_of(3 * cpus, 3 * memory))
   filler = Rival { cpus: 1, memory: 1, duration: 37, per_offer: 1, ignores_every: none }
   var teams = (@rivals + [filler]).map(rival => rival.plan())
-  teams.push(TeamPlan {
-    name: "other",
-    workload: Workload { task: whole, tasks: 999, duration: 9, arrives: 30 },
-  })
-
-  teams.insert(@position % teams.size, TeamPlan {
-    name: "large",
-    workload: Workload { task: whole, tasks: 3, duration: 20, arrives: @arrives },
-    habits: Habits { answer_delay: @answer_delay },
-  })
+  teams.push(team_of(12, 12, duration: 9, arrives: 30))
+  habits = Habits { answer_delay: @answer_delay }
+  large = team_of(12, 12, duration: 20, tasks: 3, arrives: @arrives, habits: habits, name: "large")
+  teams.insert(@position % teams.size, large)
 
   Scenario {
-    machines: (sizes + [whole]).map(capacity => MachinePlan { name: "machine", capacity }),
+    machines: machines + [machine_of(12, 12)],
     teams,
     ticks: 3000,
     timing: Timing {
@@ -67,11 +58,10 @@ fn Crowd.scenario(self, patience: Positive?) -> Scenario {
 }
 
 fn large_tasks_started(scenario: Scenario) -> Int {
+  large = scenario.teams.find_where(team => team.name == "large") else panic("no large team")
   var simulation = Simulation(scenario), count = 0
   while simulation.now < scenario.ticks and count < 3 {
-    count += simulation.step().count(event => {
-      event is :started(_, launch) and scenario.teams[launch.team].name == "large"
-    })
+    count += tasks_started(simulation.step(), large)
   }
 
   count
@@ -124,19 +114,10 @@ test "without patience, they can" {
 }
 
 test "large teams that ignore their offers can't keep a machine by saving it" {
-  idler = TeamPlan {
-    name: "idler",
-    workload: Workload { task: Resources { cpus: 4, memory: 4 }, tasks: 9, duration: 9 },
-    habits: Habits { ignores_every: 1 },
-  }
-
-  worker = TeamPlan {
-    name: "worker",
-    workload: Workload { task: Resources { cpus: 1, memory: 1 }, tasks: 20, duration: 50 },
-  }
-
+  idler = team_of(4, 4, duration: 9, tasks: 9, habits: Habits { ignores_every: 1 })
+  worker = team_of(1, 1, duration: 50, tasks: 20)
   audit(Scenario {
-    machines: [MachinePlan { name: "machine", capacity: idler.workload.task }],
+    machines: [machine_of(4, 4)],
     teams: [idler, idler, worker],
     timing: Timing { cooldown: Positive(each(1, 20)), patience: 1 },
   })

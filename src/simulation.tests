@@ -1,38 +1,9 @@
+import ./helpers { machine_of, started, tasks_started, team_of }
 import ./network { Cut, Span }
 import ./protocol { Orders, Positive, Report, Request, Timing }
-import ./resources { Amount, Resources }
-import ./scenario { MachinePlan, TeamPlan }
-import ./team { Habits, Workload }
-
-fn machine_of(cpus: Amount, memory: Amount) -> MachinePlan {
-  MachinePlan { name: "machine", capacity: Resources { cpus, memory } }
-}
-
-// It has more tasks than a test has time for.
-fn team_of(
-  cpus: Amount,
-  memory: Amount,
-  duration: Positive = 1000,
-  take habits: Habits = Habits {},
-) -> TeamPlan {
-  TeamPlan {
-    name: "team",
-    workload: Workload { task: Resources { cpus, memory }, tasks: 999, duration },
-    habits,
-  }
-}
-
-// How many tasks each team has started by the end.
-fn started(scenario: Scenario) -> List<Int> {
-  var simulation = Simulation(scenario), counts = List.filled(scenario.teams.size, 0)
-  for _ in 0..scenario.ticks {
-    for event in simulation.step() {
-      if event is :started(_, launch) { counts[launch.team] += launch.batch.tasks }
-    }
-  }
-
-  counts
-}
+import ./resources { Resources }
+import ./scenario { TeamPlan }
+import ./team { Habits }
 
 // The example in the paper that introduced dominant resource fairness (Ghodsi and others, 2011).
 fn classic() -> Scenario {
@@ -58,14 +29,14 @@ test "teams take turns with a machine that only has room for one task" {
 
 type Idler = ignoring | declining | late
 
-fn Idler.team(self) -> TeamPlan {
+fn Idler.team(self, arrives: Tick = 0) -> TeamPlan {
   habits = match self {
     :ignoring => Habits { ignores_every: 1 }
     :declining => Habits { avoids: [0] }
     :late => Habits { answer_delay: 6 }
   }
 
-  team_of(1, 1, habits: habits)
+  team_of(1, 1, arrives: arrives, habits: habits)
 }
 
 test "teams that ignore, decline or answer too late can't keep a machine from one that works" {
@@ -107,8 +78,7 @@ test "whichever of a team's messages are lost, its tasks start once though resta
   heartbeat: Heartbeat,
   has_dead_machine: Bool,
 ) {
-  workload = Workload { task: Resources { cpus: 1, memory: 1 }, tasks: 4, duration: 5 }
-  team = TeamPlan { name: "team", workload, habits: Habits { per_offer: 4 } }
+  team = team_of(1, 1, duration: 5, tasks: 4, habits: Habits { per_offer: 4 })
   var scenario = Scenario {
     machines: [machine_of(12, 12)],
     teams: List.filled(team_count, team),
@@ -136,9 +106,7 @@ fn check_second_task(idlers: [(Idler, Length)], cooldown: Length, cut: Length) {
   var teams: List<TeamPlan> = [team_of(1, 1, Int.max_value())], arrives = 0
   for (idler, gap) in idlers {
     arrives += gap
-    var team = idler.team()
-    team.workload.arrives = arrives
-    teams.push(team)
+    teams.push(idler.team(arrives))
   }
 
   // Cooldowns only run during the team's own, and during each idler's one expiry that's let off. An
@@ -153,7 +121,7 @@ fn check_second_task(idlers: [(Idler, Length)], cooldown: Length, cut: Length) {
   var starts = 0, idle_ticks = 0
   while starts < 2 {
     expect simulation.now < ticks
-    starts += simulation.step().count(event => event is :started(_, launch) and launch.team == 0)
+    starts += tasks_started(simulation.step(), 0)
 
     // Once its lost offers have expired, the room that it wants lies idle for one cooldown at most.
     if simulation.now > 5 + cut + timing.offer_timeout and has_free_room(simulation) {
@@ -193,11 +161,9 @@ test "nothing is offered while one machine has been silent since the start" {
 }
 
 test "a team waits for a missing machine, even if its acceptance there was refused" {
-  var team = team_of(1, 1)
-  team.workload.tasks = 1
   scenario = Scenario {
     machines: [machine_of(4, 4), machine_of(4, 4)],
-    teams: [team],
+    teams: [team_of(1, 1, tasks: 1)],
     ticks: 200,
     timing: Timing { report_timeout: 4 },
     cuts: [Cut { node: :machine(0), span: Span { at: 2, ticks: 200 } }],
