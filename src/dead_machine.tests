@@ -4,13 +4,14 @@ import ./auditor { Auditor, audit, can_answer_in_time }
 import ./helpers { machine_of, tasks_started, team_of }
 import ./network { Cut, Span }
 import ./protocol { OfferId, Positive, Tick, Timing }
+import ./ranges { Handful }
 import ./scenario { Scenario }
 import ./simulation { Simulation }
 import ./team { Habits }
 import ./worlds { World }
 
 type Wait = Int where 1 <= it <= 30
-type Early = Int where 0 <= it <= 60
+type CutTick = Int where 0 <= it <= 60
 
 const forever = Int.max_value()
 
@@ -43,7 +44,7 @@ fn with_restarts(take scenario: Scenario, cut: Span, uptime: Tick, timeout: Posi
 test "every task runs once, though a busy machine is missing after restarts" (
   world: World,
   seed: Int,
-  at: Early,
+  at: CutTick,
   uptime: Wait,
   timeout: Wait,
 ) {
@@ -54,7 +55,7 @@ test "every task runs once, though a busy machine is missing after restarts" (
 test "a machine that dies for good holds up only the tasks that were accepted onto it" (
   world: World,
   seed: Int,
-  at: Early,
+  at: CutTick,
   uptime: Wait,
   timeout: Wait,
 ) {
@@ -86,20 +87,18 @@ test "a machine that dies for good holds up only the tasks that were accepted on
 test "every rule holds when a busy machine is silent for long, and then comes back" (
   world: World,
   seed: Int,
-  at: Early,
+  at: CutTick,
   timeout: Wait,
 ) {
   set_time_limit(120s)
   audit(with_cut_machine(world.crowded_scenario(seed), Span { at, ticks: 80 }, timeout))
 }
 
-type Few = Int where 1 <= it <= 8
-
 test "equal teams take turns with the machine that's left, whatever they had on a dead one" (
-  at: Early,
+  at: CutTick,
   duration: Wait,
-  per_offer: Few,
-  heartbeat: Few,
+  per_offer: Handful,
+  heartbeat: Handful,
 ) {
   team = team_of(1, 1, duration, habits: Habits { per_offer })
   healthy = Scenario {

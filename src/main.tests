@@ -185,13 +185,13 @@ test "a run that ends with the allocator down has shares, but no books" with sce
   check_golden("ends-while-down", "-q")
 }
 
-type Length = Int where 20 <= it <= 120
+type RunLength = Int where 20 <= it <= 120
 type Interval = Int where 1 <= it <= 7
 
 test "the explanations and the tables are the model's" (
   world: World,
   seed: Int,
-  ticks: Length,
+  ticks: RunLength,
   interval: Interval,
   is_crowded: Bool,
 ) {

@@ -2,12 +2,10 @@ import ./auditor { audit, audit_until }
 import ./helpers { machine_of, tasks_started, team_of }
 import ./network { Conditions, Cut, Span }
 import ./protocol { Positive }
+import ./ranges { Few, Length }
 import ./scenario { Scenario, TeamPlan }
 import ./simulation { Simulation }
 import ./team { Habits }
-
-type Few = Int where 1 <= it <= 4
-type Length = Int where 1 <= it <= 60
 
 // It has more tasks than a test has time for.
 data Rival { cpus: Few, memory: Few, duration: Length, per_offer: Few, ignores_every: Few? }

@@ -1,6 +1,7 @@
 import ./helpers { machine_of, started, tasks_started, team_of }
 import ./network { Cut, Span }
 import ./protocol { Orders, Positive, Report, Request, Timing }
+import ./ranges { Few, Length, Several }
 import ./resources { Resources }
 import ./scenario { TeamPlan }
 import ./team { Habits }
@@ -64,8 +65,6 @@ test "wherever a working team is listed, it starts a task within one epoch for e
   expect started(Scenario { machines: [machine_of(4, 4)], teams, crashes, ticks })[before.size] > 0
 }
 
-type Few = Int where 1 <= it <= 3
-type Early = Int where 0 <= it <= 12
 type Heartbeat = Int where 1 <= it <= 60
 
 // It takes 7 ticks to rebuild the books, have a request after a statement, and have an answer.
@@ -73,7 +72,7 @@ type SettlingTime = Int where 7 <= it <= 60
 
 test "whichever of a team's messages are lost, its tasks start once though restarts never stop" (
   team_count: Few,
-  losses: List<(Few, Early, Few)>,
+  losses: List<(Few, Several, Few)>,
   uptime: SettlingTime,
   heartbeat: Heartbeat,
   has_dead_machine: Bool,
@@ -98,8 +97,6 @@ test "whichever of a team's messages are lost, its tasks start once though resta
 
   expect started(scenario) == List.filled(team_count, 4)
 }
-
-type Length = Int where 1 <= it <= 40
 
 // A team is cut off after one task, and has to start its second. Takes the gap before each idler.
 fn check_second_task(idlers: [(Idler, Length)], cooldown: Length, cut: Length) {

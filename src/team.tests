@@ -1,3 +1,5 @@
+import ./ranges { Handful }
+
 const task = Resources { cpus: 1, memory: 4 }
 const workload = Workload { task, tasks: 3, duration: 10 }
 
@@ -105,14 +107,13 @@ test "it tells the allocator its need when that changes, and at each heartbeat" 
   ]
 }
 
-type Few = Int where 1 <= it <= 6
-type Arrival = offer_of(number: Few) | statement_up_to(number: Few)
+type Arrival = offer_of(number: Handful) | statement_up_to(number: Handful)
 
 // The offers are of two machines and several sizes, and arrive in any order.
 test "a team does just the same if the network repeats its offers" (
   arrivals: List<Arrival>,
-  arrives: Few,
-  ignores_every: Few?,
+  arrives: Handful,
+  ignores_every: Handful?,
   avoids_one: Bool,
 ) {
   habits = Habits {
@@ -121,7 +122,7 @@ test "a team does just the same if the network repeats its offers" (
   }
 
   var plain = Team(0, Workload { ..workload, arrives }, habits, 5), plain_out = Outbox {}
-  var echoed = copy plain, echoed_out = Outbox {}, heard = Set<Few>()
+  var echoed = copy plain, echoed_out = Outbox {}, heard = Set<Handful>()
   for now, arrival in arrivals {
     match arrival {
       :offer_of(number) => {

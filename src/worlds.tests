@@ -1,16 +1,12 @@
 // Small clusters with every kind of fault, for tests to draw.
 import ./network { Conditions, Cut, Span }
 import ./protocol { Node, Positive, Timing }
+import ./ranges { Early, Few, Little, Several }
 import ./resources { Resources }
 import ./scenario { MachinePlan, Scenario, TeamPlan }
 import ./team { Habits, Workload }
 
-pub type Few = Int where 1 <= it <= 4
-pub type Little = Int where 0 <= it <= 4
-pub type Several = Int where 0 <= it <= 12
-pub type Early = Int where 0 <= it <= 80
 pub type Chance = Int where 0 <= it <= 40
-
 pub type Lag = Int where 3 <= it <= 30
 
 pub type Temper = prompt | greedy | slow | careless | choosy | ignoring | lagging(Lag)
