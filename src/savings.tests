@@ -72,6 +72,22 @@ test "with patience and no faults, smaller tasks can't keep a team out" (
   expect large_tasks_started(crowd.scenario(patience)) == 3
 }
 
+test "without patience, smaller tasks can keep a team out" {
+  crowd = Crowd {
+    other_machines: [],
+    rivals: [],
+    position: 1,
+    arrives: 20,
+    answer_delay: 1,
+    delay: 1,
+    cooldown: 20,
+    heartbeat: 4,
+  }
+
+  expect large_tasks_started(crowd.scenario(none)) == 0
+  expect large_tasks_started(crowd.scenario(4)) == 3
+}
+
 test "every rule holds when the allocator restarts while smaller tasks are running" (
   crowd: Crowd,
   at: Length,
@@ -93,22 +109,6 @@ test "every rule holds when the teams with large tasks are cut off" (
   }
 
   audit_until(140, scenario)
-}
-
-test "without patience, they can" {
-  crowd = Crowd {
-    other_machines: [],
-    rivals: [],
-    position: 1,
-    arrives: 20,
-    answer_delay: 1,
-    delay: 1,
-    cooldown: 20,
-    heartbeat: 4,
-  }
-
-  expect large_tasks_started(crowd.scenario(none)) == 0
-  expect large_tasks_started(crowd.scenario(4)) == 3
 }
 
 test "large teams that ignore their offers can't keep a machine by saving it" {

@@ -98,6 +98,13 @@ test "whichever of a team's messages are lost, its tasks start once though resta
   expect started(scenario) == List.filled(team_count, 4)
 }
 
+// The tick in which a team accepts its second offer, so a cut that starts then loses that answer.
+const cut_start = 5
+
+// Each message takes a tick.
+const ticks_to_decline = 2  // An offer and its answer.
+const ticks_to_launch = 3   // Those, and the orders to the machine.
+
 // A team is cut off after one task, and has to start its second. Takes the gap before each idler.
 fn check_second_task(idlers: [(Idler, Length)], cooldown: Length, cut: Length) {
   var teams: List<TeamPlan> = [team_of(1, 1, Int.max_value())], arrives = 0
@@ -112,18 +119,19 @@ fn check_second_task(idlers: [(Idler, Length)], cooldown: Length, cut: Length) {
   decliners = idlers.count(((idler, _)) => idler is :declining)
   expiries = timing.offer_timeout * (idlers.size - decliners)
   running = cooldown + expiries
-  ticks = cut + running + (1 + running / cooldown) * (2 * decliners + expiries) + 20
-  cuts: List<Cut> = [Cut { node: :team(0), span: Span { at: 5, ticks: cut } }]
+  held_by_idlers = (1 + running / cooldown) * (ticks_to_decline * decliners + expiries)
+  lost_offers_expired = cut_start + cut + timing.offer_timeout
+  deadline = lost_offers_expired + running + held_by_idlers + ticks_to_launch
+
+  cuts: List<Cut> = [Cut { node: :team(0), span: Span { at: cut_start, ticks: cut } }]
   var simulation = Simulation(Scenario { machines: [machine_of(2, 2)], teams, timing, cuts })
   var starts = 0, idle_ticks = 0
   while starts < 2 {
-    expect simulation.now < ticks
+    expect simulation.now < deadline
     starts += tasks_started(simulation.step(), 0)
 
     // Once its lost offers have expired, the room that it wants lies idle for one cooldown at most.
-    if simulation.now > 5 + cut + timing.offer_timeout and has_free_room(simulation) {
-      idle_ticks += 1
-    }
+    if simulation.now > lost_offers_expired and has_free_room(simulation) { idle_ticks += 1 }
 
     expect idle_ticks <= cooldown
   }
@@ -133,6 +141,16 @@ fn has_free_room(simulation: Simulation) -> Bool {
   simulation.allocator is some(allocator)
     and allocator.phase is :serving(books)
     and not books.ledgers[0].free.is_empty()
+}
+
+test "a second lost offer costs a team just a timeout and a cooldown" {
+  // Its second offer expires at tick 12, and it's let off. The cut just lasts to lose the third.
+  timing = Timing {}
+  cut = Cut { node: :team(0), span: Span { at: cut_start, ticks: 8 } }
+  scenario = Scenario { machines: [machine_of(2, 2)], teams: [team_of(1, 1)], cuts: [cut] }
+  start = 12 + timing.offer_timeout + timing.cooldown + ticks_to_launch
+  expect started(Scenario { ..scenario, ticks: start }) == [1]
+  expect started(Scenario { ..scenario, ticks: start + 1 }) == [2]
 }
 
 type Arrivals = List<(Idler, Length)> where it.size <= 12
@@ -146,7 +164,7 @@ test "whenever they come, idlers can't keep a machine from a team that has had t
   check_second_task(idlers.map(((_, gap)) => (Idler.declining, gap)), cooldown, cut)
 }
 
-test "nor can they by coming back while a newcomer is let off" {
+test "idlers can't keep a machine by coming back while a newcomer is let off" {
   check_second_task([(:late, 4), (:late, 1), (:late, 4), (:late, 40), (:late, 11)], 1, 1)
 }
 
