@@ -1,218 +1,205 @@
 # Fair offers of spare capacity
 
-A simulated allocator offers each machine's spare processors and memory to team schedulers by
-dominant resource fairness: the offer goes to the eligible team whose largest fraction of any one
-resource is lowest. Teams accept part of an offer, decline it, ignore it or answer too late. The
-network loses, repeats and reorders messages, and the allocator crashes and rebuilds its books from
-the machines. A run explains each offer, prints the shares over time and ends with the books.
+This program simulates teams that share a cluster of machines, so that you can see who gets what, and
+why. Some teams mostly need processors, and others mostly need memory. An allocator measures each team by
+its *dominant share*, which is the largest fraction that it holds of any one resource, and offers spare
+capacity to the team whose share is lowest. You can have teams answer late or not at all, have the network
+lose messages, and crash the allocator, and then read how the cluster recovers.
+
+## Running it
+
+You describe a cluster in a JSON file, called a scenario. This one is examples/classic.json. It has one
+machine and two teams, and each team's `cpus` and `memory` are what one of its tasks needs.
+
+    {
+      "ticks": 15,
+      "machines": [{"name": "m1", "cpus": 9, "memory": 18}],
+      "teams": [
+        {"name": "cache", "cpus": 1, "memory": 4, "tasks": 10, "duration": 100},
+        {"name": "render", "cpus": 3, "memory": 1, "tasks": 10, "duration": 100}
+      ]
+    }
+
+Build the program, and run it on that file:
 
     stet build
-    tmp/main examples/classic.json                    # two teams, and no faults
-    tmp/main examples/too-late.json                   # acceptances after an expiry and a restart
-    tmp/main examples/stormy.json --seed 2 --quiet    # every kind of fault, and just the tables
+    tmp/main examples/classic.json --every 7
 
-The first of those prints this, among other lines:
+It prints a log, with the tick at the left, and then three tables.
 
+     0  the allocator starts epoch 1 with empty books, and asks the machines
+     2  the books are rebuilt: nothing is running
+     2  offer 1.1 goes to cache: 9 cpus and 18 GB on m1
+          cache   0.0%  0/9 cpus  chosen: lowest eligible share
+          render  0.0%  0/9 cpus  tied, but listed later
+     4  cache accepts 1 cpu and 4 GB of offer 1.1, for 1 task
+     4  offer 1.2 goes to render: 8 cpus and 14 GB on m1
+          cache   22.2%  4/18 GB   higher share
+          render   0.0%  0/9 cpus  chosen: lowest eligible share
+     5  m1 starts 1 task for cache, from offer 1.1
+     6  render accepts 3 cpus and 1 GB of offer 1.2, for 1 task
+     6  offer 1.3 goes to cache: 5 cpus and 13 GB on m1
+          cache   22.2%  4/18 GB   chosen: lowest eligible share
+          render  33.3%  3/9 cpus  higher share
+     7  m1 starts 1 task for render, from offer 1.2
+     8  cache accepts 1 cpu and 4 GB of offer 1.3, for 1 task
      8  offer 1.4 goes to render: 4 cpus and 9 GB on m1
           cache   44.4%  8/18 GB   higher share
           render  33.3%  3/9 cpus  chosen: lowest eligible share
+     9  m1 starts 1 task for cache, from offer 1.3
+    10  render accepts 3 cpus and 1 GB of offer 1.4, for 1 task
+    10  offer 1.5 goes to cache: 1 cpu and 8 GB on m1
+          cache   44.4%  8/18 GB   chosen: lowest eligible share
+          render  66.7%  6/9 cpus  not eligible: its task doesn't fit
+    11  m1 starts 1 task for render, from offer 1.4
+    12  cache accepts 1 cpu and 4 GB of offer 1.5, for 1 task
+    13  m1 starts 1 task for cache, from offer 1.5
 
+    Dominant shares of running tasks
     tick  cache              render
+       0    0.0% ··········    0.0% ··········  rebuilding
+       7   22.2% ██▎·······   33.3% ███▍······
       14   66.7% ██████▋···   66.7% ██████▋···
 
-Offer 1.4 is the fourth offer since the allocator's first start. `--ticks N` sets the run's length,
-`--every N` the ticks between rows of shares, and `-` reads the scenario from standard input. The
-same scenario and seed give the same output. It exits with 1 for a bad scenario, with 2 for a bad
-option or a file that can't be read, and with 3 if some of the output couldn't be written, as on a
-full disk. If the reader of a pipe goes away, as `head` does, it ends quietly with 141.
+    Tasks and offers
+    team    tasks  started  finished  offers  accepted  declined  expired  refused
+    cache      10        3         0       3         3         0        0        0
+    render     10        2         0       2         2         0        0        0
+
+    The books at the end, in cpus/GB
+    machine  free  offered  used  capacity
+    m1        0/4      0/0  9/14      9/18
+
+Under each offer is every team's share, and why it did or didn't get the offer. In the end cache has two
+thirds of the memory and render has two thirds of the processors, so their shares are equal. The *books*
+are the allocator's record of what's free, offered and used. An *epoch* lasts from one of its starts until
+it crashes, and offer 1.4 is the fourth offer of epoch 1.
+
+To see things go wrong, run examples/too-late.json, where acceptances come too late, or
+examples/stormy.json, which has every kind of fault. The same scenario and seed always give the same output.
+
+| Option | What it does |
+|-|-|
+| `--ticks N` | Runs for N ticks, in place of the scenario's number. |
+| `--seed N` | Gives the network this seed, in place of the scenario's. |
+| `--every N` | Shows the shares every N ticks, in place of about 20 times. |
+| `-q`, `--quiet` | Leaves out the log. |
+| `-` in place of the file | Reads the scenario from standard input. |
+
+| Exit code | What it means |
+|-|-|
+| 0 | The run finished. |
+| 1 | The scenario isn't valid. |
+| 2 | An option is wrong, or the file can't be read. |
+| 3 | Some of the output couldn't be written, as on a full disk. |
+| 141 | The reader of a pipe went away, as `head` does. No error is printed. |
+
+## How it works
+
+The allocator, the machines and the teams are the *nodes*. They only talk by messages, and they repeat
+themselves at each *heartbeat* in case one was lost. NOTES.md has the finer points of what follows.
+
+**Offers.** Each team sends the allocator requests, which say what it needs. An offer is all that's free on
+one machine, and goes to one of the teams that are *eligible*, which mainly means that they have a waiting
+task that fits. The team may accept part of it, which becomes a *launch* of some tasks, or decline it. An
+offer that isn't answered in time expires. A team sets tasks aside when it accepts, until a *statement*
+from the allocator tells it whether they were launched.
+
+**Sitting out.** A team that declines an offer, or lets it expire, gets no offers of that machine for a
+*cooldown*, and is said to *sit out* there. But an expiry may only mean that a message was lost. So the team
+is *let off*, and doesn't sit out, if it accepted its previous offer of that machine in time, or has had no
+earlier one in this epoch.
+
+**Silence.** A machine or a team is *silent* once the allocator has had no report or request from it for
+more than three heartbeats. A silent machine isn't offered until it reports again.
+
+**Restarts.** A crash withdraws all open offers, and the allocator forgets everything but its epoch. It
+makes no offers until it has rebuilt its books from every machine's report of what it's running. With
+`report_timeout`, it waits only that long, and then goes on with the reports that it has, as soon as it has
+any. The other machines are *missing*, and each joins the books when it reports.
+
+**Saving room.** Running tasks are never stopped, so small ones can fill each gap before it's big enough
+for a large one. With `patience`, once a team has been passed over that many times because its task didn't
+fit, the allocator *saves* it the machine where it's due to have room soonest. Teams that are behind it in
+line are only offered that machine if their tasks would be due to end by then.
+
+The nodes' rules are in src/allocator.stet, src/machine.stet and src/team.stet. They use no clock and no
+network, and src/simulation.stet gives them the time and their messages. `Allocator.tick` is a good place
+to start reading.
 
 ## Scenarios
 
-A scenario is a JSON object. Times are in ticks, counted from 0, and memory is in whole GB. Defaults
-are in parentheses.
+Times are in ticks, counted from 0, and memory is in whole GB. Defaults are in parentheses.
 
 | Field | What it holds |
 |-|-|
 | `machines` | A list of `name`, `cpus` and `memory` |
 | `teams` | A list of `name`, the `cpus`, `memory` and `duration` of one task, and the number of `tasks`. A team may also have `arrives` (0), `per_offer` (1: the most tasks it launches from one offer), `answer_delay` (0), `ignores_every` (never: with 3, it ignores every third offer) and `avoids` (none: the machines that it declines) |
 | `ticks`, `seed` | The run's length (100), and the network's seed (1) |
-| `timing` | `offer_timeout` (8), `cooldown` (20: how long a team sits out on a machine after declining an offer of it, or after an expiry that it isn't let off. Other teams can lengthen it, as below), `heartbeat` (5: how often nodes repeat themselves), `patience` (none: how many times a team is passed over before a machine is saved for it) and `report_timeout` (none: how long after its start the allocator waits for every machine's report) |
+| `timing` | `offer_timeout` (8: how long a team has to answer), `cooldown` (20: how long it sits out), `heartbeat` (5: how often nodes repeat themselves), `patience` (none: how many times a team is passed over before a machine is saved for it) and `report_timeout` (none: how long after its start the allocator waits for every machine's report) |
 | `network` | `loss_percent` (0), `duplicate_percent` (0), `min_delay` (1) and `max_delay` (1) |
 | `crashes` | A list of `at` and `ticks`, for when the allocator is down. With 0 ticks it restarts at once |
 | `cuts` | A list of `node`, `at` and `ticks`. Messages sent to or from that machine or team in that time are lost |
 
-Each team has its own `cooldown` on each machine, which nobody else restarts. But when a decline or an
-expiry makes a team sit out, each team that was sitting out there when that offer was made has its cooldown
-lengthened by the ticks for which the offer was open, even if it ran out meanwhile. An offer made at tick 21
-and recovered at 23 adds 2. An acceptance, or an expiry that's let off, adds nothing. This stops teams that
-ignore offers from taking turns with a machine.
+## What's proved
 
-## How the nodes work
+The proofs are about what each node does with any message or tick. `stet prove` checks them. The rule
+numbers are those of NOTES.md.
 
-- **The allocator** (src/allocator.stet, with books, ledger, contact, fairness, savings, forecast and
-  holds) keeps only its epoch across a crash, which is the number of times it has started. Each offer's
-  id has the epoch in it. It counts a launch as used from the acceptance until the machine reports it
-  finished, and sends it until the machine confirms it.
-- **A machine** (src/machine.stet) reports all that it's running. Once it has heard of an epoch it
-  refuses launches from earlier ones, so a restarted allocator can trust that report.
-- **A team** (src/team.stet, with placements) sets tasks aside when it accepts. The allocator's
-  statement tells it how many were launched on each machine in the books and which offers are open, and
-  the rest of those that it set aside for these machines go back to waiting. A statement is sent at each
-  heartbeat, and as soon as the books are rebuilt after a restart.
+- **Offers are fair (rules 1 and 12).** Each offer goes to an eligible team, and no eligible team has a lower
+  share. Shares are compared exactly. They count all the launches and open offers in the books, except the
+  launches on silent machines that are due to have ended. Each choice of a team breaks ties as NOTES.md says.
+- **Spare capacity is offered (rule 8).** Each tick with books withdraws just the offers whose time is up.
+  It then offers each machine that has no open offer and has room for a team that's eligible wherever it
+  stands in line. It never offers a silent or missing machine.
+- **Resources add up (rule 2).** Each machine's free, offered and used resources come to its capacity, and
+  none is negative.
+- **A withdrawn offer launches nothing (rule 3).** An acceptance that's in time, and fits, enters the books.
+  A team never decides on an offer twice, and a machine never starts a launch twice.
+- **A team only sits out for its own offers (rule 7).** It does so just after a decline, or an expiry that
+  it isn't let off, and for just as long as that rule says.
+- **Saved room is kept (rule 9).** In each choice of a team, a saving holds back just the teams behind its
+  own in line whose tasks could be due to end after its room is due. That tick is exact, by the books.
+- **The books follow the reports (rule 11).** They're rebuilt just when they should be, with the capacity
+  and launches of each machine that has reported. Later reports free just what they show as finished.
 
-None of them uses a clock or a network. src/simulation.stet gives them the time and their messages.
+## What's only tested
 
-An expiry may only mean that a message was lost. So the team is let off, and doesn't sit out, if it
-accepted its previous offer of that machine in time, or has had no earlier one in this epoch.
+`stet test --scripts` runs the tests. These things are tested, and not proved:
 
-Each epoch starts its ties one team further down the list, so that restarts don't favor one team.
-Very frequent restarts can still slow or stall a team, since each one withdraws the open offers and
-forgets who was sitting out.
+- The books match what's really running, so room that's in use is never offered (rule 4).
+- Statements and the teams' own counts are right, so each task runs exactly once (rule 5).
+- Teams that decline or ignore offers can't keep a machine (rule 6). With `patience`, each tick acts on how
+  often teams have been passed over, so smaller tasks can't keep one out (rule 10).
+- Missing machines are called for their reports, and a dead one holds up only the tasks accepted onto it.
+- The offers that a whole tick sends go by the order of teams with equal shares, and a saved machine does
+  get offered to a team that's only eligible by being ahead of its saver.
+- The simulation runs every node in every tick, and delivers each message to the right one.
+- The log, its reasons, the tables, the reading of scenarios and the exit codes are right.
 
-A machine that hasn't been heard from for more than three heartbeats is silent, and gets no new offer
-until it reports again. Tasks already accepted onto a silent machine still wait for it, and keep their
-room. But once they're due to have ended, which is their duration after their acceptance, they don't count
-in their team's share until the machine is heard from. A cooldown runs on during a silence, which is a
-limit of rule 6 in NOTES.md: teams that ignore offers can keep a machine for as long as it keeps going
-silent.
+An auditor (src/auditor.tests) and a plain model of the allocator (src/model.tests) follow every tick of
+generated clusters of about five machines and five teams, with every kind of fault. Scripts in test/ check
+how far larger runs end, with up to 80,000 machines or teams, and put a time limit on them.
 
-## Missing machines
+A few things are checked as the program runs, and would stop it if they failed. Launches have to fit their
+machine, a saved machine has to have room some day, time can't run backward, and no number may overflow.
 
-After each start, the allocator makes no offers until every machine has reported, so one dead machine
-stops the cluster. With `report_timeout`, it waits only that long, and then rebuilds its books from the
-reports that it has, as soon as it has any. The other machines are missing. They aren't offered or saved,
-and don't count in the shares that decide offers. Each is still called at every heartbeat, and joins the
-books when it reports:
+## Known limits
 
-    15  the books are rebuilt without m2: nothing is running
-    34  m2 joins the books: web uses 1 cpu and 1 GB
-
-Those lines are from test/golden/missing-but-busy.json. Machines that are still missing at the end are
-named after the books. A team doesn't run tasks elsewhere that it had accepted onto a missing machine,
-even if that acceptance was refused, since it can't tell that they haven't started there. If the machine
-never comes back, those tasks wait for good, which is a limit of rule 5 in NOTES.md.
-
-## Saving room for large tasks
-
-Small tasks can fill each gap before it's large enough for a large one. With `patience`, a team is
-starved once that many offers have gone to teams behind it in line because its own task didn't fit. The
-allocator then saves it the machine where its room is due soonest. Teams behind it are only offered that
-machine if their tasks would be due to end by then, and teams ahead of it aren't held back:
-
-     8  m1 is saved for train, with room due at tick 38
-     9  offer 1.4 goes to ci: 1 cpu and 5 GB on m1
-          web    75.0%  3/4 cpus  not eligible: room is saved for train
-          train   0.0%  0/4 cpus  not eligible: its task doesn't fit
-          docs    0.0%  0/4 cpus  not eligible: room is saved for train
-          ci      0.0%  0/4 cpus  chosen: lowest eligible share
-
-Those lines are from test/golden/saved-room.json. Running tasks are never stopped, and saved room counts
-as free. The savings that stand at the end are listed after the books. NOTES.md has the exact rules.
-
-A saving ends when its team hasn't been heard from for more than three heartbeats, so that a machine
-isn't emptied again and again for a dead team. The team is still eligible for offers.
-
-A restart forgets a saving and even a short silence of its machine or its team ends it, so a large task
-can still be kept out if those come often. So can one whose team keeps being offered a machine that it
-avoids. These are limits of rule 10 in NOTES.md. Each tick may look through all the launches once for each
-starved team: 1,000 of those beside 6,000 launches take about 7 ms a tick.
-
-## What's proved, and what's tested
-
-The proofs are about what each node does with a message or a tick. That the simulation runs every node in
-every tick, and delivers each message to the right node under the right sender's name, is only tested. So
-is that the books match what's really running. Rule numbers below are those of NOTES.md.
-
-Proved:
-- **Fair offers.** Each offer that's put on the network goes to an eligible team, and no eligible
-  team has a lower dominant share. Shares are compared exactly. They count all that's used or on offer
-  in the books, including offers made earlier in the same tick, out of the capacity of the machines in
-  the books. They leave out just the launches on silent machines that are due to have ended. Those stay
-  used in the books until their machine reports them finished (rules 4 and 12).
-- **Ties.** Of eligible teams with equal shares, the one that has waited longest for an offer is chosen,
-  and after that the first on the way round the list from the epoch's start. If the team at that start
-  holds nothing in the books, it gets the first offer of the epoch that it's eligible for.
-- **Which offers are made.** Once it has books, each of the allocator's ticks withdraws the offers
-  whose time is up, and no others. It then offers, in listed order, each machine in the books that has
-  spare capacity, an eligible team and no open offer, and isn't silent.
-- **Who is eligible.** The allocator goes by the latest request that it has had from each team. A
-  team sits out on a machine only after its own offer there was declined or expired, and for just
-  its cooldown, plus the ticks for which others held offers there that were made while it sat out and
-  made them sit out too (rule 7). A team asks for room just when, by its own count, it has a task
-  that's neither launched nor set aside. That its count is right is only tested, and so is the reason
-  that an explanation gives for a team that isn't eligible.
-- **One lost offer or answer.** An expiry makes a team sit out just when its previous offer of that
-  machine, in this epoch, was declined or expired too. Any other expiry lengthens nobody's cooldown.
-- **Saving room.** Given how often a team has been passed over, its saving starts, moves and ends just as
-  NOTES.md says. A restart forgets all savings, and without `patience` there are none. That those counts
-  are right, and that each tick acts on them, is only tested. So is rule 10, that smaller tasks can't
-  keep a team out for good.
-- **When room is due.** After each tick, every saving has the exact tick when its team's room is due by
-  the books, where each launch is due to end its duration after its acceptance, even from before a
-  restart. Its team is asking for room and isn't sitting out there. Neither its team nor its machine has
-  gone unheard for more than three heartbeats.
-- **Who is held back.** A machine that's saved for a team is kept from just those teams that are behind
-  it in line, and whose tasks could be due to end after its room is due (rule 9). The line has
-  the lowest share first, and breaks ties as above.
-- **Silent machines.** No offer of a machine is sent once more than three heartbeats' worth of ticks
-  have passed since a report of this epoch last arrived from it.
-- **Rebuilding.** Each report that a machine sends has its capacity and all that it's running. The books
-  are rebuilt as soon as every machine has reported in the new epoch, or in the first tick when
-  `report_timeout` has passed and some have, and not before. From that tick on, every machine that has
-  reported is in the books, and is offered as above (rule 11).
-- **Statements after a restart.** In every epoch but the first, each team is sent a statement in the tick
-  when the books are rebuilt. Their order, and that it's sent only one, are only tested.
-- **Missing machines.** Until a report of this epoch arrives from a machine, it's never offered (rule 8)
-  or saved, and adds nothing to the shares in the books. That report enters its capacity and all that
-  it's running. That missing machines are called for their reports is only tested.
-- **Tasks on missing machines.** When a statement says that a machine is missing, and gives no count for
-  it, the team keeps the tasks that it had launched or set aside there. That statements are right, and
-  that the team's other tasks aren't held up, is only tested.
-- **Capacity.** In the books, each machine's free, offered and used resources add up to its capacity,
-  and none is negative. On the machine itself, so do what's free and what's running.
-- **Withdrawn offers.** An answer to an offer that isn't open to that team, or whose time is up,
-  changes nothing in the books and sends nothing to a machine. An offer that has expired, been
-  declined or led to a launch never opens again. Each start of the allocator has a new epoch, and an
-  answer from an earlier one launches nothing. The allocator only orders a machine to launch what
-  the books have on that machine.
-- **Launches.** A team never decides on the same offer twice. A timely acceptance that fits its offer
-  is entered in the books as a launch, and a machine never starts the same launch twice. Once a machine
-  is in the books, its reports free just the launches that they show as finished. That a launch really
-  starts is only tested. So is that, whatever the network does, room in use is never offered (rule 4),
-  each task runs once (rule 5), and teams that decline or ignore offers can't keep a machine (rule 6).
-
-Two things above are proved of each choice of a team, but only tested of the offers that a whole tick
-sends. One is the order of teams with equal shares, including whether one's saving holds the other back.
-The other is that a saved machine does get offered when a team is eligible only by being ahead in line of
-the team that it's saved for.
-
-Checked at run time, where a failure would stop the run: a launch fits in what its machine really has
-free, a report that the books are rebuilt from fits in its machine, a saved machine would still have
-room some day, time hasn't run backward when a silent machine's offer is answered, and no number overflows.
-
-Only tested:
-- An auditor (src/audit.tests) follows every tick of generated clusters with lost, repeated and late
-  messages, cuts and crashes. What's really running is never free or on offer in the books, a machine
-  only starts what was accepted in time, and every task of a team that can answer in time runs exactly
-  once, at its full size and length, even beside teams that never do. The clusters have up to 4
-  machines and 5 teams, tasks that need only cpus or only memory, messages that take up to 10 ticks
-  and answers that are held back for up to 30. One script runs 1,000 machines and 100 teams, and
-  checks how they end. Another puts a time limit on runs with 8,000 tasks on one machine, 80,000
-  machines, 80,000 teams or 100,000 cuts, and on runs of about those sizes that save room or have
-  missing or dead machines.
-- On those clusters, a plain model (src/model.tests) hears the same messages as the allocator, and
-  works out for itself who is eligible, who is let off, which machines are missing, silent or saved and
-  which offers have to be sent. Each offer's explanation, the lines about rebuilding, joining and
-  savings, the numbers in the three tables and the machines that a run ends up waiting for are compared
-  with it and with the machines' starts and finishes.
-- On generated clusters with `report_timeout` (src/dead_machine.tests), a machine that's dead from the
-  start holds up no task, and one that dies later holds up only those that were accepted onto it. Every
-  task runs once, even if a busy machine is missing after restarts and then joins. Two equal teams take
-  turns with the machine that's left, whatever they had on a dead one.
-- On small generated clusters (src/simulation.tests), a team that has had to sit out gets its machine back
-  from teams that keep arriving to decline or ignore it. The tasks of lost acceptances start though the
-  allocator never stops restarting, if messages take a tick and each epoch lasts at least 7.
-- On generated clusters with `patience` and no faults (src/savings.tests), a team whose tasks each need
-  a whole machine starts them all, beside teams whose small tasks never run out.
-- The rest of the log, the layout, reading scenarios, the network and the exit codes are tested by
-  examples.
+- Without `report_timeout`, one machine that's dead when the allocator starts stops the whole cluster.
+- A team never gives up on tasks that it accepted onto a silent or missing machine, since it can't tell that
+  they haven't started. For a missing machine, that's so even if the acceptance was refused. If the machine
+  never comes back, they wait for good (rule 5).
+- Frequent restarts can slow a team, or stall it for good. With messages that take one tick, an epoch needs
+  7 ticks to make up for a lost acceptance, and it needs more if it has to wait for a dead machine.
+- A cooldown runs on while its machine is silent, so teams that ignore offers can keep a machine that keeps
+  going silent (rule 6).
+- Without `patience`, a large task can wait for as long as small ones keep coming. With it, one can still be
+  kept out by frequent restarts or silences, which end a saving, and uneven delays are enough to cause
+  silences. So can one whose team keeps being offered a machine that it avoids, since that offer counts in its
+  share until it declines (rule 10).
+- Fairness decides who gets an offer, and not how much of it they take. A team with a large `per_offer` can
+  get well ahead until its tasks finish.
+- Each offer looks at every team, so time and memory grow with machines times teams. Each tick may also look
+  through all the launches for each team that room could be saved for. With 1,000 of those and 6,000
+  launches, a tick takes about 7 ms.

@@ -6,6 +6,7 @@ import ./expected_output
 const classic: [u8] = embed "../examples/classic.json"
 const too_late: [u8] = embed "../examples/too-late.json"
 const stormy: [u8] = embed "../examples/stormy.json"
+const readme: [u8] = embed "../README.md"
 const golden_files = embed "../test/golden/"
 
 fn golden(name: Str) -> Text {
@@ -23,6 +24,19 @@ test "the small examples print what was checked by hand" with scenarios {
     expect run_command("classic") == CommandResult { stdout: golden("classic.txt") }
     expect run_command("too-late") == CommandResult { stdout: golden("too-late.txt") }
     expect run_command("-", input: classic.utf8_lossy()) == run_command("classic")
+  })
+}
+
+fn indented(text: Str) -> Text {
+  text.lines().map(line => if line.is_empty() { "\n" } else { "    {line}\n" }).join("")
+}
+
+test "README.md shows a whole scenario, and all that its command prints" with scenarios {
+  with_examples(() => {
+    result = run_command("classic --every 7")
+    expect readme.contains(indented(classic.utf8_lossy()))
+    expect readme.contains("tmp/main examples/classic.json --every 7\n")
+    expect result.exit_code == 0 and readme.contains(indented(result.stdout))
   })
 }
 
