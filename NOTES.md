@@ -33,110 +33,81 @@ None.
 
 ## Other rules that a user would notice
 
-- A team is eligible for a machine's spare capacity unless it has said that it has no waiting tasks,
-  or that its task is larger than what's spare, or it's sitting out on that machine, or a saving
-  holds it back. Its row gives the first of those reasons that applies.
-- An offer is all that's free on one machine, and a machine has one offer out at a time. Machines are
-  offered in the order that they're listed.
-- After a start, there are no books and no offers until every machine has reported, or `report_timeout`
-  ends the wait. A run that ends in that state names the machines that haven't, in the order that
-  they're listed.
-- A launch is due to end its duration after the tick when its acceptance entered the books. Rebuilding or
-  joining never changes that.
-- A machine is silent once more than three heartbeats' worth of ticks have passed since a report of
-  this epoch last reached the allocator from it. Its open offer and its launches stay in the books. It
-  can be offered again in the tick when its next report arrives.
-- While a machine is silent, a launch on it counts in no share that decides or explains an offer, from the
-  tick when it's due to end. Its tasks aren't run again. The machine's capacity, open offer and other
-  launches still count. Once the machine is heard from, all that's left in its books counts again.
-- Once there are books, each silence is logged once, in the machines' order, after that tick's expiries
-  and before its offers. Its end is logged before anything that the report frees. A silence that ends
-  before it could be logged gets neither line.
-- A team may take a whole offer. Fairness decides who gets each offer, so a team with a large
-  `per_offer` can get well ahead until its tasks finish.
-- Running tasks are never stopped. Without `patience` no room is saved either, so a team with large
-  tasks can wait for as long as small tasks keep filling the gaps.
-- Of teams with equal shares, the one that has waited longest for an offer gets it. After that, ties
-  go round the list of teams from a start that moves: epoch 1 starts at the first team, epoch 2 at
-  the second, and so on, wrapping round. A team that loses only for this reason is "tied, but listed
-  later" if it's listed after the chosen team, and otherwise "tied, but this epoch starts further
-  down the list".
+These add to "How it works" in README.md, which explains the terms.
+
+### Offers
+
+- A team is eligible for a machine unless its latest request says that it has no waiting tasks, or that its
+  task is larger than what's spare, or it's sitting out there, or a saving holds it back. Its row gives the
+  first of those reasons that applies. With no request in this epoch, the first two don't apply.
+- A machine has one offer out at a time. Machines are offered in the order that they're listed.
+- For each offer, all teams stand in line, with the lowest share first. Of equals, the one that has waited
+  longest for an offer is ahead. After that, ties go round the list from a start that moves: epoch 1 starts
+  at the first team, epoch 2 at the second, and so on, wrapping round. A team that loses only for this reason
+  is "tied, but listed later" if it's listed after the chosen team, and otherwise "tied, but this epoch
+  starts further down the list".
+- The allocator takes a tick's messages first. Then come a rebuilding by `report_timeout`, the expiries, the
+  silences, the savings, the offers, and last the heartbeat's orders and the statements.
 - An answer that arrives in the tick when its offer expires is too late.
-- A team decides on each offer once. It skips the network's repeats, and an offer that arrives after
-  a later one of the same machine. Neither is logged, or counts toward `ignores_every`.
-- The allocator can't tell a lost offer or answer from an ignored offer. When an offer expires, its
-  team is let off if it accepted its previous offer of that machine in time, or has had no earlier
-  offer of that machine in this epoch. It doesn't sit out, and the offer still counts as expired.
-- Every other expiry, and every decline, makes the team sit out on that machine, for a cooldown of its
-  own. Each team that was sitting out there when that offer was made has its cooldown lengthened by the
-  ticks for which the offer was open, even if it ran out meanwhile. An acceptance, or an expiry that's
-  let off, adds nothing.
-- A cooldown runs on while its machine is silent.
-- A team may be let off again and again, so one that ignores every second offer never sits out.
-- A team that hasn't been heard from since the allocator started is eligible for any offer, unless a
-  saving holds it back.
-- A restart forgets who was sitting out, who had passed up an offer and who had waited longest. It
-  also forgets the counts and savings below, and doesn't log that.
-- Tasks that are set aside for an acceptance don't count as waiting, even if it's delayed or lost,
-  until a statement shows that they weren't launched.
-- Once there are books, each team is sent its statement at each heartbeat. In every epoch but the first,
-  it's also sent one in the tick when the books are rebuilt, unless that's a heartbeat. Statements go in
-  listed order, after that tick's offers.
-- The table of shares counts what's really running. An offer's explanation has the allocator's view,
-  which also counts open offers, and launches that it doesn't yet know have finished, except under rule 12.
-- The log leaves out lost reports, requests and statements, since each heartbeat repeats them.
-- The "refused" column counts acceptances that reached the allocator and were turned away, including
-  the network's repeats.
-- A crash can lose a launch that hasn't reached its machine. It still counts as "accepted", and its
-  tasks go back to waiting with no line in the log.
+- A team decides on each offer once. It skips the network's repeats, and an offer that arrives after a later
+  one of the same machine. Neither is logged, or counts toward `ignores_every`.
+- Under rule 7, an offer lengthens the cooldown of each team that was sitting out there when it was made,
+  even if that ran out meanwhile. An offer that's made at tick 21 and declined at 23 adds 2.
+
+### Tasks and statements
+
+- A launch is due to end its duration after the tick when its acceptance entered the books, in any epoch.
+- Tasks that are set aside don't count as waiting. A statement settles them for the machines in the books,
+  and those launched on a missing machine, or set aside for it, stay that way until it joins.
+- Once there are books, each team is sent its statement at each heartbeat, in listed order. In every epoch
+  but the first, it's also sent one in the tick when the books are rebuilt, unless that's a heartbeat.
+
+### Silent and missing nodes
+
+- Only a report of this epoch counts as hearing from a machine. Any request counts for a team, even a
+  repeated or overtaken one.
+- A silent machine's open offer and launches stay in the books.
+- A missing machine is called for its report at each heartbeat, in its listed place among the machines' orders.
+- In the tick when a silent or missing machine's report arrives, it can be offered, and all that's left in
+  its books counts in the shares.
 - Machines and teams never crash, and no two of them may have the same name.
 
-### Missing machines, with `report_timeout`
+### Saving room
 
-- If there are still no books that many ticks after a start, they're rebuilt from the reports that have
-  come. If none has, that happens in the first tick when some have. It comes after that tick's messages,
-  and just before its silences, savings and offers. The line names the missing machines in listed order.
-- A missing machine isn't offered, saved or logged as silent. It's called for its report at each
-  heartbeat, in its listed place among the machines' orders.
-- The shares that decide and explain offers count only the machines in the books, both for what's held
-  and for the totals. The table of shares counts the whole cluster, and says "rebuilding" only while
-  there are no books.
-- A missing machine joins the books when its first report of this epoch arrives, and can be offered in
-  that tick. The line gives what's running on it alone.
-- Tasks that a team had launched on a missing machine, or set aside for it, stay that way until it
-  joins, even if their acceptance was refused (rule 5). Those for the other machines are settled by each
-  statement.
-- A missing machine has no row in the table of books. A line after that table, and before any savings,
-  names those that are still missing, even with `--quiet`.
-
-### Saving room, with `patience`
-
-- For each offer, all teams stand in line: lowest share first, and then as ties go. A team is passed
-  over when an offer goes to a team behind it, and its own row says "its task doesn't fit". It's
-  starved once its count of these reaches `patience`.
-- A team's room on a machine is due at the first tick, from this one on, when its task would fit if
-  other teams' launches ended when due and its own never did. Open offers don't count. These ticks are
-  exact, however long the durations.
-- A team's requests give its duration and the machines that it avoids, for these rules alone. So it's
-  still offered a machine that it avoids.
-- A team is silent once more than three heartbeats' worth of ticks have passed since any request, even a
-  repeated or overtaken one, last reached the allocator from it. That isn't logged, and it stays eligible
-  for offers.
-- In each tick with books, after the silences and before the offers, each team in listed order takes
-  both of these steps:
+- A team is passed over when an offer goes to a team behind it in line, and its own row says "its task
+  doesn't fit". It's starved once its count of these reaches `patience`.
+- A team's room on a machine is due at the first tick, from this one on, when its task would fit if other
+  teams' launches ended when due and its own never did. Open offers don't count. These ticks are exact,
+  however long the durations.
+- In each tick with books, each team in listed order takes both of these steps:
   1. Its count returns to 0, and any saving ends, if its latest request doesn't ask for room, or it's
      silent, or its saved machine is silent, or it's sitting out there, or an acceptance of its there has
-     just entered the books. However short a silence is, it counts. Being let off, or launching
-     elsewhere, ends nothing.
-  2. If it's starved, it saves the machine where its room is due soonest, and the first listed of
-     equals. That leaves out machines that are missing or silent, have an open offer or would never
-     have room, and those that it avoids or is sitting out on. A team has one saved machine at most,
-     and moves only if its room is then due strictly sooner than it now is. Several teams may save one
-     machine.
-- A saving holds back each team that's behind its saver in line, unless now, plus `offer_timeout`, plus
-  that team's duration, is at most the tick when the saver's room is due. A team that hasn't been heard
-  from can't meet this. Its row names the first in line that holds it back.
+     just entered the books.
+  2. If it's starved, it saves the machine where its room is due soonest, and the first listed of equals.
+     That leaves out machines that are missing or silent, have an open offer or would never have room, and
+     those that it avoids or is sitting out on. A team has one saved machine at most, and moves only if its
+     room is then due strictly sooner than it now is. Several teams may save one machine.
+- A saving holds back each team that's behind its saver in line, unless now, plus `offer_timeout`, plus that
+  team's duration, is at most the tick when the saver's room is due. A team that hasn't been heard from can't
+  meet this. Its row names the first in line that holds it back.
 - Saved room counts as free, and in nobody's share.
-- The log tells when a saving starts, moves or ends, and not when its due tick changes. After the table
-  of books, even with `--quiet`, the savings that stand are listed in the teams' order, as of the last
-  tick.
+
+### The output
+
+- The table of shares counts what's really running, out of the whole cluster, and says "rebuilding" while the
+  allocator is up with no books. The shares that decide and explain offers count only the machines in the
+  books, and include launches that the allocator doesn't yet know have finished, except under rule 12.
+- The line about a rebuilding names the missing machines. The line about a machine that joins gives what's
+  running on it alone.
+- Each silence of a machine in the books is logged once, in the machines' order. Its end is logged before
+  anything that the report frees. A silence that ends before it could be logged gets neither line, and a
+  team's silence is never logged.
+- The log tells when a saving starts, moves or ends, but not when its due tick changes or a crash forgets it.
+- The log leaves out lost reports, requests and statements, since each heartbeat repeats them.
+- The "expired" column includes offers whose team was let off. The "refused" column counts acceptances that
+  reached the allocator and were turned away, including the network's repeats.
+- A crash can lose a launch that hasn't reached its machine. It still counts as "accepted", and its tasks go
+  back to waiting with no line in the log.
+- A run that ends while the books are being rebuilt names the machines that haven't reported. Otherwise the
+  table of books leaves out any missing machines, and a line after it names them. The savings that stand at
+  the last tick follow. Machines and teams are always in listed order, and `--quiet` keeps these lines.
