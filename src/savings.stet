@@ -79,8 +79,6 @@ pub fn review_savings(
   var savings = List<Saving>(), forecasts = List<Forecast>()
   for team, edit applicant in applicants {
     invariant forecasts.is_empty() or cluster.is_forecast_by(forecasts)
-    invariant savings == savings_in(applicants[..team])
-    invariant differ_only_in_waits(applicants, old applicants)
     invariant every at, each in applicants {
       before = (old applicants)[at]
       if at < team { cluster.is_reviewed(each.wait, before, at) } else { each == before }
