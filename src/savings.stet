@@ -84,8 +84,10 @@ pub fn review_savings(
       if at < team { cluster.is_reviewed(each.wait, before, at) } else { each == before }
     }
 
-    request = applicant.request
     edit wait = applicant.wait
+    if wait.passed_over == 0 { continue }  // The usual case, with nothing to start or end.
+
+    request = applicant.request
     if request.need is :at_least(task, _)
         and not applicant.contact.is_silent(cluster.now, cluster.timing)
         and not cluster.ends_saving(wait) {
