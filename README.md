@@ -156,12 +156,12 @@ numbers are those of NOTES.md.
   none is negative.
 - **A withdrawn offer launches nothing (rule 3).** An acceptance that's in time, and fits, enters the books.
   A team never decides on an offer twice, and a machine never starts a launch twice.
-- **A team only sits out for its own offers (rule 7).** It does so just after a decline, or an expiry that
-  it isn't let off, and for just as long as that rule says.
+- **A team only sits out for its own offers (rule 7).** It takes a decline, or an expiry that isn't let off.
+  It lasts for the cooldown, plus the time for which others held offers there that made them sit out too.
 - **Saved room is kept (rule 9).** In each choice of a team, a saving holds back just the teams behind its
   own in line whose tasks could be due to end after its room is due. That tick is exact, by the books.
-- **The books follow the reports (rule 11).** They're rebuilt just when they should be, with the capacity
-  and launches of each machine that has reported. Later reports free just what they show as finished.
+- **The books follow the reports (rule 11).** They're rebuilt just when the wait for reports ends, with the
+  capacity and launches of each machine that has reported. Later reports free just what they show as finished.
 
 ## What's only tested
 
@@ -193,7 +193,8 @@ machine, a saved machine has to have room some day, time can't run backward, and
 - Frequent restarts can slow a team, or stall it for good. With messages that take one tick, an epoch needs
   7 ticks to make up for a lost acceptance, and it needs more if it has to wait for a dead machine.
 - A cooldown runs on while its machine is silent, so teams that ignore offers can keep a machine that keeps
-  going silent (rule 6).
+  going silent (rule 6). And with a `cooldown` shorter than `offer_timeout`, they can each get a machine
+  several times before a working team does.
 - Without `patience`, a large task can wait for as long as small ones keep coming. With it, one can still be
   kept out by frequent restarts or silences, which end a saving, and uneven delays are enough to cause
   silences. So can one whose team keeps being offered a machine that it avoids, since that offer counts in its
